@@ -1,0 +1,56 @@
+// These tests run the real server on a simulated network, disk and clock.
+import server/access_test { Customer }
+import server/request_search
+import server/scenarios { anonymous, day, wait }
+import ./scenes { add_survey, log_in, sign_up, spring }
+
+fn with_server(scene: fn()) {
+  scenarios.run(main, settings: ["ORGANIZER_NAME=olga", "ORGANIZER_PASSWORD=olga password"], scene)
+}
+
+test "only an organizer sets up a survey" with scenarios {
+  with_server(() => {
+    expect anonymous().post("/surveys", spring).status() == 401
+    expect sign_up("ann").post("/surveys", spring).status() == 403
+    expect log_in("olga").post("/surveys", spring).text_at("late.last") == "2027-03-08"
+  })
+}
+
+test "a survey's windows are in order, and its species are distinct" with scenarios {
+  with_server(() => {
+    olga = log_in("olga")
+    for (good, bad) in [
+      ("02-20", "03-04"),
+      ("03-04", "03-03"),
+      ("coot", "Skylark"),
+      ("coot", " "),
+    ] {
+      expect olga.post("/surveys", spring.replace(good, bad)).status() == 400
+    }
+  })
+}
+
+test "an old session needs the password to delete the account" with scenarios {
+  with_server(() => {
+    ann = sign_up("ann")
+    wait(day)
+    expect ann.delete("/me").status() == 403
+    expect ann.call("DELETE", "/me", `{"password":"ann password"}`).status() == 204
+  })
+}
+
+// Each volunteer is a customer. The next two tests find the routes by themselves.
+fn set_up_customer(name: Str) -> Customer {
+  (olga, volunteer) = (log_in("olga"), sign_up(name))
+  _ = add_survey(olga)
+  Customer { people: [volunteer], staff: [olga], staff_only: ["POST /surveys"] }
+}
+
+test "each route keeps volunteers apart" with scenarios {
+  set_time_limit(5m)
+  access_test.run(with_server, set_up_customer)
+}
+
+test "no sequence of requests breaks a rule" (seed: request_search.Seed) with scenarios {
+  request_search.run(with_server, seed, set_up_customer)
+}
