@@ -14,11 +14,13 @@ import server/members
 import server/saved_state
 import ./access
 import ./routes/accounts
+import ./routes/organizers
 import ./routes/surveys
 import ./state { database }
 
 fn add_routes(edit router: http.Router<Text>) {
   accounts.add_routes(edit router)
+  organizers.add_routes(edit router)
   surveys.add_routes(edit router)
   router.health("/healthz", () => true)
 }
@@ -42,7 +44,12 @@ fn main() {
   // Check the settings first, since opening the data may upgrade it, and that can't be undone.
   http_config.validate(host)
   with saved_state.Store = database.open() {
-    members.add_admin_from_env("ORGANIZER_NAME", "ORGANIZER_PASSWORD", database)
+    members.add_admin_from_env(
+      "ORGANIZER_NAME",
+      "ORGANIZER_PASSWORD",
+      database,
+      access.lead_organizer_role,
+    )
     cores.each(config.core_count(port), _ => {
       http.serve(
         host,

@@ -30,6 +30,31 @@ test "a survey's windows are in order, and its species are distinct" with scenar
   })
 }
 
+test "any member can list the surveys, newest first" with scenarios {
+  with_server(() => {
+    (olga, ann) = (log_in("olga"), sign_up("ann"))
+    (older, newer) = (add_survey(olga), add_survey(olga))
+    page = ann.get("/surveys?limit=1")
+    expect newer.ends_with(page.text_at("items.0.id"))
+    expect older.ends_with(ann.get("/surveys?from={page.text_at("next")}").text_at("items.0.id"))
+  })
+}
+
+test "an organizer appoints others, whom only the lead organizer can dismiss" with scenarios {
+  with_server(() => {
+    (olga, ann, bo) = (log_in("olga"), sign_up("ann"), sign_up("bo"))
+    expect ann.put("/organizers/ann", "").status() == 403
+    expect olga.put("/organizers/ann", "").status() == 204
+    expect ann.put("/organizers/bo", "").status() == 204
+    expect bo.post("/surveys", spring).status() == 201
+
+    expect ann.delete("/organizers/bo").status() == 403
+    expect ann.delete("/organizers/olga").status() == 403
+    expect olga.delete("/organizers/bo").status() == 204
+    expect bo.post("/surveys", spring).status() == 403
+  })
+}
+
 test "an old session needs the password to delete the account" with scenarios {
   with_server(() => {
     ann = sign_up("ann")
@@ -43,12 +68,12 @@ test "an old session needs the password to delete the account" with scenarios {
 fn set_up_customer(name: Str) -> Customer {
   (olga, volunteer) = (log_in("olga"), sign_up(name))
   _ = add_survey(olga)
-  Customer { people: [volunteer], staff: [olga], staff_only: ["POST /surveys"] }
+  Customer { people: [volunteer], staff: [olga], staff_only: ["POST /surveys", "/organizers/*"] }
 }
 
 test "each route keeps volunteers apart" with scenarios {
   set_time_limit(5m)
-  access_test.run(with_server, set_up_customer)
+  access_test.run(with_server, set_up_customer, [:shared("GET /surveys")])
 }
 
 test "no sequence of requests breaks a rule" (seed: request_search.Seed) with scenarios {
