@@ -14,6 +14,7 @@ import server/members
 import server/saved_state
 import ./access
 import ./routes/accounts
+import ./routes/groups
 import ./routes/organizers
 import ./routes/surveys
 import ./state { database }
@@ -22,6 +23,7 @@ fn add_routes(edit router: http.Router<Text>) {
   accounts.add_routes(edit router)
   organizers.add_routes(edit router)
   surveys.add_routes(edit router)
+  groups.add_routes(edit router)
   router.health("/healthz", () => true)
 }
 

@@ -1,8 +1,8 @@
 // These tests run the real server on a simulated network, disk and clock.
 import server/access_test { Customer }
 import server/request_search
-import server/scenarios { anonymous, day, wait }
-import ./scenes { add_survey, log_in, sign_up, spring }
+import server/scenarios { anonymous, day, kill, start, wait }
+import ./scenes { add_group, add_survey, column, load_group, log_in, sign_up, spring }
 
 fn with_server(scene: fn()) {
   scenarios.run(main, settings: ["ORGANIZER_NAME=olga", "ORGANIZER_PASSWORD=olga password"], scene)
@@ -64,11 +64,56 @@ test "an old session needs the password to delete the account" with scenarios {
   })
 }
 
+test "a group gets a random order, whose first squares are the sample" with scenarios {
+  with_server(() => {
+    olga = log_in("olga")
+    survey = add_survey(olga)
+    order = add_group(olga, survey, "farm", size: 30, target: 2)
+    as_loaded = List.filled_by(30, i => "farm-{i}")
+    expect order != as_loaded and order.sorted() == as_loaded.sorted()
+    expect order != add_group(olga, add_survey(olga), "farm", size: 30, target: 2)
+
+    kill()
+    start([])
+    squares =
+      olga.get("{survey}/groups/{olga.get("{survey}/groups").text_at("items.0.id")}/squares")
+    expect column(squares, "items", "square.code") == order
+    expect column(squares, "items", "is_reserve")[..3] == ["false", "false", "true"]
+  })
+}
+
+test "a group can't be loaded again for another order, or share a square" with scenarios {
+  with_server(() => {
+    olga = log_in("olga")
+    survey = add_survey(olga)
+    _ = add_group(olga, survey, "farm", size: 3, target: 1)
+    expect load_group(olga, survey, "Farm", size: 3, target: 1).text_at("error") == "group_exists"
+    expect load_group(olga, survey, "lake", size: 3, target: 4).status() == 400
+    expect load_group(olga, survey, "lake", size: 3, target: 1, latitude: 91.0).status() == 400
+    expect load_group(olga, "/surveys/none", "lake", size: 3, target: 1).status() == 404
+
+    for codes in [("new", "FARM-1"), ("twin", "twin")] {
+      lake = `{"region":"Fens","habitat":"lake","target":1,"squares":[`
+        + `{"code":"A","latitude":0,"longitude":0},{"code":"B","latitude":1,"longitude":0}]}`
+      refused =
+        olga.post("{survey}/groups", lake.replace("B", codes.1).replace(`"A"`, "\"{codes.0}\""))
+      expect refused.status() == 409 and refused.text_at("field") == "squares.{codes.1}"
+    }
+
+    expect olga.get("{survey}/groups").int_at("items.size") == 1
+  })
+}
+
 // Each volunteer is a customer. The next two tests find the routes by themselves.
 fn set_up_customer(name: Str) -> Customer {
   (olga, volunteer) = (log_in("olga"), sign_up(name))
-  _ = add_survey(olga)
-  Customer { people: [volunteer], staff: [olga], staff_only: ["POST /surveys", "/organizers/*"] }
+  survey = add_survey(olga)
+  _ = add_group(olga, survey, "farm", size: 4, target: 2)
+  Customer {
+    people: [volunteer],
+    staff: [olga],
+    staff_only: ["POST /surveys", "/organizers/*", "/surveys/:survey/groups/*"],
+  }
 }
 
 test "each route keeps volunteers apart" with scenarios {

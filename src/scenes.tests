@@ -1,5 +1,6 @@
 // Steps that the tests of the running server share. A scene begins on 2027-03-01.
-import server/scenarios { TestClient, anonymous, as_user }
+import json
+import server/scenarios { Reply, TestClient, anonymous, as_user }
 
 pub fn sign_up(name: Str) -> TestClient {
   as_user(name).with_login(anonymous().post("/join", "name={name}&password={name}+password", :form))
@@ -17,4 +18,40 @@ pub const spring = `{"name":"Spring","species":["skylark","coot"],`
 // Returns the new survey's path.
 pub fn add_survey(organizer: TestClient) -> Text {
   "/surveys/{organizer.post("/surveys", spring).text_at("id")}"
+}
+
+// Loads a group in the Fens. Its squares are named after its habitat, as in "farm-0", and run north
+// from `latitude` on the prime meridian, about 1 km apart.
+pub fn load_group(
+  organizer: TestClient,
+  survey: Str,
+  habitat: Str,
+  size: Int,
+  target: Int,
+  latitude: F64 = 52.0,
+) -> Reply {
+  squares = List.filled_by(size, i => {
+    "\{\"code\":\"{habitat}-{i}\",\"latitude\":{latitude + F64(i) * 0.009},\"longitude\":0}"
+  })
+
+  head = "\"region\":\"Fens\",\"habitat\":{json.quote(habitat)},\"target\":{target}"
+  organizer.post("{survey}/groups", "\{{head},\"squares\":[{squares.join(",")}]}")
+}
+
+// Returns one field of each item of a reply's list.
+pub fn column(reply: Reply, list: Str, field: Str) -> List<Text> {
+  List.filled_by(reply.int_at("{list}.size"), i => reply.text_at("{list}.{i}.{field}"))
+}
+
+// Loads a group, and returns its codes in the order that the service gave them.
+pub fn add_group(
+  organizer: TestClient,
+  survey: Str,
+  habitat: Str,
+  size: Int,
+  target: Int,
+  latitude: F64 = 52.0,
+) -> List<Text> {
+  id = load_group(organizer, survey, habitat, size, target, latitude).text_at("id")
+  column(organizer.get("{survey}/groups/{id}/squares"), "items", "square.code")
 }

@@ -1,27 +1,86 @@
 // The stored data, and the rules that every change to it has to pass.
+import error
+import unicode
 import server/saved_state { Tx }
-import server/store
+import server/store { InMemory, Index, Table }
 import ./access { organizer_role }
+import ./group { Group, Square, SquareId }
 import ./survey { Survey }
 
-pub type State { pub surveys: store.Table<Text, Survey> = store.Table() }
+pub type State {
+  pub surveys: Table<Text, Survey> = Table(),
+  pub groups: Table<(Text, Text), Group, InMemory, GroupIndexes> = Table(),  // by survey and id
+  pub squares: Table<SquareId, Square, InMemory, SquareIndexes> = Table(),   // the whole map
+}
+
 pub State is store.Tables
+
+pub data GroupIndexes { names: Index<(Text, Text, Text)> }
+
+pub GroupIndexes is store.Indexes<(Text, Text), Group> {
+  fn add_keys(edit self, id: (Text, Text), group: Group) {
+    @names.add_unique((id.0, unicode.name_key(group.region), unicode.name_key(group.habitat)))
+  }
+}
+
+pub data SquareIndexes { code: Index<(Text, Text)> }
+
+pub SquareIndexes is store.Indexes<SquareId, Square> {
+  fn add_keys(edit self, id: SquareId, square: Square) {
+    @code.add_unique((id.0, square.code.lower_ascii()))
+  }
+}
 
 pub const database = saved_state.Database<State>.new()
 
+pub fn State.survey(self, id: Str) -> Survey { error.found(@surveys.get(id)) }
+
+// Stores a group with its squares in the order given.
+pub fn State.add_group(edit self, survey: Str, id: Str, group: Group, order: [Square]) {
+  require order.size == group.size
+
+  if @groups.has_conflict((survey, id), group) {
+    fail error.conflict("that region and habitat already have their order", code: "group_exists")
+  }
+
+  @groups.insert((survey, id), group)
+  for rank, square in order {
+    if @squares.has_conflict((survey, id, rank), square) {
+      repeated = error.conflict("a square's code is used twice", code: "repeated_square")
+      fail error.with_field(repeated, "squares.{square.code}")
+    }
+
+    @squares.insert((survey, id, rank), square)
+  }
+}
+
 // Deletes what's kept about a member who has left. The library calls it as that member.
 pub fn State.remove_member(edit self, edit _tx: Tx, _member_id: Str) {
-  State { surveys: _ } = self  // A new table won't compile until it's listed here.
+  // A new table won't compile until it's listed here.
+  State { surveys: _, groups: _, squares: _ } = self
 }
 
 pub State is saved_state.Stored {
   keeps_members = true
 
   fn rules(before: State, after: State, edit tx: Tx) {
-    State { surveys } = after  // A new table won't compile until it's listed here.
+    State { surveys, groups, squares } = after  // A new table won't compile until it's listed here.
 
     is_organizer = tx.role >= organizer_role
     only_added = surveys.all_changes(before.surveys, (_, was, _) => was is none and is_organizer)
     tx.guard_rule("a survey is added by an organizer, and never changes", only_added)
+
+    groups_are_fixed =
+      groups.all_changes(before.groups, (_, was, _) => was is none and is_organizer)
+    tx.guard_rule(
+      "a group is added by an organizer, and keeps its size and target",
+      groups_are_fixed,
+    )
+
+    order_is_fixed = squares.all_changes(before.squares, ((survey, group, _), was, _) => {
+      was is none and not before.groups.has((survey, group))
+    })
+
+    tx.guard_rule("a group's squares and their order never change", order_is_fixed)
   }
 }

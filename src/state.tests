@@ -1,13 +1,28 @@
 // These tests break each rule in `State.rules` on purpose. The routes never do, so nothing else
 // would notice if a rule were weakened or removed.
 import json
+import ./group { Code }
 import ./scenes
 
 fn spring() -> Survey { json.decode<Survey>(scenes.spring) }
 
+const farms = Group { region: "Fens", habitat: "farm", size: 4, target: 2 }
+
+fn square(code: Code) -> Square { Square { code, latitude: 52.0, longitude: 0.0 } }
+
+fn add_lakes(edit state: State) {
+  state.add_group(
+    "s",
+    "lakes",
+    Group { ..farms, habitat: "lake" },
+    ["w", "x", "y", "z"].map(code => square(code)),
+  )
+}
+
 fn example() -> State {
   var state = State {}
   state.surveys.insert("s", spring())
+  state.add_group("s", "g", farms, ["a", "b", "c", "d"].map(code => square(code)))
   state
 }
 
@@ -26,4 +41,17 @@ test "a survey is added by an organizer, and never changes" {
   expect not is_allowed("ann", state => state.surveys.insert("t", spring()))
   expect not is_allowed("olga", state => state.surveys.remove("s"))
   expect not is_allowed("olga", state => state.surveys.put("s", Survey { ..spring(), name: "x" }))
+}
+
+test "a group is added by an organizer, and keeps its size and target" {
+  expect is_allowed("olga", state => add_lakes(edit state))
+  expect not is_allowed("ann", state => add_lakes(edit state))
+  expect not is_allowed("olga", state => state.groups.put(("s", "g"), Group { ..farms, size: 5 }))
+  expect not is_allowed("olga", state => state.groups.remove(("s", "g")))
+}
+
+test "a group's squares and their order never change" {
+  expect not is_allowed("olga", state => state.squares.put(("s", "g", 3), square("e")))
+  expect not is_allowed("olga", state => state.squares.insert(("s", "g", 4), square("e")))
+  expect not is_allowed("olga", state => state.squares.remove(("s", "g", 3)))
 }

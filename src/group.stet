@@ -1,0 +1,32 @@
+// A group is the map squares of one habitat in one region, in a random order. The first few of them
+// are the sample, and the rest are its reserves.
+import json { Json }
+import ./survey { Name }
+
+pub const max_group_size = 50_000
+
+pub type Code = Text where is_code(it), "must be 1 to 32 letters, digits, hyphens or underscores"
+
+const code_characters = ascii_set_where(c => c is 'a'..='z' | 'A'..='Z' | '0'..='9' | '-' | '_')
+
+fn is_code(text: Str) -> Bool {
+  1 <= text.size <= 32 and text.bytes.all(c => code_characters.has(c))
+}
+
+pub type Latitude = F64 where -90.0 <= it <= 90.0
+pub type Longitude = F64 where -180.0 <= it <= 180.0
+
+// A map square, and where its center is.
+pub data Square is Json { code: Code, latitude: Latitude, longitude: Longitude }
+
+// Identifies a square by its survey's id, its group's id and its rank in the group's order, from 0.
+pub type SquareId = (Text, Text, Int)
+
+pub type GroupSize = Int where 1 <= it <= max_group_size
+
+// `size` counts its squares on the map, and `target` is how many of them should be surveyed.
+pub data Group { region: Name, habitat: Name, size: GroupSize, target: GroupSize }
+  where target <= size
+
+// How far the sample has got through the order. The squares from this rank on are reserves.
+pub fn Group.drawn(self) -> GroupSize { @target }
