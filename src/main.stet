@@ -11,19 +11,25 @@ import server/auth
 import server/config
 import server/http
 import server/members
+import server/private_rows
 import server/saved_state
 import ./access
 import ./routes/accounts
 import ./routes/groups
+import ./routes/offers
 import ./routes/organizers
 import ./routes/surveys
 import ./state { database }
+
+// With the claim in access.stet, this keeps a saved reach from being read for anyone else.
+claim never uses private_rows.read_as except [access.read_reach]
 
 fn add_routes(edit router: http.Router<Text>) {
   accounts.add_routes(edit router)
   organizers.add_routes(edit router)
   surveys.add_routes(edit router)
   groups.add_routes(edit router)
+  offers.add_routes(edit router)
   router.health("/healthz", () => true)
 }
 

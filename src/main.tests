@@ -1,8 +1,9 @@
 // These tests run the real server on a simulated network, disk and clock.
 import server/access_test { Customer }
 import server/request_search
-import server/scenarios { anonymous, day, kill, start, wait }
-import ./scenes { add_group, add_survey, column, load_group, log_in, sign_up, spring }
+import server/scenarios { anonymous, becomes_true, day, kill, start, stored_rows, wait }
+import server/two_worlds
+import ./scenes { add_group, add_survey, column, load_group, log_in, set_reach, sign_up, spring }
 
 fn with_server(scene: fn()) {
   scenarios.run(main, settings: ["ORGANIZER_NAME=olga", "ORGANIZER_PASSWORD=olga password"], scene)
@@ -104,21 +105,56 @@ test "a group can't be loaded again for another order, or share a square" with s
   })
 }
 
+test "a volunteer's reach is their own, and goes when they leave" with scenarios {
+  with_server(() => {
+    (olga, ann) = (log_in("olga"), sign_up("ann"))
+    survey = add_survey(olga)
+    expect set_reach(ann, survey, 0).status() == 400
+    expect set_reach(ann, survey, 25).status() == 200
+    expect ann.get("{survey}/reach").int_at("range_km") == 25
+    expect olga.get("{survey}/reach").status() == 404
+
+    expect stored_rows("reaches").size == 1
+    expect ann.delete("/me").status() == 204
+    expect becomes_true(1m, () => stored_rows("reaches").is_empty())
+  })
+}
+
+test "nobody else can tell where Ann travels from" with scenarios {
+  two_worlds.run(with_server, worlds => {
+    (olga, ann, bo) = (log_in("olga"), sign_up("ann"), sign_up("bo"))
+    survey = add_survey(olga)
+    _ = worlds.secretly(
+      owner: ann,
+      outsiders: [bo, olga, anonymous()],
+      () => set_reach(ann, survey, 25),
+    )
+  })
+}
+
 // Each volunteer is a customer. The next two tests find the routes by themselves.
 fn set_up_customer(name: Str) -> Customer {
-  (olga, volunteer) = (log_in("olga"), sign_up(name))
+  (olga, volunteer, spare) = (log_in("olga"), sign_up(name), log_in(name))
   survey = add_survey(olga)
   _ = add_group(olga, survey, "farm", size: 4, target: 2)
+  _ = set_reach(volunteer, survey, 25)
   Customer {
     people: [volunteer],
     staff: [olga],
     staff_only: ["POST /surveys", "/organizers/*", "/surveys/:survey/groups/*"],
+    leavers: [(spare, spare.new_request("POST", "/logout", ""))],
   }
 }
 
 test "each route keeps volunteers apart" with scenarios {
   set_time_limit(5m)
-  access_test.run(with_server, set_up_customer, [:shared("GET /surveys")])
+
+  // Every survey is open to every volunteer.
+  open: List<access_test.Exception> = [
+    :shared("GET /surveys"),
+    :shared_input("/surveys/:survey/*", "survey"),
+  ]
+  access_test.run(with_server, set_up_customer, open)
 }
 
 test "no sequence of requests breaks a rule" (seed: request_search.Seed) with scenarios {

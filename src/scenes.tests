@@ -55,3 +55,8 @@ pub fn add_group(
   id = load_group(organizer, survey, habitat, size, target, latitude).text_at("id")
   column(organizer.get("{survey}/groups/{id}/squares"), "items", "square.code")
 }
+
+pub fn set_reach(volunteer: TestClient, survey: Str, range_km: Int, latitude: F64 = 52.0) -> Reply {
+  reach = json.object().put("latitude", latitude).put("longitude", 0).put("range_km", range_km)
+  volunteer.put("{survey}/reach", reach.finish())
+}

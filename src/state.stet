@@ -1,16 +1,19 @@
 // The stored data, and the rules that every change to it has to pass.
 import error
 import unicode
+import server/private_rows { Private }
 import server/saved_state { Tx }
 import server/store { InMemory, Index, Table }
 import ./access { organizer_role }
 import ./group { Group, Square, SquareId }
+import ./reach { Reach }
 import ./survey { Survey }
 
 pub type State {
   pub surveys: Table<Text, Survey> = Table(),
   pub groups: Table<(Text, Text), Group, InMemory, GroupIndexes> = Table(),  // by survey and id
   pub squares: Table<SquareId, Square, InMemory, SquareIndexes> = Table(),   // the whole map
+  pub reaches: Table<(Text, Text), Private<Reach>> = Table(),                // by member and survey
 }
 
 pub State is store.Tables
@@ -55,16 +58,18 @@ pub fn State.add_group(edit self, survey: Str, id: Str, group: Group, order: [Sq
 }
 
 // Deletes what's kept about a member who has left. The library calls it as that member.
-pub fn State.remove_member(edit self, edit _tx: Tx, _member_id: Str) {
+pub fn State.remove_member(edit self, edit tx: Tx, _member_id: Str) {
   // A new table won't compile until it's listed here.
-  State { surveys: _, groups: _, squares: _ } = self
+  State { surveys: _, groups: _, squares: _, reaches: _ } = self
+  _ = @reaches.remove_range(:under(tx.user_id))
 }
 
 pub State is saved_state.Stored {
   keeps_members = true
 
   fn rules(before: State, after: State, edit tx: Tx) {
-    State { surveys, groups, squares } = after  // A new table won't compile until it's listed here.
+    // A new table won't compile until it's listed here.
+    State { surveys, groups, squares, reaches } = after
 
     is_organizer = tx.role >= organizer_role
     only_added = surveys.all_changes(before.surveys, (_, was, _) => was is none and is_organizer)
@@ -82,5 +87,11 @@ pub State is saved_state.Stored {
     })
 
     tx.guard_rule("a group's squares and their order never change", order_is_fixed)
+
+    only_own_reach = reaches.all_changes(before.reaches, ((member, _), _, now) => {
+      member == tx.user_id and (now is none or now?.owner == member)
+    })
+
+    tx.guard_rule("a reach is set by its own volunteer", only_own_reach)
   }
 }

@@ -55,3 +55,11 @@ test "a group's squares and their order never change" {
   expect not is_allowed("olga", state => state.squares.insert(("s", "g", 4), square("e")))
   expect not is_allowed("olga", state => state.squares.remove(("s", "g", 3)))
 }
+
+const home = Reach { latitude: 52.0, longitude: 0.0, range_km: 10 }
+
+test "a reach is set by its own volunteer" {
+  expect is_allowed("ann", state => state.reaches.put(("ann", "s"), Private("ann", home)))
+  expect not is_allowed("olga", state => state.reaches.put(("ann", "s"), Private("ann", home)))
+  expect not is_allowed("ann", state => state.reaches.put(("ann", "s"), Private("bo", home)))
+}
