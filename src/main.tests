@@ -3,7 +3,9 @@ import server/access_test { Customer }
 import server/request_search
 import server/scenarios { anonymous, becomes_true, day, kill, start, stored_rows, wait }
 import server/two_worlds
-import ./scenes { add_group, add_survey, column, load_group, log_in, set_reach, sign_up, spring }
+import ./scenes {
+  add_group, add_survey, column, enroll, load_group, log_in, offer_to, set_reach, sign_up, spring,
+}
 
 fn with_server(scene: fn()) {
   scenarios.run(main, settings: ["ORGANIZER_NAME=olga", "ORGANIZER_PASSWORD=olga password"], scene)
@@ -132,16 +134,62 @@ test "nobody else can tell where Ann travels from" with scenarios {
   })
 }
 
+test "an offer has only sample squares within reach, and is the same every time" with scenarios {
+  with_server(() => {
+    olga = log_in("olga")
+    survey = add_survey(olga)
+    farms = add_group(olga, survey, "farm", size: 20, target: 5)
+    _ = add_group(olga, survey, "moor", size: 20, target: 5, latitude: 57.0)
+    expect sign_up("bo").post("{survey}/offer", "").text_at("error") == "no_reach"
+
+    ann = enroll("ann", survey)
+    expect offer_to(ann, survey) == farms[..3]
+
+    _ = add_group(olga, survey, "lake", size: 20, target: 5)
+    expect set_reach(ann, survey, 1_000).status() == 200
+    kill()
+    start([])
+    wait(day)
+    expect offer_to(ann, survey) == farms[..3]
+  })
+}
+
+test "after asking, a volunteer can only widen their reach, until an organizer steps in"
+    with scenarios {
+  with_server(() => {
+    olga = log_in("olga")
+    survey = add_survey(olga)
+    farms = add_group(olga, survey, "farm", size: 9, target: 2)
+    moors = add_group(olga, survey, "moor", size: 9, target: 1, latitude: 57.0)
+    ann = enroll("ann", survey, latitude: 53.0)
+    expect offer_to(ann, survey) == []
+    expect set_reach(ann, survey, 50).text_at("error") == "reach_is_fixed"
+    expect set_reach(ann, survey, 49, latitude: 53.0).text_at("error") == "reach_is_fixed"
+    expect set_reach(ann, survey, 120, latitude: 53.0).status() == 200
+    expect offer_to(ann, survey) == farms[..2]
+
+    expect ann.delete("{survey}/offers/ann").status() == 403
+    expect olga.delete("{survey}/offers/ann").status() == 204
+    expect set_reach(ann, survey, 10, latitude: 57.0).status() == 200
+    expect offer_to(ann, survey) == moors[..1]
+  })
+}
+
 // Each volunteer is a customer. The next two tests find the routes by themselves.
 fn set_up_customer(name: Str) -> Customer {
   (olga, volunteer, spare) = (log_in("olga"), sign_up(name), log_in(name))
   survey = add_survey(olga)
   _ = add_group(olga, survey, "farm", size: 4, target: 2)
   _ = set_reach(volunteer, survey, 25)
+  _ = offer_to(volunteer, survey)
+  _ = olga.delete("{survey}/offers/{name}")
+  _ = offer_to(volunteer, survey)
   Customer {
     people: [volunteer],
     staff: [olga],
-    staff_only: ["POST /surveys", "/organizers/*", "/surveys/:survey/groups/*"],
+    staff_only: [
+      "POST /surveys", "/organizers/*", "/surveys/:survey/groups/*", "/surveys/:survey/offers/*",
+    ],
     leavers: [(spare, spare.new_request("POST", "/logout", ""))],
   }
 }

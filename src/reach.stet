@@ -21,3 +21,9 @@ pub fn Reach.km_to(self, square: Square) -> F64 {
 }
 
 pub fn Reach.covers(self, square: Square) -> Bool { @km_to(square) <= F64(@range_km) }
+
+pub fn Reach.only_widens(self, earlier: Reach) -> Bool {
+  @latitude == earlier.latitude
+    and @longitude == earlier.longitude
+    and @range_km >= earlier.range_km
+}

@@ -60,3 +60,15 @@ pub fn set_reach(volunteer: TestClient, survey: Str, range_km: Int, latitude: F6
   reach = json.object().put("latitude", latitude).put("longitude", 0).put("range_km", range_km)
   volunteer.put("{survey}/reach", reach.finish())
 }
+
+// Asks for an offer, and returns its squares' codes.
+pub fn offer_to(volunteer: TestClient, survey: Str) -> List<Text> {
+  column(volunteer.post("{survey}/offer", ""), "squares", "square.code")
+}
+
+// Signs up a volunteer whose range is 50 km.
+pub fn enroll(name: Str, survey: Str, latitude: F64 = 52.0) -> TestClient {
+  volunteer = sign_up(name)
+  expect set_reach(volunteer, survey, 50, latitude).status() == 200
+  volunteer
+}

@@ -6,6 +6,7 @@ import server/saved_state { Tx }
 import server/store { InMemory, Index, Table }
 import ./access { organizer_role }
 import ./group { Group, Square, SquareId }
+import ./offer { Candidate }
 import ./reach { Reach }
 import ./survey { Survey }
 
@@ -14,6 +15,7 @@ pub type State {
   pub groups: Table<(Text, Text), Group, InMemory, GroupIndexes> = Table(),  // by survey and id
   pub squares: Table<SquareId, Square, InMemory, SquareIndexes> = Table(),   // the whole map
   pub reaches: Table<(Text, Text), Private<Reach>> = Table(),                // by member and survey
+  pub offers: Table<(Text, Text), List<SquareId>> = Table(),                 // by member and survey
 }
 
 pub State is store.Tables
@@ -38,6 +40,26 @@ pub const database = saved_state.Database<State>.new()
 
 pub fn State.survey(self, id: Str) -> Survey { error.found(@surveys.get(id)) }
 
+// The survey's sample squares that need a volunteer.
+pub fn State.candidates(self, survey: Str) -> List<Candidate> {
+  var candidates = List<Candidate>()
+  for row in @groups.all().under(survey) {
+    for square in @squares.all().under(row.key()).limit(row.value().drawn()) {
+      candidates.push(Candidate { id: square.key(), square: square.value() })
+    }
+  }
+
+  candidates
+}
+
+pub fn State.square(self, id: SquareId) -> Square {
+  @squares.get(id) else panic("a square is never removed")
+}
+
+pub fn State.group_of(self, id: SquareId) -> Group {
+  @groups.get((id.0, id.1)) else panic("a square's group is never removed")
+}
+
 // Stores a group with its squares in the order given.
 pub fn State.add_group(edit self, survey: Str, id: Str, group: Group, order: [Square]) {
   require order.size == group.size
@@ -60,8 +82,9 @@ pub fn State.add_group(edit self, survey: Str, id: Str, group: Group, order: [Sq
 // Deletes what's kept about a member who has left. The library calls it as that member.
 pub fn State.remove_member(edit self, edit tx: Tx, _member_id: Str) {
   // A new table won't compile until it's listed here.
-  State { surveys: _, groups: _, squares: _, reaches: _ } = self
+  State { surveys: _, groups: _, squares: _, reaches: _, offers: _ } = self
   _ = @reaches.remove_range(:under(tx.user_id))
+  _ = @offers.remove_range(:under(tx.user_id))
 }
 
 pub State is saved_state.Stored {
@@ -69,7 +92,7 @@ pub State is saved_state.Stored {
 
   fn rules(before: State, after: State, edit tx: Tx) {
     // A new table won't compile until it's listed here.
-    State { surveys, groups, squares, reaches } = after
+    State { surveys, groups, squares, reaches, offers } = after
 
     is_organizer = tx.role >= organizer_role
     only_added = surveys.all_changes(before.surveys, (_, was, _) => was is none and is_organizer)
@@ -93,5 +116,12 @@ pub State is saved_state.Stored {
     })
 
     tx.guard_rule("a reach is set by its own volunteer", only_own_reach)
+
+    offers_stand = offers.all_changes(before.offers, ((member, _), was, now) => match now {
+      some(offer) => member == tx.user_id and offer.starts_with(was else [])
+      none => is_organizer or (member == tx.user_id and reaches.count_under(member) == 0)
+    })
+
+    tx.guard_rule("an offer stands until it's withdrawn, or its volunteer leaves", offers_stand)
   }
 }

@@ -7,6 +7,9 @@ import ./scenes
 fn spring() -> Survey { json.decode<Survey>(scenes.spring) }
 
 const farms = Group { region: "Fens", habitat: "farm", size: 4, target: 2 }
+const home = Reach { latitude: 52.0, longitude: 0.0, range_km: 10 }
+const first: SquareId = ("s", "g", 0)
+const second: SquareId = ("s", "g", 1)
 
 fn square(code: Code) -> Square { Square { code, latitude: 52.0, longitude: 0.0 } }
 
@@ -23,6 +26,8 @@ fn example() -> State {
   var state = State {}
   state.surveys.insert("s", spring())
   state.add_group("s", "g", farms, ["a", "b", "c", "d"].map(code => square(code)))
+  state.reaches.put(("ann", "s"), Private("ann", home))
+  state.offers.put(("ann", "s"), [second])
   state
 }
 
@@ -56,10 +61,17 @@ test "a group's squares and their order never change" {
   expect not is_allowed("olga", state => state.squares.remove(("s", "g", 3)))
 }
 
-const home = Reach { latitude: 52.0, longitude: 0.0, range_km: 10 }
-
 test "a reach is set by its own volunteer" {
-  expect is_allowed("ann", state => state.reaches.put(("ann", "s"), Private("ann", home)))
-  expect not is_allowed("olga", state => state.reaches.put(("ann", "s"), Private("ann", home)))
+  expect is_allowed("bo", state => state.reaches.put(("bo", "s"), Private("bo", home)))
+  expect not is_allowed("olga", state => state.reaches.put(("bo", "s"), Private("bo", home)))
   expect not is_allowed("ann", state => state.reaches.put(("ann", "s"), Private("bo", home)))
+}
+
+test "an offer stands until it's withdrawn, or its volunteer leaves" {
+  expect is_allowed("ann", state => state.offers.put(("ann", "s"), [second, first]))
+  expect not is_allowed("ann", state => state.offers.put(("ann", "s"), [first, second]))
+  expect not is_allowed("ann", state => state.offers.put(("ann", "s"), []))
+  expect not is_allowed("bo", state => state.offers.put(("ann", "s"), [second, first]))
+  expect not is_allowed("ann", state => state.offers.remove(("ann", "s")))
+  expect is_allowed("olga", state => state.offers.remove(("ann", "s")))
 }

@@ -1,0 +1,48 @@
+// Which squares a volunteer is offered. Nothing here is random, and distance only decides whether a
+// square is within reach, so neither asking again nor living near a lake changes what comes first.
+import ./group { Square, SquareId }
+import ./reach { Reach }
+
+pub const offer_size = 3
+
+// A sample square that needs a volunteer.
+pub data Candidate { id: SquareId, square: Square }
+
+// The groups take turns, each in its own random order.
+fn Candidate.comes_before(self, other: Candidate) -> Bool { @id.2 < other.id.2 }
+
+// Fills the free places of an offer, and leaves the squares that it has where they are.
+pub fn fill(kept: [SquareId], candidates: [Candidate], reach: Reach) -> List<SquareId> {
+  claim result.size >= kept.size and result[..kept.size] == kept
+  claim result.size <= max(kept.size, offer_size)
+  claim every at in kept.size..result.size {
+    any candidate in candidates {
+      candidate.id == result[at] and reach.covers(candidate.square)
+    }
+  }
+
+  // No place stays empty while a square within reach needs someone.
+  claim if result.size < offer_size {
+    every candidate in candidates {
+      if reach.covers(candidate.square) { result.has(candidate.id) }
+    }
+  }
+
+  var offer = copy kept
+  while offer.size < offer_size {
+    offer.push((most_needed(candidates, offer, reach) else break).id)
+  }
+
+  offer
+}
+
+fn most_needed(candidates: [Candidate], offered: [SquareId], reach: Reach) -> Candidate? {
+  var best: Candidate? = none
+  for candidate in candidates {
+    if offered.has(candidate.id) or not reach.covers(candidate.square) { continue }
+    if best is some(rival) and not candidate.comes_before(rival) { continue }
+    best = candidate
+  }
+
+  best
+}
