@@ -1,8 +1,10 @@
 // Who may do what. A route for organizers takes an `Organizer`, and any other member is a
-// volunteer.
+// volunteer. `Fieldwork.permit` says who may act on a square.
 
 import server/http
 import server/private_rows { Private }
+import server/saved_state { Tx }
+import ./fieldwork { Actor }
 import ./reach { Reach }
 
 pub const organizer_role = 1
@@ -11,6 +13,15 @@ pub const organizer_role = 1
 pub const lead_organizer_role = 2
 
 pub type Organizer = http.Staff<Text>
+
+pub fn reader(caller: http.SignedIn<Text>) -> Actor {
+  Actor { id: caller.id, is_organizer: caller.role >= organizer_role }
+}
+
+// Use this inside a change, so that a proof of the rules knows who is acting.
+pub fn writer(tx: Tx) -> Actor {
+  Actor { id: tx.user_id, is_organizer: tx.role >= organizer_role }
+}
 
 // A reach is often a home address, so only its own volunteer gets to read it.
 pub fn read_reach(caller: http.SignedIn<Text>, stored: Private<Reach>) -> Reach? {

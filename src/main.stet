@@ -15,6 +15,7 @@ import server/private_rows
 import server/saved_state
 import ./access
 import ./routes/accounts
+import ./routes/claims
 import ./routes/groups
 import ./routes/offers
 import ./routes/organizers
@@ -30,6 +31,7 @@ fn add_routes(edit router: http.Router<Text>) {
   surveys.add_routes(edit router)
   groups.add_routes(edit router)
   offers.add_routes(edit router)
+  claims.add_routes(edit router)
   router.health("/healthz", () => true)
 }
 

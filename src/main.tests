@@ -1,10 +1,12 @@
 // These tests run the real server on a simulated network, disk and clock.
+import tasks
 import server/access_test { Customer }
 import server/request_search
 import server/scenarios { anonymous, becomes_true, day, kill, start, stored_rows, wait }
 import server/two_worlds
 import ./scenes {
-  add_group, add_survey, column, enroll, load_group, log_in, offer_to, set_reach, sign_up, spring,
+  add_group, add_survey, claim_square, column, enroll, load_group, log_in, offer_to, set_reach,
+  sign_up, spring,
 }
 
 fn with_server(scene: fn()) {
@@ -175,15 +177,102 @@ test "after asking, a volunteer can only widen their reach, until an organizer s
   })
 }
 
+test "a volunteer claims only from their offer, and releasing wins no new squares" with scenarios {
+  with_server(() => {
+    olga = log_in("olga")
+    survey = add_survey(olga)
+    farms = add_group(olga, survey, "farm", size: 9, target: 5)
+    ann = enroll("ann", survey)
+    expect offer_to(ann, survey) == farms[..3]
+    for code in [farms[3], farms[8], "nowhere"] {
+      expect claim_square(ann, survey, code).status() == 404
+    }
+
+    for _ in 0..2 {
+      expect claim_square(ann, survey, farms[1]).text_at("volunteer") == "ann"
+    }
+
+    expect column(ann.post("{survey}/offer", ""), "squares", "is_claimed")
+      == ["false", "true", "false"]
+    expect column(ann.get("{survey}/claims"), "items", "square.code") == [farms[1]]
+    expect olga.get("{survey}/squares/{farms[1]}").text_at("volunteer") == "ann"
+    expect sign_up("bo").get("{survey}/squares/{farms[1]}").status() == 404
+
+    expect ann.delete("{survey}/squares/{farms[1]}/claim").status() == 204
+    expect offer_to(ann, survey) == farms[..3]
+  })
+}
+
+test "once a lake is picked, the next volunteer is offered farmland" with scenarios {
+  with_server(() => {
+    olga = log_in("olga")
+    survey = add_survey(olga)
+    lakes = add_group(olga, survey, "lake", size: 9, target: 4)
+    farms = add_group(olga, survey, "farm", size: 9, target: 4, latitude: 52.3)
+    (ann, bo) = (enroll("ann", survey), enroll("bo", survey))
+    expect offer_to(ann, survey) == [lakes[0], farms[0], lakes[1]]
+    expect claim_square(ann, survey, lakes[0]).status() == 200
+    expect offer_to(bo, survey) == farms[..3]
+
+    // Only the square that Bo takes leaves Ann's offer.
+    expect claim_square(bo, survey, farms[0]).status() == 200
+    expect offer_to(ann, survey) == [lakes[0], lakes[1], farms[1]]
+  })
+}
+
+test "when three volunteers claim a square at once, one gets it" with scenarios {
+  with_server(() => {
+    olga = log_in("olga")
+    survey = add_survey(olga)
+    code = add_group(olga, survey, "farm", size: 2, target: 1)[0]
+    volunteers = ["ann", "bo", "cy"].map(name => enroll(name, survey))
+    for volunteer in volunteers { expect offer_to(volunteer, survey) == [code] }
+
+    statuses = simulate(
+      only: [],
+      () => tasks.map_index(3, i => claim_square(volunteers[i], survey, code).status()),
+    )
+    expect statuses.sorted() == [200, 409, 409]
+    for i, status in statuses {
+      expect volunteers[i].get("{survey}/claims").int_at("items.size")
+        == if status == 200 { 1 } else { 0 }
+    }
+  })
+}
+
+test "a square is offered again if an organizer frees it, or its volunteer leaves" with scenarios {
+  with_server(() => {
+    olga = log_in("olga")
+    survey = add_survey(olga)
+    code = add_group(olga, survey, "farm", size: 2, target: 1)[0]
+    (ann, bo) = (enroll("ann", survey), enroll("bo", survey))
+    _ = offer_to(ann, survey)
+    _ = claim_square(ann, survey, code)
+    expect offer_to(bo, survey) == []
+    expect bo.delete("{survey}/squares/{code}/claim").status() == 404
+
+    freed = if each(true, false) {
+      olga.delete("{survey}/squares/{code}/claim")
+    } else {
+      ann.delete("/me")
+    }
+
+    expect freed.status() == 204
+    expect becomes_true(1m, () => offer_to(bo, survey) == [code])
+  })
+}
+
 // Each volunteer is a customer. The next two tests find the routes by themselves.
 fn set_up_customer(name: Str) -> Customer {
   (olga, volunteer, spare) = (log_in("olga"), sign_up(name), log_in(name))
   survey = add_survey(olga)
-  _ = add_group(olga, survey, "farm", size: 4, target: 2)
+  _ = add_group(olga, survey, name, size: 4, target: 2)
   _ = set_reach(volunteer, survey, 25)
   _ = offer_to(volunteer, survey)
   _ = olga.delete("{survey}/offers/{name}")
-  _ = offer_to(volunteer, survey)
+  offer = offer_to(volunteer, survey)
+  for code in offer { _ = claim_square(volunteer, survey, code) }
+  _ = volunteer.delete("{survey}/squares/{offer[1]}/claim")
   Customer {
     people: [volunteer],
     staff: [olga],

@@ -1,15 +1,20 @@
 // Which squares a volunteer is offered. Nothing here is random, and distance only decides whether a
 // square is within reach, so neither asking again nor living near a lake changes what comes first.
-import ./group { Square, SquareId }
+import ./group { GroupSize, Square, SquareId }
 import ./reach { Reach }
 
 pub const offer_size = 3
 
-// A sample square that needs a volunteer.
-pub data Candidate { id: SquareId, square: Square }
+// A sample square that needs a volunteer. `vacant` counts such squares in its group, out of the
+// group's `target`.
+pub data Candidate { id: SquareId, square: Square, vacant: GroupSize, target: GroupSize }
 
-// The groups take turns, each in its own random order.
-fn Candidate.comes_before(self, other: Candidate) -> Bool { @id.2 < other.id.2 }
+// The group with the largest share of its target still vacant comes first, so what others passed
+// over is what the next volunteer sees. Groups in equal need take turns, each in its random order.
+fn Candidate.comes_before(self, other: Candidate) -> Bool {
+  (need, other_need) = (@vacant * other.target, other.vacant * @target)
+  need > other_need or (need == other_need and @id.2 < other.id.2)
+}
 
 // Fills the free places of an offer, and leaves the squares that it has where they are.
 pub fn fill(kept: [SquareId], candidates: [Candidate], reach: Reach) -> List<SquareId> {

@@ -72,3 +72,7 @@ pub fn enroll(name: Str, survey: Str, latitude: F64 = 52.0) -> TestClient {
   expect set_reach(volunteer, survey, 50, latitude).status() == 200
   volunteer
 }
+
+pub fn claim_square(volunteer: TestClient, survey: Str, code: Str) -> Reply {
+  volunteer.put("{survey}/squares/{code}/claim", "")
+}

@@ -5,6 +5,7 @@ import server/private_rows { Private }
 import server/saved_state { Tx }
 import server/store { InMemory, Index, Table }
 import ./access { organizer_role }
+import ./fieldwork { Fieldwork }
 import ./group { Group, Square, SquareId }
 import ./offer { Candidate }
 import ./reach { Reach }
@@ -12,10 +13,17 @@ import ./survey { Survey }
 
 pub type State {
   pub surveys: Table<Text, Survey> = Table(),
-  pub groups: Table<(Text, Text), Group, InMemory, GroupIndexes> = Table(),  // by survey and id
-  pub squares: Table<SquareId, Square, InMemory, SquareIndexes> = Table(),   // the whole map
-  pub reaches: Table<(Text, Text), Private<Reach>> = Table(),                // by member and survey
-  pub offers: Table<(Text, Text), List<SquareId>> = Table(),                 // by member and survey
+
+  // The map. A group's key is its survey's id and its own.
+  pub groups: Table<(Text, Text), Group, InMemory, GroupIndexes> = Table(),
+  pub squares: Table<SquareId, Square, InMemory, SquareIndexes> = Table(),
+
+  // A sample square has a row once something has happened on it.
+  pub fieldwork: Table<SquareId, Fieldwork, InMemory, FieldworkIndexes> = Table(),
+
+  // These are keyed by a member's id and a survey's.
+  pub reaches: Table<(Text, Text), Private<Reach>> = Table(),
+  pub offers: Table<(Text, Text), List<SquareId>> = Table(),
 }
 
 pub State is store.Tables
@@ -36,20 +44,53 @@ pub SquareIndexes is store.Indexes<SquareId, Square> {
   }
 }
 
+pub data FieldworkIndexes { holder: Index<Text> }
+
+pub FieldworkIndexes is store.Indexes<SquareId, Fieldwork> {
+  fn add_keys(edit self, _id: SquareId, work: Fieldwork) {
+    if work.holder is some(member) { @holder.add(member) }
+  }
+}
+
 pub const database = saved_state.Database<State>.new()
 
 pub fn State.survey(self, id: Str) -> Survey { error.found(@surveys.get(id)) }
 
+// Finds a square that has been drawn into the sample. A reserve gets 404, as an unknown code does.
+pub fn State.find_drawn(self, survey: Str, code: Str) -> SquareId {
+  (id, _) = error.found(@squares.find(it => it.code, (survey, code.lower_ascii())))
+  if not @is_drawn(id) { fail error.not_found() }
+  id
+}
+
+fn State.is_drawn(self, id: SquareId) -> Bool {
+  @groups.get((id.0, id.1)) is some(group) and 0 <= id.2 < group.drawn()
+}
+
+pub fn State.fieldwork_at(self, id: SquareId) -> Fieldwork { @fieldwork.get(id) else Fieldwork {} }
+
 // The survey's sample squares that need a volunteer.
 pub fn State.candidates(self, survey: Str) -> List<Candidate> {
   var candidates = List<Candidate>()
-  for row in @groups.all().under(survey) {
-    for square in @squares.all().under(row.key()).limit(row.value().drawn()) {
-      candidates.push(Candidate { id: square.key(), square: square.value() })
+  for (key, group) in @groups.all().under(survey).to_list() {
+    drawn = @squares.all().under(key).limit(group.drawn()).to_list()
+    vacant = drawn.filter(((id, _)) => @fieldwork_at(id).needs_volunteer())
+    for (id, square) in vacant {
+      candidates.push(Candidate { id, square, vacant: vacant.size, target: group.target })
     }
   }
 
   candidates
+}
+
+// What the member was offered when they last asked.
+pub fn State.offer_to(self, member: Str, survey: Str) -> List<SquareId> {
+  @offers.get((member, survey)) else []
+}
+
+// The squares of that offer that have to stay in the next one.
+pub fn State.standing_offer(self, member: Str, survey: Str) -> List<SquareId> {
+  @offer_to(member, survey).filter(id => @fieldwork_at(id).stays_offered_to(member))
 }
 
 pub fn State.square(self, id: SquareId) -> Square {
@@ -82,9 +123,12 @@ pub fn State.add_group(edit self, survey: Str, id: Str, group: Group, order: [Sq
 // Deletes what's kept about a member who has left. The library calls it as that member.
 pub fn State.remove_member(edit self, edit tx: Tx, _member_id: Str) {
   // A new table won't compile until it's listed here.
-  State { surveys: _, groups: _, squares: _, reaches: _, offers: _ } = self
+  State { surveys: _, groups: _, squares: _, fieldwork: _, reaches: _, offers: _ } = self
   _ = @reaches.remove_range(:under(tx.user_id))
   _ = @offers.remove_range(:under(tx.user_id))
+  for id in @fieldwork.all_with_key(it => it.holder, tx.user_id).keys() {
+    _ = @fieldwork.update(id, work => { work.holder = none })
+  }
 }
 
 pub State is saved_state.Stored {
@@ -92,7 +136,7 @@ pub State is saved_state.Stored {
 
   fn rules(before: State, after: State, edit tx: Tx) {
     // A new table won't compile until it's listed here.
-    State { surveys, groups, squares, reaches, offers } = after
+    State { surveys, groups, squares, fieldwork, reaches, offers } = after
 
     is_organizer = tx.role >= organizer_role
     only_added = surveys.all_changes(before.surveys, (_, was, _) => was is none and is_organizer)
@@ -117,11 +161,27 @@ pub State is saved_state.Stored {
 
     tx.guard_rule("a reach is set by its own volunteer", only_own_reach)
 
-    offers_stand = offers.all_changes(before.offers, ((member, _), was, now) => match now {
-      some(offer) => member == tx.user_id and offer.starts_with(was else [])
+    offers_stand = offers.all_changes(before.offers, ((member, survey), _, now) => match now {
+      some(offer) =>
+        member == tx.user_id and offer.starts_with(before.standing_offer(member, survey))
       none => is_organizer or (member == tx.user_id and reaches.count_under(member) == 0)
     })
 
     tx.guard_rule("an offer stands until it's withdrawn, or its volunteer leaves", offers_stand)
+
+    only_sample = fieldwork.all_changes(before.fieldwork, (id, _, _) => before.is_drawn(id))
+    tx.guard_rule("nothing is done on a reserve square", only_sample)
+
+    one_holder = fieldwork.all_changes(
+      before.fieldwork,
+      (id, was, now) => match (was?.holder, now?.holder) {
+        (none, none) => true
+        (none, some(taker)) => taker == tx.user_id and before.offer_to(taker, id.0).has(id)
+        (some(holder), none) => holder == tx.user_id or is_organizer
+        (some(holder), some(taker)) => holder == taker
+      },
+    )
+
+    tx.guard_rule("a square has one volunteer, who claimed it from their offer", one_holder)
   }
 }

@@ -22,12 +22,19 @@ fn add_lakes(edit state: State) {
   )
 }
 
+fn hold(edit state: State, id: SquareId, holder: Text?) {
+  state.fieldwork.put(id, Fieldwork { ..state.fieldwork_at(id), holder })
+}
+
+// Cy holds the first square. Ann has been offered the second, and Bo both.
 fn example() -> State {
   var state = State {}
   state.surveys.insert("s", spring())
   state.add_group("s", "g", farms, ["a", "b", "c", "d"].map(code => square(code)))
   state.reaches.put(("ann", "s"), Private("ann", home))
   state.offers.put(("ann", "s"), [second])
+  state.offers.put(("bo", "s"), [first, second])
+  hold(edit state, first, "cy")
   state
 }
 
@@ -74,4 +81,23 @@ test "an offer stands until it's withdrawn, or its volunteer leaves" {
   expect not is_allowed("bo", state => state.offers.put(("ann", "s"), [second, first]))
   expect not is_allowed("ann", state => state.offers.remove(("ann", "s")))
   expect is_allowed("olga", state => state.offers.remove(("ann", "s")))
+}
+
+test "a square may leave an offer once someone else has it" {
+  expect is_allowed("bo", state => state.offers.put(("bo", "s"), [second]))
+  expect not is_allowed("bo", state => state.offers.put(("bo", "s"), [first]))
+}
+
+test "nothing is done on a reserve square" {
+  expect is_allowed("olga", state => state.fieldwork.put(second, Fieldwork {}))
+  expect not is_allowed("olga", state => state.fieldwork.put(("s", "g", 2), Fieldwork {}))
+}
+
+test "a square has one volunteer, who claimed it from their offer" {
+  expect is_allowed("ann", state => hold(edit state, second, "ann"))
+  expect not is_allowed("cy", state => hold(edit state, second, "cy"))
+  expect not is_allowed("bo", state => hold(edit state, second, "ann"))
+  expect not is_allowed("bo", state => hold(edit state, first, "bo"))
+  expect not is_allowed("bo", state => hold(edit state, first, none))
+  expect is_allowed(each("cy", "olga"), state => hold(edit state, first, none))
 }

@@ -48,7 +48,7 @@ fn set_reach(caller: SignedIn<Text>, request: Request, survey: Str, reach: Reach
   })
 }
 
-data OfferedSquare is Json { square: SquareView, distance_km: F64 }
+data OfferedSquare is Json { square: SquareView, distance_km: F64, is_claimed: Bool }
 data OfferView is Json { squares: List<OfferedSquare> }
 
 fn ask(caller: SignedIn<Text>, request: Request, survey: Str) -> Response {
@@ -57,7 +57,7 @@ fn ask(caller: SignedIn<Text>, request: Request, survey: Str) -> Response {
     reach = reach_of(state, caller, survey)
       else fail error.conflict("give your reach before you ask for an offer", code: "no_reach")
 
-    var offered = state.offers.get((tx.user_id, survey)) else []
+    var offered = state.standing_offer(tx.user_id, survey)
     if offered.size < offer_size {
       offered = offer.fill(offered, state.candidates(survey), reach)
     }
@@ -67,6 +67,7 @@ fn ask(caller: SignedIn<Text>, request: Request, survey: Str) -> Response {
     squares = offered.map(id => OfferedSquare {
       square: views.square(state, id),
       distance_km: (reach.km_to(state.square(id)) * 10.0).round() / 10.0,
+      is_claimed: state.fieldwork_at(id).is_held_by(tx.user_id),
     })
 
     http.json_of(200, OfferView { squares })

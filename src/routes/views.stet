@@ -1,5 +1,6 @@
 // The parts of replies that several routes send.
 import json { Json }
+import server/members { Members }
 import /src/group { SquareId }
 import /src/state { State }
 
@@ -16,3 +17,15 @@ pub fn square(state: State, id: SquareId) -> SquareView {
     longitude: found.longitude,
   }
 }
+
+// `volunteer` is the name of whoever has claimed the square.
+pub data FieldworkView { square: SquareView, volunteer: Text? }
+pub FieldworkView is Json { writes_null = true }
+
+pub fn fieldwork(state: State, members: Members, id: SquareId) -> FieldworkView {
+  work = state.fieldwork_at(id)
+  FieldworkView { square: square(state, id), volunteer: name_of(members, work.holder) }
+}
+
+// A member who has left has no name.
+fn name_of(members: Members, id: Text?) -> Text? { members.get(try id)?.name }
