@@ -1,8 +1,10 @@
 // What has happened on one sample square, and who may do what there.
 import error
+import ./survey { Period }
+import ./visit { Outcome, Visit }
 
-// `holder` is the id of the member who has claimed the square.
-pub data Fieldwork { holder: Text? = none }
+// `holder` is the id of the member who has claimed the square. A visit is none until it's reported.
+pub data Fieldwork { holder: Text? = none, early: Visit? = none, late: Visit? = none }
 
 // Who is acting.
 pub data Actor { id: Text, is_organizer: Bool }
@@ -11,12 +13,29 @@ pub fn Fieldwork.is_held_by(self, member: Str) -> Bool {
   @holder is some(holder) and holder == member
 }
 
-pub fn Fieldwork.needs_volunteer(self) -> Bool { @holder is none }
+pub fn Fieldwork.visit(self, period: Period) -> read Visit? {
+  match period {
+    :early => @early
+    :late => @late
+  }
+}
 
-// Whether the square keeps its place in this member's offer. Their own claim doesn't free the
-// place, or they could claim and release their way through every square within reach.
+pub fn Fieldwork.is_counted(self, period: Period) -> Bool {
+  @visit(period) is some(made) and made.outcome is :counted(_)
+}
+
+fn Fieldwork.is_counted_by(self, period: Period, member: Str) -> Bool {
+  @visit(period) is some(made) and made.outcome is :counted(_) and made.observer == member
+}
+
+// After the late count, there's nothing left to go there for.
+pub fn Fieldwork.needs_volunteer(self) -> Bool { @holder is none and not @is_counted(:late) }
+
+// Whether the square keeps its place in this member's offer. Their own claim only frees the place
+// once they've counted there, or they could claim and release their way through every square.
 pub fn Fieldwork.stays_offered_to(self, member: Str) -> Bool {
-  @needs_volunteer() or @is_held_by(member)
+  has_counted = @is_counted_by(:early, member) or @is_counted_by(:late, member)
+  @needs_volunteer() or (@is_held_by(member) and not has_counted)
 }
 
 // Lets through the square's volunteer, and any organizer.
@@ -40,4 +59,35 @@ pub fn Fieldwork.assign(edit self, member: Str) {
 pub fn Fieldwork.release(edit self, actor: Actor) {
   @permit(actor)
   @holder = none
+}
+
+// Records a visit, or corrects the report of one. What an organizer enters for a claimed square is
+// its volunteer's visit.
+pub fn Fieldwork.report(edit self, actor: Actor, period: Period, outcome: Outcome) {
+  claim if succeeds {
+    @visit(period) is some(saved) and identical(saved.outcome, outcome)
+  }
+
+  claim every either: Period {
+    if (old self).is_counted(either) { @is_counted(either) }
+  }
+
+  @permit(actor)
+  var observer = @holder else actor.id
+  if @visit(period) is some(earlier) and earlier.outcome is :counted(_) {
+    if earlier.observer != actor.id and not actor.is_organizer {
+      fail error.forbidden("only an organizer can correct someone else's count", code: "not_yours")
+    }
+
+    if outcome is :missed(_) {
+      fail error.conflict("a count can be corrected, but not taken back", code: "already_counted")
+    }
+
+    observer = earlier.observer
+  }
+
+  match period {
+    :early => @early = Visit { observer, outcome }
+    :late => @late = Visit { observer, outcome }
+  }
 }

@@ -20,6 +20,7 @@ import ./routes/groups
 import ./routes/offers
 import ./routes/organizers
 import ./routes/surveys
+import ./routes/visits
 import ./state { database }
 
 // With the claim in access.stet, this keeps a saved reach from being read for anyone else.
@@ -32,6 +33,7 @@ fn add_routes(edit router: http.Router<Text>) {
   groups.add_routes(edit router)
   offers.add_routes(edit router)
   claims.add_routes(edit router)
+  visits.add_routes(edit router)
   router.health("/healthz", () => true)
 }
 

@@ -5,8 +5,8 @@ import server/request_search
 import server/scenarios { anonymous, becomes_true, day, kill, start, stored_rows, wait }
 import server/two_worlds
 import ./scenes {
-  add_group, add_survey, claim_square, column, enroll, load_group, log_in, offer_to, set_reach,
-  sign_up, spring,
+  add_group, add_survey, claim_square, column, enroll, load_group, log_in, offer_to, report,
+  report_missed, volunteer_for, set_reach, sign_up, spring,
 }
 
 fn with_server(scene: fn()) {
@@ -262,6 +262,82 @@ test "a square is offered again if an organizer frees it, or its volunteer leave
   })
 }
 
+test "a count needs its square's volunteer, a past day in the window, and listed species"
+    with scenarios {
+  with_server(() => {
+    olga = log_in("olga")
+    survey = add_survey(olga)
+    code = add_group(olga, survey, "farm", size: 2, target: 1)[0]
+    ann = volunteer_for("ann", survey, [code])
+    expect report(sign_up("bo"), survey, code, "early", `{}`).status() == 404
+    expect report(ann, survey, code, "middle", `{}`).status() == 404
+    expect report(ann, survey, code, "late", `{}`).text_at("error") == "future_date"
+    expect report(ann, survey, code, "early", `{"dodo":1}`).text_at("field") == "counts.dodo"
+    for counts in [`{"coot":-1}`, `{"coot":1000001}`, `{"coot":1,"coot":2}`, "null"] {
+      expect report(ann, survey, code, "early", counts).status() == 400
+    }
+
+    early = "{survey}/squares/{code}/visits/early"
+    expect ann.put(early, `{"outcome":"counted","date":"2027-02-28"}`).status() == 400
+    wait(4 * day)
+    for (date, status) in [("02-19", 400), ("02-20", 200), ("03-03", 200), ("03-04", 400)] {
+      body = `{"outcome":"counted","date":"2027-DAY","counts":{}}`.replace("DAY", date)
+      expect ann.put(early, body).status() == status
+    }
+  })
+}
+
+test "a count can be corrected, but not taken back or changed by the next volunteer"
+    with scenarios {
+  with_server(() => {
+    olga = log_in("olga")
+    survey = add_survey(olga)
+    code = add_group(olga, survey, "farm", size: 2, target: 1)[0]
+    ann = volunteer_for("ann", survey, [code])
+    expect report_missed(ann, survey, code, "early").text_at("early.outcome") == "missed"
+    expect report(ann, survey, code, "early", `{}`).text_at("early.outcome") == "counted"
+    expect report_missed(each(ann, olga), survey, code, "early").text_at("error")
+      == "already_counted"
+    expect report(olga, survey, code, "early", `{"coot":1}`).status() == 200
+    expect report(ann, survey, code, "early", `{"coot":2}`).status() == 200
+
+    _ = ann.delete("{survey}/squares/{code}/claim")
+    bo = volunteer_for("bo", survey, [code])
+    expect report(bo, survey, code, "early", `{}`).status() == 403
+    expect bo.get("{survey}/squares/{code}").int_at("early.counts.coot") == 2
+  })
+}
+
+test "a count frees a place in the offer, and a missed visit doesn't" with scenarios {
+  with_server(() => {
+    olga = log_in("olga")
+    survey = add_survey(olga)
+    farms = add_group(olga, survey, "farm", size: 9, target: 5)
+    ann = volunteer_for("ann", survey, farms[..1])
+    _ = report_missed(ann, survey, farms[0], "early")
+    expect offer_to(ann, survey) == farms[..3]
+
+    wait(4 * day)
+    _ = report(ann, survey, farms[0], "late", `{}`)
+    _ = ann.delete("{survey}/squares/{farms[0]}/claim")
+    expect offer_to(ann, survey) == farms[1..4]
+  })
+}
+
+test "when the survey is over, reports still come in but nothing is offered or claimed"
+    with scenarios {
+  with_server(() => {
+    olga = log_in("olga")
+    survey = add_survey(olga)
+    farms = add_group(olga, survey, "farm", size: 2, target: 2)
+    ann = volunteer_for("ann", survey, farms[..1])
+    wait(9 * day)
+    expect ann.post("{survey}/offer", "").text_at("error") == "survey_over"
+    expect claim_square(ann, survey, farms[1]).text_at("error") == "survey_over"
+    expect report(ann, survey, farms[0], "late", `{}`).status() == 200
+  })
+}
+
 // Each volunteer is a customer. The next two tests find the routes by themselves.
 fn set_up_customer(name: Str) -> Customer {
   (olga, volunteer, spare) = (log_in("olga"), sign_up(name), log_in(name))
@@ -273,6 +349,8 @@ fn set_up_customer(name: Str) -> Customer {
   offer = offer_to(volunteer, survey)
   for code in offer { _ = claim_square(volunteer, survey, code) }
   _ = volunteer.delete("{survey}/squares/{offer[1]}/claim")
+  _ = report_missed(volunteer, survey, offer[0], "late")
+  _ = report(volunteer, survey, offer[0], "early", `{"coot":2}`)
   Customer {
     people: [volunteer],
     staff: [olga],

@@ -76,3 +76,22 @@ pub fn enroll(name: Str, survey: Str, latitude: F64 = 52.0) -> TestClient {
 pub fn claim_square(volunteer: TestClient, survey: Str, code: Str) -> Reply {
   volunteer.put("{survey}/squares/{code}/claim", "")
 }
+
+// Reports a visit on the last day of February, or on 4 March for a late one.
+pub fn report(volunteer: TestClient, survey: Str, code: Str, period: Str, counts: Str) -> Reply {
+  date = if period == "early" { "2027-02-28" } else { "2027-03-04" }
+  body = "\{\"outcome\":\"counted\",\"date\":\"{date}\",\"counts\":{counts}}"
+  volunteer.put("{survey}/squares/{code}/visits/{period}", body)
+}
+
+pub fn report_missed(volunteer: TestClient, survey: Str, code: Str, period: Str) -> Reply {
+  volunteer.put("{survey}/squares/{code}/visits/{period}", `{"outcome":"missed","reason":"fog"}`)
+}
+
+// Signs up a volunteer, who claims these squares from their first offer.
+pub fn volunteer_for(name: Str, survey: Str, codes: [Text], latitude: F64 = 52.0) -> TestClient {
+  volunteer = enroll(name, survey, latitude)
+  _ = offer_to(volunteer, survey)
+  for code in codes { expect claim_square(volunteer, survey, code).status() == 200 }
+  volunteer
+}

@@ -9,7 +9,7 @@ import ./fieldwork { Fieldwork }
 import ./group { Group, Square, SquareId }
 import ./offer { Candidate }
 import ./reach { Reach }
-import ./survey { Survey }
+import ./survey { Period, Survey }
 
 pub type State {
   pub surveys: Table<Text, Survey> = Table(),
@@ -183,5 +183,15 @@ pub State is saved_state.Stored {
     )
 
     tx.guard_rule("a square has one volunteer, who claimed it from their offer", one_holder)
+
+    counts_stay = fieldwork.all_changes(before.fieldwork, (_, was, now) => {
+      keeps_count(was, now, :early) and keeps_count(was, now, :late)
+    })
+
+    tx.guard_rule("a visit that was counted stays counted", counts_stay)
   }
+}
+
+fn keeps_count(was: Fieldwork?, now: Fieldwork?, period: Period) -> Bool {
+  was?.is_counted(period) != true or now?.is_counted(period) == true
 }

@@ -3,6 +3,7 @@
 import json
 import ./group { Code }
 import ./scenes
+import ./visit { Counted, Missed, Visit }
 
 fn spring() -> Survey { json.decode<Survey>(scenes.spring) }
 
@@ -22,11 +23,16 @@ fn add_lakes(edit state: State) {
   )
 }
 
+fn visited() -> Fieldwork {
+  counted = Counted { date: spring().early.first, counts: Map() }
+  Fieldwork { holder: "cy", early: Visit { observer: "cy", outcome: :counted(counted) } }
+}
+
 fn hold(edit state: State, id: SquareId, holder: Text?) {
   state.fieldwork.put(id, Fieldwork { ..state.fieldwork_at(id), holder })
 }
 
-// Cy holds the first square. Ann has been offered the second, and Bo both.
+// Cy found nothing on the first square. Ann has been offered the second, and Bo both.
 fn example() -> State {
   var state = State {}
   state.surveys.insert("s", spring())
@@ -34,7 +40,7 @@ fn example() -> State {
   state.reaches.put(("ann", "s"), Private("ann", home))
   state.offers.put(("ann", "s"), [second])
   state.offers.put(("bo", "s"), [first, second])
-  hold(edit state, first, "cy")
+  state.fieldwork.put(first, visited())
   state
 }
 
@@ -100,4 +106,19 @@ test "a square has one volunteer, who claimed it from their offer" {
   expect not is_allowed("bo", state => hold(edit state, first, "bo"))
   expect not is_allowed("bo", state => hold(edit state, first, none))
   expect is_allowed(each("cy", "olga"), state => hold(edit state, first, none))
+}
+
+test "a visit that was counted stays counted" {
+  missed = Visit { observer: "cy", outcome: :missed(Missed { reason: "dull" }) }
+  expect is_allowed("cy", state => state.fieldwork.put(first, Fieldwork {
+    ..visited(),
+    late: missed,
+  }))
+
+  expect not is_allowed("olga", state => state.fieldwork.put(first, Fieldwork {
+    ..visited(),
+    early: missed,
+  }))
+
+  expect not is_allowed("olga", state => state.fieldwork.remove(first))
 }

@@ -1,4 +1,5 @@
 // A survey is one season's fieldwork: when its two visits are made, and which birds are counted.
+import error
 import json { Json }
 import time { Date }
 import unicode
@@ -15,6 +16,29 @@ pub data Survey { name: Name, early: Window, late: Window, species: SpeciesList 
   where early.last < late.first, "the early window has to end before the late one begins"
 
 pub Survey is Json
+
+// Which of a square's two visits.
+pub type Period = early | late
+pub Period is Json
+
+pub fn Survey.window(self, period: Period) -> Window {
+  match period {
+    :early => @early
+    :late => @late
+  }
+}
+
+// A survey has no time zone, so a day has begun once it has anywhere, and has ended once it has
+// everywhere.
+pub fn has_begun(day: Date, now: Moment) -> Bool { day <= time.date(now + 14h) }
+pub fn has_ended(day: Date, now: Moment) -> Bool { day < time.date(now - 12h) }
+
+// Once nobody can visit, the sample and its volunteers stay as they are. Reports may still come in.
+pub fn Survey.check_not_over(self, now: Moment) {
+  if has_ended(@late.last, now) {
+    fail error.conflict("the survey is over", code: "survey_over")
+  }
+}
 
 // Two spellings of one name would split that bird's count.
 pub fn Survey.repeats_a_species(self) -> Bool {

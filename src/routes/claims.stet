@@ -40,6 +40,7 @@ fn show(caller: SignedIn<Text>, request: Request, survey: Str, code: Str) -> Fie
 
 fn claim_square(caller: SignedIn<Text>, request: Request, survey: Str, code: Str) -> Response {
   database.write(request, caller, (state, tx) => {
+    state.survey(survey).check_not_over(tx.now)
     id = state.find_drawn(survey, code)
     var work = state.fieldwork_at(id)
 

@@ -53,7 +53,7 @@ data OfferView is Json { squares: List<OfferedSquare> }
 
 fn ask(caller: SignedIn<Text>, request: Request, survey: Str) -> Response {
   database.write(request, caller, (state, tx) => {
-    _ = state.survey(survey)
+    state.survey(survey).check_not_over(tx.now)
     reach = reach_of(state, caller, survey)
       else fail error.conflict("give your reach before you ask for an offer", code: "no_reach")
 

@@ -1,0 +1,34 @@
+// Reporting the early and the late visit.
+import server/http { Request, Response, SignedIn }
+import server/verbs { Verbs }
+import /src/access
+import /src/state { database }
+import /src/survey { Period }
+import /src/visit { Outcome }
+import ./views
+
+pub fn add_routes(edit router: http.Router<Text>) {
+  // There's room for a count of every species on the longest list.
+  router.with(http.Options { max_body: 1 << 20 }, large => {
+    // allow(mass-assignment): the volunteer gives the whole outcome, but not who the observer is.
+    large.write("PUT /surveys/:survey/squares/:code/visits/:period", report)
+  })
+}
+
+fn report(
+  caller: SignedIn<Text>,
+  request: Request,
+  survey: Str,
+  code: Str,
+  period: Period,
+  outcome: Outcome,
+) -> Response {
+  database.write(request, caller, (state, tx) => {
+    if outcome is :counted(counted) { counted.check(state.survey(survey), period, tx.now) }
+    id = state.find_drawn(survey, code)
+    var work = state.fieldwork_at(id)
+    work.report(access.writer(tx), period, outcome)
+    state.fieldwork.put(id, work)
+    http.json_of(200, views.fieldwork(state, tx.members, id))
+  })
+}
