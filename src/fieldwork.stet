@@ -1,10 +1,24 @@
 // What has happened on one sample square, and who may do what there.
 import error
+import json { Json }
 import ./survey { Period }
-import ./visit { Outcome, Visit }
+import ./visit { Note, Outcome, Visit }
+
+// Having few birds isn't among these, and mustn't be added.
+pub type ProblemKind = refused | unsafe | unreachable
+pub ProblemKind is Json
+
+// `recorded_by` is a member's id.
+pub data AccessProblem { kind: ProblemKind, note: Note, recorded_by: Text, recorded_at: Moment }
 
 // `holder` is the id of the member who has claimed the square. A visit is none until it's reported.
-pub data Fieldwork { holder: Text? = none, early: Visit? = none, late: Visit? = none }
+// A square that has a `problem` has been replaced, and keeps its holder and its visits.
+pub data Fieldwork {
+  holder: Text? = none,
+  early: Visit? = none,
+  late: Visit? = none,
+  problem: AccessProblem? = none,
+}
 
 // Who is acting.
 pub data Actor { id: Text, is_organizer: Bool }
@@ -29,13 +43,15 @@ fn Fieldwork.is_counted_by(self, period: Period, member: Str) -> Bool {
 }
 
 // After the late count, there's nothing left to go there for.
-pub fn Fieldwork.needs_volunteer(self) -> Bool { @holder is none and not @is_counted(:late) }
+pub fn Fieldwork.needs_volunteer(self) -> Bool {
+  @holder is none and @problem is none and not @is_counted(:late)
+}
 
 // Whether the square keeps its place in this member's offer. Their own claim only frees the place
 // once they've counted there, or they could claim and release their way through every square.
 pub fn Fieldwork.stays_offered_to(self, member: Str) -> Bool {
   has_counted = @is_counted_by(:early, member) or @is_counted_by(:late, member)
-  @needs_volunteer() or (@is_held_by(member) and not has_counted)
+  @needs_volunteer() or (@is_held_by(member) and @problem is none and not has_counted)
 }
 
 // Lets through the square's volunteer, and any organizer.
@@ -44,11 +60,12 @@ pub fn Fieldwork.permit(self, actor: Actor) {
 }
 
 pub fn Fieldwork.assign(edit self, member: Str) {
-  claim succeeds == ((old self).needs_volunteer() or (old self).is_held_by(member))
+  claim succeeds
+    == ((old self).needs_volunteer() or ((old self).is_held_by(member) and old @problem is none))
   claim if succeeds { @is_held_by(member) }
   claim if old @holder is not none { @holder == old @holder }
 
-  if @is_held_by(member) { return }
+  if @is_held_by(member) and @problem is none { return }
   if not @needs_volunteer() {
     fail error.conflict("that square no longer needs a volunteer", code: "square_taken")
   }
@@ -68,11 +85,18 @@ pub fn Fieldwork.report(edit self, actor: Actor, period: Period, outcome: Outcom
     @visit(period) is some(saved) and identical(saved.outcome, outcome)
   }
 
+  claim @problem == old @problem
   claim every either: Period {
     if (old self).is_counted(either) { @is_counted(either) }
   }
 
   @permit(actor)
+  if @problem is some(problem)
+      and outcome is :counted(counted)
+      and not survey.has_begun(counted.date, problem.recorded_at) {
+    fail error.conflict("the square was replaced before that day", code: "replaced")
+  }
+
   var observer = @holder else actor.id
   if @visit(period) is some(earlier) and earlier.outcome is :counted(_) {
     if earlier.observer != actor.id and not actor.is_organizer {
@@ -90,4 +114,29 @@ pub fn Fieldwork.report(edit self, actor: Actor, period: Period, outcome: Outcom
     :early => @early = Visit { observer, outcome }
     :late => @late = Visit { observer, outcome }
   }
+}
+
+pub fn Fieldwork.record_problem(
+  edit self,
+  actor: Actor,
+  kind: ProblemKind,
+  note: Note,
+  now: Moment,
+) {
+  claim if succeeds {
+    @problem is some(problem) and problem.kind == kind and problem.note == note
+  }
+
+  claim identical(self, Fieldwork { ..old self, problem: @problem })
+
+  @permit(actor)
+  if @problem is not none {
+    fail error.conflict("the square is already replaced", code: "replaced")
+  }
+
+  if @is_counted(:late) {
+    fail error.conflict("the late visit is made, so no access is needed", code: "finished")
+  }
+
+  @problem = AccessProblem { kind, note, recorded_by: actor.id, recorded_at: now }
 }

@@ -28,5 +28,12 @@ pub type GroupSize = Int where 1 <= it <= max_group_size
 pub data Group { region: Name, habitat: Name, size: GroupSize, target: GroupSize }
   where target <= size
 
-// How far the sample has got through the order. The squares from this rank on are reserves.
-pub fn Group.drawn(self) -> GroupSize { @target }
+// How far the sample has got through the order, once this many of its squares have had an access
+// problem. The squares from that rank on are reserves.
+pub fn Group.drawn(self, problems: Size) -> GroupSize {
+  // The squares still in use make up the target, unless the reserves have run out.
+  claim result <= @size and result - problems <= @target
+  claim result - problems == @target or result == @size
+
+  min(@target + problems, @size)
+}

@@ -19,6 +19,7 @@ import ./routes/claims
 import ./routes/groups
 import ./routes/offers
 import ./routes/organizers
+import ./routes/problems
 import ./routes/surveys
 import ./routes/visits
 import ./state { database }
@@ -34,6 +35,7 @@ fn add_routes(edit router: http.Router<Text>) {
   offers.add_routes(edit router)
   claims.add_routes(edit router)
   visits.add_routes(edit router)
+  problems.add_routes(edit router)
   router.health("/healthz", () => true)
 }
 

@@ -6,7 +6,7 @@ import server/scenarios { anonymous, becomes_true, day, kill, start, stored_rows
 import server/two_worlds
 import ./scenes {
   add_group, add_survey, claim_square, column, enroll, load_group, log_in, offer_to, report,
-  report_missed, volunteer_for, set_reach, sign_up, spring,
+  report_missed, report_refusal, volunteer_for, set_reach, sign_up, spring,
 }
 
 fn with_server(scene: fn()) {
@@ -125,6 +125,7 @@ test "a volunteer's reach is their own, and goes when they leave" with scenarios
 }
 
 test "nobody else can tell where Ann travels from" with scenarios {
+  set_time_limit(5m)
   two_worlds.run(with_server, worlds => {
     (olga, ann, bo) = (log_in("olga"), sign_up("ann"), sign_up("bo"))
     survey = add_survey(olga)
@@ -338,11 +339,108 @@ test "when the survey is over, reports still come in but nothing is offered or c
   })
 }
 
+test "refused access brings in the group's next reserve, until they run out" with scenarios {
+  with_server(() => {
+    olga = log_in("olga")
+    survey = add_survey(olga)
+    farms = add_group(olga, survey, "farm", size: 4, target: 2)
+    ann = volunteer_for("ann", survey, farms[..1])
+    expect report_refusal(ann, survey, farms[1]).status() == 404
+    expect report_refusal(olga, survey, farms[2]).status() == 404
+
+    expect report_refusal(ann, survey, farms[0]).text_at("replacement") == farms[2]
+    expect report_refusal(ann, survey, farms[0]).text_at("error") == "replaced"
+    expect claim_square(ann, survey, farms[0]).status() == 409
+    expect offer_to(ann, survey) == farms[1..3]
+    expect olga.get("{survey}/squares/{farms[0]}").text_at("access_problem.recorded_by") == "ann"
+
+    expect report_refusal(olga, survey, farms[2]).text_at("replacement") == farms[3]
+    expect report_refusal(olga, survey, farms[1]).json_at("replacement") == "null"
+    expect offer_to(ann, survey) == farms[3..]
+
+    squares =
+      olga.get("{survey}/groups/{olga.get("{survey}/groups").text_at("items.0.id")}/squares")
+    expect column(squares, "items", "is_replaced") == ["true", "true", "true", "false"]
+  })
+}
+
+test "having few birds replaces nothing" with scenarios {
+  with_server(() => {
+    olga = log_in("olga")
+    survey = add_survey(olga)
+    farms = add_group(olga, survey, "farm", size: 4, target: 1)
+    ann = volunteer_for("ann", survey, farms[..1])
+    for excuse in [`{"kind":"few_birds","note":"Dull"}`, `{"kind":"refused","note":" "}`] {
+      expect ann.post("{survey}/squares/{farms[0]}/access-problem", excuse).status() == 400
+    }
+
+    wait(4 * day)
+    for period in ["early", "late"] {
+      expect report(ann, survey, farms[0], period, `{}`).status() == 200
+    }
+
+    expect report_refusal(each(ann, olga), survey, farms[0]).text_at("error") == "finished"
+    expect offer_to(ann, survey) == []
+  })
+}
+
+test "a replaced square takes a count from before the refusal, and none from after" with scenarios {
+  with_server(() => {
+    olga = log_in("olga")
+    survey = add_survey(olga)
+    farms = add_group(olga, survey, "farm", size: 4, target: 1)
+    ann = volunteer_for("ann", survey, farms[..1])
+    _ = report_refusal(ann, survey, farms[0])
+    wait(9 * day)
+    expect report(ann, survey, farms[0], "early", `{}`).status() == 200
+    expect report(ann, survey, farms[0], "late", `{}`).text_at("error") == "replaced"
+    expect report_refusal(olga, survey, farms[1]).text_at("error") == "survey_over"
+  })
+}
+
+test "a volunteer's sixth access problem has to go through an organizer" with scenarios {
+  with_server(() => {
+    olga = log_in("olga")
+    survey = add_survey(olga)
+    farms = add_group(olga, survey, "farm", size: 9, target: 1)
+    ann = enroll("ann", survey)
+    for i in 0..6 {
+      expect offer_to(ann, survey) == [farms[i]]
+      _ = claim_square(ann, survey, farms[i])
+      expect report_refusal(ann, survey, farms[i]).status() == if i < 5 { 201 } else { 403 }
+    }
+
+    expect report_refusal(olga, survey, farms[5]).text_at("replacement") == farms[6]
+  })
+}
+
+// This runs with a crash, a power loss or a disk fault at each write in turn.
+test "whatever fails, refusals that are sent twice at once bring in one reserve each"
+    with scenarios {
+  set_time_limit(5m)
+  with_server(() => {
+    olga = log_in("olga")
+    survey = add_survey(olga)
+    farms = add_group(olga, survey, "farm", size: 9, target: 2)
+    senders = [volunteer_for("ann", survey, farms[..2]), olga]
+    replies =
+      simulate(() => tasks.map_index(4, i => report_refusal(senders[i / 2], survey, farms[i % 2])))
+
+    // What was acknowledged is kept, and what wasn't can be sent again.
+    for i, reply in replies {
+      status = report_refusal(olga, survey, farms[i % 2]).status()
+      expect status == 409 or (status == 201 and reply.end is not :status(201))
+    }
+
+    expect offer_to(senders[0], survey) == farms[2..4]
+  })
+}
+
 // Each volunteer is a customer. The next two tests find the routes by themselves.
 fn set_up_customer(name: Str) -> Customer {
   (olga, volunteer, spare) = (log_in("olga"), sign_up(name), log_in(name))
   survey = add_survey(olga)
-  _ = add_group(olga, survey, name, size: 4, target: 2)
+  _ = add_group(olga, survey, name, size: 9, target: 4)
   _ = set_reach(volunteer, survey, 25)
   _ = offer_to(volunteer, survey)
   _ = olga.delete("{survey}/offers/{name}")
@@ -350,7 +448,8 @@ fn set_up_customer(name: Str) -> Customer {
   for code in offer { _ = claim_square(volunteer, survey, code) }
   _ = volunteer.delete("{survey}/squares/{offer[1]}/claim")
   _ = report_missed(volunteer, survey, offer[0], "late")
-  _ = report(volunteer, survey, offer[0], "early", `{"coot":2}`)
+  _ = report(volunteer, survey, offer[0], "early", `{"coot":2,"skylark":1}`)
+  _ = report_refusal(volunteer, survey, offer[2])
   Customer {
     people: [volunteer],
     staff: [olga],

@@ -95,3 +95,10 @@ pub fn volunteer_for(name: Str, survey: Str, codes: [Text], latitude: F64 = 52.0
   for code in codes { expect claim_square(volunteer, survey, code).status() == 200 }
   volunteer
 }
+
+pub fn report_refusal(member: TestClient, survey: Str, code: Str) -> Reply {
+  member.post(
+    "{survey}/squares/{code}/access-problem",
+    `{"kind":"refused","note":"The farmer said no"}`,
+  )
+}

@@ -44,11 +44,19 @@ pub SquareIndexes is store.Indexes<SquareId, Square> {
   }
 }
 
-pub data FieldworkIndexes { holder: Index<Text> }
+pub data FieldworkIndexes {
+  holder: Index<Text>,
+  problem_in: Index<(Text, Text)>,    // by survey and group
+  problem_from: Index<(Text, Text)>,  // by survey and member
+}
 
 pub FieldworkIndexes is store.Indexes<SquareId, Fieldwork> {
-  fn add_keys(edit self, _id: SquareId, work: Fieldwork) {
+  fn add_keys(edit self, id: SquareId, work: Fieldwork) {
     if work.holder is some(member) { @holder.add(member) }
+    if work.problem is some(problem) {
+      @problem_in.add((id.0, id.1))
+      @problem_from.add((id.0, problem.recorded_by))
+    }
   }
 }
 
@@ -63,9 +71,14 @@ pub fn State.find_drawn(self, survey: Str, code: Str) -> SquareId {
   id
 }
 
-fn State.is_drawn(self, id: SquareId) -> Bool {
-  @groups.get((id.0, id.1)) is some(group) and 0 <= id.2 < group.drawn()
+// How many of a group's squares have been drawn into the sample. This isn't stored, so nothing but
+// a recorded access problem can bring in a reserve.
+pub fn State.drawn(self, key: (Text, Text)) -> Int {
+  group = @groups.get(key) else return 0
+  group.drawn(@fieldwork.count_by(it => it.problem_in, key))
 }
+
+fn State.is_drawn(self, id: SquareId) -> Bool { 0 <= id.2 < @drawn((id.0, id.1)) }
 
 pub fn State.fieldwork_at(self, id: SquareId) -> Fieldwork { @fieldwork.get(id) else Fieldwork {} }
 
@@ -73,7 +86,7 @@ pub fn State.fieldwork_at(self, id: SquareId) -> Fieldwork { @fieldwork.get(id) 
 pub fn State.candidates(self, survey: Str) -> List<Candidate> {
   var candidates = List<Candidate>()
   for (key, group) in @groups.all().under(survey).to_list() {
-    drawn = @squares.all().under(key).limit(group.drawn()).to_list()
+    drawn = @squares.all().under(key).limit(@drawn(key)).to_list()
     vacant = drawn.filter(((id, _)) => @fieldwork_at(id).needs_volunteer())
     for (id, square) in vacant {
       candidates.push(Candidate { id, square, vacant: vacant.size, target: group.target })
@@ -189,6 +202,20 @@ pub State is saved_state.Stored {
     })
 
     tx.guard_rule("a visit that was counted stays counted", counts_stay)
+
+    problems_stay = fieldwork.all_changes(
+      before.fieldwork,
+      (_, was, now) => match (was?.problem, now?.problem) {
+        (none, some(problem)) => problem.recorded_by == tx.user_id
+          and (is_organizer or was?.is_held_by(tx.user_id) == true)
+        (earlier, later) => earlier == later
+      },
+    )
+
+    tx.guard_rule(
+      "an access problem is recorded by the square's volunteer or an organizer, for good",
+      problems_stay,
+    )
   }
 }
 

@@ -1,6 +1,7 @@
 // These tests break each rule in `State.rules` on purpose. The routes never do, so nothing else
 // would notice if a rule were weakened or removed.
 import json
+import ./fieldwork { AccessProblem }
 import ./group { Code }
 import ./scenes
 import ./visit { Counted, Missed, Visit }
@@ -44,9 +45,8 @@ fn example() -> State {
   state
 }
 
-// Returns whether the rules let this member make the edit to `example`. Olga is an organizer.
-fn is_allowed(member: Str, make_edit: fn(edit State)) -> Bool {
-  before = example()
+// Returns whether the rules let this member make the edit. Olga is an organizer.
+fn is_allowed(member: Str, make_edit: fn(edit State), before: State = example()) -> Bool {
   role = if member == "olga" { organizer_role } else { 0 }
   var after = copy before, tx = saved_state.fake_tx(member, Moment.epoch(), role)
   make_edit(edit after)
@@ -121,4 +121,21 @@ test "a visit that was counted stays counted" {
   }))
 
   expect not is_allowed("olga", state => state.fieldwork.remove(first))
+}
+
+fn refuse(edit state: State, id: SquareId, recorded_by: Text) {
+  problem = AccessProblem { kind: :refused, note: "no", recorded_by, recorded_at: Moment.epoch() }
+  state.fieldwork.put(id, Fieldwork { ..state.fieldwork_at(id), problem })
+}
+
+test "an access problem is recorded by the square's volunteer or an organizer, for good" {
+  expect is_allowed("cy", state => refuse(edit state, first, "cy"))
+  expect is_allowed("olga", state => refuse(edit state, second, "olga"))
+  expect not is_allowed("ann", state => refuse(edit state, second, "ann"))
+  expect not is_allowed("olga", state => refuse(edit state, first, "cy"))
+
+  var refused = example()
+  refuse(edit refused, first, "cy")
+  expect not is_allowed("olga", state => state.fieldwork.put(first, visited()), refused)
+  expect not is_allowed("olga", state => refuse(edit state, first, "olga"), refused)
 }

@@ -79,7 +79,7 @@ fn list(_: Organizer, request: Request, survey: Str, query: PageQuery) -> Page<G
 }
 
 // `position` counts from 1.
-data RankedSquare is Json { position: Int, square: Square, is_reserve: Bool }
+data RankedSquare is Json { position: Int, square: Square, is_reserve: Bool, is_replaced: Bool }
 
 fn list_squares(
   _: Organizer,
@@ -89,10 +89,12 @@ fn list_squares(
   query: PageQuery,
 ) -> Page<RankedSquare> {
   database.read(request, state => {
-    drawn = error.found(state.groups.get((survey, group))).drawn()
+    if not state.groups.has((survey, group)) { fail error.not_found() }
+    drawn = state.drawn((survey, group))
     squares = state.squares.all().under((survey, group))
     page = squares.page(query.from, query.limit, ((_, _, rank), square) => {
-      RankedSquare { position: rank + 1, square, is_reserve: rank >= drawn }
+      is_replaced = state.fieldwork_at((survey, group, rank)).problem is not none
+      RankedSquare { position: rank + 1, square, is_reserve: rank >= drawn, is_replaced }
     })
 
     Page { items: page.items, next: page.next }

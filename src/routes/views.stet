@@ -1,6 +1,7 @@
 // The parts of replies that several routes send.
 import json { Json }
 import server/members { Members }
+import /src/fieldwork { ProblemKind }
 import /src/group { SquareId }
 import /src/state { State }
 import /src/visit { Outcome }
@@ -19,8 +20,18 @@ pub fn square(state: State, id: SquareId) -> SquareView {
   }
 }
 
+pub data ProblemView { kind: ProblemKind, note: Text, recorded_by: Text?, recorded_at: Moment }
+pub ProblemView is Json { writes_null = true }
+
 // `volunteer` is the name of whoever has claimed the square.
-pub data FieldworkView { square: SquareView, volunteer: Text?, early: Outcome?, late: Outcome? }
+pub data FieldworkView {
+  square: SquareView,
+  volunteer: Text?,
+  early: Outcome?,
+  late: Outcome?,
+  access_problem: ProblemView?,
+}
+
 pub FieldworkView is Json { writes_null = true }
 
 pub fn fieldwork(state: State, members: Members, id: SquareId) -> FieldworkView {
@@ -30,6 +41,12 @@ pub fn fieldwork(state: State, members: Members, id: SquareId) -> FieldworkView 
     volunteer: name_of(members, work.holder),
     early: work.early?.outcome,
     late: work.late?.outcome,
+    access_problem: work.problem.map(problem => ProblemView {
+      kind: problem.kind,
+      note: problem.note,
+      recorded_by: name_of(members, problem.recorded_by),
+      recorded_at: problem.recorded_at,
+    }),
   }
 }
 
