@@ -20,6 +20,7 @@ import ./routes/groups
 import ./routes/offers
 import ./routes/organizers
 import ./routes/problems
+import ./routes/results
 import ./routes/surveys
 import ./routes/visits
 import ./state { database }
@@ -36,6 +37,7 @@ fn add_routes(edit router: http.Router<Text>) {
   claims.add_routes(edit router)
   visits.add_routes(edit router)
   problems.add_routes(edit router)
+  results.add_routes(edit router)
   router.health("/healthz", () => true)
 }
 

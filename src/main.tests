@@ -1,4 +1,5 @@
 // These tests run the real server on a simulated network, disk and clock.
+import json
 import tasks
 import server/access_test { Customer }
 import server/request_search
@@ -436,6 +437,68 @@ test "whatever fails, refusals that are sent twice at once bring in one reserve 
   })
 }
 
+test "results are weighted by the map, and spell out what they leave out" with scenarios {
+  with_server(() => {
+    olga = log_in("olga")
+    survey = add_survey(olga)
+    lakes = add_group(olga, survey, "lake", size: 10, target: 2)
+    farms = add_group(olga, survey, "farm", size: 90, target: 3, latitude: 54.0)
+    moors = add_group(olga, survey, "moor", size: 2, target: 2, latitude: 57.0)
+    expect olga.get("{survey}/results").json_at("species.0")
+      == `{"name":"skylark","per_square":null,"total":null}`
+
+    ann = volunteer_for("ann", survey, lakes[..2])
+    bo = volunteer_for("bo", survey, farms[..3], latitude: 54.4)
+    wait(4 * day)
+    _ = report(ann, survey, lakes[0], "early", `{"coot":40}`)
+    _ = report(ann, survey, lakes[0], "late", `{"coot":20}`)
+    _ = report(ann, survey, lakes[1], "early", `{"coot":10}`)
+    _ = report_missed(ann, survey, lakes[1], "late")
+    _ = report(bo, survey, farms[0], "early", `{"skylark":3}`)
+    _ = report(bo, survey, farms[1], "early", `{}`)
+    _ = report_refusal(bo, survey, farms[1])
+    _ = report_refusal(olga, survey, moors[0])
+
+    // The farms average 1.5 skylarks, and the lakes 20 coots.
+    results = olga.get("{survey}/results")
+    expect (results.int_at("map_squares"), results.int_at("map_squares_covered")) == (102, 100)
+    expect column(results, "species", "total") == ["135.0000", "200.0000"]
+    expect column(results, "species", "per_square") == ["1.3500", "2.0000"]
+    expect column(results, "groups", "squares_counted") == ["2", "2", "0"]
+    expect column(results, "gaps", "message") == [
+      "Fens, lake: 1 square has a missed late visit, which is left out of the averages.",
+      "Fens, farm: 1 square has no volunteer.",
+      "Fens, farm: 1 square has a missed early visit, which is left out of the averages.",
+      "Fens, farm: 2 squares have a late visit still to be reported.",
+      "Fens, farm: 1 square has an access problem.",
+      "Fens, moor: nothing is counted, so the estimates leave out its 2 map squares.",
+      "Fens, moor: the reserves have run out, so the sample is 1 short of its target.",
+      "Fens, moor: 1 square has no volunteer.",
+      "Fens, moor: 1 square has an access problem.",
+    ]
+
+    expect results.json_at("gaps.3.squares") == json.encode([farms[0], farms[2]][..])
+    expect olga.get("{survey}/results?region=fens&habitat=Lake").text_at("species.1.per_square")
+      == "20.0000"
+    expect olga.get("{survey}/results?region=Fen").status() == 404
+    expect ann.get("{survey}/results").status() == 403
+  })
+}
+
+test "a visit that isn't reported is awaited until its window ends, and then missed"
+    with scenarios {
+  with_server(() => {
+    olga = log_in("olga")
+    survey = add_survey(olga)
+    _ = volunteer_for("ann", survey, add_group(olga, survey, "farm", size: 1, target: 1))
+    for (early, late) in [("awaited", "awaited"), ("missed", "awaited"), ("missed", "missed")] {
+      expect column(olga.get("{survey}/results"), "gaps", "kind")
+        == ["no_counts", "early_{early}", "late_{late}"]
+      wait(5 * day)
+    }
+  })
+}
+
 // Each volunteer is a customer. The next two tests find the routes by themselves.
 fn set_up_customer(name: Str) -> Customer {
   (olga, volunteer, spare) = (log_in("olga"), sign_up(name), log_in(name))
@@ -455,6 +518,7 @@ fn set_up_customer(name: Str) -> Customer {
     staff: [olga],
     staff_only: [
       "POST /surveys", "/organizers/*", "/surveys/:survey/groups/*", "/surveys/:survey/offers/*",
+      "/surveys/:survey/results",
     ],
     leavers: [(spare, spare.new_request("POST", "/logout", ""))],
   }

@@ -78,6 +78,10 @@ pub fn State.drawn(self, key: (Text, Text)) -> Int {
   group.drawn(@fieldwork.count_by(it => it.problem_in, key))
 }
 
+pub fn State.drawn_squares(self, key: (Text, Text)) -> List<(SquareId, Square)> {
+  @squares.all().under(key).limit(@drawn(key)).to_list()
+}
+
 fn State.is_drawn(self, id: SquareId) -> Bool { 0 <= id.2 < @drawn((id.0, id.1)) }
 
 pub fn State.fieldwork_at(self, id: SquareId) -> Fieldwork { @fieldwork.get(id) else Fieldwork {} }
@@ -86,8 +90,7 @@ pub fn State.fieldwork_at(self, id: SquareId) -> Fieldwork { @fieldwork.get(id) 
 pub fn State.candidates(self, survey: Str) -> List<Candidate> {
   var candidates = List<Candidate>()
   for (key, group) in @groups.all().under(survey).to_list() {
-    drawn = @squares.all().under(key).limit(@drawn(key)).to_list()
-    vacant = drawn.filter(((id, _)) => @fieldwork_at(id).needs_volunteer())
+    vacant = @drawn_squares(key).filter(((id, _)) => @fieldwork_at(id).needs_volunteer())
     for (id, square) in vacant {
       candidates.push(Candidate { id, square, vacant: vacant.size, target: group.target })
     }

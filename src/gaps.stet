@@ -1,0 +1,80 @@
+// Says where a group's coverage falls short, and why.
+import json { Json }
+import ./fieldwork { Fieldwork }
+import ./group { Group }
+import ./survey { Period, Survey }
+
+// Why a sample square lacks a count.
+pub table Shortfall | words: Str {
+  unclaimed         | "no volunteer"
+  early_missed      | "a missed early visit, which is left out of the averages"
+  late_missed       | "a missed late visit, which is left out of the averages"
+  early_awaited     | "an early visit still to be reported"
+  late_awaited      | "a late visit still to be reported"
+  access_problem    | "an access problem"
+}
+
+table of_visit(period: Period, is_missed: Bool) -> Shortfall {
+  :early | true  => :early_missed
+  :late  | true  => :late_missed
+  :early | false => :early_awaited
+  :late  | false => :late_awaited
+}
+
+pub fn shortfalls(work: Fieldwork, of: Survey, now: Moment) -> List<Shortfall> {
+  // No square that lacks a count goes unmentioned.
+  claim result.is_empty()
+    == (work.is_counted(:early) and work.is_counted(:late) and work.problem is none)
+
+  if work.problem is not none { return [:access_problem] }
+  if work.needs_volunteer() { return [:unclaimed] }
+
+  var found = List<Shortfall>()
+  for period in Period.all {
+    if work.is_counted(period) { continue }
+    is_missed = work.visit(period) is not none or survey.has_ended(of.window(period).last, now)
+    found.push(of_visit(period, is_missed))
+  }
+
+  found
+}
+
+// `squares` has the codes of those concerned, unless the gap is about the group as a whole.
+pub data Gap is Json { region: Text, habitat: Text, kind: Text, message: Text, squares: List<Text> }
+
+// `counted` is how many of the group's squares have a count, and `short` has each shortfall of a
+// drawn square, with that square's code.
+pub fn in_group(group: Group, counted: Int, short: [(Shortfall, Text)]) -> List<Gap> {
+  var gaps = List<Gap>()
+  if counted == 0 {
+    left_out = group.size.with_noun("map square", "map squares")
+    gaps.push(
+      gap(group, "no_counts", "nothing is counted, so the estimates leave out its {left_out}")
+    )
+  }
+
+  unreplaced = short.count(((kind, _)) => kind is :access_problem) - (group.size - group.target)
+  if unreplaced > 0 {
+    gaps.push(
+      gap(
+        group,
+        "no_reserves",
+        "the reserves have run out, so the sample is {unreplaced} short of its target",
+      )
+    )
+  }
+
+  for kind in Shortfall.all {
+    codes = short.filter(it => it.0 == kind).map(it => it.1)
+    if codes.is_empty() { continue }
+    words = "{codes.size.with_noun("square has", "squares have")} {kind.words}"
+    gaps.push(Gap { ..gap(group, kind.name, words), squares: codes })
+  }
+
+  gaps
+}
+
+fn gap(group: Group, kind: Str, words: Str) -> Gap {
+  Group { region, habitat, .. } = group
+  Gap { region, habitat, kind, message: "{region}, {habitat}: {words}.", squares: [] }
+}
