@@ -3,7 +3,8 @@
 import json { Json }
 import ./survey { Name }
 
-pub const max_group_size = 50_000
+// A group is loaded in one change, which has to take well under the store's limit of a second.
+pub const max_group_size = 20_000
 
 pub type Code = Text where is_code(it), "must be 1 to 32 letters, digits, hyphens or underscores"
 

@@ -110,6 +110,20 @@ test "a group can't be loaded again for another order, or share a square" with s
   })
 }
 
+test "a survey's targets add up to at most 50,000" with scenarios {
+  set_time_limit(5m)
+  with_server(() => {
+    olga = log_in("olga")
+    survey = add_survey(olga)
+    expect load_group(olga, survey, "farm", size: 20_001, target: 1).status() == 400
+    for i in 0..5 {
+      expect load_group(olga, survey, "farm{i}", size: 10_000, target: 10_000).status() == 201
+    }
+
+    expect load_group(olga, survey, "lake", size: 1, target: 1).text_at("error") == "survey_full"
+  })
+}
+
 test "a volunteer's reach is their own, and goes when they leave" with scenarios {
   with_server(() => {
     (olga, ann) = (log_in("olga"), sign_up("ann"))

@@ -21,7 +21,7 @@ pub fn add_survey(organizer: TestClient) -> Text {
 }
 
 // Loads a group in the Fens. Its squares are named after its habitat, as in "farm-0", and run north
-// from `latitude` on the prime meridian, about 1 km apart.
+// from `latitude` on the prime meridian, about 1 km apart, starting again after each 100.
 pub fn load_group(
   organizer: TestClient,
   survey: Str,
@@ -31,7 +31,7 @@ pub fn load_group(
   latitude: F64 = 52.0,
 ) -> Reply {
   squares = List.filled_by(size, i => {
-    "\{\"code\":\"{habitat}-{i}\",\"latitude\":{latitude + F64(i) * 0.009},\"longitude\":0}"
+    "\{\"code\":\"{habitat}-{i}\",\"latitude\":{latitude + F64(i % 100) * 0.009},\"longitude\":0}"
   })
 
   head = "\"region\":\"Fens\",\"habitat\":{json.quote(habitat)},\"target\":{target}"

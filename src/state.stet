@@ -90,7 +90,9 @@ pub fn State.fieldwork_at(self, id: SquareId) -> Fieldwork { @fieldwork.get(id) 
 pub fn State.candidates(self, survey: Str) -> List<Candidate> {
   var candidates = List<Candidate>()
   for (key, group) in @groups.all().under(survey).to_list() {
-    vacant = @drawn_squares(key).filter(((id, _)) => @fieldwork_at(id).needs_volunteer())
+    // `read` saves copying every square's counts, while other writers wait.
+    vacant = @drawn_squares(key)
+      .filter(((id, _)) => @fieldwork.read(id, work => work.needs_volunteer()) else true)
     for (id, square) in vacant {
       candidates.push(Candidate { id, square, vacant: vacant.size, target: group.target })
     }

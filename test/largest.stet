@@ -1,0 +1,115 @@
+// Runs the built server on the largest group, sample and species list, and kills it partway.
+//
+// This starts in an empty folder, with the program's path in PROGRAM and its address in URL.
+import exec
+import json { Json }
+import settings
+import time
+import web
+
+const group_sizes = [20_000, 20_000, 10_000]
+const species_count = 1_000
+
+data Login is Json { name: Text, password: Text }
+data Window is Json { first: time.Date, last: time.Date }
+data Survey is Json { name: Text, early: Window, late: Window, species: List<Text> }
+data Square is Json { code: Text, latitude: F64, longitude: F64 }
+data Group is Json { region: Text, habitat: Text, target: Int, squares: List<Square> }
+data Visit is Json { outcome: Text, date: time.Date, counts: Map<Text, Int> }
+
+const organizer = Login { name: "olga", password: "a long password" }
+
+fn start() -> exec.Child {
+  program = settings.program("PROGRAM") else panic("PROGRAM isn't set")
+  options = exec.Start {
+    output: :pipe,
+    error: :inherit,
+    overrides: exec.any_environment(),
+    settings: [
+      exec.EnvVar { name: "ORGANIZER_NAME", value: "olga" },
+      exec.EnvVar { name: "ORGANIZER_PASSWORD", value: "a long password" },
+    ],
+  }
+
+  :started(server) = exec.start(program, options) else panic("the server didn't start")
+  if Exec.stream(server, :output)?.next() is none { panic("the server didn't start") }
+  server
+}
+
+fn post(client: web.Client, path: Url, body: json.Whole) -> json.Tree {
+  client.post_json<json.Tree>(path, body)
+}
+
+fn put(client: web.Client, path: Url, body: json.Whole) {
+  _ = client.request(path, web.Request { method: "PUT", body: :bytes("application/json", body) })
+}
+
+fn signed_in(path: Url, login: Login) -> web.Client {
+  url = settings.url("URL") else panic("URL isn't set")
+  var client = web.Client { site: web.site(url) }
+  client.auth =
+    web.bearer_from_secret(post(client, path, json.encode(login)).at("token").text(), url)
+  client
+}
+
+fn days_from(today: time.Date, days: Int) -> time.Date {
+  today.plus_days(days) else panic("it's near today")
+}
+
+fn main() {
+  var server = start()
+  olga = signed_in("/login", organizer)
+  ann = signed_in("/join", Login { name: "ann", password: "another long password" })
+
+  today = time.date(Clock.now())
+  early = Window { first: days_from(today, -9), last: today }
+  late = Window { first: days_from(today, 1), last: days_from(today, 9) }
+  species = List.filled_by(species_count, i => i.zero_pad(100))
+  survey = post(olga, "/surveys", json.encode(Survey { name: "Largest", early, late, species }))
+    .at("id")
+    .text()
+
+  for number, size in group_sizes {
+    squares = List.filled_by(size, i => Square {
+      code: "{number}{i.zero_pad(31)}",
+      latitude: 52.0 + F64(i / 250) / 111.0,
+      longitude: F64(i % 250) / 69.0,
+    })
+
+    group = Group { region: "Region {number}", habitat: "farm", target: size, squares }
+    _ = post(olga, "/surveys/{survey}/groups", json.encode(group))
+  }
+
+  put(ann, "/surveys/{survey}/reach", `{"latitude":52,"longitude":0,"range_km":20000}`)
+  offer = post(ann, "/surveys/{survey}/offer", `{}`)
+  code = offer.at("squares").item(0).at("square").at("code").text()
+
+  _ = exec.stop(server, :kill, 0s)
+  server = start()
+  if post(ann, "/surveys/{survey}/offer", `{}`) != offer { panic("the offer was reshuffled") }
+
+  put(ann, "/surveys/{survey}/squares/{code}/claim", `{}`)
+  visit = Visit {
+    outcome: "counted",
+    date: today,
+    counts: Map.of(species, name => (name, 1_000_000)),
+  }
+
+  put(ann, "/surveys/{survey}/squares/{code}/visits/early", json.encode(visit))
+
+  results = olga.get_json<json.Tree>("/surveys/{survey}/results")
+  if results.at("species").item(species_count - 1).at("total").float() != 2e10 {
+    panic("the total is wrong")
+  }
+
+  var unclaimed = 0
+  for gap in results.at("gaps").items() {
+    if gap.at("kind").text() == "unclaimed" {
+      unclaimed += gap.at("squares").decode<List<Text>>().size
+    }
+  }
+
+  if unclaimed != group_sizes.sum() - 1 { panic("the unclaimed squares aren't all listed") }
+
+  if exec.stop(server, :term, 10s) is not :exited(0) { panic("the server didn't stop cleanly") }
+}
