@@ -35,6 +35,8 @@ pub fn Fieldwork.visit(self, period: Period) -> read Visit? {
 }
 
 pub fn Fieldwork.is_counted(self, period: Period) -> Bool {
+  claim result == ((if period is :early { @early } else { @late })?.outcome is some(:counted(_)))
+
   @visit(period) is some(made) and made.outcome is :counted(_)
 }
 
@@ -50,12 +52,19 @@ pub fn Fieldwork.needs_volunteer(self) -> Bool {
 // Whether the square keeps its place in this member's offer. Their own claim only frees the place
 // once they've counted there, or they could claim and release their way through every square.
 pub fn Fieldwork.stays_offered_to(self, member: Str) -> Bool {
+  // Short of a count or an access problem, nothing that the member does alone gets rid of it.
+  claim if @problem is none and not @is_counted(:early) and not @is_counted(:late) {
+    result == (@holder is none or @holder == member)
+  }
+
   has_counted = @is_counted_by(:early, member) or @is_counted_by(:late, member)
   @needs_volunteer() or (@is_held_by(member) and @problem is none and not has_counted)
 }
 
 // Lets through the square's volunteer, and any organizer.
 pub fn Fieldwork.permit(self, actor: Actor) {
+  claim succeeds == (actor.is_organizer or @holder == actor.id)
+
   if not actor.is_organizer and not @is_held_by(actor.id) { fail error.not_found() }
 }
 
@@ -85,6 +94,7 @@ pub fn Fieldwork.report(edit self, actor: Actor, period: Period, outcome: Outcom
     @visit(period) is some(saved) and identical(saved.outcome, outcome)
   }
 
+  claim if period is :early { identical(@late, old @late) } else { identical(@early, old @early) }
   claim @problem == old @problem
   claim every either: Period {
     if (old self).is_counted(either) { @is_counted(either) }

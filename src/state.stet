@@ -157,27 +157,35 @@ pub State is saved_state.Stored {
     State { surveys, groups, squares, fieldwork, reaches, offers } = after
 
     is_organizer = tx.role >= organizer_role
-    only_added = surveys.all_changes(before.surveys, (_, was, _) => was is none and is_organizer)
-    tx.guard_rule("a survey is added by an organizer, and never changes", only_added)
+    surveys_are_fixed =
+      surveys.all_changes(before.surveys, (_, was, _) => was is none and is_organizer)
+    kept_surveys_are_fixed =
+      tx.keeps_rule("a survey is added by an organizer, and never changes", surveys_are_fixed)
+    proved require kept_surveys_are_fixed
 
     groups_are_fixed =
       groups.all_changes(before.groups, (_, was, _) => was is none and is_organizer)
-    tx.guard_rule(
+    kept_groups_are_fixed = tx.keeps_rule(
       "a group is added by an organizer, and keeps its size and target",
       groups_are_fixed,
     )
+
+    proved require kept_groups_are_fixed
 
     order_is_fixed = squares.all_changes(before.squares, ((survey, group, _), was, _) => {
       was is none and not before.groups.has((survey, group))
     })
 
-    tx.guard_rule("a group's squares and their order never change", order_is_fixed)
+    kept_order_is_fixed =
+      tx.keeps_rule("a group's squares and their order never change", order_is_fixed)
+    proved require kept_order_is_fixed
 
     only_own_reach = reaches.all_changes(before.reaches, ((member, _), _, now) => {
       member == tx.user_id and (now is none or now?.owner == member)
     })
 
-    tx.guard_rule("a reach is set by its own volunteer", only_own_reach)
+    kept_only_own_reach = tx.keeps_rule("a reach is set by its own volunteer", only_own_reach)
+    proved require kept_only_own_reach
 
     offers_stand = offers.all_changes(before.offers, ((member, survey), _, now) => match now {
       some(offer) =>
@@ -185,10 +193,24 @@ pub State is saved_state.Stored {
       none => is_organizer or (member == tx.user_id and reaches.count_under(member) == 0)
     })
 
-    tx.guard_rule("an offer stands until it's withdrawn, or its volunteer leaves", offers_stand)
+    kept_offers_stand =
+      tx.keeps_rule("an offer stands until it's withdrawn, or its volunteer leaves", offers_stand)
+    proved require kept_offers_stand
 
-    only_sample = fieldwork.all_changes(before.fieldwork, (id, _, _) => before.is_drawn(id))
-    tx.guard_rule("nothing is done on a reserve square", only_sample)
+    offers_are_drawn = offers.all_new_values(
+      before.offers,
+      offer => offer,
+      offer => offer.all(id => before.is_drawn(id)),
+    )
+    tx.guard_rule("a reserve square is never offered", offers_are_drawn)
+
+    // A square that has been drawn stays drawn, since problems are only added.
+    only_sample = fieldwork.all_changes(
+      before.fieldwork,
+      (id, was, _) => was is not none or before.is_drawn(id),
+    )
+    kept_only_sample = tx.keeps_rule("nothing is done on a reserve square", only_sample)
+    proved require kept_only_sample
 
     one_holder = fieldwork.all_changes(
       before.fieldwork,
@@ -200,13 +222,16 @@ pub State is saved_state.Stored {
       },
     )
 
-    tx.guard_rule("a square has one volunteer, who claimed it from their offer", one_holder)
+    kept_one_holder =
+      tx.keeps_rule("a square has one volunteer, who claimed it from their offer", one_holder)
+    proved require kept_one_holder
 
     counts_stay = fieldwork.all_changes(before.fieldwork, (_, was, now) => {
       keeps_count(was, now, :early) and keeps_count(was, now, :late)
     })
 
-    tx.guard_rule("a visit that was counted stays counted", counts_stay)
+    kept_counts_stay = tx.keeps_rule("a visit that was counted stays counted", counts_stay)
+    proved require kept_counts_stay
 
     problems_stay = fieldwork.all_changes(
       before.fieldwork,
@@ -217,10 +242,12 @@ pub State is saved_state.Stored {
       },
     )
 
-    tx.guard_rule(
+    kept_problems_stay = tx.keeps_rule(
       "an access problem is recorded by the square's volunteer or an organizer, for good",
       problems_stay,
     )
+
+    proved require kept_problems_stay
   }
 }
 

@@ -94,6 +94,10 @@ test "a square may leave an offer once someone else has it" {
   expect not is_allowed("bo", state => state.offers.put(("bo", "s"), [first]))
 }
 
+test "a reserve square is never offered" {
+  expect not is_allowed("ann", state => state.offers.put(("ann", "s"), [second, ("s", "g", 2)]))
+}
+
 test "nothing is done on a reserve square" {
   expect is_allowed("olga", state => state.fieldwork.put(second, Fieldwork {}))
   expect not is_allowed("olga", state => state.fieldwork.put(("s", "g", 2), Fieldwork {}))

@@ -55,6 +55,11 @@ pub fn Tally.add(edit self, work: Fieldwork) {
 }
 
 fn Tally.add_visit(edit self, visit: Visit?, weight: Int) {
+  claim @squares == old @squares
+  claim every species: Text {
+    @half_birds(species) == (old self).half_birds(species) + weight * (found(visit, species) else 0)
+  }
+
   some(made) = visit else return
   :counted(counted) = made.outcome else return
   for species, count in counted.counts { @by_species.get_or_insert(species, 0) += weight * count }
