@@ -52,6 +52,8 @@ pub fn Fieldwork.needs_volunteer(self) -> Bool {
 // Whether the square keeps its place in this member's offer. Their own claim only frees the place
 // once they've counted there, or they could claim and release their way through every square.
 pub fn Fieldwork.stays_offered_to(self, member: Str) -> Bool {
+  claim if @holder is none and @problem is none and not @is_counted(:late) { result }
+
   // Short of a count or an access problem, nothing that the member does alone gets rid of it.
   claim if @problem is none and not @is_counted(:early) and not @is_counted(:late) {
     result == (@holder is none or @holder == member)
