@@ -88,6 +88,20 @@ test "a group gets a random order, whose first squares are the sample" with scen
   })
 }
 
+// routes/groups.tests has finer tests of the shuffle. This one covers the way from it to the store.
+test "loading the same three squares gives each of their six orders about as often" with scenarios {
+  set_time_limit(5m)
+  with_server(() => {
+    olga = log_in("olga")
+    var seen = Map<List<Text>, Int>()
+    for _ in 0..300 {
+      seen.increment(add_group(olga, add_survey(olga), "farm", size: 3, target: 1))
+    }
+
+    expect seen.size == 6 and seen.all((_, times) => 20 <= times <= 85)
+  })
+}
+
 test "a group can't be loaded again for another order, or share a square" with scenarios {
   with_server(() => {
     olga = log_in("olga")

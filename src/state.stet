@@ -127,6 +127,9 @@ pub fn State.group_of(self, id: SquareId) -> Group {
 // Stores a group with its squares in the order given.
 pub fn State.add_group(edit self, survey: Str, id: Str, group: Group, order: [Square]) {
   require order.size == group.size
+  claim if succeeds {
+    every rank, square in order { @squares.row((survey, id, rank)) == some(square) }
+  }
 
   if @groups.has_conflict((survey, id), group) {
     fail error.conflict("that region and habitat already have their order", code: "group_exists")

@@ -54,6 +54,8 @@ fn load(caller: Organizer, request: Request, survey: Str, new: NewGroup) -> Resp
 
 // The seed isn't the organizer's to choose, or they could try several until they liked the sample.
 fn shuffled(squares: [Square]) -> List<Square> {
+  claim is_permutation(result, squares)
+
   var order = copy squares, generator = random.new(Random.below(Int.max_value()))
   generator.shuffle(edit order)
   order
