@@ -1,15 +1,18 @@
 // The stored data, and the rules that every change to it has to pass.
+part sample
+
 import error
 import unicode
 import server/private_rows { Private }
 import server/saved_state { Tx }
 import server/store { InMemory, Index, Table }
 import ./access { organizer_role }
-import ./fieldwork { Fieldwork }
+import ./fieldwork { Actor, Fieldwork, ProblemKind }
 import ./group { Group, Square, SquareId }
 import ./offer { Candidate }
 import ./reach { Reach }
 import ./survey { Period, Survey }
+import ./visit { Note }
 
 pub type State {
   pub surveys: Table<Text, Survey> = Table(),
@@ -52,6 +55,12 @@ pub data FieldworkIndexes {
 
 pub FieldworkIndexes is store.Indexes<SquareId, Fieldwork> {
   fn add_keys(edit self, id: SquareId, work: Fieldwork) {
+    // The size of the sample comes from this index, so nothing else may put a square in it.
+    claim every key: (Text, Text) {
+      @problem_in.has(key)
+        == ((old @problem_in).has(key) or (work.problem is not none and key == (id.0, id.1)))
+    }
+
     if work.holder is some(member) { @holder.add(member) }
     if work.problem is some(problem) {
       @problem_in.add((id.0, id.1))
@@ -63,26 +72,6 @@ pub FieldworkIndexes is store.Indexes<SquareId, Fieldwork> {
 pub const database = saved_state.Database<State>.new()
 
 pub fn State.survey(self, id: Str) -> Survey { error.found(@surveys.get(id)) }
-
-// Finds a square that has been drawn into the sample. A reserve gets 404, as an unknown code does.
-pub fn State.find_drawn(self, survey: Str, code: Str) -> SquareId {
-  (id, _) = error.found(@squares.find(it => it.code, (survey, code.lower_ascii())))
-  if not @is_drawn(id) { fail error.not_found() }
-  id
-}
-
-// How many of a group's squares have been drawn into the sample. This isn't stored, so nothing but
-// a recorded access problem can bring in a reserve.
-pub fn State.drawn(self, key: (Text, Text)) -> Int {
-  group = @groups.get(key) else return 0
-  group.drawn(@fieldwork.count_by(it => it.problem_in, key))
-}
-
-pub fn State.drawn_squares(self, key: (Text, Text)) -> List<(SquareId, Square)> {
-  @squares.all().under(key).limit(@drawn(key)).to_list()
-}
-
-fn State.is_drawn(self, id: SquareId) -> Bool { 0 <= id.2 < @drawn((id.0, id.1)) }
 
 pub fn State.fieldwork_at(self, id: SquareId) -> Fieldwork { @fieldwork.get(id) else Fieldwork {} }
 
@@ -187,6 +176,17 @@ pub State is saved_state.Stored {
     kept_order_is_fixed =
       tx.keeps_rule("a group's squares and their order never change", order_is_fixed)
     proved require kept_order_is_fixed
+
+    // Otherwise a square could be left out of the order, or the next reserve be missing.
+    groups_are_whole = groups.all_changes(before.groups, ((survey, group), _, now) => {
+      every rank in 0..(now?.size else 0) { squares.has((survey, group, rank)) }
+    })
+      and squares.all_changes(before.squares, ((survey, group, rank), _, _) => {
+        0 <= rank < (groups.get((survey, group))?.size else 0)
+      })
+
+    kept_groups_are_whole = tx.keeps_rule("a group has one square for each rank", groups_are_whole)
+    proved require kept_groups_are_whole
 
     only_own_reach = reaches.all_changes(before.reaches, ((member, _), _, now) => {
       member == tx.user_id and (now is none or now?.owner == member)

@@ -74,6 +74,20 @@ test "a group's squares and their order never change" {
   expect not is_allowed("olga", state => state.squares.remove(("s", "g", 3)))
 }
 
+test "a group has one square for each rank" {
+  expect not is_allowed("olga", state => {
+    add_lakes(edit state)
+    state.squares.remove(("s", "lakes", each(0, 3)))
+  })
+
+  expect not is_allowed("olga", state => {
+    add_lakes(edit state)
+    state.squares.insert(("s", "lakes", each(-1, 4)), square("e"))
+  })
+
+  expect not is_allowed("olga", state => state.squares.insert(("s", "moors", 0), square("e")))
+}
+
 test "a reach is set by its own volunteer" {
   expect is_allowed("bo", state => state.reaches.put(("bo", "s"), Private("bo", home)))
   expect not is_allowed("olga", state => state.reaches.put(("bo", "s"), Private("bo", home)))

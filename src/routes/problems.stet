@@ -29,20 +29,16 @@ fn record(
   database.write(request, caller, (state, tx) => {
     state.survey(survey).check_not_over(tx.now)
     (id, actor) = (state.find_drawn(survey, code), access.writer(tx))
-    var work = state.fieldwork_at(id)
-    work.record_problem(actor, new.kind, new.note, tx.now)
+    next_reserve = state.replace(id, actor, new.kind, new.note, tx.now)
 
     recorded = state.fieldwork.count_by(it => it.problem_from, (survey, actor.id))
-    if not actor.is_organizer and recorded >= max_problems_per_volunteer {
+    if not actor.is_organizer and recorded > max_problems_per_volunteer {
       fail error.forbidden(
         "after {max_problems_per_volunteer} access problems, an organizer has to record the next",
         code: "ask_an_organizer",
       )
     }
 
-    (_, group, _) = id
-    next_reserve = state.squares.get((survey, group, state.drawn((survey, group))))
-    state.fieldwork.put(id, work)
     replaced = views.fieldwork(state, tx.members, id)
     Created(Replacement { replaced, replacement: next_reserve?.code }).respond()
   })

@@ -1,0 +1,70 @@
+// Which of a group's squares are in the sample, and how a reserve comes in.
+part of state
+
+// Finds a square that has been drawn into the sample. A reserve gets 404, as an unknown code does.
+pub fn State.find_drawn(self, survey: Str, code: Str) -> SquareId {
+  (id, _) = error.found(@squares.find(it => it.code, (survey, code.lower_ascii())))
+  if not @is_drawn(id) { fail error.not_found() }
+  id
+}
+
+// How many of a group's squares have been drawn into the sample. This isn't stored, so nothing but
+// a recorded access problem can bring in a reserve.
+pub fn State.drawn(self, key: (Text, Text)) -> Int {
+  claim if @groups.row(key) is some(group) {
+    problems = @fieldwork.rows_with(it => it.problem_in, key).size()
+    result == min(group.target + problems, group.size)
+  } else {
+    result == 0
+  }
+
+  group = @groups.get(key) else return 0
+  group.drawn(@fieldwork.count_by(it => it.problem_in, key))
+}
+
+// The squares that have been drawn, in the group's order.
+pub fn State.drawn_squares(self, key: (Text, Text)) -> List<(SquareId, Square)> {
+  claim result.size == @drawn(key)
+  claim every rank, (id, square) in result {
+    id == (key.0, key.1, rank) and identical(@squares.row(id), some(square))
+  }
+
+  drawn = @drawn(key)
+  squares = @squares.all().under(key).limit(drawn).to_list()
+
+  // A proof doesn't know which rows `limit` keeps, and looking up each rank would be slower.
+  is_whole = squares.size == drawn and every rank, (id, _) in squares { id.2 == rank }
+  if not is_whole { panic("a group has a square for each rank") }
+  squares
+}
+
+fn State.is_drawn(self, id: SquareId) -> Bool { 0 <= id.2 < @drawn((id.0, id.1)) }
+
+// Records an access problem, and returns the reserve that comes in, unless the group has none left.
+pub fn State.replace(
+  edit self,
+  id: SquareId,
+  actor: Actor,
+  kind: ProblemKind,
+  note: Note,
+  now: Moment,
+) -> Square? {
+  spec key = (id.0, id.1)
+  claim if succeeds { @fieldwork.row(id)?.problem is not none }
+
+  // The sample takes in one more square, which is the one that's returned.
+  claim if succeeds and @groups.row(key) is some(group) {
+    next = (old self).drawn(key)
+    @drawn(key) == min(next + 1, group.size) and identical(result, @squares.row((id.0, id.1, next)))
+  }
+
+  claim every other: (Text, Text) {
+    if fails or other != key { @drawn(other) == (old self).drawn(other) }
+  }
+
+  var work = @fieldwork_at(id)
+  work.record_problem(actor, kind, note, now)
+  next_reserve = @squares.get((id.0, id.1, @drawn((id.0, id.1))))
+  @fieldwork.put(id, work)
+  next_reserve
+}
