@@ -45,100 +45,120 @@ fn example() -> State {
   state
 }
 
-// Returns whether the rules let this member make the edit. Olga is an organizer.
-fn is_allowed(member: Str, make_edit: fn(edit State), before: State = example()) -> Bool {
+// Returns the first rule that this member would break by making the edit. Olga is an organizer.
+fn broken_rule(member: Str, make_edit: fn(edit State), before: State) -> Text? {
   role = if member == "olga" { organizer_role } else { 0 }
   var after = copy before, tx = saved_state.fake_tx(member, Moment.epoch(), role)
   make_edit(edit after)
   saved_state.run_rules(before, after, edit tx)
-  tx.broken_rule is none
+  tx.broken_rule.map(broken => Text(broken.text()))
+}
+
+fn is_allowed(member: Str, make_edit: fn(edit State), before: State = example()) -> Bool {
+  broken_rule(member, make_edit, before) is none
+}
+
+// A test says which rule it means, or another that refuses the same edit could cover for it.
+fn breaks(rule: Str, member: Str, make_edit: fn(edit State), before: State = example()) -> Bool {
+  broken_rule(member, make_edit, before) == Text(rule)
 }
 
 test "a survey is added by an organizer, and never changes" {
+  rule = "a survey is added by an organizer, and never changes"
   expect is_allowed("olga", state => state.surveys.insert("t", spring()))
-  expect not is_allowed("ann", state => state.surveys.insert("t", spring()))
-  expect not is_allowed("olga", state => state.surveys.remove("s"))
-  expect not is_allowed("olga", state => state.surveys.put("s", Survey { ..spring(), name: "x" }))
+  expect breaks(rule, "ann", state => state.surveys.insert("t", spring()))
+  expect breaks(rule, "olga", state => state.surveys.remove("s"))
+  expect breaks(rule, "olga", state => state.surveys.put("s", Survey { ..spring(), name: "x" }))
 }
 
 test "a group is added by an organizer, and keeps its size and target" {
+  rule = "a group is added by an organizer, and keeps its size and target"
   expect is_allowed("olga", state => add_lakes(edit state))
-  expect not is_allowed("ann", state => add_lakes(edit state))
-  expect not is_allowed("olga", state => state.groups.put(("s", "g"), Group { ..farms, size: 5 }))
-  expect not is_allowed("olga", state => state.groups.remove(("s", "g")))
+  expect breaks(rule, "ann", state => add_lakes(edit state))
+  expect breaks(rule, "olga", state => state.groups.put(("s", "g"), Group { ..farms, size: 5 }))
+  expect breaks(rule, "olga", state => state.groups.remove(("s", "g")))
 }
 
 test "a group's squares and their order never change" {
-  expect not is_allowed("olga", state => state.squares.put(("s", "g", 3), square("e")))
-  expect not is_allowed("olga", state => state.squares.insert(("s", "g", 4), square("e")))
-  expect not is_allowed("olga", state => state.squares.remove(("s", "g", 3)))
+  rule = "a group's squares and their order never change"
+  expect breaks(rule, "olga", state => state.squares.put(("s", "g", 3), square("e")))
+  expect breaks(rule, "olga", state => state.squares.insert(("s", "g", 4), square("e")))
+  expect breaks(rule, "olga", state => state.squares.remove(("s", "g", 3)))
 }
 
 test "a group has one square for each rank" {
-  expect not is_allowed("olga", state => {
+  rule = "a group has one square for each rank"
+  expect breaks(rule, "olga", state => {
     add_lakes(edit state)
     state.squares.remove(("s", "lakes", each(0, 3)))
   })
 
-  expect not is_allowed("olga", state => {
+  expect breaks(rule, "olga", state => {
     add_lakes(edit state)
     state.squares.insert(("s", "lakes", each(-1, 4)), square("e"))
   })
 
-  expect not is_allowed("olga", state => state.squares.insert(("s", "moors", 0), square("e")))
+  expect breaks(rule, "olga", state => state.squares.insert(("s", "moors", 0), square("e")))
 }
 
 test "a reach is set by its own volunteer" {
+  rule = "a reach is set by its own volunteer"
   expect is_allowed("bo", state => state.reaches.put(("bo", "s"), Private("bo", home)))
-  expect not is_allowed("olga", state => state.reaches.put(("bo", "s"), Private("bo", home)))
-  expect not is_allowed("ann", state => state.reaches.put(("ann", "s"), Private("bo", home)))
+  expect breaks(rule, "olga", state => state.reaches.put(("bo", "s"), Private("bo", home)))
+  expect breaks(rule, "ann", state => state.reaches.put(("ann", "s"), Private("bo", home)))
 }
 
 test "an offer stands until it's withdrawn, or its volunteer leaves" {
+  rule = "an offer stands until it's withdrawn, or its volunteer leaves"
   expect is_allowed("ann", state => state.offers.put(("ann", "s"), [second, first]))
-  expect not is_allowed("ann", state => state.offers.put(("ann", "s"), [first, second]))
-  expect not is_allowed("ann", state => state.offers.put(("ann", "s"), []))
-  expect not is_allowed("bo", state => state.offers.put(("ann", "s"), [second, first]))
-  expect not is_allowed("ann", state => state.offers.remove(("ann", "s")))
+  expect breaks(rule, "ann", state => state.offers.put(("ann", "s"), [first, second]))
+  expect breaks(rule, "ann", state => state.offers.put(("ann", "s"), []))
+  expect breaks(rule, "bo", state => state.offers.put(("ann", "s"), [second, first]))
+  expect breaks(rule, "ann", state => state.offers.remove(("ann", "s")))
   expect is_allowed("olga", state => state.offers.remove(("ann", "s")))
 }
 
 test "a square may leave an offer once someone else has it" {
+  rule = "an offer stands until it's withdrawn, or its volunteer leaves"
   expect is_allowed("bo", state => state.offers.put(("bo", "s"), [second]))
-  expect not is_allowed("bo", state => state.offers.put(("bo", "s"), [first]))
+  expect breaks(rule, "bo", state => state.offers.put(("bo", "s"), [first]))
 }
 
 test "a reserve square is never offered" {
-  expect not is_allowed("ann", state => state.offers.put(("ann", "s"), [second, ("s", "g", 2)]))
+  rule = "a reserve square is never offered"
+  expect breaks(rule, "ann", state => state.offers.put(("ann", "s"), [second, ("s", "g", 2)]))
 }
 
 test "nothing is done on a reserve square" {
+  rule = "nothing is done on a reserve square"
   expect is_allowed("olga", state => state.fieldwork.put(second, Fieldwork {}))
-  expect not is_allowed("olga", state => state.fieldwork.put(("s", "g", 2), Fieldwork {}))
+  expect breaks(rule, "olga", state => state.fieldwork.put(("s", "g", 2), Fieldwork {}))
 }
 
 test "a square has one volunteer, who claimed it from their offer" {
+  rule = "a square has one volunteer, who claimed it from their offer"
   expect is_allowed("ann", state => hold(edit state, second, "ann"))
-  expect not is_allowed("cy", state => hold(edit state, second, "cy"))
-  expect not is_allowed("bo", state => hold(edit state, second, "ann"))
-  expect not is_allowed("bo", state => hold(edit state, first, "bo"))
-  expect not is_allowed("bo", state => hold(edit state, first, none))
+  expect breaks(rule, "cy", state => hold(edit state, second, "cy"))
+  expect breaks(rule, "bo", state => hold(edit state, second, "ann"))
+  expect breaks(rule, "bo", state => hold(edit state, first, "bo"))
+  expect breaks(rule, "bo", state => hold(edit state, first, none))
   expect is_allowed(each("cy", "olga"), state => hold(edit state, first, none))
 }
 
 test "a visit that was counted stays counted" {
+  rule = "a visit that was counted stays counted"
   missed = Visit { observer: "cy", outcome: :missed(Missed { reason: "dull" }) }
   expect is_allowed("cy", state => state.fieldwork.put(first, Fieldwork {
     ..visited(),
     late: missed,
   }))
 
-  expect not is_allowed("olga", state => state.fieldwork.put(first, Fieldwork {
+  expect breaks(rule, "olga", state => state.fieldwork.put(first, Fieldwork {
     ..visited(),
     early: missed,
   }))
 
-  expect not is_allowed("olga", state => state.fieldwork.remove(first))
+  expect breaks(rule, "olga", state => state.fieldwork.remove(first))
 }
 
 fn refuse(edit state: State, id: SquareId, recorded_by: Text) {
@@ -147,13 +167,14 @@ fn refuse(edit state: State, id: SquareId, recorded_by: Text) {
 }
 
 test "an access problem is recorded by the square's volunteer or an organizer, for good" {
+  rule = "an access problem is recorded by the square's volunteer or an organizer, for good"
   expect is_allowed("cy", state => refuse(edit state, first, "cy"))
   expect is_allowed("olga", state => refuse(edit state, second, "olga"))
-  expect not is_allowed("ann", state => refuse(edit state, second, "ann"))
-  expect not is_allowed("olga", state => refuse(edit state, first, "cy"))
+  expect breaks(rule, "ann", state => refuse(edit state, second, "ann"))
+  expect breaks(rule, "olga", state => refuse(edit state, first, "cy"))
 
   var refused = example()
   refuse(edit refused, first, "cy")
-  expect not is_allowed("olga", state => state.fieldwork.put(first, visited()), refused)
-  expect not is_allowed("olga", state => refuse(edit state, first, "olga"), refused)
+  expect breaks(rule, "olga", state => state.fieldwork.put(first, visited()), refused)
+  expect breaks(rule, "olga", state => refuse(edit state, first, "olga"), refused)
 }
