@@ -16,13 +16,32 @@ fn Candidate.comes_before(self, other: Candidate) -> Bool {
   need > other_need or (need == other_need and @id.2 < other.id.2)
 }
 
+// Whether a square's group has a larger share vacant than the other's, or the same share and the
+// square is earlier in its random order.
+pub spec fn outranks(one: Candidate, other: Candidate) -> Bool {
+  lead = one.vacant * other.target - other.vacant * one.target
+  if lead == 0 { one.id.2 < other.id.2 } else { lead > 0 }
+}
+
+// Whether `chosen` is within reach and not yet offered, and no other such square outranks it.
+pub spec fn is_next(
+  chosen: Candidate,
+  candidates: [Candidate],
+  offered: [SquareId],
+  reach: Reach,
+) -> Bool {
+  reach.covers(chosen.square) and not offered.has(chosen.id) and every rival in candidates {
+    if reach.covers(rival.square) and not offered.has(rival.id) { not outranks(rival, chosen) }
+  }
+}
+
 // Fills the free places of an offer, and leaves the squares that it has where they are.
 pub fn fill(kept: [SquareId], candidates: [Candidate], reach: Reach) -> List<SquareId> {
   claim result.size >= kept.size and result[..kept.size] == kept
   claim result.size <= max(kept.size, offer_size)
   claim every at in kept.size..result.size {
     any candidate in candidates {
-      candidate.id == result[at] and reach.covers(candidate.square)
+      candidate.id == result[at] and is_next(candidate, candidates, result[..at], reach)
     }
   }
 
@@ -42,12 +61,36 @@ pub fn fill(kept: [SquareId], candidates: [Candidate], reach: Reach) -> List<Squ
 }
 
 fn most_needed(candidates: [Candidate], offered: [SquareId], reach: Reach) -> Candidate? {
+  claim match result {
+    some(chosen) => (any it in candidates { identical(it, chosen) })
+      and is_next(chosen, candidates, offered, reach)
+    none => every it in candidates { offered.has(it.id) or not reach.covers(it.square) }
+  }
+
   var best: Candidate? = none
-  for candidate in candidates {
+  for done, candidate in candidates {
+    invariant match best {
+      some(chosen) => (any it in candidates { identical(it, chosen) })
+        and is_next(chosen, candidates[..done], offered, reach)
+      none => every it in candidates[..done] { offered.has(it.id) or not reach.covers(it.square) }
+    }
+
     if offered.has(candidate.id) or not reach.covers(candidate.square) { continue }
     if best is some(rival) and not candidate.comes_before(rival) { continue }
+    if best is some(rival) {
+      prove every it in candidates {
+        if outranks(it, candidate) { outranks(it, rival) }
+      } by {
+        ranking_is_transitive(it, candidate, rival)
+      }
+    }
+
     best = candidate
   }
 
   best
+}
+
+proof fn ranking_is_transitive(a: Candidate, b: Candidate, c: Candidate) {
+  claim if outranks(a, b) and outranks(b, c) { outranks(a, c) }
 }

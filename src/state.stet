@@ -1,5 +1,5 @@
 // The stored data, and the rules that every change to it has to pass.
-part sample
+part sample, offering
 
 import error
 import unicode
@@ -74,36 +74,6 @@ pub const database = saved_state.Database<State>.new()
 pub fn State.survey(self, id: Str) -> Survey { error.found(@surveys.get(id)) }
 
 pub fn State.fieldwork_at(self, id: SquareId) -> Fieldwork { @fieldwork.get(id) else Fieldwork {} }
-
-// The survey's sample squares that need a volunteer.
-pub fn State.candidates(self, survey: Str) -> List<Candidate> {
-  var candidates = List<Candidate>()
-  for (key, group) in @groups.all().under(survey).to_list() {
-    // `read` saves copying every square's counts, while other writers wait.
-    vacant = @drawn_squares(key)
-      .filter(((id, _)) => @fieldwork.read(id, work => work.needs_volunteer()) else true)
-    for (id, square) in vacant {
-      candidates.push(Candidate { id, square, vacant: vacant.size, target: group.target })
-    }
-  }
-
-  candidates
-}
-
-// What the member was offered when they last asked.
-pub fn State.offer_to(self, member: Str, survey: Str) -> List<SquareId> {
-  @offers.get((member, survey)) else []
-}
-
-// The squares of that offer that have to stay in the next one.
-pub fn State.standing_offer(self, member: Str, survey: Str) -> List<SquareId> {
-  // The rule on offers relies on this function too, so it can't catch a mistake here.
-  claim if @offers.row((member, survey)) is some(offered) {
-    result == offered.filter(id => (@fieldwork.row(id) else Fieldwork {}).stays_offered_to(member))
-  }
-
-  @offer_to(member, survey).filter(id => @fieldwork_at(id).stays_offered_to(member))
-}
 
 pub fn State.square(self, id: SquareId) -> Square {
   @squares.get(id) else panic("a square is never removed")
