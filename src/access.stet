@@ -29,3 +29,10 @@ pub fn read_reach(caller: http.SignedIn<Text>, stored: Private<Reach>) -> Reach?
 
   stored.read(private_rows.read_as(caller.id))
 }
+
+// The same inside a change, where the rules need it too.
+pub fn read_writers_reach(tx: Tx, stored: Private<Reach>) -> Reach? {
+  claim if result is not none { stored.owner == tx.user_id }
+
+  stored.read(private_rows.read_as(tx.user_id))
+}

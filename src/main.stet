@@ -25,8 +25,8 @@ import ./routes/surveys
 import ./routes/visits
 import ./state { database }
 
-// With the claim in access.stet, this keeps a saved reach from being read for anyone else.
-claim never uses private_rows.read_as except [access.read_reach]
+// With the claims in access.stet, this keeps a saved reach from being read for anyone else.
+claim never uses private_rows.read_as except [access.read_reach, access.read_writers_reach]
 
 fn add_routes(edit router: http.Router<Text>) {
   accounts.add_routes(edit router)

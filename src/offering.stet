@@ -11,12 +11,10 @@ spec fn State.is_vacant(self, id: SquareId) -> Bool { @is_drawn(id) and @is_open
 
 // Whether this is a vacant square, with its true place on the map and its group's true need.
 spec fn State.is_candidate(self, candidate: Candidate) -> Bool {
-  (survey, group, _) = candidate.id
-  ranks = range_list(0, @drawn((survey, group)))
   @is_vacant(candidate.id)
     and identical(@squares.row(candidate.id), some(candidate.square))
-    and @groups.row((survey, group))?.target == candidate.target
-    and candidate.vacant == ranks.count(rank => @is_open((survey, group, rank)))
+    and candidate.target == @target(candidate.id)
+    and candidate.vacant == @vacancies(candidate.id)
 }
 
 // The survey's sample squares that need a volunteer.
@@ -68,6 +66,58 @@ proof fn counts_by_rank<T: Exact>(items: [T], test: fn(T) -> Bool, test_rank: fn
   claim items.count(test) == range_list(0, items.size).count(test_rank)
 
   if not items.is_empty() { counts_by_rank(items[..items.size - 1], test, test_rank) }
+}
+
+// The reach of the member for whom this change is made.
+pub fn State.own_reach(self, tx: Tx, survey: Str) -> Reach? {
+  access.read_writers_reach(tx, try @reaches.get((tx.user_id, survey)))
+}
+
+// The member's standing offer, with its free places filled.
+pub fn State.next_offer(self, member: Str, survey: Str, reach: Reach) -> List<SquareId> {
+  spec kept = @standing_offer(member, survey)
+  claim result.starts_with(kept) and result.size <= max(kept.size, offer_size)
+  claim every at in kept.size..result.size {
+    result[at].0 == survey
+      and not result[..at].has(result[at])
+      and @is_vacant(result[at])
+      and @is_within(result[at], reach)
+  }
+
+  // No place stays empty while a square within reach needs someone.
+  claim every id: SquareId {
+    if id.0 == survey and @is_vacant(id) and @is_within(id, reach) {
+      result.has(id) or result.size >= offer_size
+    }
+  }
+
+  // No such square is passed over for one that's less needed.
+  claim every at in kept.size..result.size {
+    every id: SquareId {
+      if id.0 == survey and @is_vacant(id) and @is_within(id, reach) and not result[..at].has(id) {
+        not @is_ahead(id, result[at])
+      }
+    }
+  }
+
+  standing = @standing_offer(member, survey)
+  if standing.size >= offer_size { return standing }
+  offer.fill(standing, @candidates(survey), reach)
+}
+
+spec fn State.is_within(self, id: SquareId, reach: Reach) -> Bool {
+  @squares.row(id) is some(square) and reach.covers(square)
+}
+
+spec fn State.vacancies(self, id: SquareId) -> Int {
+  range_list(0, @drawn((id.0, id.1))).count(rank => @is_open((id.0, id.1, rank)))
+}
+
+spec fn State.target(self, id: SquareId) -> Int { @groups.row((id.0, id.1))?.target else 0 }
+
+spec fn State.is_ahead(self, one: SquareId, other: SquareId) -> Bool {
+  lead = @vacancies(one) * @target(other) - @vacancies(other) * @target(one)
+  if lead == 0 { one.2 < other.2 } else { lead > 0 }
 }
 
 // What the member was offered when they last asked.

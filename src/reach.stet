@@ -27,3 +27,9 @@ pub fn Reach.only_widens(self, earlier: Reach) -> Bool {
     and @longitude == earlier.longitude
     and @range_km >= earlier.range_km
 }
+
+// So the squares of an offer stay within reach.
+pub proof fn widening_loses_no_square(reach: Reach, range_km: RangeKm, square: Square) {
+  require range_km >= reach.range_km
+  claim if reach.covers(square) { Reach { ..reach, range_km }.covers(square) }
+}

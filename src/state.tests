@@ -33,12 +33,16 @@ fn hold(edit state: State, id: SquareId, holder: Text?) {
   state.fieldwork.put(id, Fieldwork { ..state.fieldwork_at(id), holder })
 }
 
+fn set_reach(edit state: State, member: Str, reach: Reach) {
+  state.reaches.put((member, "s"), Private(member, reach))
+}
+
 // Cy found nothing on the first square. Ann has been offered the second, and Bo both.
 fn example() -> State {
   var state = State {}
   state.surveys.insert("s", spring())
   state.add_group("s", "g", farms, ["a", "b", "c", "d"].map(code => square(code)))
-  state.reaches.put(("ann", "s"), Private("ann", home))
+  for member in ["ann", "bo"] { set_reach(edit state, member, home) }
   state.offers.put(("ann", "s"), [second])
   state.offers.put(("bo", "s"), [first, second])
   state.fieldwork.put(first, visited())
@@ -103,14 +107,33 @@ test "a group has one square for each rank" {
 
 test "a reach is set by its own volunteer" {
   rule = "a reach is set by its own volunteer"
-  expect is_allowed("bo", state => state.reaches.put(("bo", "s"), Private("bo", home)))
-  expect breaks(rule, "olga", state => state.reaches.put(("bo", "s"), Private("bo", home)))
+  expect is_allowed("cy", state => set_reach(edit state, "cy", home))
+  expect breaks(rule, "olga", state => set_reach(edit state, "cy", home))
   expect breaks(rule, "ann", state => state.reaches.put(("ann", "s"), Private("bo", home)))
+}
+
+test "while an offer stands, its reach only widens" {
+  rule = "while an offer stands, its reach only widens"
+  expect is_allowed("ann", state => set_reach(edit state, "ann", Reach { ..home, range_km: 11 }))
+  expect breaks(rule, "ann", state => state.reaches.remove(("ann", "s")))
+
+  other = each(
+    Reach { ..home, range_km: 9 },
+    Reach { ..home, latitude: 52.1, range_km: 99 },
+    Reach { ..home, longitude: 0.1, range_km: 99 },
+  )
+  var before = example()
+  before.offers.put(("ann", "s"), [])
+  expect breaks(rule, "ann", state => set_reach(edit state, "ann", other), before)
+  before.offers.remove(("ann", "s"))
+  expect is_allowed("ann", state => set_reach(edit state, "ann", other), before)
 }
 
 test "an offer stands until it's withdrawn, or its volunteer leaves" {
   rule = "an offer stands until it's withdrawn, or its volunteer leaves"
-  expect is_allowed("ann", state => state.offers.put(("ann", "s"), [second, first]))
+  var freed = example()
+  hold(edit freed, first, none)
+  expect is_allowed("ann", state => state.offers.put(("ann", "s"), [second, first]), freed)
   expect breaks(rule, "ann", state => state.offers.put(("ann", "s"), [first, second]))
   expect breaks(rule, "ann", state => state.offers.put(("ann", "s"), []))
   expect breaks(rule, "bo", state => state.offers.put(("ann", "s"), [second, first]))
@@ -124,9 +147,56 @@ test "a square may leave an offer once someone else has it" {
   expect breaks(rule, "bo", state => state.offers.put(("bo", "s"), [first]))
 }
 
+const far_away = Square { code: "far", latitude: 52.1, longitude: 0.0 }
+
+// This adds five sample lakes, the last of which is out of reach, and a lake in another survey.
+fn with_lakes() -> State {
+  var state = example()
+  lakes = Group { ..farms, habitat: "lake", size: 5, target: 5 }
+  state.add_group(
+    "s",
+    "lakes",
+    lakes,
+    ["w", "x", "y", "z"].map(code => square(code))[..] + [far_away],
+  )
+  state.add_group("t", "lakes", Group { ..lakes, size: 1, target: 1 }, [square("w")])
+  state
+}
+
+fn lake(rank: Int) -> SquareId { ("s", "lakes", rank) }
+
+fn add_to_offer(edit state: State, added: [SquareId]) {
+  state.offers.put(("ann", "s"), state.offer_to("ann", "s") + added)
+}
+
+test "an offer is filled up to three squares, each of them once" {
+  rule = "an offer is filled up to three squares, each of them once"
+  before = with_lakes()
+  expect is_allowed("ann", state => add_to_offer(edit state, [lake(0), lake(1)]), before)
+  expect breaks(rule, "ann", state => add_to_offer(edit state, [lake(0), lake(1), lake(2)]), before)
+  expect breaks(rule, "ann", state => add_to_offer(edit state, [lake(0), lake(0)]), before)
+  expect breaks(rule, "ann", state => add_to_offer(edit state, [second]), before)
+}
+
+test "an offer is filled with vacant sample squares within reach" {
+  rule = "an offer is filled with vacant sample squares within reach"
+  var before = with_lakes()
+  refuse(edit before, lake(0), "olga")
+  before.fieldwork.put(lake(1), Fieldwork { late: visited().early })
+
+  // These are claimed, a reserve, replaced, finished, too far, and in another survey.
+  id = each(first, ("s", "g", 2), lake(0), lake(1), lake(4), ("t", "lakes", 0))
+  expect breaks(rule, "ann", state => add_to_offer(edit state, [id]), before)
+  expect breaks(rule, "cy", state => state.offers.put(("cy", "s"), [second]))
+}
+
 test "a reserve square is never offered" {
   rule = "a reserve square is never offered"
-  expect breaks(rule, "ann", state => state.offers.put(("ann", "s"), [second, ("s", "g", 2)]))
+
+  // The rule above stops one from getting in, so this takes an offer that somehow has one already.
+  var before = with_lakes()
+  add_to_offer(edit before, [("s", "g", 2)])
+  expect breaks(rule, "ann", state => add_to_offer(edit state, [lake(0)]), before)
 }
 
 test "nothing is done on a reserve square" {

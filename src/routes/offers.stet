@@ -5,9 +5,8 @@ import server/http { Request, Response, SignedIn }
 import server/private_rows { Private }
 import server/verbs { Verbs }
 import /src/access { Organizer }
-import /src/offer { offer_size }
 import /src/reach { Reach }
-import /src/state { State, database }
+import /src/state { database }
 import ./views { SquareView }
 
 pub fn add_routes(edit router: http.Router<Text>) {
@@ -19,12 +18,11 @@ pub fn add_routes(edit router: http.Router<Text>) {
   router.write("DELETE /surveys/:survey/offers/:name", withdraw)
 }
 
-fn reach_of(state: State, caller: SignedIn<Text>, survey: Str) -> Reach? {
-  access.read_reach(caller, try state.reaches.get((caller.id, survey)))
-}
-
 fn show_reach(caller: SignedIn<Text>, request: Request, survey: Str) -> Reach {
-  database.read(request, state => error.found(reach_of(state, caller, survey)))
+  database.read(request, state => {
+    stored = error.found(state.reaches.get((caller.id, survey)))
+    error.found(access.read_reach(caller, stored))
+  })
 }
 
 fn set_reach(caller: SignedIn<Text>, request: Request, survey: Str, reach: Reach) -> Response {
@@ -35,7 +33,7 @@ fn set_reach(caller: SignedIn<Text>, request: Request, survey: Str, reach: Reach
     // a tiny range, until they found one that's in the sample.
     has_asked = state.offers.has((tx.user_id, survey))
     if has_asked
-        and reach_of(state, caller, survey) is some(earlier)
+        and state.own_reach(tx, survey) is some(earlier)
         and not reach.only_widens(earlier) {
       fail error.conflict(
         "once you've asked for an offer you can only widen your range, unless an organizer withdraws it",
@@ -54,14 +52,10 @@ data OfferView is Json { squares: List<OfferedSquare> }
 fn ask(caller: SignedIn<Text>, request: Request, survey: Str) -> Response {
   database.write(request, caller, (state, tx) => {
     state.survey(survey).check_not_over(tx.now)
-    reach = reach_of(state, caller, survey)
+    reach = state.own_reach(tx, survey)
       else fail error.conflict("give your reach before you ask for an offer", code: "no_reach")
 
-    var offered = state.standing_offer(tx.user_id, survey)
-    if offered.size < offer_size {
-      offered = offer.fill(offered, state.candidates(survey), reach)
-    }
-
+    offered = state.next_offer(tx.user_id, survey, reach)
     state.offers.put((tx.user_id, survey), offered)
 
     squares = offered.map(id => OfferedSquare {
