@@ -96,6 +96,11 @@ pub fn Fieldwork.report(edit self, actor: Actor, period: Period, outcome: Outcom
     @visit(period) is some(saved) and identical(saved.outcome, outcome)
   }
 
+  // The square's volunteer can always report a visit that has no count yet, whatever it found.
+  claim if old @holder == actor.id and old @problem is none and not (old self).is_counted(period) {
+    succeeds
+  }
+
   claim if period is :early { identical(@late, old @late) } else { identical(@early, old @early) }
   claim @problem == old @problem
   claim every either: Period {

@@ -12,7 +12,7 @@ import ./group { Group, Square, SquareId }
 import ./offer { Candidate, offer_size }
 import ./reach { Reach }
 import ./survey { Period, Survey }
-import ./visit { Note }
+import ./visit { Note, Visit }
 
 pub type State {
   pub surveys: Table<Text, Survey> = Table(),
@@ -253,6 +253,19 @@ pub State is saved_state.Stored {
     kept_counts_stay = tx.keeps_rule("a visit that was counted stays counted", counts_stay)
     proved require kept_counts_stay
 
+    visits_are_own = fieldwork.all_changes(before.fieldwork, (_, was, now) => {
+      (earlier, later) = (was else Fieldwork {}, now else Fieldwork {})
+      may_enter(earlier.early, later.early, earlier.holder, tx.user_id, is_organizer)
+        and may_enter(earlier.late, later.late, earlier.holder, tx.user_id, is_organizer)
+    })
+
+    kept_visits_are_own = tx.keeps_rule(
+      "a visit is entered by the square's volunteer, and corrected by its observer, or an organizer",
+      visits_are_own,
+    )
+
+    proved require kept_visits_are_own
+
     problems_stay = fieldwork.all_changes(
       before.fieldwork,
       (_, was, now) => match (was?.problem, now?.problem) {
@@ -273,6 +286,20 @@ pub State is saved_state.Stored {
 
 fn keeps_count(was: Fieldwork?, now: Fieldwork?, period: Period) -> Bool {
   was?.is_counted(period) != true or now?.is_counted(period) == true
+}
+
+// Whether this member may turn one report of a visit into the other. A count keeps its observer, or
+// the next volunteer could make it theirs and then change it.
+fn may_enter(was: Visit?, now: Visit?, holder: Text?, member: Str, is_organizer: Bool) -> Bool {
+  if was == now { return true }
+
+  observer = if was is some(earlier) and earlier.outcome is :counted(_) {
+    earlier.observer
+  } else {
+    holder else member
+  }
+
+  now?.observer == observer and (is_organizer or (holder == member and observer == member))
 }
 
 // In these two, the offer's first `kept` squares were in the last one.

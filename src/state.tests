@@ -4,7 +4,7 @@ import json
 import ./fieldwork { AccessProblem }
 import ./group { Code }
 import ./scenes
-import ./visit { Counted, Missed, Visit }
+import ./visit { Count, Counted, Missed }
 
 fn spring() -> Survey { json.decode<Survey>(scenes.spring) }
 
@@ -229,6 +229,48 @@ test "a visit that was counted stays counted" {
   }))
 
   expect breaks(rule, "olga", state => state.fieldwork.remove(first))
+}
+
+fn enter(edit state: State, id: SquareId, period: Period, observer: Text, coots: Count) {
+  counted = Counted { date: spring().window(period).first, counts: Map.of_pairs([("coot", coots)]) }
+  var work = state.fieldwork_at(id)
+  match period {
+    :early => work.early = Visit { observer, outcome: :counted(counted) }
+    :late => work.late = Visit { observer, outcome: :counted(counted) }
+  }
+
+  state.fieldwork.put(id, work)
+}
+
+const visit_rule =
+  "a visit is entered by the square's volunteer, and corrected by its observer, or an organizer"
+
+test "a visit is entered by the square's volunteer or an organizer, as the volunteer's" {
+  period = each(Period.all)
+  expect is_allowed("olga", state => enter(edit state, second, period, "olga", 1))
+  expect breaks(visit_rule, "ann", state => enter(edit state, second, period, "ann", 1))
+
+  var held = example()
+  hold(edit held, second, "ann")
+  expect is_allowed(each("ann", "olga"), state => enter(edit state, second, period, "ann", 1), held)
+  for (member, observer) in [("bo", "bo"), ("bo", "ann"), ("ann", "bo"), ("olga", "olga")] {
+    expect breaks(visit_rule, member, state => enter(edit state, second, period, observer, 1), held)
+  }
+}
+
+test "a count's numbers are changed only by its observer or an organizer" {
+  period = each(Period.all)
+  var made = example()
+  enter(edit made, first, period, "cy", 0)
+  expect is_allowed(each("cy", "olga"), state => enter(edit state, first, period, "cy", 9), made)
+  expect breaks(visit_rule, "bo", state => enter(edit state, first, period, "cy", 9), made)
+
+  // The square passes to Bo, but Cy's count doesn't.
+  hold(edit made, first, "bo")
+  expect is_allowed("olga", state => enter(edit state, first, period, "cy", 9), made)
+  expect breaks(visit_rule, "bo", state => enter(edit state, first, period, "cy", 9), made)
+  expect breaks(visit_rule, "bo", state => enter(edit state, first, period, "bo", 0), made)
+  expect breaks(visit_rule, "olga", state => enter(edit state, first, period, "bo", 0), made)
 }
 
 fn refuse(edit state: State, id: SquareId, recorded_by: Text) {
