@@ -8,6 +8,10 @@ import ./visit { Note, Outcome, Visit }
 pub type ProblemKind = refused | unsafe | unreachable
 pub ProblemKind is Json
 
+// Each problem frees a place in the volunteer's offer, so without a limit one person could refuse
+// their way through every dull square within reach.
+pub const max_problems_per_volunteer = 5
+
 // `recorded_by` is a member's id.
 pub data AccessProblem { kind: ProblemKind, note: Note, recorded_by: Text, recorded_at: Moment }
 
@@ -140,6 +144,10 @@ pub fn Fieldwork.record_problem(
   note: Note,
   now: Moment,
 ) {
+  claim succeeds
+    == ((actor.is_organizer or old @holder == actor.id)
+      and old @problem is none
+      and not (old self).is_counted(:late))
   claim if succeeds {
     @problem is some(problem) and problem.kind == kind and problem.note == note
   }

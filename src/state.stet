@@ -7,7 +7,7 @@ import server/private_rows { Private }
 import server/saved_state { Tx }
 import server/store { InMemory, Index, Table }
 import ./access { organizer_role }
-import ./fieldwork { Actor, Fieldwork, ProblemKind }
+import ./fieldwork { Actor, Fieldwork, ProblemKind, max_problems_per_volunteer }
 import ./group { Group, Square, SquareId }
 import ./offer { Candidate, offer_size }
 import ./reach { Reach }
@@ -61,6 +61,11 @@ pub FieldworkIndexes is store.Indexes<SquareId, Fieldwork> {
         == ((old @problem_in).has(key) or (work.problem is not none and key == (id.0, id.1)))
     }
 
+    claim every key: (Text, Text) {
+      @problem_from.has(key)
+        == ((old @problem_from).has(key) or (key.0 == id.0 and work.problem?.recorded_by == key.1))
+    }
+
     if work.holder is some(member) { @holder.add(member) }
     if work.problem is some(problem) {
       @problem_in.add((id.0, id.1))
@@ -112,6 +117,10 @@ pub fn State.remove_member(edit self, edit tx: Tx, _member_id: Str) {
   _ = @reaches.remove_range(:under(tx.user_id))
   _ = @offers.remove_range(:under(tx.user_id))
   for id in @fieldwork.all_with_key(it => it.holder, tx.user_id).keys() {
+    invariant every any_id: SquareId {
+      @fieldwork.row(any_id)?.problem == (old @fieldwork).row(any_id)?.problem
+    }
+
     _ = @fieldwork.update(id, work => { work.holder = none })
   }
 }
@@ -208,6 +217,7 @@ pub State is saved_state.Stored {
     proved require kept_offers_are_fair
 
     // Ranking the whole sample again at each write would be slow, so this is proved but never run.
+    // If it's broken, `stet prove` reports every rule for that route.
     if not tx.skips_proof {
       proved require every key: (Text, Text) {
         if offers.row(key) is some(offer) and before.offers.row(key) != offer {
@@ -236,7 +246,9 @@ pub State is saved_state.Stored {
       before.fieldwork,
       (id, was, now) => match (was?.holder, now?.holder) {
         (none, none) => true
-        (none, some(taker)) => taker == tx.user_id and before.offer_to(taker, id.0).has(id)
+        (none, some(taker)) => taker == tx.user_id
+          and before.offer_to(taker, id.0).has(id)
+          and was?.needs_volunteer() != false
         (some(holder), none) => holder == tx.user_id or is_organizer
         (some(holder), some(taker)) => holder == taker
       },
@@ -281,6 +293,26 @@ pub State is saved_state.Stored {
     )
 
     proved require kept_problems_stay
+
+    finished_stay = fieldwork.all_changes(before.fieldwork, (_, was, now) => {
+      was?.is_counted(:late) != true or was?.problem == now?.problem
+    })
+
+    kept_finished_stay =
+      tx.keeps_rule("a square whose late visit is counted is never replaced", finished_stay)
+    proved require kept_finished_stay
+
+    problems_are_few = fieldwork.all_changes(before.fieldwork, (id, was, now) => {
+      is_new = was?.problem is none and now?.problem is not none
+      recorded = fieldwork.count_by(it => it.problem_from, (id.0, tx.user_id))
+      is_organizer or not is_new or recorded <= max_problems_per_volunteer
+    })
+
+    kept_problems_are_few = tx.keeps_rule(
+      "a volunteer records at most five access problems in a survey",
+      problems_are_few,
+    )
+    proved require kept_problems_are_few
   }
 }
 

@@ -213,6 +213,10 @@ test "a square has one volunteer, who claimed it from their offer" {
   expect breaks(rule, "bo", state => hold(edit state, first, "bo"))
   expect breaks(rule, "bo", state => hold(edit state, first, none))
   expect is_allowed(each("cy", "olga"), state => hold(edit state, first, none))
+
+  var refused = example()
+  refuse(edit refused, second, "olga")
+  expect breaks(rule, "ann", state => hold(edit state, second, "ann"), refused)
 }
 
 test "a visit that was counted stays counted" {
@@ -289,4 +293,29 @@ test "an access problem is recorded by the square's volunteer or an organizer, f
   refuse(edit refused, first, "cy")
   expect breaks(rule, "olga", state => state.fieldwork.put(first, visited()), refused)
   expect breaks(rule, "olga", state => refuse(edit state, first, "olga"), refused)
+}
+
+test "a square whose late visit is counted is never replaced" {
+  rule = "a square whose late visit is counted is never replaced"
+  var finished = example()
+  enter(edit finished, first, :late, "cy", 0)
+  member = each("cy", "olga")
+  expect breaks(rule, member, state => refuse(edit state, first, member), finished)
+}
+
+test "a volunteer records at most five access problems in a survey" {
+  rule = "a volunteer records at most five access problems in a survey"
+  member = each("cy", "olga")
+  var before = with_lakes()
+  hold(edit before, first, member)
+  for id in [("t", "lakes", 0), lake(0), lake(1), lake(2), lake(3)] {
+    refuse(edit before, id, member)
+  }
+
+  refuse(edit before, second, "bo")
+  expect is_allowed(member, state => refuse(edit state, first, member), before)
+
+  refuse(edit before, lake(4), member)
+  expect broken_rule(member, state => refuse(edit state, first, member), before)
+    == if member == "cy" { some(Text(rule)) } else { none }
 }

@@ -4,14 +4,10 @@ import json { Json }
 import server/http { Created, Reply, Request, Response, SignedIn }
 import server/verbs { Verbs }
 import /src/access
-import /src/fieldwork { ProblemKind }
+import /src/fieldwork { ProblemKind, max_problems_per_volunteer }
 import /src/state { database }
 import /src/visit { Note }
 import ./views { FieldworkView }
-
-// Each problem frees a place in the volunteer's offer, so without a limit one person could refuse
-// their way through every dull square within reach.
-const max_problems_per_volunteer = 5
 
 pub fn add_routes(edit router: http.Router<Text>) {
   router.write("POST /surveys/:survey/squares/:code/access-problem", record)
