@@ -26,6 +26,13 @@ pub fn shortfalls(work: Fieldwork, of: Survey, now: Moment) -> List<Shortfall> {
   claim result.is_empty()
     == (work.is_counted(:early) and work.is_counted(:late) and work.problem is none)
 
+  // A visit that was made, even one that found nothing, is never called missed or awaited.
+  claim every period: Period {
+    if work.is_counted(period) {
+      not result.has(of_visit(period, true)) and not result.has(of_visit(period, false))
+    }
+  }
+
   if work.problem is not none { return [:access_problem] }
   if work.needs_volunteer() { return [:unclaimed] }
 
@@ -45,6 +52,12 @@ pub data Gap is Json { region: Text, habitat: Text, kind: Text, message: Text, s
 // `counted` is how many of the group's squares have a count, and `short` has each shortfall of a
 // drawn square, with that square's code.
 pub fn in_group(group: Group, counted: Int, short: [(Shortfall, Text)]) -> List<Gap> {
+  claim every it in result { it.region == group.region and it.habitat == group.habitat }
+  claim (counted == 0) == result.any(it => it.kind == "no_counts")
+  claim every (kind, code) in short {
+    any it in result { it.kind == kind.name and it.squares.has(code) }
+  }
+
   var gaps = List<Gap>()
   if counted == 0 {
     left_out = group.size.with_noun("map square", "map squares")

@@ -7,7 +7,9 @@ spec fn State.is_open(self, id: SquareId) -> Bool {
   work.holder is none and work.problem is none and work.late?.outcome is not some(:counted(_))
 }
 
-spec fn State.is_vacant(self, id: SquareId) -> Bool { @is_drawn(id) and @is_open(id) }
+spec fn State.is_vacant(self, id: SquareId) -> Bool {
+  0 <= id.2 < @sample_size((id.0, id.1)) and @is_open(id)
+}
 
 // Whether this is a vacant square, with its true place on the map and its group's true need.
 spec fn State.is_candidate(self, candidate: Candidate) -> Bool {
@@ -61,13 +63,6 @@ fn State.candidates_in(self, key: (Text, Text), group: Group) -> List<Candidate>
   vacant.map(((id, square)) => Candidate { id, square, vacant: vacant.size, target: group.target })
 }
 
-proof fn counts_by_rank<T: Exact>(items: [T], test: fn(T) -> Bool, test_rank: fn(Int) -> Bool) {
-  require every rank, item in items { test(item) == test_rank(rank) }
-  claim items.count(test) == range_list(0, items.size).count(test_rank)
-
-  if not items.is_empty() { counts_by_rank(items[..items.size - 1], test, test_rank) }
-}
-
 // The reach of the member for whom this change is made.
 pub fn State.own_reach(self, tx: Tx, survey: Str) -> Reach? {
   access.read_writers_reach(tx, try @reaches.get((tx.user_id, survey)))
@@ -110,7 +105,7 @@ spec fn State.is_within(self, id: SquareId, reach: Reach) -> Bool {
 }
 
 spec fn State.vacancies(self, id: SquareId) -> Int {
-  range_list(0, @drawn((id.0, id.1))).count(rank => @is_open((id.0, id.1, rank)))
+  range_list(0, @sample_size((id.0, id.1))).count(rank => @is_open((id.0, id.1, rank)))
 }
 
 spec fn State.target(self, id: SquareId) -> Int { @groups.row((id.0, id.1))?.target else 0 }
@@ -133,4 +128,11 @@ pub fn State.standing_offer(self, member: Str, survey: Str) -> List<SquareId> {
   }
 
   @offer_to(member, survey).filter(id => @fieldwork_at(id).stays_offered_to(member))
+}
+
+proof fn counts_by_rank<T: Exact>(items: [T], test: fn(T) -> Bool, test_rank: fn(Int) -> Bool) {
+  require every rank, item in items { test(item) == test_rank(rank) }
+  claim items.count(test) == range_list(0, items.size).count(test_rank)
+
+  if not items.is_empty() { counts_by_rank(items[..items.size - 1], test, test_rank) }
 }

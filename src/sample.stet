@@ -11,20 +11,21 @@ pub fn State.find_drawn(self, survey: Str, code: Str) -> SquareId {
 // How many of a group's squares have been drawn into the sample. This isn't stored, so nothing but
 // a recorded access problem can bring in a reserve.
 pub fn State.drawn(self, key: (Text, Text)) -> Int {
-  claim if @groups.row(key) is some(group) {
-    problems = @fieldwork.rows_with(it => it.problem_in, key).size()
-    result == min(group.target + problems, group.size)
-  } else {
-    result == 0
-  }
+  claim result == @sample_size(key)
 
   group = @groups.get(key) else return 0
   group.drawn(@fieldwork.count_by(it => it.problem_in, key))
 }
 
+// The group's target, and one more for each access problem, as far as its reserves go.
+pub spec fn State.sample_size(self, key: (Text, Text)) -> Int {
+  group = @groups.row(key) else return 0
+  min(group.target + @fieldwork.rows_with(it => it.problem_in, key).size(), group.size)
+}
+
 // The squares that have been drawn, in the group's order.
 pub fn State.drawn_squares(self, key: (Text, Text)) -> List<(SquareId, Square)> {
-  claim result.size == @drawn(key)
+  claim result.size == @sample_size(key)
   claim every rank, (id, square) in result {
     id == (key.0, key.1, rank) and identical(@squares.row(id), some(square))
   }

@@ -21,7 +21,7 @@ spec fn found(visit: Visit?, species: Str) -> Int? {
 }
 
 // Twice the average of the visits that were made.
-spec fn twice_average(work: Fieldwork, species: Str) -> Int {
+pub spec fn twice_average(work: Fieldwork, species: Str) -> Int {
   match (found(work.early, species), found(work.late, species)) {
     (some(early), some(late)) => early + late
     (some(only), none) | (none, some(only)) => 2 * only
