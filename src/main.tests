@@ -9,6 +9,7 @@ import ./scenes {
   add_group, add_survey, claim_square, column, enroll, load_group, log_in, offer_to, report,
   report_missed, report_refusal, volunteer_for, set_reach, sign_up, spring,
 }
+import ./season
 
 fn with_server(scene: fn()) {
   scenarios.run(main, settings: ["ORGANIZER_NAME=olga", "ORGANIZER_PASSWORD=olga password"], scene)
@@ -568,129 +569,14 @@ test "no sequence of requests breaks a rule" (seed: request_search.Seed) with sc
   request_search.run(with_server, seed, set_up_customer)
 }
 
-// A plain model of a season, with two small groups that are wholly within reach.
-data ModelSquare {
-  code: Text,
-  habitat: Text,
-  holder: Int? = none,
-  is_refused: Bool = false,
-  coots: Map<Text, Int> = Map(),  // by period, for the visits that were made
-}
-
-type Pick = Int where 0 <= it <= 5
-type Move = ask | take_square | give_back | refusal | miss | early_count | late_count
-data Step { volunteer: Bool, move: Move, square: Pick, coots: Pick }
-type Season = List<Step> where it.size <= 40
-
-// Each group's sample is its first two squares that haven't been refused.
-fn sample_of(squares: [ModelSquare]) -> List<ModelSquare> {
-  ["farm", "lake"].flat_map(habitat => {
-    copy squares.filter(it => it.habitat == habitat and not it.is_refused).first_items(2)
-  })
-}
-
-fn is_vacant(square: ModelSquare) -> Bool { square.holder is none and not square.coots.has("late") }
-
-fn average(numbers: [F64]) -> F64 { numbers.sum() / F64(numbers.size) }
-
-fn expected_total(squares: [ModelSquare]) -> F64? {
-  var total: F64? = none
-  for habitat in ["farm", "lake"] {
-    group = squares.filter(it => it.habitat == habitat)
-    counts = group
-      .filter(it => not it.coots.is_empty())
-      .map(it => average(it.coots.values().map(n => F64(n))))
-    if not counts.is_empty() { total = (total else 0.0) + F64(group.size) * average(counts) }
-  }
-
-  total
-}
+type Season = List<season.Step> where it.size <= 40
 
 test "offers and results agree with a plain model of the season" (steps: Season) with scenarios {
   set_time_limit(5m)
-  with_server(() => {
-    olga = log_in("olga")
-    survey = add_survey(olga)
-    var squares = List<ModelSquare>()
-    for (habitat, size) in [("farm", 5), ("lake", 3)] {
-      for code in add_group(olga, survey, habitat, size, target: 2) {
-        squares.push(ModelSquare { code, habitat })
-      }
-    }
+  with_server(() => season.play(steps))
+}
 
-    volunteers = [enroll("ann", survey), enroll("bo", survey)]
-    var offers = volunteers.map(volunteer => offer_to(volunteer, survey))
-    wait(4 * day)
-
-    for step in steps {
-      who = if step.volunteer { 1 } else { 0 }
-      volunteer = volunteers[who]
-      vacant = sample_of(squares).filter(is_vacant).map(it => it.code)
-      if step.move is :ask {
-        offer = offer_to(volunteer, survey)
-        still_vacant = offers[who].filter(code => vacant.has(code))
-        expect offer.filter(code => still_vacant.has(code)) == still_vacant
-        expect offer.all(
-          code => vacant.has(code)
-            or sample_of(squares).any(it => it.code == code and it.holder == who)
-        )
-        expect offer.size == 3 or (offer.size < 3 and vacant.all(code => offer.has(code)))
-        expect offer_to(volunteer, survey) == offer
-        offers[who] = offer
-        continue
-      }
-
-      // Any other move is on a square that they hold or were offered, and begins by claiming it.
-      known = squares.filter(it => it.holder == who or offers[who].has(it.code))
-      if known.is_empty() { continue }
-      code = known[step.square % known.size].code
-      edit square = squares.first_where(it => it.code == code) else panic("it's in the list")
-      may_claim = not square.is_refused and (square.holder == who or vacant.has(code))
-      expect (claim_square(volunteer, survey, code).status() == 200) == may_claim
-      if not may_claim { continue }
-      square.holder = who
-
-      match step.move {
-        :ask | :take_square => {}
-        :give_back => {
-          expect volunteer.delete("{survey}/squares/{code}/claim").status() == 204
-          square.holder = none
-        }
-        :refusal => {
-          square.is_refused = not square.coots.has("late")
-          expect report_refusal(olga, survey, code).status()
-            == if square.is_refused { 201 } else { 409 }
-        }
-        :miss => expect report_missed(olga, survey, code, "early").status()
-          == if square.coots.has("early") { 409 } else { 200 }
-        :early_count | :late_count => {
-          period = if step.move is :early_count { "early" } else { "late" }
-          counts = if step.coots == 0 {
-            json.object()
-          } else {
-            json.object().put("coot", step.coots)
-          }
-
-          expect report(olga, survey, code, period, counts.finish()).status() == 200
-          square.coots[period] = step.coots
-        }
-      }
-    }
-
-    results = json.parse(olga.get("{survey}/results").body)
-    total = results.at("species").item(1).at("total").opt_float()
-    match (total, expected_total(squares)) {
-      (some(got), some(wanted)) => expect (got - wanted).abs() <= 0.0001  // Each group is rounded.
-      (got, wanted) => expect got == wanted
-    }
-
-    var unclaimed = List<Text>()
-    for gap in results.at("gaps").items() {
-      if gap.at("kind").text() == "unclaimed" {
-        unclaimed.append(gap.at("squares").decode<List<Text>>())
-      }
-    }
-
-    expect unclaimed == sample_of(squares).filter(is_vacant).map(it => it.code)
-  })
+test "they agree through a long season too" (seed: u64) with scenarios {
+  set_time_limit(5m)
+  with_server(() => season.play(season.long_season(seed)))
 }

@@ -1,0 +1,408 @@
+// A plain model of a season, written from README.md and NOTES.md. It shares no code with the
+// server, and says exactly what each offer, status and report should be.
+import json { Json }
+import random
+import server/scenarios { TestClient, day, wait }
+import ./scenes {
+  add_survey, claim_square, column, log_in, offer_to, report, report_missed, report_refusal,
+  set_reach, sign_up,
+}
+
+// Every place is on one meridian, a whole number of steps north of the first. A step is just over
+// 1 km, so a range of 3 km covers two steps each way.
+type Spot = Int where 0 <= it <= 9
+
+fn latitude_of(spot: Int) -> F64 { 52.0 + F64(spot) * 0.009 }
+
+data Plot { region: Text, habitat: Text, first_spot: Spot, size: Int, target: Int }
+
+const plots: List<Plot> = [
+  Plot { region: "Fens", habitat: "farm", first_spot: 0, size: 10, target: 4 },
+  Plot { region: "Fens", habitat: "lake", first_spot: 1, size: 3, target: 2 },
+  Plot { region: "Dales", habitat: "farm", first_spot: 5, size: 5, target: 3 },
+]
+
+const names: List<Text> = ["ann", "bo", "cy"]
+const species: List<Text> = ["skylark", "coot"]
+
+const periods: List<Text> = ["early", "late"]
+
+// `observer` is none for an organizer.
+data Count { observer: Int?, birds: List<Int> }
+
+data Square {
+  code: Text,
+  plot: Int,
+  rank: Int,
+  spot: Int,
+  is_drawn: Bool,
+  holder: Int? = none,
+  refused_in: Int? = none,           // the phase
+  counts: Map<Text, Count> = Map(),  // by period
+  missed: Set<Text> = Set(),
+}
+
+data Volunteer { home: Spot, range_km: Int, offer: List<Text>? = none, refusals: Int = 0 }
+
+// `phase` is 0 in the early window, 1 in the late one, and 2 after it.
+data Model { squares: List<Square>, volunteers: List<Volunteer>, phase: Int = 0 }
+
+fn Square.is_vacant(self) -> Bool {
+  @is_drawn and @holder is none and @refused_in is none and not @counts.has("late")
+}
+
+fn Model.ask(edit self, who: Int) -> List<Text> {
+  volunteer = copy @volunteers[who]
+  var offer = (volunteer.offer else []).filter(code => @squares.any(it => {
+    has_counted = it.counts.any((_, count) => count.observer == who)
+    is_mine = it.holder == who and it.refused_in is none and not has_counted
+    it.code == code and (it.is_vacant() or is_mine)
+  }))
+
+  vacant = @squares.filter(it => it.is_vacant())
+  ranked = vacant.sorted_by(square => {
+    need = F64(vacant.count(it => it.plot == square.plot)) / F64(plots[square.plot].target)
+    (-need, square.rank, square.plot)
+  })
+
+  for square in ranked {
+    is_near = (square.spot - volunteer.home).abs() < volunteer.range_km
+    if is_near and offer.size < 3 { offer.push_unique(square.code) }
+  }
+
+  @volunteers[who].offer = offer
+  offer
+}
+
+// Each of these takes a step on the square at `at`, and returns the status that it should get.
+// `who` is none for an organizer.
+fn Model.take_square(edit self, who: Int, at: Int) -> Int {
+  edit square = @squares[at]
+  if @phase == 2 { return 409 }
+  if square.holder == who {
+    return if square.refused_in is none { 200 } else { 409 }
+  }
+
+  if not (@volunteers[who].offer else []).has(square.code) { return 404 }
+  if not square.is_vacant() { return 409 }
+  square.holder = who
+  200
+}
+
+fn Square.is_closed_to(self, who: Int?) -> Bool {
+  not @is_drawn or (who is not none and @holder != who)
+}
+
+fn Model.give_back(edit self, who: Int?, at: Int) -> Int {
+  if @squares[at].is_closed_to(who) { return 404 }
+  @squares[at].holder = none
+  204
+}
+
+fn Model.refuse(edit self, who: Int?, at: Int) -> Int {
+  square = copy @squares[at]
+  if @phase == 2 { return 409 }
+  if square.is_closed_to(who) { return 404 }
+  if square.refused_in is not none or square.counts.has("late") { return 409 }
+  if who is some(volunteer) {
+    if @volunteers[volunteer].refusals == 5 { return 403 }
+    @volunteers[volunteer].refusals += 1
+  }
+
+  @squares[at].refused_in = @phase
+  if edit @squares.first_where(it => it.plot == square.plot and not it.is_drawn) is some(reserve) {
+    reserve.is_drawn = true
+  }
+
+  201
+}
+
+// `birds` is none for a missed visit.
+fn Model.visit(edit self, who: Int?, at: Int, period: Str, birds: List<Int>?) -> Int {
+  edit square = @squares[at]
+  is_late_count = period == "late" and birds is not none
+  if is_late_count and @phase == 0 { return 400 }
+  if square.is_closed_to(who) { return 404 }
+  if is_late_count and square.refused_in == 0 { return 409 }
+
+  var observer = square.holder
+  if square.counts.get(period) is some(earlier) {
+    if who is not none and earlier.observer != who { return 403 }
+    if birds is none { return 409 }
+    observer = earlier.observer
+  }
+
+  match birds {
+    some(found) => square.counts[period] = Count { observer, birds: found }
+    none => _ = square.missed.add(period)
+  }
+
+  200
+}
+
+data Figure is Json { name: Text, per_square: F64?, total: F64? }
+data Gap is Json { region: Text, habitat: Text, kind: Text, squares: List<Text> }
+
+data Coverage is Json {
+  region: Text,
+  habitat: Text,
+  map_squares: Int,
+  target: Int,
+  squares_counted: Int,
+}
+
+data Report is Json {
+  map_squares: Int = 0,
+  map_squares_covered: Int = 0,
+  species: List<Figure> = [],
+  groups: List<Coverage> = [],
+  gaps: List<Gap> = [],
+}
+
+const square_gaps: List<Text> = [
+  "unclaimed", "early_missed", "late_missed", "early_awaited", "late_awaited", "access_problem",
+]
+
+fn Square.has_gap(self, kind: Str, phase: Int) -> Bool {
+  if not @is_drawn { return false }
+  if @refused_in is not none { return kind == "access_problem" }
+  if @is_vacant() { return kind == "unclaimed" }
+  for last_phase, period in periods {
+    why = if @missed.has(period) or phase > last_phase { "missed" } else { "awaited" }
+    if not @counts.has(period) and kind == "{period}_{why}" { return true }
+  }
+
+  false
+}
+
+fn average(numbers: [F64]) -> F64 { numbers.sum() / F64(numbers.size) }
+
+fn Model.report(self, scope: [Int]) -> Report {
+  var expected = Report {}, totals = species.map(_ => 0.0)
+  for plot in scope {
+    Plot { region, habitat, size, target, .. } = plots[plot]
+    squares = @squares.filter(it => it.plot == plot)
+    counted = squares.filter(it => not it.counts.is_empty())
+    expected.map_squares += size
+    expected.groups.push(Coverage {
+      region,
+      habitat,
+      map_squares: size,
+      target,
+      squares_counted: counted.size,
+    })
+
+    if counted.is_empty() {
+      expected.gaps.push(Gap { region, habitat, kind: "no_counts", squares: [] })
+    } else {
+      expected.map_squares_covered += size
+      for i in 0..species.size {
+        means = counted.map(it => average(it.counts.values().map(count => F64(count.birds[i]))))
+        totals[i] += F64(size) * average(means)
+      }
+    }
+
+    if squares.count(it => it.refused_in is none) < target {
+      expected.gaps.push(Gap { region, habitat, kind: "no_reserves", squares: [] })
+    }
+
+    for kind in square_gaps {
+      codes = squares.filter(it => it.has_gap(kind, @phase)).map(it => it.code)
+      if not codes.is_empty() {
+        expected.gaps.push(Gap { region, habitat, kind, squares: codes })
+      }
+    }
+  }
+
+  for i, name in species {
+    total = if expected.map_squares_covered > 0 { some(totals[i]) } else { none }
+    per_square = total.map(it => it / F64(expected.map_squares_covered))
+    expected.species.push(Figure { name, per_square, total })
+  }
+
+  expected
+}
+
+// Each group's share is rounded to four places, so it can be out by half of the last.
+fn is_close(got: F64?, wanted: F64?, groups: Int) -> Bool {
+  match (got, wanted) {
+    (some(a), some(b)) => (a - b).abs() <= 0.00005 * F64(groups) + 1e-9
+    (a, b) => a == b
+  }
+}
+
+// Each way to narrow the report, with the plots that it keeps.
+const scopes: List<(Text, List<Int>)> = [
+  ("", [0, 1, 2]),
+  ("?region=fens", [0, 1]),
+  ("?habitat=FARM", [0, 2]),
+  ("?region=Dales&habitat=farm", [2]),
+]
+
+fn Model.expect_report(self, olga: TestClient, survey: Str, query: Str, scope: [Int]) {
+  got = json.decode<Report>(olga.get("{survey}/results{query}").body)
+  wanted = @report(scope)
+  expect Report { ..got, species: [] } == Report { ..wanted, species: [] }
+  expect got.species.map(it => it.name) == species
+  for i, figure in wanted.species {
+    expect is_close(got.species[i].total, figure.total, scope.size)
+    expect is_close(got.species[i].per_square, figure.per_square, min(scope.size, 2))
+  }
+}
+
+fn load_plots(olga: TestClient, survey: Str) -> List<Square> {
+  var squares = List<Square>()
+  for plot, Plot { region, habitat, first_spot, size, target } in plots {
+    spots = Map.of(List.filled_by(size, i => first_spot + i), spot => ("p{plot}-{spot}", spot))
+    listed = spots.map((code, spot) => {
+      json.object()
+        .put("code", code)
+        .put("latitude", latitude_of(spot))
+        .put("longitude", 0)
+        .finish()
+    })
+
+    head = "\"region\":\"{region}\",\"habitat\":\"{habitat}\",\"target\":{target}"
+    id = olga.post("{survey}/groups", "\{{head},\"squares\":[{listed.join(",")}]}").text_at("id")
+    for rank, code in column(olga.get("{survey}/groups/{id}/squares"), "items", "square.code") {
+      spot = spots.get(code) else panic("it was loaded")
+      squares.push(Square { code, plot, rank, spot, is_drawn: rank < target })
+    }
+  }
+
+  squares
+}
+
+pub type Move =
+  | ask
+  | take_square
+  | give_back
+  | refusal
+  | miss
+  | count
+  | widen
+  | move_house
+  | withdrawal
+  | next_phase
+
+type Who = Int where 0 <= it <= 2
+type Pick = Int where 0 <= it <= 17
+
+// `who` acts on a square that they hold or were offered, or on any at all if it's a `wild` step. A
+// move that needs a claim begins with one, unless it's wild, so that most steps get somewhere.
+pub data Step {
+  move: Move,
+  who: Who,
+  by_organizer: Bool,
+  is_wild: Bool,
+  square: Pick,
+  is_late: Bool,
+  numbers: (Spot, Spot),
+}
+
+// Generated lists are mostly short, and end the season early. This one has time to use up reserves.
+pub fn long_season(seed: u64) -> List<Step> {
+  var rng = random.new(seed)
+  moves =
+    Move.all.filter(it => it is not :next_phase)[..] + [:ask, :ask, :ask, :count, :count, :refusal]
+  List.filled_by(120, at => Step {
+    move: if at is 50 | 110 { :next_phase } else { moves[rng.below(moves.size)] },
+    who: rng.below(3),
+    by_organizer: rng.chance(0.2),
+    is_wild: rng.chance(0.2),
+    square: rng.below(18),
+    is_late: rng.chance(0.5),
+    numbers: (rng.below(10), rng.below(10)),
+  })
+}
+
+// Takes the steps on both the server and the model, and compares their reports after each one.
+pub fn play(steps: [Step]) {
+  olga = log_in("olga")
+  survey = add_survey(olga)
+  clients = names.map(name => sign_up(name))
+  volunteers = [(0, 4), (8, 3), (4, 9)].map(((home, range_km)) => Volunteer { home, range_km })
+  var model = Model { squares: load_plots(olga, survey), volunteers }
+  for who, volunteer in volunteers {
+    _ = set_reach(clients[who], survey, volunteer.range_km, latitude_of(volunteer.home))
+    expect offer_to(clients[who], survey) == model.ask(who)
+  }
+
+  for number, step in steps {
+    model.take_step(step, olga, clients[step.who], survey)
+    (query, scope) = scopes[number % scopes.size]
+    model.expect_report(olga, survey, query, scope)
+  }
+
+  for (query, scope) in scopes { model.expect_report(olga, survey, query, scope) }
+}
+
+fn Model.take_step(edit self, step: Step, olga: TestClient, client: TestClient, survey: Str) {
+  who = step.who
+  volunteer = copy @volunteers[who]
+  match step.move {
+    :ask => if @phase == 2 {
+      expect client.post("{survey}/offer", "").status() == 409
+    } else {
+      offer = @ask(who)
+      for _ in 0..2 { expect offer_to(client, survey) == offer }
+    }
+    :widen | :move_house => {
+      home = if step.move is :widen { volunteer.home } else { step.numbers.0 }
+      range_km = step.numbers.1 + 1
+      is_fine =
+        volunteer.offer is none or (home == volunteer.home and range_km >= volunteer.range_km)
+      expect set_reach(client, survey, range_km, latitude_of(home)).status()
+        == if is_fine { 200 } else { 409 }
+      if is_fine { @volunteers[who] = Volunteer { ..volunteer, home, range_km } }
+    }
+    :withdrawal => {
+      expect olga.delete("{survey}/offers/{names[who]}").status()
+        == if volunteer.offer is none { 404 } else { 204 }
+      @volunteers[who].offer = none
+    }
+    :next_phase => if @phase < 2 {
+      wait(5 * day)
+      @phase += 1
+    }
+    :take_square | :give_back | :refusal | :miss | :count =>
+      @act_on_square(step, olga, client, survey)
+  }
+}
+
+fn Model.act_on_square(edit self, step: Step, olga: TestClient, client: TestClient, survey: Str) {
+  offer = copy @volunteers[step.who].offer else []
+  known = @squares.filter(it => step.is_wild or it.holder == step.who or offer.has(it.code))
+  if known.is_empty() { return }
+  code = known[step.square % known.size].code
+  at = @squares.find_where(it => it.code == code) else panic("it's in the list")
+  if step.move is :take_square or not step.is_wild {
+    expect claim_square(client, survey, code).status() == @take_square(step.who, at)
+  }
+
+  sender = if step.by_organizer { olga } else { client }
+  who = if step.by_organizer { none } else { some(step.who) }
+  period = periods[Int(step.is_late)]
+  if step.move is :give_back {
+    expect sender.delete("{survey}/squares/{code}/claim").status() == @give_back(who, at)
+  } else if step.move is :refusal {
+    next = @squares.first_where(it => it.plot == @squares[at].plot and not it.is_drawn)?.code
+    reply = report_refusal(sender, survey, code)
+    expect reply.status() == @refuse(who, at)
+    if reply.status() == 201 {
+      expect json.parse(reply.body).at("replacement").opt_text() == next
+    }
+  } else if step.move is :miss {
+    expect report_missed(sender, survey, code, period).status() == @visit(who, at, period, none)
+  } else if step.move is :count {
+    // Half of the numbers stand for a species that wasn't found, which is left out of the report.
+    birds = [step.numbers.0, step.numbers.1].map(n => if n % 2 == 0 { 0 } else { n })
+    var counts = Map<Text, Int>()
+    for i, name in species {
+      if birds[i] > 0 { counts[name] = birds[i] }
+    }
+
+    expect report(sender, survey, code, period, json.encode(counts)).status()
+      == @visit(who, at, period, birds)
+  }
+}
