@@ -3,7 +3,9 @@ import json
 import tasks
 import server/access_test { Customer }
 import server/request_search
-import server/scenarios { anonymous, becomes_true, day, kill, start, stored_rows, wait }
+import server/scenarios {
+  Reply, TestClient, anonymous, becomes_true, day, kill, start, stored_rows, wait,
+}
 import server/two_worlds
 import ./scenes {
   add_group, add_survey, claim_square, column, enroll, load_group, log_in, offer_to, report,
@@ -154,17 +156,66 @@ test "a volunteer's reach is their own, and goes when they leave" with scenarios
   })
 }
 
-test "nobody else can tell where Ann travels from" with scenarios {
+// Bo works on the farms, and there's a moor 550 km north. Returns the survey, Bo's square, and
+// those who mustn't learn where Ann is.
+fn busy_survey() -> (Text, Text, List<TestClient>) {
+  olga = log_in("olga")
+  survey = add_survey(olga)
+  farms = add_group(olga, survey, "farm", size: 6, target: 4)
+  _ = add_group(olga, survey, "moor", size: 3, target: 2, latitude: 57.0)
+  (survey, farms[0], [volunteer_for("bo", survey, farms[..1]), olga, anonymous()])
+}
+
+// `two_worlds` tries every other route by itself. Its search of this one outgrows a test's limits,
+// so the outsiders send their visits in the scene, where the replies are compared too.
+const visit_route = "PUT /surveys/:survey/squares/:code/visits/:period"
+
+fn go_on_working(survey: Str, code: Str, outsiders: [TestClient]) {
+  for outsider in outsiders {
+    _ = report_missed(outsider, survey, code, "late")
+    _ = report(outsider, survey, code, "early", `{"coot":2}`)
+    _ = outsider.post("{survey}/offer", "")
+  }
+}
+
+test "nobody else can tell that Ann has given her reach" with scenarios {
   set_time_limit(5m)
-  two_worlds.run(with_server, worlds => {
-    (olga, ann, bo) = (log_in("olga"), sign_up("ann"), sign_up("bo"))
-    survey = add_survey(olga)
-    _ = worlds.secretly(
-      owner: ann,
-      outsiders: [bo, olga, anonymous()],
-      () => set_reach(ann, survey, 25),
-    )
-  })
+  two_worlds.run(
+    with_server,
+    worlds => {
+      (survey, code, outsiders) = busy_survey()
+      ann = sign_up("ann")
+      _ = worlds.secretly(owner: ann, outsiders, () => set_reach(ann, survey, 25))
+      go_on_working(survey, code, outsiders)
+    },
+    except: [visit_route],
+  )
+}
+
+// Her offer would give it away too. In one world it has the same farms as Bo's.
+test "nobody else can tell where Ann travels from, or what she was offered" with scenarios {
+  set_time_limit(5m)
+  two_worlds.run(
+    with_server,
+    worlds => {
+      (survey, code, outsiders) = busy_survey()
+      ann = sign_up("ann")
+      _ = worlds.secretly_either(
+        owner: ann,
+        outsiders,
+        () => ask_from(ann, survey, 25, latitude: 52.0),
+        () => ask_from(ann, survey, 40, latitude: 57.0),
+      )
+
+      go_on_working(survey, code, outsiders)
+    },
+    except: [visit_route],
+  )
+}
+
+fn ask_from(volunteer: TestClient, survey: Str, range_km: Int, latitude: F64) -> Reply {
+  expect set_reach(volunteer, survey, range_km, latitude).status() == 200
+  volunteer.post("{survey}/offer", "")
 }
 
 test "an offer has only sample squares within reach, and is the same every time" with scenarios {
@@ -531,17 +582,32 @@ test "a visit that isn't reported is awaited until its window ends, and then mis
 // Each volunteer is a customer. The next two tests find the routes by themselves.
 fn set_up_customer(name: Str) -> Customer {
   (olga, volunteer, spare) = (log_in("olga"), sign_up(name), log_in(name))
-  survey = add_survey(olga)
+
+  // The late window has begun, so that both visits can be counted.
+  under_way = spring.replace("03-03", "02-28").replace("03-04", "03-01")
+  survey = "/surveys/{olga.post("/surveys", under_way).text_at("id")}"
   _ = add_group(olga, survey, name, size: 9, target: 4)
-  _ = set_reach(volunteer, survey, 25)
+
+  // A reach has no text to put a name in, so each customer's has a latitude of its own.
+  latitude = 52.0 + F64(name.bytes.sum(c => Int(c))) / 123_457.0
+  _ = set_reach(volunteer, survey, 25, latitude)
   _ = offer_to(volunteer, survey)
   _ = olga.delete("{survey}/offers/{name}")
   offer = offer_to(volunteer, survey)
   for code in offer { _ = claim_square(volunteer, survey, code) }
   _ = volunteer.delete("{survey}/squares/{offer[1]}/claim")
-  for period in ["early", "late"] { _ = report_missed(volunteer, survey, offer[0], period) }
-  _ = report(volunteer, survey, offer[0], "early", `{"coot":2,"skylark":1}`)
+  _ = claim_square(volunteer, survey, offer[1])
+
+  // The access test varies the first of these, and only finds every kind of visit in this order.
+  late_count = `{"outcome":"counted","date":"2027-03-01","counts":{}}`
+  _ = report_missed(volunteer, survey, offer[0], "late")
+  _ = report(volunteer, survey, offer[1], "early", `{"coot":2,"skylark":1}`)
+  _ = volunteer.put("{survey}/squares/{offer[1]}/visits/late", late_count)
+  _ = report_missed(volunteer, survey, offer[0], "early")
   _ = report_refusal(volunteer, survey, offer[2])
+
+  _ = olga.put("/organizers/{name}", "")
+  _ = olga.delete("/organizers/{name}")
   Customer {
     people: [volunteer],
     staff: [olga],
