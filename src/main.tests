@@ -4,7 +4,7 @@ import tasks
 import server/access_test { Customer }
 import server/request_search
 import server/scenarios {
-  Reply, TestClient, anonymous, becomes_true, day, kill, start, stored_rows, wait,
+  Reply, TestClient, anonymous, becomes_true, day, kill, server_log, start, stored_rows, wait,
 }
 import server/two_worlds
 import ./scenes {
@@ -153,6 +153,18 @@ test "a volunteer's reach is their own, and goes when they leave" with scenarios
     expect stored_rows("reaches").size == 1
     expect ann.delete("/me").status() == 204
     expect becomes_true(1m, () => stored_rows("reaches").is_empty())
+  })
+}
+
+test "a reach isn't logged, even when it's refused" with scenarios {
+  with_server(() => {
+    survey = add_survey(log_in("olga"))
+    ann = volunteer_for("ann", survey, [], latitude: 52.987654)
+    expect set_reach(ann, survey, 1, latitude: 52.987654).status() == 409
+    expect set_reach(ann, survey, 0, latitude: 52.987654).status() == 400
+    expect set_reach(ann, survey, 99, latitude: 152.987654).status() == 400
+    expect server_log(0).any(line => line.contains("/reach"))
+    expect not server_log(0).any(line => line.contains("52.98"))
   })
 }
 

@@ -1,8 +1,9 @@
 // The stored data, and the rules that every change to it has to pass.
-part sample, offering
+part sample, offering, offering_spec, privacy
 
 import error
 import unicode
+import server/http { SignedIn }
 import server/private_rows { Private }
 import server/saved_state { Tx }
 import server/store { InMemory, Index, Table }
@@ -24,9 +25,10 @@ pub type State {
   // A sample square has a row once something has happened on it.
   pub fieldwork: Table<SquareId, Fieldwork, InMemory, FieldworkIndexes> = Table(),
 
-  // These are keyed by a member's id and a survey's.
-  pub reaches: Table<(Text, Text), Private<Reach>> = Table(),
-  pub offers: Table<(Text, Text), List<SquareId>> = Table(),
+  // These are keyed by a member's id and a survey's. Both tell where a volunteer lives, so routes
+  // only get at them through offering.stet's functions, which privacy.stet has a proof about.
+  reaches: Table<(Text, Text), Private<Reach>> = Table(),
+  offers: Table<(Text, Text), List<SquareId>> = Table(),
 }
 
 pub State is store.Tables
@@ -100,13 +102,23 @@ pub fn State.add_group(edit self, survey: Str, id: Str, group: Group, order: [Sq
   }
 
   @groups.insert((survey, id), group)
+  add_squares(edit @squares, survey, id, order)
+}
+
+// This is given just its table, so that privacy.stet's proof needn't follow the loop.
+fn add_squares(
+  edit squares: Table<SquareId, Square, InMemory, SquareIndexes>,
+  survey: Str,
+  group: Str,
+  order: [Square],
+) {
   for rank, square in order {
-    if @squares.has_conflict((survey, id, rank), square) {
+    if squares.has_conflict((survey, group, rank), square) {
       repeated = error.conflict("a square's code is used twice", code: "repeated_square")
       fail error.with_field(repeated, "squares.{square.code}")
     }
 
-    @squares.insert((survey, id, rank), square)
+    squares.insert((survey, group, rank), square)
   }
 }
 

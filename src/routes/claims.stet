@@ -45,9 +45,7 @@ fn claim_square(caller: SignedIn<Text>, request: Request, survey: Str, code: Str
     var work = state.fieldwork_at(id)
 
     // This is the reply for a reserve too, so that it doesn't give away which lakes are sampled.
-    if not work.is_held_by(tx.user_id) and not state.offer_to(tx.user_id, survey).has(id) {
-      fail error.not_found()
-    }
+    if not work.is_held_by(tx.user_id) and not state.was_offered(tx, id) { fail error.not_found() }
 
     work.assign(tx.user_id)
     state.fieldwork.put(id, work)
