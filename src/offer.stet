@@ -80,8 +80,6 @@ fn most_needed(candidates: [Candidate], offered: [SquareId], reach: Reach) -> Ca
     if best is some(rival) {
       prove every it in candidates {
         if outranks(it, candidate) { outranks(it, rival) }
-      } by {
-        ranking_is_transitive(it, candidate, rival)
       }
     }
 
@@ -89,8 +87,4 @@ fn most_needed(candidates: [Candidate], offered: [SquareId], reach: Reach) -> Ca
   }
 
   best
-}
-
-proof fn ranking_is_transitive(a: Candidate, b: Candidate, c: Candidate) {
-  claim if outranks(a, b) and outranks(b, c) { outranks(a, c) }
 }
