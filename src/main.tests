@@ -39,6 +39,15 @@ test "a survey's windows are in order, and its species are distinct" with scenar
   })
 }
 
+test "a survey has at most 1,000 species" with scenarios {
+  with_server(() => {
+    (count, status) = each((1_000, 201), (1_001, 400))
+    species = json.encode(List.filled_by(count, i => "bird {i}"))
+    survey = spring.replace(`["skylark","coot"]`, species)
+    expect log_in("olga").post("/surveys", survey).status() == status
+  })
+}
+
 test "any member can list the surveys, newest first" with scenarios {
   with_server(() => {
     (olga, ann) = (log_in("olga"), sign_up("ann"))
@@ -271,6 +280,40 @@ test "after asking, a volunteer can only widen their reach, until an organizer s
   })
 }
 
+test "a volunteer who moves while asking ends up with an offer within their reach" with scenarios {
+  with_server(() => {
+    olga = log_in("olga")
+    survey = add_survey(olga)
+    farms = add_group(olga, survey, "farm", size: 2, target: 1)
+    moors = add_group(olga, survey, "moor", size: 2, target: 1, latitude: 57.0)
+    ann = enroll("ann", survey)
+    replies = simulate(only: [], () => tasks.map_index(2, i => {
+      if i == 0 { ann.post("{survey}/offer", "") } else { set_reach(ann, survey, 50, 57.0) }
+    }))
+
+    (status, latitude, offer) = if replies[1].status() == 200 {
+      (200, 57, moors[..1])
+    } else {
+      (409, 52, farms[..1])
+    }
+
+    expect replies[1].status() == status
+      and ann.get("{survey}/reach").int_at("latitude") == latitude
+    expect column(replies[0], "squares", "square.code") == offer and offer_to(ann, survey) == offer
+  })
+}
+
+test "an offer says how far each square is, and its code works in either case" with scenarios {
+  with_server(() => {
+    olga = log_in("olga")
+    survey = add_survey(olga)
+    _ = add_group(olga, survey, "farm", size: 1, target: 1, latitude: 52.2)
+    ann = enroll("ann", survey)
+    expect ann.post("{survey}/offer", "").json_at("squares.0.distance_km") == "22.2"
+    expect claim_square(ann, survey, "FARM-0").text_at("square.code") == "farm-0"
+  })
+}
+
 test "a volunteer claims only from their offer, and releasing wins no new squares" with scenarios {
   with_server(() => {
     olga = log_in("olga")
@@ -356,6 +399,31 @@ test "a square is offered again if an organizer frees it, or its volunteer leave
   })
 }
 
+test "a member who leaves takes their offer and their name, but not their counts or refusals"
+    with scenarios {
+  with_server(() => {
+    olga = log_in("olga")
+    survey = add_survey(olga)
+    farms = add_group(olga, survey, "farm", size: 4, target: 2)
+    ann = volunteer_for("ann", survey, farms[..2])
+    _ = report(ann, survey, farms[0], "early", `{"coot":3}`)
+    _ = report_refusal(ann, survey, farms[1])
+    expect stored_rows("offers").size == 1
+    expect ann.delete("/me").status() == 204
+    expect becomes_true(1m, () => stored_rows("offers").is_empty())
+
+    refused = olga.get("{survey}/squares/{farms[1]}")
+    expect refused.json_at("volunteer") == "null"
+      and refused.json_at("access_problem.recorded_by") == "null"
+    expect olga.get("{survey}/results").text_at("species.1.total") == "12.0000"
+
+    // Someone who takes the name doesn't get the count with it.
+    newcomer = volunteer_for("ann", survey, farms[..1])
+    expect offer_to(newcomer, survey) == [farms[0], farms[2]]
+    expect report(newcomer, survey, farms[0], "early", `{}`).status() == 403
+  })
+}
+
 test "a count needs its square's volunteer, a past day in the window, and listed species"
     with scenarios {
   with_server(() => {
@@ -429,6 +497,7 @@ test "when the survey is over, reports still come in but nothing is offered or c
     expect ann.post("{survey}/offer", "").text_at("error") == "survey_over"
     expect claim_square(ann, survey, farms[1]).text_at("error") == "survey_over"
     expect report(ann, survey, farms[0], "late", `{}`).status() == 200
+    expect ann.delete("{survey}/squares/{farms[0]}/claim").status() == 204
   })
 }
 

@@ -33,7 +33,7 @@ pub fn Survey.window(self, period: Period) -> Window {
 pub fn has_begun(day: Date, now: Moment) -> Bool { day <= time.date(now + 14h) }
 pub fn has_ended(day: Date, now: Moment) -> Bool { day < time.date(now - 12h) }
 
-// Once nobody can visit, the sample and its volunteers stay as they are. Reports may still come in.
+// Once nobody can visit, no square is offered, claimed or replaced. Reports may still come in.
 pub fn Survey.check_not_over(self, now: Moment) {
   if has_ended(@late.last, now) {
     fail error.conflict("the survey is over", code: "survey_over")

@@ -1,4 +1,5 @@
-// Runs the built server on the largest group, sample and species list, and kills it partway.
+// Runs the built server on the largest group, sample and species list, and kills it partway. Then
+// it loads the most groups that a survey may have.
 //
 // This starts in an empty folder, with the program's path in PROGRAM and its address in URL.
 import exec
@@ -9,6 +10,7 @@ import web
 
 const group_sizes = [20_000, 20_000, 10_000]
 const species_count = 1_000
+const group_count = 5_000
 
 data Login is Json { name: Text, password: Text }
 data Window is Json { first: time.Date, last: time.Date }
@@ -54,6 +56,23 @@ fn signed_in(path: Url, login: Login) -> web.Client {
 
 fn days_from(today: time.Date, days: Int) -> time.Date {
   today.plus_days(days) else panic("it's near today")
+}
+
+fn add_small_group(olga: web.Client, survey: Str, number: Int) -> u16? {
+  squares: List<Square> = [Square { code: "{number}", latitude: 52.0, longitude: 0.0 }]
+  body = json.encode(Group { region: "Region {number}", habitat: "farm", target: 1, squares })
+  request = web.Request { method: "POST", body: :bytes("application/json", body) }
+  olga.send("/surveys/{survey}/groups", request).status()
+}
+
+fn load_most_groups(olga: web.Client, survey: Str) {
+  for number in 0..=group_count {
+    expected: u16 = if number < group_count { 201 } else { 409 }
+    if add_small_group(olga, survey, number) != expected { panic("the limit on groups is wrong") }
+  }
+
+  results = olga.get_json<json.Tree>("/surveys/{survey}/results")
+  if results.at("map_squares").int() != group_count { panic("a group isn't in the results") }
 }
 
 fn main() {
@@ -110,6 +129,10 @@ fn main() {
   }
 
   if unclaimed != group_sizes.sum() - 1 { panic("the unclaimed squares aren't all listed") }
+
+  another =
+    post(olga, "/surveys", json.encode(Survey { name: "Most groups", early, late, species }))
+  load_most_groups(olga, another.at("id").text())
 
   if exec.stop(server, :term, 10s) is not :exited(0) { panic("the server didn't stop cleanly") }
 }
