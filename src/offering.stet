@@ -54,6 +54,8 @@ fn State.standing_offer(self, member: Str, survey: Str) -> List<SquareId> {
   // The rule on offers relies on this function too, so it can't catch a mistake here.
   claim if @offers.row((member, survey)) is some(offered) {
     result == offered.filter(id => (@fieldwork.row(id) else Fieldwork {}).stays_offered_to(member))
+  } else {
+    result.is_empty()
   }
 
   @offer_to(member, survey).filter(id => @fieldwork_at(id).stays_offered_to(member))

@@ -1,5 +1,5 @@
 // Proves that State's functions tell nobody else where a volunteer travels from, or what they were
-// offered. Nothing calls this code. Add each new `pub` function of State to `reads` or `write`.
+// offered. Nothing calls this code. Add each new `pub` function of State to `Call`.
 part of state
 
 // Arguments for any of those functions.
@@ -14,55 +14,61 @@ pub data Inputs {
   note: Note,
 }
 
-pub type Write = set_reach | ask | withdraw_offer | add_group | replace
+pub type Call =
+  | survey
+  | find_drawn
+  | drawn
+  | drawn_squares
+  | square
+  | group_of
+  | fieldwork_at
+  | add_group
+  | replace
+  | reach_of
+  | set_reach
+  | ask
+  | was_offered
+  | withdraw_offer
 
-type Reply = done | offer(List<SquareId>, Reach) | reserve(Square?)
-type Answer<T> = given(T) | refused(error.Error)
+type Reply =
+  | done
+  | survey(Survey)
+  | id(SquareId)
+  | number(Int)
+  | squares(List<(SquareId, Square)>)
+  | square(Square?)
+  | group(Group)
+  | fieldwork(Fieldwork)
+  | reach(Reach?)
+  | offer((List<SquareId>, Reach))
+  | yes_or_no(Bool)
+  | refused(error.Error)
 
-fn answer<T>(call: fn() -> T fails error.Error) -> Answer<T> {
-  :given(call() catch refusal { return :refused(refusal) })
-}
-
-data Reads {
-  reach: Reach?,
-  was_offered: Bool,
-  survey: Answer<Survey>,
-  found: Answer<SquareId>,
-  drawn: (Int, List<(SquareId, Square)>),
-  rows: (Square, Group, Fieldwork),
-}
-
-fn State.reads(self, caller: SignedIn<Text>, tx: Tx, inputs: Inputs) -> Reads {
-  Inputs { id, code, .. } = inputs
-  (survey, group, _) = id
-  Reads {
-    reach: @reach_of(caller, survey),
-    was_offered: @was_offered(tx, id),
-    survey: answer(() => @survey(survey)),
-    found: answer(() => @find_drawn(survey, code)),
-    drawn: (@drawn((survey, group)), @drawn_squares((survey, group))),
-    rows: (@square(id), @group_of(id), @fieldwork_at(id)),
-  }
-}
-
-fn State.write(edit self, tx: Tx, write: Write, inputs: Inputs) -> Reply {
-  Inputs { id, member, reach, group, order, kind, note, .. } = inputs
-  match write {
-    :set_reach => @set_reach(tx, id.0, reach)
-    :withdraw_offer => @withdraw_offer(member, id.0)
-    :add_group => @add_group(id.0, id.1, group, order)
-    :replace => return :reserve(@replace(id, access.writer(tx), kind, note, tx.now))
-    :ask => {
-      (offered, from) = @ask(tx, id.0)
-      return :offer(offered, from)
-    }
+fn State.make_call(edit self, caller: SignedIn<Text>, tx: Tx, call: Call, inputs: Inputs) -> Reply {
+  Inputs { id, code, member, reach, group, order, kind, note } = inputs
+  (survey, group_id, _) = id
+  match call {
+    :survey => return :survey(@survey(survey))
+    :find_drawn => return :id(@find_drawn(survey, code))
+    :drawn => return :number(@drawn((survey, group_id)))
+    :drawn_squares => return :squares(@drawn_squares((survey, group_id)))
+    :square => return :square(@square(id))
+    :group_of => return :group(@group_of(id))
+    :fieldwork_at => return :fieldwork(@fieldwork_at(id))
+    :add_group => @add_group(survey, group_id, group, order)
+    :replace => return :square(@replace(id, access.writer(tx), kind, note, tx.now))
+    :reach_of => return :reach(@reach_of(caller, survey))
+    :set_reach => @set_reach(tx, survey, reach)
+    :ask => return :offer(@ask(tx, survey))
+    :was_offered => return :yes_or_no(@was_offered(tx, id))
+    :withdraw_offer => @withdraw_offer(member, survey)
   }
 
   :done
 }
 
-fn State.try_write(edit self, tx: Tx, write: Write, inputs: Inputs) -> Answer<Reply> {
-  :given(@write(tx, write, inputs) catch refusal { return :refused(refusal) })
+fn State.reply_to(edit self, caller: SignedIn<Text>, tx: Tx, call: Call, inputs: Inputs) -> Reply {
+  @make_call(caller, tx, call, inputs) catch refusal { :refused(refusal) }
 }
 
 // Another reach and offer for this member in this survey. Whether they have an offer at all isn't
@@ -91,32 +97,18 @@ spec fn State.is_alike_but_for(self, other: State, key: (Text, Text)) -> Bool {
     }
 }
 
-pub fn no_read_tells(
-  state: State,
+// Anyone else gets the same reply or refusal, and is left nothing that a later call could tell by.
+pub fn no_call_tells(
+  edit state: State,
   caller: SignedIn<Text>,
   tx: Tx,
+  call: Call,
   inputs: Inputs,
   secret: Elsewhere,
 ) -> ProofOnly<Bool> fails nothing {
   claim result
 
   if caller.id == secret.member or tx.user_id == secret.member { return proof_only(true) }
-  here = state.reads(caller, tx, inputs)
-  there = state.moved(secret).reads(caller, tx, inputs)
-  proof_only(identical(here, there))
-}
-
-// Nor does it leave anything behind that a later call could tell by.
-pub fn no_write_tells(
-  edit state: State,
-  tx: Tx,
-  write: Write,
-  inputs: Inputs,
-  secret: Elsewhere,
-) -> ProofOnly<Bool> fails nothing {
-  claim result
-
-  if tx.user_id == secret.member { return proof_only(true) }
   var moved = state.moved(secret)
   prove identical(moved.own_reach(tx, inputs.id.0), state.own_reach(tx, inputs.id.0))
   prove every reach: Reach {
@@ -126,12 +118,12 @@ pub fn no_write_tells(
     )
   }
 
-  here = state.try_write(tx, write, inputs)
+  here = state.reply_to(caller, tx, call, inputs)
 
   // allow(lost-edit): the edited copy is only there to be compared.
-  there = moved.try_write(tx, write, inputs)
-  prove identical(here, there) by { cases write }
-  prove moved.is_alike_but_for(state, (secret.member, secret.survey)) by { cases write }
+  there = moved.reply_to(caller, tx, call, inputs)
+  prove identical(here, there) by { cases call }
+  prove moved.is_alike_but_for(state, (secret.member, secret.survey)) by { cases call }
   proof_only(
     identical(here, there) and moved.is_alike_but_for(state, (secret.member, secret.survey))
   )
@@ -140,6 +132,7 @@ pub fn no_write_tells(
 // A volunteer who gives their reach or asks for an offer changes only those two rows of their own.
 pub fn own_writes_leave_no_trace(
   edit state: State,
+  caller: SignedIn<Text>,
   tx: Tx,
   is_asking: Bool,
   inputs: Inputs,
@@ -147,6 +140,6 @@ pub fn own_writes_leave_no_trace(
   claim result
 
   before = copy state
-  _ = state.try_write(tx, if is_asking { :ask } else { :set_reach }, inputs)
+  _ = state.reply_to(caller, tx, if is_asking { :ask } else { :set_reach }, inputs)
   proof_only(state.is_alike_but_for(before, (tx.user_id, inputs.id.0)))
 }
