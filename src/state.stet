@@ -173,7 +173,7 @@ pub State is saved_state.Stored {
       every rank in 0..(now?.size else 0) { squares.has((survey, group, rank)) }
     })
       and squares.all_changes(before.squares, ((survey, group, rank), _, _) => {
-        0 <= rank < (groups.get((survey, group))?.size else 0)
+        0 <= rank < (groups.read((survey, group), it => it.size) else 0)
       })
 
     kept_groups_are_whole = tx.keeps_rule("a group has one square for each rank", groups_are_whole)
