@@ -5,6 +5,7 @@
 - **Should an organizer confirm an access problem?** The service can't tell a true refusal from an excuse. For now a volunteer's word replaces the square at once and for good, and the record says who gave it.
 - **What if access is refused after the early visit?** For now the reserve comes in and the early count stays in the averages, so a refusal can't be used to drop a poor count.
 - **Should organizers vet volunteers?** For now anyone may join, so a second account gets a fresh offer, and a false count can be corrected but not removed.
+- **May a claim hint at where a volunteer lives?** Organizers see who claimed a square, which had to be within that volunteer's range. For now rule 7 covers the reach and the squares that were offered, but not those that were claimed, or whether someone has asked for an offer.
 
 ## Rules that must always hold
 1. Once a group is loaded, nobody can change its squares or their random order.
@@ -20,12 +21,13 @@
 - Regions, habitats and square codes ignore case. A square's code is used once in a survey. A species has to be spelled as on the survey's list.
 - A range is measured in a straight line to the square's center.
 - Once a volunteer has asked for an offer, even an empty one, they can only widen their range. An organizer's withdrawal lets them start again, and leaves their claims alone.
+- Between squares with the same place in their orders, in groups of equal need, the group that was loaded first is offered first.
 - An offer doesn't reserve its squares, so the first to claim one gets it. A place is refilled when its square is taken by someone else, is replaced, is counted by this volunteer, or has its late count entered while unclaimed.
 - A claim doesn't expire. A released square is offered again unless its late visit has been counted.
 - A count's date has to be in its window, not in the future, and not after the square's access problem. A day begins at UTC+14 and ends at UTC-12.
 - A missed visit can be changed to a count, but not the reverse. Only an organizer can correct another volunteer's count. An organizer can also report on an unclaimed sample square.
-- A visit that isn't reported by the end of its window shows as missed. It can still be reported afterward.
-- When the late window ends, so do offers, claims and access problems.
+- A visit that isn't reported by the end of its window shows as missed. It can still be reported afterward. A square that needs a volunteer or is replaced shows only as that, whatever visits it lacks.
+- When the late window ends, so do offers, new claims and access problems. A square can still be released.
 - A square whose late visit is counted can't be replaced. A volunteer can record five access problems in a survey, and after that an organizer has to.
 - A member who leaves loses their reaches, offers and claims. Their visits and access problems stay, without their name.
 - A group has at most 20,000 squares. A survey has at most 5,000 groups and 1,000 species, and its targets add up to at most 50,000. A count is at most 1,000,000.
