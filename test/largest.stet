@@ -1,10 +1,12 @@
 // Runs the built server on the largest group, sample and species list, and kills it partway. Then
-// it loads the most groups that a survey may have.
+// it loads the most groups that a survey may have, and has a volunteer with the largest counts
+// leave.
 //
 // This starts in an empty folder, with the program's path in PROGRAM and its address in URL.
 import exec
 import json { Json }
 import settings
+import tasks
 import time
 import web
 
@@ -20,6 +22,7 @@ data Group is Json { region: Text, habitat: Text, target: Int, squares: List<Squ
 data Visit is Json { outcome: Text, date: time.Date, counts: Map<Text, Int> }
 
 const organizer = Login { name: "olga", password: "a long password" }
+const everywhere = `{"latitude":52,"longitude":0,"range_km":20000}`
 
 fn start() -> exec.Child {
   program = settings.program("PROGRAM") else panic("PROGRAM isn't set")
@@ -75,6 +78,50 @@ fn load_most_groups(olga: web.Client, survey: Str) {
   if results.at("map_squares").int() != group_count { panic("a group isn't in the results") }
 }
 
+fn first_offered(volunteer: web.Client, survey: Str) -> Text? {
+  offer = post(volunteer, "/surveys/{survey}/offer", `{}`)
+  offer.at("squares").item(0).at("square").at("code").opt_text()
+}
+
+// Together, this many squares with the largest counts are more than the store takes in one change.
+const heavy_squares = 400
+
+// Bo counts on every square but one, which is Ann's for the taking once he has left.
+fn leave_with_largest_counts(olga: web.Client, ann: web.Client, today: time.Date, species: [Text]) {
+  early = Window { first: days_from(today, -9), last: days_from(today, -1) }
+  late = Window { first: today, last: days_from(today, 9) }
+  survey = post(olga, "/surveys", json.encode(Survey { name: "Leaving", early, late, species }))
+    .at("id")
+    .text()
+  squares =
+    List.filled_by(heavy_squares + 1, i => Square { code: "{i}", latitude: 52.0, longitude: 0.0 })
+  group = Group { region: "Fens", habitat: "farm", target: squares.size, squares }
+  _ = post(olga, "/surveys/{survey}/groups", json.encode(group))
+
+  bo = signed_in("/join", Login { name: "bo", password: "a third long password" })
+  put(ann, "/surveys/{survey}/reach", everywhere)
+  put(bo, "/surveys/{survey}/reach", everywhere)
+
+  counts = Map.of(species, name => (name, 1_000_000))
+  for done in 0..squares.size {
+    code = first_offered(bo, survey) else panic("a square is still vacant")
+    put(bo, "/surveys/{survey}/squares/{code}/claim", `{}`)
+    if done == heavy_squares { break }
+    for (period, date) in [("early", early.last), ("late", late.first)] {
+      visit = Visit { outcome: "counted", date, counts: copy counts }
+      put(bo, "/surveys/{survey}/squares/{code}/visits/{period}", json.encode(visit))
+    }
+  }
+
+  _ = bo.request("/me", web.Request { method: "DELETE" })
+  for _ in 0..300 {
+    if first_offered(ann, survey) is not none { return }
+    _ = tasks.sleep(100ms)
+  }
+
+  panic("a volunteer who has left still holds a square")
+}
+
 fn main() {
   var server = start()
   olga = signed_in("/login", organizer)
@@ -99,7 +146,7 @@ fn main() {
     _ = post(olga, "/surveys/{survey}/groups", json.encode(group))
   }
 
-  put(ann, "/surveys/{survey}/reach", `{"latitude":52,"longitude":0,"range_km":20000}`)
+  put(ann, "/surveys/{survey}/reach", everywhere)
   offer = post(ann, "/surveys/{survey}/offer", `{}`)
   code = offer.at("squares").item(0).at("square").at("code").text()
 
@@ -133,6 +180,7 @@ fn main() {
   another =
     post(olga, "/surveys", json.encode(Survey { name: "Most groups", early, late, species }))
   load_most_groups(olga, another.at("id").text())
+  leave_with_largest_counts(olga, ann, today, species)
 
   if exec.stop(server, :term, 10s) is not :exited(0) { panic("the server didn't stop cleanly") }
 }
