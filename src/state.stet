@@ -122,6 +122,14 @@ fn add_squares(
   }
 }
 
+// Freeing a square writes its counts again, which may be over 200 KB. Other writers wait for a
+// change, and the store refuses one of over 64 MiB.
+pub const max_freed_at_once = 50
+
+fn holders(work: Fieldwork) -> Int {
+  if work.holder is none { 0 } else { 1 }
+}
+
 // Deletes what's kept about a member who has left. The library calls it as that member.
 pub fn State.remove_member(edit self, edit tx: Tx, _member_id: Str) {
   // A new table won't compile until it's listed here.
@@ -269,6 +277,10 @@ pub State is saved_state.Stored {
     kept_one_holder =
       tx.keeps_rule("a square has one volunteer, who claimed it from their offer", one_holder)
     proved require kept_one_holder
+
+    few_are_freed = fieldwork.total_change(before.fieldwork, holders) >= -max_freed_at_once
+    kept_few_are_freed = tx.keeps_rule("squares are freed a few at a time", few_are_freed)
+    proved require kept_few_are_freed
 
     counts_stay = fieldwork.all_changes(before.fieldwork, (_, was, now) => {
       keeps_count(was, now, :early) and keeps_count(was, now, :late)

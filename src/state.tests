@@ -219,6 +219,20 @@ test "a square has one volunteer, who claimed it from their offer" {
   expect breaks(rule, "ann", state => hold(edit state, second, "ann"), refused)
 }
 
+test "squares are freed a few at a time" {
+  var before = example()
+  ids: List<SquareId> = List.filled_by(51, rank => ("s", "moors", rank))
+  for id in ids { hold(edit before, id, "ann") }
+
+  member = each("ann", "olga")
+  expect is_allowed(member, state => free(edit state, ids[1..]), before)
+  expect breaks("squares are freed a few at a time", member, state => free(edit state, ids), before)
+}
+
+fn free(edit state: State, ids: [SquareId]) {
+  for id in ids { hold(edit state, id, none) }
+}
+
 test "a visit that was counted stays counted" {
   rule = "a visit that was counted stays counted"
   missed = Visit { observer: "cy", outcome: :missed(Missed { reason: "dull" }) }
