@@ -424,6 +424,38 @@ test "a member who leaves takes their offer and their name, but not their counts
   })
 }
 
+// Freeing them takes several changes, and this runs with a crash or a disk fault at each in turn.
+test "whatever fails, all of a busy volunteer's squares are freed when they leave" with scenarios {
+  set_time_limit(5m)
+  with_server(() => {
+    olga = log_in("olga")
+    survey = add_survey(olga)
+    _ = load_group(olga, survey, "farm", size: 102, target: 102)
+    ann = enroll("ann", survey)
+    for _ in 0..34 {
+      for code in offer_to(ann, survey) {
+        _ = claim_square(ann, survey, code)
+        expect report(ann, survey, code, "early", `{"coot":1}`).status() == 200
+      }
+    }
+
+    left = simulate(() => {
+      reply = ann.delete("/me")
+      wait(1s)
+      reply
+    })
+
+    if left.end is not :status(204) { _ = ann.delete("/me") }
+    expect becomes_true(1h, () => {
+      column(olga.get("{survey}/results"), "gaps", "message")
+        == ["Fens, farm: 102 squares have no volunteer."]
+    })
+
+    expect stored_rows("reaches").is_empty() and stored_rows("offers").is_empty()
+    expect olga.get("{survey}/results").text_at("species.1.total") == "102.0000"
+  })
+}
+
 test "a count needs its square's volunteer, a past day in the window, and listed species"
     with scenarios {
   with_server(() => {

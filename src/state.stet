@@ -124,25 +124,34 @@ fn add_squares(
 
 // Freeing a square writes its counts again, which may be over 200 KB. Other writers wait for a
 // change, and the store refuses one of over 64 MiB.
-pub const max_freed_at_once = 50
+const max_freed_at_once = 50
 
 fn holders(work: Fieldwork) -> Int {
   if work.holder is none { 0 } else { 1 }
 }
 
-// Deletes what's kept about a member who has left. The library calls it as that member.
-pub fn State.remove_member(edit self, edit tx: Tx, _member_id: Str) {
+// Deletes some of what's kept about a member who has left, and returns whether there's more. The
+// library calls it as that member, until there isn't.
+pub fn State.remove_member(edit self, edit tx: Tx, _member_id: Str) -> Bool {
+  claim if not result {
+    every id: SquareId { @fieldwork.row(id)?.holder != tx.user_id }
+  }
+
   // A new table won't compile until it's listed here.
   State { surveys: _, groups: _, squares: _, fieldwork: _, reaches: _, offers: _ } = self
   _ = @reaches.remove_range(:under(tx.user_id))
   _ = @offers.remove_range(:under(tx.user_id))
-  for id in @fieldwork.all_with_key(it => it.holder, tx.user_id).keys() {
+  held = @fieldwork.all_with_key(it => it.holder, tx.user_id).limit(max_freed_at_once).keys()
+  for done, id in held {
+    invariant @fieldwork.sum_change(old @fieldwork, holders) is some(change) and change >= -done
     invariant every any_id: SquareId {
       @fieldwork.row(any_id)?.problem == (old @fieldwork).row(any_id)?.problem
     }
 
     _ = @fieldwork.update(id, work => { work.holder = none })
   }
+
+  @fieldwork.count_by(it => it.holder, tx.user_id) > 0
 }
 
 pub State is saved_state.Stored {
