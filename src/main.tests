@@ -692,6 +692,29 @@ test "a visit that isn't reported is awaited until its window ends, and then mis
   })
 }
 
+test "a missed visit stays in the report when its volunteer lets the square go" with scenarios {
+  with_server(() => {
+    olga = log_in("olga")
+    survey = add_survey(olga)
+    code = add_group(olga, survey, "farm", size: 1, target: 1)[0]
+    ann = volunteer_for("ann", survey, [code])
+    _ = report(ann, survey, code, "early", `{"coot":2}`)
+    if each(true, false) { _ = report_missed(ann, survey, code, "late") }
+    wait(10 * day)
+    expect column(olga.get("{survey}/results"), "gaps", "kind") == ["late_missed"]
+
+    freed = if each(true, false) {
+      ann.delete("{survey}/squares/{code}/claim")
+    } else {
+      ann.call("DELETE", "/me", `{"password":"ann password"}`)
+    }
+
+    expect freed.status() == 204
+    wait(1m)
+    expect column(olga.get("{survey}/results"), "gaps", "kind") == ["unclaimed", "late_missed"]
+  })
+}
+
 // Each volunteer is a customer. The next two tests find the routes by themselves.
 fn set_up_customer(name: Str) -> Customer {
   (olga, volunteer, spare) = (log_in("olga"), sign_up(name), log_in(name))
