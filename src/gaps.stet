@@ -2,7 +2,8 @@
 import json { Json }
 import ./fieldwork { Fieldwork }
 import ./group { Group }
-import ./survey { Period, Survey }
+import ./survey { Period, Survey, Window }
+import ./visit { Visit }
 
 // Why a sample square lacks a count.
 pub table Shortfall | words: Str {
@@ -21,6 +22,13 @@ table of_visit(period: Period, is_missed: Bool) -> Shortfall {
   :late  | false => :late_awaited
 }
 
+spec fn was_missed(visit: Visit?, window: Window, now: Moment) -> Bool {
+  match visit {
+    some(reported) => reported.outcome is :missed(_)
+    none => survey.has_ended(window.last, now)
+  }
+}
+
 pub fn shortfalls(work: Fieldwork, of: Survey, now: Moment) -> List<Shortfall> {
   // No square that lacks a count goes unmentioned.
   claim result.is_empty()
@@ -31,6 +39,12 @@ pub fn shortfalls(work: Fieldwork, of: Survey, now: Moment) -> List<Shortfall> {
     if work.is_counted(period) {
       not result.has(of_visit(period, true)) and not result.has(of_visit(period, false))
     }
+  }
+
+  // Once a visit is reported, what was missed doesn't depend on who has the square, if anyone.
+  claim if work.problem is none and (work.early is not none or work.late is not none) {
+    result.has(:early_missed) == was_missed(work.early, of.early, now)
+      and result.has(:late_missed) == was_missed(work.late, of.late, now)
   }
 
   if work.problem is not none { return [:access_problem] }
