@@ -26,7 +26,7 @@
 - A claim doesn't expire. A released square is offered again unless its late visit has been counted.
 - A count's date has to be in its window, not in the future, and not after the square's access problem. A day begins at UTC+14 and ends at UTC-12.
 - A missed visit can be changed to a count, but not the reverse. Only an organizer can correct another volunteer's count. An organizer can also report on an unclaimed sample square.
-- A visit that isn't reported by the end of its window shows as missed. It can still be reported afterward. A square that needs a volunteer or is replaced shows only as that, whatever visits it lacks.
+- A visit that isn't reported by the end of its window shows as missed. It can still be reported afterward. A replaced square shows only as that. One that needs a volunteer shows as `unclaimed`, and if either visit has been reported, under its missed visits too.
 - When the late window ends, so do offers, new claims and access problems. A square can still be released.
 - A square whose late visit is counted can't be replaced. A volunteer can record five access problems in a survey, and after that an organizer has to.
 - A member who leaves loses their reaches, offers and claims. Their visits and access problems stay, without their name.

@@ -48,13 +48,16 @@ pub fn shortfalls(work: Fieldwork, of: Survey, now: Moment) -> List<Shortfall> {
   }
 
   if work.problem is not none { return [:access_problem] }
-  if work.needs_volunteer() { return [:unclaimed] }
+
+  is_vacant = work.needs_volunteer()
+  if is_vacant and work.early is none and work.late is none { return [:unclaimed] }
 
   var found = List<Shortfall>()
+  if is_vacant { found.push(:unclaimed) }
   for period in Period.all {
     if work.is_counted(period) { continue }
     is_missed = work.visit(period) is not none or survey.has_ended(of.window(period).last, now)
-    found.push(of_visit(period, is_missed))
+    if is_missed or not is_vacant { found.push(of_visit(period, is_missed)) }
   }
 
   found

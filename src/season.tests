@@ -166,7 +166,11 @@ const square_gaps: List<Text> = [
 fn Square.has_gap(self, kind: Str, phase: Int) -> Bool {
   if not @is_drawn { return false }
   if @refused_in is not none { return kind == "access_problem" }
-  if @is_vacant() { return kind == "unclaimed" }
+  if @is_vacant() {
+    has_report = not @counts.is_empty() or not @missed.is_empty()
+    if not has_report or not kind.ends_with("missed") { return kind == "unclaimed" }
+  }
+
   for last_phase, period in periods {
     why = if @missed.has(period) or phase > last_phase { "missed" } else { "awaited" }
     if not @counts.has(period) and kind == "{period}_{why}" { return true }
