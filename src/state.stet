@@ -130,12 +130,16 @@ fn holders(work: Fieldwork) -> Int {
   if work.holder is none { 0 } else { 1 }
 }
 
+fn has_left(tx: Tx) -> Bool { tx.members.get(tx.user_id) is none }
+
 // Deletes some of what's kept about a member who has left, and returns whether there's more. The
 // library calls it as that member, until there isn't.
 pub fn State.remove_member(edit self, edit tx: Tx, _member_id: Str) -> Bool {
   claim if not result {
     every id: SquareId { @fieldwork.row(id)?.holder != tx.user_id }
   }
+
+  if not has_left(tx) { panic("only a member who has left is removed") }
 
   // A new table won't compile until it's listed here.
   State { surveys: _, groups: _, squares: _, fieldwork: _, reaches: _, offers: _ } = self
@@ -219,7 +223,8 @@ pub State is saved_state.Stored {
     offers_stand = offers.all_changes(before.offers, ((member, survey), _, now) => match now {
       some(offer) =>
         member == tx.user_id and offer.starts_with(before.standing_offer(member, survey))
-      none => is_organizer or (member == tx.user_id and reaches.count_under(member) == 0)
+      none =>
+        is_organizer or (member == tx.user_id and has_left(tx) and reaches.count_under(member) == 0)
     })
 
     kept_offers_stand =

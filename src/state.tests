@@ -1,6 +1,7 @@
 // These tests break each rule in `State.rules` on purpose. The routes never do, so nothing else
 // would notice if a rule were weakened or removed.
 import json
+import server/members
 import ./fieldwork { AccessProblem }
 import ./group { Code }
 import ./scenes
@@ -139,6 +140,27 @@ test "an offer stands until it's withdrawn, or its volunteer leaves" {
   expect breaks(rule, "bo", state => state.offers.put(("ann", "s"), [second, first]))
   expect breaks(rule, "ann", state => state.offers.remove(("ann", "s")))
   expect is_allowed("olga", state => state.offers.remove(("ann", "s")))
+}
+
+test "a volunteer can't drop their offer along with their reach, unless they have left" {
+  var tx = saved_state.fake_tx("ann", Moment.epoch())
+  is_member = each(true, false)
+  if is_member {
+    added = members.add_account(edit tx, "ann", members.no_password(), database)
+    saved_state.act_as(edit tx, added.id)
+  }
+
+  var before = example()
+  set_reach(edit before, tx.user_id, home)
+  before.offers.put((tx.user_id, "s"), [second])
+  var after = copy before
+  after.reaches.remove((tx.user_id, "s"))
+  after.offers.remove((tx.user_id, "s"))
+  saved_state.run_rules(before, after, edit tx)
+
+  rule = "an offer stands until it's withdrawn, or its volunteer leaves"
+  expect tx.broken_rule.map(broken => Text(broken.text()))
+    == if is_member { some(Text(rule)) } else { none }
 }
 
 test "a square may leave an offer once someone else has it" {
