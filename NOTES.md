@@ -1,11 +1,14 @@
 # Notes
 
 ## Open questions
+- **Should organizers vet volunteers?** For now anyone may join, and a new account gets a fresh offer and five more access problems. So one stranger who keeps leaving and joining again can replace hundreds of squares in a minute, and that can't be undone. The alternatives are to approve each volunteer, or to confirm each access problem.
+- **Should an organizer be able to strike out a count?** For now one that's false, or was entered on the wrong square, can be corrected but stays in the averages. If it's a late count, its square is never offered again. Striking out would be an exception to rule 5.
+- **Should a range have a minimum, or widen only once?** For now a volunteer can begin with 1 km and widen it a step at a time, and so be offered the three nearest sample squares. Weighting corrects that between groups, but not within one.
 - **Should a square be kept from year to year?** SPEC.md speaks of trends but not of years. For now a survey is one season, with its own map and its own random order.
 - **Should an organizer confirm an access problem?** The service can't tell a true refusal from an excuse. For now a volunteer's word replaces the square at once and for good, and the record says who gave it.
 - **What if access is refused after the early visit?** For now the reserve comes in and the early count stays in the averages, so a refusal can't be used to drop a poor count.
-- **Should organizers vet volunteers?** For now anyone may join, so a second account gets a fresh offer, and a false count can be corrected but not removed.
 - **May a claim hint at where a volunteer lives?** Organizers see who claimed a square, which had to be within that volunteer's range. For now rule 7 covers the reach and the squares that were offered, but not those that were claimed, or whether someone has asked for an offer.
+- **Should a square's next volunteer see why the last one missed a visit?** For now they see the earlier counts and the reason, which may be personal, but not who gave them.
 
 ## Rules that must always hold
 1. Once a group is loaded, nobody can change its squares or their random order.
@@ -19,6 +22,7 @@
 ## Other rules
 - A survey and its groups can't be edited or removed, so a mistaken map needs a new survey. Groups may be added at any time.
 - Regions, habitats and square codes ignore case. A square's code is used once in a survey. A species has to be spelled as on the survey's list.
+- The report ignores a filter that's blank or unknown, so `?regoin=Fens` gives the whole survey's. A region or a habitat that no group has gets 404.
 - A range is measured in a straight line to the square's center.
 - Once a volunteer has asked for an offer, even an empty one, they can only widen their range. An organizer's withdrawal lets them start again, and leaves their claims alone.
 - Between squares with the same place in their orders, in groups of equal need, the group that was loaded first is offered first.
@@ -29,5 +33,5 @@
 - A visit that isn't reported by the end of its window shows as missed. It can still be reported afterward. A replaced square shows only as that. One that needs a volunteer shows as `unclaimed`, and if either visit has been reported, under its missed visits too.
 - When the late window ends, so do offers, new claims and access problems. A square can still be released.
 - A square whose late visit is counted can't be replaced. A volunteer can record five access problems in a survey, and after that an organizer has to.
-- A member who leaves loses their reaches, offers and claims. Their visits and access problems stay, without their name.
+- A member who leaves loses their reaches, offers and claims, shortly afterward. Their visits and access problems stay, without their name. Even the last organizer may leave.
 - A group has at most 20,000 squares. A survey has at most 5,000 groups and 1,000 species, and its targets add up to at most 50,000. A count is at most 1,000,000.
