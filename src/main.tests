@@ -533,6 +533,46 @@ test "when the survey is over, reports still come in but nothing is offered or c
   })
 }
 
+// Starts a survey of skylarks whose early window has ended, and whose late one is open. Its one
+// group has ten farms and a target of two. Returns Olga, the survey and the farms in their order.
+fn late_in_the_season() -> (TestClient, Text, List<Text>) {
+  wait(4 * day)
+  olga = log_in("olga")
+  survey = "/surveys/{olga.post("/surveys", spring.replace(`,"coot"`, "")).text_at("id")}"
+  (olga, survey, add_group(olga, survey, "farmland", size: 10, target: 2))
+}
+
+// The squares that have been drawn and not replaced, in a survey of one group.
+fn sample_of(olga: TestClient, survey: Str) -> List<Text> {
+  squares = olga.get("{survey}/groups/{olga.get("{survey}/groups").text_at("items.0.id")}/squares")
+  (reserve, replaced) =
+    (column(squares, "items", "is_reserve"), column(squares, "items", "is_replaced"))
+  var sample = List<Text>()
+  for at, code in column(squares, "items", "square.code") {
+    if reserve[at] == "false" and replaced[at] == "false" { sample.push(code) }
+  }
+
+  sample
+}
+
+test "a stranger who keeps leaving and joining again replaces nothing" with scenarios {
+  with_server(() => {
+    (olga, survey, farms) = late_in_the_season()
+    for i in 0..8 {
+      stranger = enroll("eve{i}", survey)
+      expect offer_to(stranger, survey) == farms[..2]
+      expect claim_square(stranger, survey, farms[0]).status() == 200
+      reply = report_refusal(stranger, survey, farms[0])
+      expect sample_of(olga, survey) == farms[..2]
+      expect reply.status() == 202
+      expect stranger.delete("/me").status() == 204
+      expect becomes_true(1m, () => stored_rows("offers").is_empty())
+    }
+
+    expect sample_of(olga, survey) == farms[..2]
+  })
+}
+
 test "refused access brings in the group's next reserve, until they run out" with scenarios {
   with_server(() => {
     olga = log_in("olga")
