@@ -316,6 +316,15 @@ pub State is saved_state.Stored {
 
     proved require kept_visits_are_own
 
+    // Anyone can have any number of accounts, so no limit on a volunteer would do instead.
+    organizers_replace = fieldwork.all_changes(before.fieldwork, (_, was, now) => {
+      is_organizer or was?.problem == now?.problem
+    })
+
+    kept_organizers_replace =
+      tx.keeps_rule("no square is replaced without an organizer", organizers_replace)
+    proved require kept_organizers_replace
+
     problems_stay = fieldwork.all_changes(
       before.fieldwork,
       (_, was, now) => match (was?.problem, now?.problem) {

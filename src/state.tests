@@ -318,6 +318,12 @@ fn refuse(edit state: State, id: SquareId, recorded_by: Text) {
   state.fieldwork.put(id, Fieldwork { ..state.fieldwork_at(id), problem })
 }
 
+test "no square is replaced without an organizer" {
+  rule = "no square is replaced without an organizer"
+  expect is_allowed("olga", state => refuse(edit state, first, "olga"))
+  expect breaks(rule, each("cy", "ann"), state => refuse(edit state, first, each("cy", "olga")))
+}
+
 test "an access problem is recorded by the square's volunteer or an organizer, for good" {
   rule = "an access problem is recorded by the square's volunteer or an organizer, for good"
   expect is_allowed("cy", state => refuse(edit state, first, "cy"))
