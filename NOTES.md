@@ -1,11 +1,9 @@
 # Notes
 
 ## Open questions
-- **Should organizers vet volunteers?** For now anyone may join, and a new account gets a fresh offer and five more access problems. So one stranger who keeps leaving and joining again can replace hundreds of squares in a minute, and that can't be undone. The alternatives are to approve each volunteer, or to confirm each access problem.
 - **Should an organizer be able to strike out a count?** For now one that's false, or was entered on the wrong square, can be corrected but stays in the averages. If it's a late count, its square is never offered again. Striking out would be an exception to rule 5.
 - **Should a range have a minimum, or widen only once?** For now a volunteer can begin with 1 km and widen it a step at a time, and so be offered the three nearest sample squares. Weighting corrects that between groups, but not within one.
 - **Should a square be kept from year to year?** SPEC.md speaks of trends but not of years. For now a survey is one season, with its own map and its own random order.
-- **Should an organizer confirm an access problem?** The service can't tell a true refusal from an excuse. For now a volunteer's word replaces the square at once and for good, and the record says who gave it.
 - **What if access is refused after the early visit?** For now the reserve comes in and the early count stays in the averages, so a refusal can't be used to drop a poor count.
 - **May a claim hint at where a volunteer lives?** Organizers see who claimed a square, which had to be within that volunteer's range. For now rule 7 covers the reach and the squares that were offered, but not those that were claimed, or whether someone has asked for an offer.
 - **Should a square's next volunteer see why the last one missed a visit?** For now they see the earlier counts and the reason, which may be personal, but not who gave them.
@@ -14,7 +12,7 @@
 1. Once a group is loaded, nobody can change its squares or their random order.
 2. Asking again never reshuffles my offer, and it only has sample squares within my reach.
 3. A square has one volunteer at a time, who claimed it from their own offer.
-4. A square is replaced only for a recorded access problem, never for having few birds, and what comes in is its group's next reserve.
+4. A square is replaced only for a recorded access problem, never for having few birds, and what comes in is its group's next reserve. No square is replaced without an organizer, whatever volunteers do with any number of accounts.
 5. A visit that found nothing counts as zero and is never dropped. A missed visit is left out of the averages.
 6. A group weighs as much as its share of the map, however many volunteers it drew. A group with no counts is named as a gap, and never taken as zero.
 7. Nobody else can see where I travel from.
@@ -32,6 +30,6 @@
 - A missed visit can be changed to a count, but not the reverse. Only an organizer can correct another volunteer's count. An organizer can also report on an unclaimed sample square.
 - A visit that isn't reported by the end of its window shows as missed. It can still be reported afterward. A replaced square shows only as that. One that needs a volunteer shows as `unclaimed`, and if either visit has been reported, under its missed visits too.
 - When the late window ends, so do offers, new claims and access problems. A square can still be released.
-- A square whose late visit is counted can't be replaced. A volunteer can record five access problems in a survey, and after that an organizer has to.
+- A square whose late visit is counted can't be replaced.
 - A member who leaves loses their reaches, offers and claims, shortly afterward. Their visits and access problems stay, without their name. Even the last organizer may leave.
 - A group has at most 20,000 squares. A survey has at most 5,000 groups and 1,000 species, and its targets add up to at most 50,000. A count is at most 1,000,000.

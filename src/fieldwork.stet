@@ -8,12 +8,34 @@ import ./visit { Note, Outcome, Visit }
 pub type ProblemKind = refused | unsafe | unreachable
 pub ProblemKind is Json
 
-// Each problem frees a place in the volunteer's offer, so without a limit one person could refuse
-// their way through every dull square within reach.
-pub const max_problems_per_volunteer = 5
+// `recorded_by` and `confirmed_by` are members' ids. An organizer's own has no `confirmed_by`.
+pub data AccessProblem {
+  kind: ProblemKind,
+  note: Note,
+  recorded_by: Text,
+  recorded_at: Moment,
+  confirmed_by: Text? = none,
+}
 
-// `recorded_by` is a member's id.
-pub data AccessProblem { kind: ProblemKind, note: Note, recorded_by: Text, recorded_at: Moment }
+// A volunteer's word that there's an access problem, which waits for an organizer's. `id` puts
+// requests in the order that they were made, even within a millisecond.
+pub data AccessRequest {
+  id: Text,
+  kind: ProblemKind,
+  note: Note,
+  requested_by: Text,
+  requested_at: Moment,
+}
+
+pub fn AccessRequest.confirmed(self, organizer: Str, now: Moment) -> AccessProblem {
+  AccessProblem {
+    kind: @kind,
+    note: @note,
+    recorded_by: @requested_by,
+    recorded_at: now,
+    confirmed_by: Text(organizer),
+  }
+}
 
 // `holder` is the id of the member who has claimed the square. A visit is none until it's reported.
 // A square that has a `problem` has been replaced, and keeps its holder and its visits.
@@ -22,6 +44,7 @@ pub data Fieldwork {
   early: Visit? = none,
   late: Visit? = none,
   problem: AccessProblem? = none,
+  request: AccessRequest? = none,
 }
 
 // Who is acting.
@@ -90,7 +113,13 @@ pub fn Fieldwork.assign(edit self, member: Str) {
 
 pub fn Fieldwork.release(edit self, actor: Actor) {
   @permit(actor)
+  @free()
+}
+
+// A request goes with its volunteer.
+pub fn Fieldwork.free(edit self) {
   @holder = none
+  @request = none
 }
 
 // Records a visit, or corrects the report of one. What an organizer enters for a claimed square is
@@ -135,26 +164,43 @@ pub fn Fieldwork.report(edit self, actor: Actor, period: Period, outcome: Outcom
     :early => @early = Visit { observer, outcome }
     :late => @late = Visit { observer, outcome }
   }
+
+  if @is_counted(:late) { @request = none }
 }
 
-pub fn Fieldwork.record_problem(
-  edit self,
-  actor: Actor,
-  kind: ProblemKind,
-  note: Note,
-  now: Moment,
-) {
+pub fn Fieldwork.request_replacement(edit self, request: AccessRequest) {
   claim succeeds
-    == ((actor.is_organizer or old @holder == actor.id)
+    == (old @holder == request.requested_by
+      and old @request is none
       and old @problem is none
       and not (old self).is_counted(:late))
-  claim if succeeds {
-    @problem is some(problem) and problem.kind == kind and problem.note == note
+
+  // Asking changes nothing else.
+  claim if succeeds { identical(self, Fieldwork { ..old self, request }) }
+
+  if not @is_held_by(request.requested_by) { fail error.not_found() }
+  @check_replaceable()
+  if @request is not none {
+    fail error.conflict("a request is already waiting for an organizer", code: "already_requested")
   }
 
-  claim identical(self, Fieldwork { ..old self, problem: @problem })
+  @request = request
+}
 
-  @permit(actor)
+pub fn Fieldwork.record_problem(edit self, problem: AccessProblem) {
+  claim succeeds == (old @problem is none and not (old self).is_counted(:late))
+  claim if succeeds {
+    identical(self, Fieldwork { ..old self, problem, request: none })
+  }
+
+  claim if fails { identical(self, old self) }
+
+  @check_replaceable()
+  @problem = problem
+  @request = none
+}
+
+fn Fieldwork.check_replaceable(self) {
   if @problem is not none {
     fail error.conflict("the square is already replaced", code: "replaced")
   }
@@ -162,6 +208,4 @@ pub fn Fieldwork.record_problem(
   if @is_counted(:late) {
     fail error.conflict("the late visit is made, so no access is needed", code: "finished")
   }
-
-  @problem = AccessProblem { kind, note, recorded_by: actor.id, recorded_at: now }
 }

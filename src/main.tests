@@ -8,8 +8,9 @@ import server/scenarios {
 }
 import server/two_worlds
 import ./scenes {
-  add_group, add_survey, claim_square, column, enroll, load_group, log_in, offer_to, report,
-  report_missed, report_refusal, volunteer_for, set_reach, sign_up, spring,
+  add_group, add_survey, claim_square, column, confirm_request, confirmed_refusal, enroll,
+  load_group, log_in, offer_to, report, report_missed, report_refusal, volunteer_for, set_reach,
+  sign_up, spring,
 }
 import ./season
 
@@ -407,7 +408,7 @@ test "a member who leaves takes their offer and their name, but not their counts
     farms = add_group(olga, survey, "farm", size: 4, target: 2)
     ann = volunteer_for("ann", survey, farms[..2])
     _ = report(ann, survey, farms[0], "early", `{"coot":3}`)
-    _ = report_refusal(ann, survey, farms[1])
+    _ = confirmed_refusal(ann, olga, survey, farms[1])
     expect stored_rows("offers").size == 1
     expect ann.delete("/me").status() == 204
     expect becomes_true(1m, () => stored_rows("offers").is_empty())
@@ -573,6 +574,34 @@ test "a stranger who keeps leaving and joining again replaces nothing" with scen
   })
 }
 
+test "a volunteer's refusal waits for an organizer to confirm it" with scenarios {
+  with_server(() => {
+    (olga, survey, farms) = late_in_the_season()
+    ann = volunteer_for("ann", survey, farms[..1])
+    results = olga.get("{survey}/results").body
+    asked = report_refusal(ann, survey, farms[0])
+    expect asked.status() == 202 and asked.json_at("access_problem") == "null"
+    expect ["kind", "note", "requested_by"].map(field => asked.text_at("access_request.{field}"))
+      == ["refused", "The farmer said no", "ann"]
+    expect asked.text_at("access_request.requested_at").starts_with("2027-03-05")
+    expect report_refusal(ann, survey, farms[0]).status() == 409
+    expect offer_to(ann, survey) == farms[..2] and olga.get("{survey}/results").body == results
+    expect confirm_request(ann, survey, farms[0]).status() == 403
+
+    kill()
+    start([])
+    wait(day)
+    confirmed = confirm_request(olga, survey, farms[0])
+    expect confirmed.status() == 201 and confirmed.text_at("replacement") == farms[2]
+    expect confirmed.text_at("replaced.access_problem.recorded_by") == "ann"
+    expect confirmed.text_at("replaced.access_problem.confirmed_by") == "olga"
+    expect confirmed.text_at("replaced.access_problem.recorded_at").starts_with("2027-03-06")
+    expect confirmed.json_at("replaced.access_request") == "null"
+    expect confirm_request(olga, survey, farms[0]).status() == 404
+    expect offer_to(ann, survey) == farms[1..3]
+  })
+}
+
 test "refused access brings in the group's next reserve, until they run out" with scenarios {
   with_server(() => {
     olga = log_in("olga")
@@ -582,7 +611,7 @@ test "refused access brings in the group's next reserve, until they run out" wit
     expect report_refusal(ann, survey, farms[1]).status() == 404
     expect report_refusal(olga, survey, farms[2]).status() == 404
 
-    expect report_refusal(ann, survey, farms[0]).text_at("replacement") == farms[2]
+    expect confirmed_refusal(ann, olga, survey, farms[0]).text_at("replacement") == farms[2]
     expect report_refusal(ann, survey, farms[0]).text_at("error") == "replaced"
     expect claim_square(ann, survey, farms[0]).status() == 409
     expect offer_to(ann, survey) == farms[1..3]
@@ -624,7 +653,7 @@ test "a replaced square takes a count from before the refusal, and none from aft
     survey = add_survey(olga)
     farms = add_group(olga, survey, "farm", size: 4, target: 1)
     ann = volunteer_for("ann", survey, farms[..1])
-    _ = report_refusal(ann, survey, farms[0])
+    _ = confirmed_refusal(ann, olga, survey, farms[0])
     wait(9 * day)
     expect report(ann, survey, farms[0], "early", `{}`).status() == 200
     expect report(ann, survey, farms[0], "late", `{}`).text_at("error") == "replaced"
@@ -632,7 +661,7 @@ test "a replaced square takes a count from before the refusal, and none from aft
   })
 }
 
-test "a volunteer's sixth access problem has to go through an organizer" with scenarios {
+test "a volunteer may ask for any number of replacements" with scenarios {
   with_server(() => {
     olga = log_in("olga")
     survey = add_survey(olga)
@@ -641,24 +670,25 @@ test "a volunteer's sixth access problem has to go through an organizer" with sc
     for i in 0..6 {
       expect offer_to(ann, survey) == [farms[i]]
       _ = claim_square(ann, survey, farms[i])
-      expect report_refusal(ann, survey, farms[i]).status() == if i < 5 { 201 } else { 403 }
+      expect confirmed_refusal(ann, olga, survey, farms[i]).text_at("replacement") == farms[i + 1]
     }
-
-    expect report_refusal(olga, survey, farms[5]).text_at("replacement") == farms[6]
   })
 }
 
 // This runs with a crash, a power loss or a disk fault at each write in turn.
-test "whatever fails, refusals that are sent twice at once bring in one reserve each"
+test "whatever fails, refusals that are confirmed and recorded at once bring in one reserve each"
     with scenarios {
   set_time_limit(5m)
   with_server(() => {
     olga = log_in("olga")
     survey = add_survey(olga)
     farms = add_group(olga, survey, "farm", size: 9, target: 2)
-    senders = [volunteer_for("ann", survey, farms[..2]), olga]
-    replies =
-      simulate(() => tasks.map_index(4, i => report_refusal(senders[i / 2], survey, farms[i % 2])))
+    ann = volunteer_for("ann", survey, farms[..2])
+    for code in farms[..2] { expect report_refusal(ann, survey, code).status() == 202 }
+    replies = simulate(() => tasks.map_index(4, i => {
+      code = farms[i % 2]
+      if i < 2 { confirm_request(olga, survey, code) } else { report_refusal(olga, survey, code) }
+    }))
 
     // What was acknowledged is kept, and what wasn't can be sent again.
     for i, reply in replies {
@@ -666,7 +696,7 @@ test "whatever fails, refusals that are sent twice at once bring in one reserve 
       expect status == 409 or (status == 201 and reply.end is not :status(201))
     }
 
-    expect offer_to(senders[0], survey) == farms[2..4]
+    expect offer_to(ann, survey) == farms[2..4]
   })
 }
 
@@ -689,7 +719,7 @@ test "results are weighted by the map, and spell out what they leave out" with s
     _ = report_missed(ann, survey, lakes[1], "late")
     _ = report(bo, survey, farms[0], "early", `{"skylark":3}`)
     _ = report(bo, survey, farms[1], "early", `{}`)
-    _ = report_refusal(bo, survey, farms[1])
+    _ = confirmed_refusal(bo, olga, survey, farms[1])
     _ = report_refusal(olga, survey, moors[0])
 
     // The farms average 1.5 skylarks, and the lakes 20 coots.
@@ -780,7 +810,8 @@ fn set_up_customer(name: Str) -> Customer {
   _ = report(volunteer, survey, offer[1], "early", `{"coot":2,"skylark":1}`)
   _ = volunteer.put("{survey}/squares/{offer[1]}/visits/late", late_count)
   _ = report_missed(volunteer, survey, offer[0], "early")
-  _ = report_refusal(volunteer, survey, offer[2])
+  _ = confirmed_refusal(volunteer, olga, survey, offer[2])
+  _ = report_refusal(volunteer, survey, offer[0])
 
   _ = olga.put("/organizers/{name}", "")
   _ = olga.delete("/organizers/{name}")
@@ -789,7 +820,7 @@ fn set_up_customer(name: Str) -> Customer {
     staff: [olga],
     staff_only: [
       "POST /surveys", "/organizers/*", "/surveys/:survey/groups/*", "/surveys/:survey/offers/*",
-      "/surveys/:survey/results",
+      "/surveys/:survey/results", "/surveys/:survey/squares/:code/access-request/confirm",
     ],
     leavers: [(spare, spare.new_request("POST", "/logout", ""))],
   }

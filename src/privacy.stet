@@ -10,8 +10,7 @@ pub data Inputs {
   reach: Reach,
   group: Group,
   order: List<Square>,
-  kind: ProblemKind,
-  note: Note,
+  problem: AccessProblem,
 }
 
 pub type Call =
@@ -45,7 +44,7 @@ type Reply =
   | refused(error.Error)
 
 fn State.make_call(edit self, caller: SignedIn<Text>, tx: Tx, call: Call, inputs: Inputs) -> Reply {
-  Inputs { id, code, member, reach, group, order, kind, note } = inputs
+  Inputs { id, code, member, reach, group, order, problem } = inputs
   (survey, group_id, _) = id
   match call {
     :survey => return :survey(@survey(survey))
@@ -56,7 +55,7 @@ fn State.make_call(edit self, caller: SignedIn<Text>, tx: Tx, call: Call, inputs
     :group_of => return :group(@group_of(id))
     :fieldwork_at => return :fieldwork(@fieldwork_at(id))
     :add_group => @add_group(survey, group_id, group, order)
-    :replace => return :square(@replace(id, access.writer(tx), kind, note, tx.now))
+    :replace => return :square(@replace(id, problem))
     :reach_of => return :reach(@reach_of(caller, survey))
     :set_reach => @set_reach(tx, survey, reach)
     :ask => return :offer(@ask(tx, survey))

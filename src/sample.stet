@@ -42,16 +42,9 @@ pub fn State.drawn_squares(self, key: (Text, Text)) -> List<(SquareId, Square)> 
 fn State.is_drawn(self, id: SquareId) -> Bool { 0 <= id.2 < @drawn((id.0, id.1)) }
 
 // Records an access problem, and returns the reserve that comes in, unless the group has none left.
-pub fn State.replace(
-  edit self,
-  id: SquareId,
-  actor: Actor,
-  kind: ProblemKind,
-  note: Note,
-  now: Moment,
-) -> Square? {
+pub fn State.replace(edit self, id: SquareId, problem: AccessProblem) -> Square? {
   spec key = (id.0, id.1)
-  claim if succeeds { @fieldwork.row(id)?.problem is not none }
+  claim if succeeds { @fieldwork.row(id)?.problem == problem }
 
   // The sample takes in one more square, which is the one that's returned.
   claim if succeeds and @groups.row(key) is some(group) {
@@ -64,7 +57,7 @@ pub fn State.replace(
   }
 
   var work = @fieldwork_at(id)
-  work.record_problem(actor, kind, note, now)
+  work.record_problem(problem)
   next_reserve = @squares.get((id.0, id.1, @drawn((id.0, id.1))))
   @fieldwork.put(id, work)
   next_reserve

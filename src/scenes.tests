@@ -102,3 +102,18 @@ pub fn report_refusal(member: TestClient, survey: Str, code: Str) -> Reply {
     `{"kind":"refused","note":"The farmer said no"}`,
   )
 }
+
+pub fn confirm_request(organizer: TestClient, survey: Str, code: Str) -> Reply {
+  organizer.post("{survey}/squares/{code}/access-request/confirm", "")
+}
+
+// The volunteer reports a refusal, and the organizer confirms it.
+pub fn confirmed_refusal(
+  volunteer: TestClient,
+  organizer: TestClient,
+  survey: Str,
+  code: Str,
+) -> Reply {
+  expect report_refusal(volunteer, survey, code).status() == 202
+  confirm_request(organizer, survey, code)
+}

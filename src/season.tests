@@ -4,8 +4,8 @@ import json { Json }
 import random
 import server/scenarios { TestClient, day, wait }
 import ./scenes {
-  add_survey, claim_square, column, log_in, offer_to, report, report_missed, report_refusal,
-  set_reach, sign_up,
+  add_survey, claim_square, column, confirm_request, log_in, offer_to, report, report_missed,
+  report_refusal, set_reach, sign_up,
 }
 
 // Every place is on one meridian, a whole number of steps north of the first. A step is just over
@@ -37,12 +37,13 @@ data Square {
   spot: Int,
   is_drawn: Bool,
   holder: Int? = none,
+  has_request: Bool = false,
   refused_in: Int? = none,           // the phase
   counts: Map<Text, Count> = Map(),  // by period
   missed: Set<Text> = Set(),
 }
 
-data Volunteer { home: Spot, range_km: Int, offer: List<Text>? = none, refusals: Int = 0 }
+data Volunteer { home: Spot, range_km: Int, offer: List<Text>? = none }
 
 // `phase` is 0 in the early window, 1 in the late one, and 2 after it.
 data Model { squares: List<Square>, volunteers: List<Volunteer>, phase: Int = 0 }
@@ -96,6 +97,7 @@ fn Square.is_closed_to(self, who: Int?) -> Bool {
 fn Model.give_back(edit self, who: Int?, at: Int) -> Int {
   if @squares[at].is_closed_to(who) { return 404 }
   @squares[at].holder = none
+  @squares[at].has_request = false
   204
 }
 
@@ -104,10 +106,9 @@ fn Model.refuse(edit self, who: Int?, at: Int) -> Int {
   if @phase == 2 { return 409 }
   if square.is_closed_to(who) { return 404 }
   if square.refused_in is not none or square.counts.has("late") { return 409 }
-  if who is some(volunteer) {
-    if @volunteers[volunteer].refusals == 5 { return 403 }
-    @volunteers[volunteer].refusals += 1
-  }
+  if who is not none and square.has_request { return 409 }
+  @squares[at].has_request = who is not none
+  if who is not none { return 202 }
 
   @squares[at].refused_in = @phase
   if edit @squares.first_where(it => it.plot == square.plot and not it.is_drawn) is some(reserve) {
@@ -115,6 +116,12 @@ fn Model.refuse(edit self, who: Int?, at: Int) -> Int {
   }
 
   201
+}
+
+fn Model.confirm(edit self, who: Int?, at: Int) -> Int {
+  if who is not none { return 403 }
+  if @phase < 2 and not @squares[at].has_request { return 404 }
+  @refuse(none, at)
 }
 
 // `birds` is none for a missed visit.
@@ -137,6 +144,7 @@ fn Model.visit(edit self, who: Int?, at: Int, period: Str, birds: List<Int>?) ->
     none => _ = square.missed.add(period)
   }
 
+  if is_late_count { square.has_request = false }
   200
 }
 
@@ -282,6 +290,7 @@ pub type Move =
   | take_square
   | give_back
   | refusal
+  | confirmation
   | miss
   | count
   | widen
@@ -294,6 +303,7 @@ type Pick = Int where 0 <= it <= 17
 
 // `who` acts on a square that they hold or were offered, or on any at all if it's a `wild` step. A
 // move that needs a claim begins with one, unless it's wild, so that most steps get somewhere.
+// Likewise, only a wild step has a volunteer try an organizer's move.
 pub data Step {
   move: Move,
   who: Who,
@@ -307,8 +317,8 @@ pub data Step {
 // Generated lists are mostly short, and end the season early. This one has time to use up reserves.
 pub fn long_season(seed: u64) -> List<Step> {
   var rng = random.new(seed)
-  moves =
-    Move.all.filter(it => it is not :next_phase)[..] + [:ask, :ask, :ask, :count, :count, :refusal]
+  moves = Move.all.filter(it => it is not :next_phase)[..]
+    + [:ask, :ask, :ask, :count, :count, :refusal, :refusal, :confirmation, :confirmation]
   List.filled_by(120, at => Step {
     move: if at is 50 | 110 { :next_phase } else { moves[rng.below(moves.size)] },
     who: rng.below(3),
@@ -369,7 +379,7 @@ fn Model.take_step(edit self, step: Step, olga: TestClient, client: TestClient, 
       wait(5 * day)
       @phase += 1
     }
-    :take_square | :give_back | :refusal | :miss | :count =>
+    :take_square | :give_back | :refusal | :confirmation | :miss | :count =>
       @act_on_square(step, olga, client, survey)
   }
 }
@@ -384,15 +394,21 @@ fn Model.act_on_square(edit self, step: Step, olga: TestClient, client: TestClie
     expect claim_square(client, survey, code).status() == @take_square(step.who, at)
   }
 
-  sender = if step.by_organizer { olga } else { client }
-  who = if step.by_organizer { none } else { some(step.who) }
+  by_organizer = step.by_organizer or (step.move is :confirmation and not step.is_wild)
+  sender = if by_organizer { olga } else { client }
+  who = if by_organizer { none } else { some(step.who) }
   period = periods[Int(step.is_late)]
   if step.move is :give_back {
     expect sender.delete("{survey}/squares/{code}/claim").status() == @give_back(who, at)
-  } else if step.move is :refusal {
+  } else if step.move is :refusal | :confirmation {
     next = @squares.first_where(it => it.plot == @squares[at].plot and not it.is_drawn)?.code
-    reply = report_refusal(sender, survey, code)
-    expect reply.status() == @refuse(who, at)
+    (reply, status) = if step.move is :refusal {
+      (report_refusal(sender, survey, code), @refuse(who, at))
+    } else {
+      (confirm_request(sender, survey, code), @confirm(who, at))
+    }
+
+    expect reply.status() == status
     if reply.status() == 201 {
       expect json.parse(reply.body).at("replacement").opt_text() == next
     }
@@ -408,5 +424,10 @@ fn Model.act_on_square(edit self, step: Step, olga: TestClient, client: TestClie
 
     expect report(sender, survey, code, period, json.encode(counts)).status()
       == @visit(who, at, period, birds)
+  }
+
+  if @squares[at].is_drawn {
+    record = olga.get("{survey}/squares/{code}")
+    expect (record.json_at("access_request") != "null") == @squares[at].has_request
   }
 }

@@ -8,12 +8,12 @@ import server/private_rows { Private }
 import server/saved_state { Tx }
 import server/store { InMemory, Index, Table }
 import ./access { organizer_role }
-import ./fieldwork { Actor, Fieldwork, ProblemKind, max_problems_per_volunteer }
+import ./fieldwork { AccessProblem, AccessRequest, Fieldwork }
 import ./group { Group, Square, SquareId }
 import ./offer { Candidate, offer_size }
 import ./reach { Reach }
 import ./survey { Period, Survey }
-import ./visit { Note, Visit }
+import ./visit { Visit }
 
 pub type State {
   pub surveys: Table<Text, Survey> = Table(),
@@ -51,8 +51,7 @@ pub SquareIndexes is store.Indexes<SquareId, Square> {
 
 pub data FieldworkIndexes {
   holder: Index<Text>,
-  problem_in: Index<(Text, Text)>,    // by survey and group
-  problem_from: Index<(Text, Text)>,  // by survey and member
+  problem_in: Index<(Text, Text)>,  // by survey and group
 }
 
 pub FieldworkIndexes is store.Indexes<SquareId, Fieldwork> {
@@ -63,16 +62,8 @@ pub FieldworkIndexes is store.Indexes<SquareId, Fieldwork> {
         == ((old @problem_in).has(key) or (work.problem is not none and key == (id.0, id.1)))
     }
 
-    claim every key: (Text, Text) {
-      @problem_from.has(key)
-        == ((old @problem_from).has(key) or (key.0 == id.0 and work.problem?.recorded_by == key.1))
-    }
-
     if work.holder is some(member) { @holder.add(member) }
-    if work.problem is some(problem) {
-      @problem_in.add((id.0, id.1))
-      @problem_from.add((id.0, problem.recorded_by))
-    }
+    if work.problem is not none { @problem_in.add((id.0, id.1)) }
   }
 }
 
@@ -152,7 +143,7 @@ pub fn State.remove_member(edit self, edit tx: Tx, _member_id: Str) -> Bool {
       @fieldwork.row(any_id)?.problem == (old @fieldwork).row(any_id)?.problem
     }
 
-    _ = @fieldwork.update(id, work => { work.holder = none })
+    _ = @fieldwork.update(id, work => work.free())
   }
 
   @fieldwork.count_by(it => it.holder, tx.user_id) > 0
@@ -328,14 +319,13 @@ pub State is saved_state.Stored {
     problems_stay = fieldwork.all_changes(
       before.fieldwork,
       (_, was, now) => match (was?.problem, now?.problem) {
-        (none, some(problem)) => problem.recorded_by == tx.user_id
-          and (is_organizer or was?.is_held_by(tx.user_id) == true)
+        (none, some(problem)) => names_its_source(problem, was?.request, tx.user_id, tx.now)
         (earlier, later) => earlier == later
       },
     )
 
     kept_problems_stay = tx.keeps_rule(
-      "an access problem is recorded by the square's volunteer or an organizer, for good",
+      "an access problem says who reported it and who confirmed it, for good",
       problems_stay,
     )
 
@@ -349,18 +339,52 @@ pub State is saved_state.Stored {
       tx.keeps_rule("a square whose late visit is counted is never replaced", finished_stay)
     proved require kept_finished_stay
 
-    problems_are_few = fieldwork.all_changes(before.fieldwork, (id, was, now) => {
-      is_new = was?.problem is none and now?.problem is not none
-      recorded = fieldwork.count_by(it => it.problem_from, (id.0, tx.user_id))
-      is_organizer or not is_new or recorded <= max_problems_per_volunteer
+    requests_are_own = fieldwork.all_changes(before.fieldwork, (_, was, now) => {
+      if was?.request == now?.request { return true }
+      request = now?.request else return is_organizer or was?.holder == tx.user_id
+      was?.request is none and request.requested_by == tx.user_id
     })
 
-    kept_problems_are_few = tx.keeps_rule(
-      "a volunteer records at most five access problems in a survey",
-      problems_are_few,
+    kept_requests_are_own = tx.keeps_rule(
+      "a request is made by its volunteer, and ended by them or an organizer",
+      requests_are_own,
     )
-    proved require kept_problems_are_few
+
+    proved require kept_requests_are_own
+
+    requests_end = fieldwork.all_changes(before.fieldwork, (_, was, now) => {
+      has_stale_request(was) or not has_stale_request(now)
+    })
+
+    kept_requests_end = tx.keeps_rule(
+      "a request waits only while its volunteer has the square and needs access",
+      requests_end,
+    )
+
+    proved require kept_requests_end
   }
+}
+
+// Whether a new problem is this member's own, or the waiting request as confirmed by them.
+fn names_its_source(
+  problem: AccessProblem,
+  waiting: AccessRequest?,
+  member: Str,
+  now: Moment,
+) -> Bool {
+  if problem.recorded_at != now { return false }
+  confirmer = problem.confirmed_by else return problem.recorded_by == member
+  request = waiting else return false
+  confirmer == member
+    and problem.recorded_by == request.requested_by
+    and problem.kind == request.kind
+    and problem.note == request.note
+}
+
+fn has_stale_request(row: Fieldwork?) -> Bool {
+  work = row else return false
+  request = work.request else return false
+  work.holder != request.requested_by or work.problem is not none or work.is_counted(:late)
 }
 
 fn keeps_count(was: Fieldwork?, now: Fieldwork?, period: Period) -> Bool {

@@ -1,43 +1,67 @@
-// Recording an access problem, which is the only thing that brings in a reserve square.
+// Access problems, which are the only thing that brings in a reserve square. A volunteer can only
+// ask for one, and an organizer has the last word.
 import error
 import json { Json }
-import server/http { Created, Reply, Request, Response, SignedIn }
+import server/http { Accepted, Created, Reply, Request, Response, SignedIn }
+import server/saved_state { Tx }
 import server/verbs { Verbs }
-import /src/access
-import /src/fieldwork { ProblemKind, max_problems_per_volunteer }
-import /src/state { database }
+import /src/access { Organizer }
+import /src/fieldwork { AccessProblem, AccessRequest, ProblemKind }
+import /src/group { SquareId }
+import /src/state { State, database }
 import /src/visit { Note }
 import ./views { FieldworkView }
 
 pub fn add_routes(edit router: http.Router<Text>) {
-  router.write("POST /surveys/:survey/squares/:code/access-problem", record)
+  router.write("POST /surveys/:survey/squares/:code/access-problem", report)
+  router.write("POST /surveys/:survey/squares/:code/access-request/confirm", confirm)
 }
 
 data NewProblem is Json { kind: ProblemKind, note: Note }
 
-fn record(
+fn report(
   caller: SignedIn<Text>,
   request: Request,
   survey: Str,
   code: Str,
   new: NewProblem,
 ) -> Response {
+  NewProblem { kind, note } = new
   database.write(request, caller, (state, tx) => {
     state.survey(survey).check_not_over(tx.now)
     (id, actor) = (state.find_drawn(survey, code), access.writer(tx))
-    next_reserve = state.replace(id, actor, new.kind, new.note, tx.now)
-
-    recorded = state.fieldwork.count_by(it => it.problem_from, (survey, actor.id))
-    if not actor.is_organizer and recorded > max_problems_per_volunteer {
-      fail error.forbidden(
-        "after {max_problems_per_volunteer} access problems, an organizer has to record the next",
-        code: "ask_an_organizer",
-      )
+    if actor.is_organizer {
+      problem = AccessProblem { kind, note, recorded_by: actor.id, recorded_at: tx.now }
+      return replace_square(edit state, tx, id, problem)
     }
 
-    replaced = views.fieldwork(state, tx.members, id)
-    Created(Replacement { replaced, replacement: next_reserve?.code }).respond()
+    var work = state.fieldwork_at(id)
+    work.request_replacement(AccessRequest {
+      id: tx.new_id(),
+      kind,
+      note,
+      requested_by: actor.id,
+      requested_at: tx.now,
+    })
+
+    state.fieldwork.put(id, work)
+    Accepted(views.fieldwork(state, tx.members, id)).respond()
   })
+}
+
+fn confirm(caller: Organizer, request: Request, survey: Str, code: Str) -> Response {
+  database.write(request, caller, (state, tx) => {
+    state.survey(survey).check_not_over(tx.now)
+    id = state.find_drawn(survey, code)
+    waiting = error.found(state.fieldwork_at(id).request)
+    replace_square(edit state, tx, id, waiting.confirmed(tx.user_id, tx.now))
+  })
+}
+
+fn replace_square(edit state: State, tx: Tx, id: SquareId, problem: AccessProblem) -> Response {
+  next_reserve = state.replace(id, problem)
+  replaced = views.fieldwork(state, tx.members, id)
+  Created(Replacement { replaced, replacement: next_reserve?.code }).respond()
 }
 
 // `replacement` is the code of the reserve that came in, unless the group has none left.

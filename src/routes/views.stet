@@ -20,8 +20,18 @@ pub fn square(state: State, id: SquareId) -> SquareView {
   }
 }
 
-pub data ProblemView { kind: ProblemKind, note: Text, recorded_by: Text?, recorded_at: Moment }
+pub data ProblemView {
+  kind: ProblemKind,
+  note: Text,
+  recorded_by: Text?,
+  recorded_at: Moment,
+  confirmed_by: Text?,
+}
+
 pub ProblemView is Json { writes_null = true }
+
+pub data RequestView { kind: ProblemKind, note: Text, requested_by: Text?, requested_at: Moment }
+pub RequestView is Json { writes_null = true }
 
 // `volunteer` is the name of whoever has claimed the square.
 pub data FieldworkView {
@@ -30,6 +40,7 @@ pub data FieldworkView {
   early: Outcome?,
   late: Outcome?,
   access_problem: ProblemView?,
+  access_request: RequestView?,
 }
 
 pub FieldworkView is Json { writes_null = true }
@@ -46,6 +57,13 @@ pub fn fieldwork(state: State, members: Members, id: SquareId) -> FieldworkView 
       note: problem.note,
       recorded_by: name_of(members, problem.recorded_by),
       recorded_at: problem.recorded_at,
+      confirmed_by: name_of(members, problem.confirmed_by),
+    }),
+    access_request: work.request.map(request => RequestView {
+      kind: request.kind,
+      note: request.note,
+      requested_by: name_of(members, request.requested_by),
+      requested_at: request.requested_at,
     }),
   }
 }
