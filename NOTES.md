@@ -29,7 +29,7 @@
 - A count's date has to be in its window, not in the future, and not after the square's access problem. A day begins at UTC+14 and ends at UTC-12.
 - A missed visit can be changed to a count, but not the reverse. Only an organizer can correct another volunteer's count. An organizer can also report on an unclaimed sample square.
 - A visit that isn't reported by the end of its window shows as missed. It can still be reported afterward. A replaced square shows only as that. One that needs a volunteer shows as `unclaimed`, and if either visit has been reported, under its missed visits too.
-- When the late window ends, so do offers, new claims and access problems. A square can still be released.
+- When the late window ends, so do offers, new claims, access problems and requests for them. A square can still be released. A request that's waiting stays listed, and can be dropped but not confirmed.
 - A square whose late visit is counted can't be replaced.
 - A member who leaves loses their reaches, offers and claims, shortly afterward. Their visits and access problems stay, without their name. Even the last organizer may leave.
 - A group has at most 20,000 squares. A survey has at most 5,000 groups and 1,000 species, and its targets add up to at most 50,000. A count is at most 1,000,000.

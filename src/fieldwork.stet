@@ -187,6 +187,12 @@ pub fn Fieldwork.request_replacement(edit self, request: AccessRequest) {
   @request = request
 }
 
+pub fn Fieldwork.drop_request(edit self, actor: Actor) {
+  @permit(actor)
+  if @request is none { fail error.not_found() }
+  @request = none
+}
+
 pub fn Fieldwork.record_problem(edit self, problem: AccessProblem) {
   claim succeeds == (old @problem is none and not (old self).is_counted(:late))
   claim if succeeds {

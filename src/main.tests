@@ -8,9 +8,9 @@ import server/scenarios {
 }
 import server/two_worlds
 import ./scenes {
-  add_group, add_survey, claim_square, column, confirm_request, confirmed_refusal, enroll,
-  load_group, log_in, offer_to, report, report_missed, report_refusal, volunteer_for, set_reach,
-  sign_up, spring,
+  add_group, add_survey, claim_square, column, confirm_request, confirmed_refusal, drop_request,
+  enroll, load_group, log_in, offer_to, report, report_missed, report_refusal, volunteer_for,
+  set_reach, sign_up, spring, waiting,
 }
 import ./season
 
@@ -570,7 +570,7 @@ test "a stranger who keeps leaving and joining again replaces nothing" with scen
       expect becomes_true(1m, () => stored_rows("offers").is_empty())
     }
 
-    expect sample_of(olga, survey) == farms[..2]
+    expect sample_of(olga, survey) == farms[..2] and waiting(olga, survey) == []
   })
 }
 
@@ -591,14 +591,84 @@ test "a volunteer's refusal waits for an organizer to confirm it" with scenarios
     kill()
     start([])
     wait(day)
+    expect waiting(olga, survey) == farms[..1]
     confirmed = confirm_request(olga, survey, farms[0])
     expect confirmed.status() == 201 and confirmed.text_at("replacement") == farms[2]
     expect confirmed.text_at("replaced.access_problem.recorded_by") == "ann"
     expect confirmed.text_at("replaced.access_problem.confirmed_by") == "olga"
     expect confirmed.text_at("replaced.access_problem.recorded_at").starts_with("2027-03-06")
-    expect confirmed.json_at("replaced.access_request") == "null"
+    expect confirmed.json_at("replaced.access_request") == "null" and waiting(olga, survey) == []
     expect confirm_request(olga, survey, farms[0]).status() == 404
     expect offer_to(ann, survey) == farms[1..3]
+  })
+}
+
+test "a request ends when it's dropped, the late visit is counted or the square is replaced"
+    with scenarios {
+  with_server(() => {
+    (olga, survey, farms) = late_in_the_season()
+    bob = volunteer_for("bob", survey, farms[1..2])
+    _ = report_refusal(bob, survey, farms[1])
+    ann = volunteer_for("ann", survey, farms[..1])
+    _ = report_refusal(ann, survey, farms[0])
+    expect waiting(olga, survey) == [farms[1], farms[0]]
+
+    expect drop_request(ann, survey, farms[1]).status() == 404
+    expect drop_request(each(olga, bob), survey, farms[1]).status() == 204
+    expect drop_request(olga, survey, farms[1]).status() == 404
+    expect olga.get("{survey}/squares/{farms[1]}").text_at("volunteer") == "bob"
+
+    expect report(ann, survey, farms[0], "late", `{}`).status() == 200
+    expect waiting(olga, survey) == [] and confirm_request(olga, survey, farms[0]).status() == 404
+
+    expect report_refusal(bob, survey, farms[1]).status() == 202
+    recorded = report_refusal(olga, survey, farms[1])
+    expect recorded.status() == 201 and recorded.text_at("replacement") == farms[2]
+    expect recorded.json_at("replaced.access_problem.confirmed_by") == "null"
+    expect waiting(olga, survey) == []
+  })
+}
+
+test "a survey's requests are listed in pages, and can only be dropped once it's over"
+    with scenarios {
+  with_server(() => {
+    (olga, survey, farms) = late_in_the_season()
+    ann = volunteer_for("ann", survey, farms[..2])
+    for code in farms[..2].reversed() { _ = report_refusal(ann, survey, code) }
+    page = olga.get("{survey}/access-requests?limit=1")
+    rest = olga.get("{survey}/access-requests?limit=1&from={page.text_at("next")}")
+    expect column(page, "items", "square.code") == [farms[1]]
+    expect column(rest, "items", "square.code") == [farms[0]] and rest.json_at("next") == "null"
+    expect waiting(olga, add_survey(olga)) == []
+    expect olga.get("/surveys/none/access-requests").status() == 404
+
+    wait(5 * day)
+    expect confirm_request(olga, survey, farms[0]).text_at("error") == "survey_over"
+    expect drop_request(ann, survey, farms[0]).status() == 204
+    expect waiting(olga, survey) == [farms[1]]
+  })
+}
+
+test "a request that's dropped and confirmed at once ends one way or the other" with scenarios {
+  with_server(() => {
+    (olga, survey, farms) = late_in_the_season()
+    (ann, code) = (volunteer_for("ann", survey, farms[..1]), farms[0])
+    _ = report_refusal(ann, survey, code)
+    statuses = simulate(only: [], () => tasks.map_index(2, i => {
+      (if i == 0 {
+        drop_request(ann, survey, code)
+      } else {
+        confirm_request(olga, survey, code)
+      }).status()
+    }))
+
+    (expected, sample) = if statuses[0] == 204 {
+      ([204, 404], farms[..2])
+    } else {
+      ([404, 201], farms[1..3])
+    }
+
+    expect statuses.map(it => Int(it)) == expected and sample_of(olga, survey) == sample
   })
 }
 
@@ -812,6 +882,8 @@ fn set_up_customer(name: Str) -> Customer {
   _ = report_missed(volunteer, survey, offer[0], "early")
   _ = confirmed_refusal(volunteer, olga, survey, offer[2])
   _ = report_refusal(volunteer, survey, offer[0])
+  _ = drop_request(volunteer, survey, offer[0])
+  _ = report_refusal(volunteer, survey, offer[0])
 
   _ = olga.put("/organizers/{name}", "")
   _ = olga.delete("/organizers/{name}")
@@ -821,6 +893,7 @@ fn set_up_customer(name: Str) -> Customer {
     staff_only: [
       "POST /surveys", "/organizers/*", "/surveys/:survey/groups/*", "/surveys/:survey/offers/*",
       "/surveys/:survey/results", "/surveys/:survey/squares/:code/access-request/confirm",
+      "/surveys/:survey/access-requests",
     ],
     leavers: [(spare, spare.new_request("POST", "/logout", ""))],
   }

@@ -117,3 +117,12 @@ pub fn confirmed_refusal(
   expect report_refusal(volunteer, survey, code).status() == 202
   confirm_request(organizer, survey, code)
 }
+
+pub fn drop_request(member: TestClient, survey: Str, code: Str) -> Reply {
+  member.delete("{survey}/squares/{code}/access-request")
+}
+
+// The codes of the squares whose requests are waiting.
+pub fn waiting(organizer: TestClient, survey: Str) -> List<Text> {
+  column(organizer.get("{survey}/access-requests"), "items", "square.code")
+}

@@ -4,8 +4,8 @@ import json { Json }
 import random
 import server/scenarios { TestClient, day, wait }
 import ./scenes {
-  add_survey, claim_square, column, confirm_request, log_in, offer_to, report, report_missed,
-  report_refusal, set_reach, sign_up,
+  add_survey, claim_square, column, confirm_request, drop_request, log_in, offer_to, report,
+  report_missed, report_refusal, set_reach, sign_up, waiting,
 }
 
 // Every place is on one meridian, a whole number of steps north of the first. A step is just over
@@ -37,7 +37,6 @@ data Square {
   spot: Int,
   is_drawn: Bool,
   holder: Int? = none,
-  has_request: Bool = false,
   refused_in: Int? = none,           // the phase
   counts: Map<Text, Count> = Map(),  // by period
   missed: Set<Text> = Set(),
@@ -45,8 +44,16 @@ data Square {
 
 data Volunteer { home: Spot, range_km: Int, offer: List<Text>? = none }
 
-// `phase` is 0 in the early window, 1 in the late one, and 2 after it.
-data Model { squares: List<Square>, volunteers: List<Volunteer>, phase: Int = 0 }
+// `phase` is 0 in the early window, 1 in the late one, and 2 after it. `requests` has the
+// places in `squares` of those that wait for an organizer, oldest first.
+data Model {
+  squares: List<Square>,
+  volunteers: List<Volunteer>,
+  requests: List<Int> = [],
+  phase: Int = 0,
+}
+
+fn Model.end_request(edit self, at: Int) { @requests.retain(it => it != at) }
 
 fn Square.is_vacant(self) -> Bool {
   @is_drawn and @holder is none and @refused_in is none and not @counts.has("late")
@@ -97,7 +104,7 @@ fn Square.is_closed_to(self, who: Int?) -> Bool {
 fn Model.give_back(edit self, who: Int?, at: Int) -> Int {
   if @squares[at].is_closed_to(who) { return 404 }
   @squares[at].holder = none
-  @squares[at].has_request = false
+  @end_request(at)
   204
 }
 
@@ -106,10 +113,13 @@ fn Model.refuse(edit self, who: Int?, at: Int) -> Int {
   if @phase == 2 { return 409 }
   if square.is_closed_to(who) { return 404 }
   if square.refused_in is not none or square.counts.has("late") { return 409 }
-  if who is not none and square.has_request { return 409 }
-  @squares[at].has_request = who is not none
-  if who is not none { return 202 }
+  if who is not none {
+    if @requests.has(at) { return 409 }
+    @requests.push(at)
+    return 202
+  }
 
+  @end_request(at)
   @squares[at].refused_in = @phase
   if edit @squares.first_where(it => it.plot == square.plot and not it.is_drawn) is some(reserve) {
     reserve.is_drawn = true
@@ -120,8 +130,14 @@ fn Model.refuse(edit self, who: Int?, at: Int) -> Int {
 
 fn Model.confirm(edit self, who: Int?, at: Int) -> Int {
   if who is not none { return 403 }
-  if @phase < 2 and not @squares[at].has_request { return 404 }
+  if @phase < 2 and not @requests.has(at) { return 404 }
   @refuse(none, at)
+}
+
+fn Model.drop(edit self, who: Int?, at: Int) -> Int {
+  if @squares[at].is_closed_to(who) or not @requests.has(at) { return 404 }
+  @end_request(at)
+  204
 }
 
 // `birds` is none for a missed visit.
@@ -144,7 +160,7 @@ fn Model.visit(edit self, who: Int?, at: Int, period: Str, birds: List<Int>?) ->
     none => _ = square.missed.add(period)
   }
 
-  if is_late_count { square.has_request = false }
+  if is_late_count { @end_request(at) }
   200
 }
 
@@ -291,6 +307,7 @@ pub type Move =
   | give_back
   | refusal
   | confirmation
+  | drop
   | miss
   | count
   | widen
@@ -379,7 +396,7 @@ fn Model.take_step(edit self, step: Step, olga: TestClient, client: TestClient, 
       wait(5 * day)
       @phase += 1
     }
-    :take_square | :give_back | :refusal | :confirmation | :miss | :count =>
+    :take_square | :give_back | :refusal | :confirmation | :drop | :miss | :count =>
       @act_on_square(step, olga, client, survey)
   }
 }
@@ -412,6 +429,8 @@ fn Model.act_on_square(edit self, step: Step, olga: TestClient, client: TestClie
     if reply.status() == 201 {
       expect json.parse(reply.body).at("replacement").opt_text() == next
     }
+  } else if step.move is :drop {
+    expect drop_request(sender, survey, code).status() == @drop(who, at)
   } else if step.move is :miss {
     expect report_missed(sender, survey, code, period).status() == @visit(who, at, period, none)
   } else if step.move is :count {
@@ -426,8 +445,5 @@ fn Model.act_on_square(edit self, step: Step, olga: TestClient, client: TestClie
       == @visit(who, at, period, birds)
   }
 
-  if @squares[at].is_drawn {
-    record = olga.get("{survey}/squares/{code}")
-    expect (record.json_at("access_request") != "null") == @squares[at].has_request
-  }
+  expect waiting(olga, survey) == @requests.map(it => @squares[it].code)
 }

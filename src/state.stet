@@ -52,6 +52,7 @@ pub SquareIndexes is store.Indexes<SquareId, Square> {
 pub data FieldworkIndexes {
   holder: Index<Text>,
   problem_in: Index<(Text, Text)>,  // by survey and group
+  request: Index<(Text, Text)>,     // by survey and the request's id
 }
 
 pub FieldworkIndexes is store.Indexes<SquareId, Fieldwork> {
@@ -64,6 +65,7 @@ pub FieldworkIndexes is store.Indexes<SquareId, Fieldwork> {
 
     if work.holder is some(member) { @holder.add(member) }
     if work.problem is not none { @problem_in.add((id.0, id.1)) }
+    if work.request is some(request) { @request.add((id.0, request.id)) }
   }
 }
 

@@ -10,11 +10,14 @@ import /src/fieldwork { AccessProblem, AccessRequest, ProblemKind }
 import /src/group { SquareId }
 import /src/state { State, database }
 import /src/visit { Note }
+import ./paging { Page, PageQuery }
 import ./views { FieldworkView }
 
 pub fn add_routes(edit router: http.Router<Text>) {
   router.write("POST /surveys/:survey/squares/:code/access-problem", report)
   router.write("POST /surveys/:survey/squares/:code/access-request/confirm", confirm)
+  router.write("DELETE /surveys/:survey/squares/:code/access-request", drop)
+  router.read("GET /surveys/:survey/access-requests", list)
 }
 
 data NewProblem is Json { kind: ProblemKind, note: Note }
@@ -67,3 +70,23 @@ fn replace_square(edit state: State, tx: Tx, id: SquareId, problem: AccessProble
 // `replacement` is the code of the reserve that came in, unless the group has none left.
 data Replacement { replaced: FieldworkView, replacement: Text? }
 Replacement is Json { writes_null = true }
+
+fn drop(caller: SignedIn<Text>, request: Request, survey: Str, code: Str) -> Response {
+  database.write(request, caller, (state, tx) => {
+    id = state.find_drawn(survey, code)
+    var work = state.fieldwork_at(id)
+    work.drop_request(access.writer(tx))
+    state.fieldwork.put(id, work)
+    http.empty(204)
+  })
+}
+
+fn list(_: Organizer, request: Request, survey: Str, query: PageQuery) -> Page<FieldworkView> {
+  members = database.members()
+  database.read(request, state => {
+    _ = state.survey(survey)
+    waiting = state.fieldwork.all_by(it => it.request).under(survey)
+    page = waiting.page(query.from, query.limit, (id, _) => views.fieldwork(state, members, id))
+    Page { items: page.items, next: page.next }
+  })
+}
