@@ -855,6 +855,27 @@ test "a missed visit stays in the report when its volunteer lets the square go" 
   })
 }
 
+test "a square's next volunteer isn't told why the last one missed a visit" with scenarios {
+  with_server(() => {
+    (olga, survey, farms) = late_in_the_season()
+    (code, reason) = (farms[0], "I was in hospital")
+    square = "{survey}/squares/{code}"
+    ann = volunteer_for("ann", survey, [code])
+    expect report_missed(ann, survey, code, "early", reason).text_at("early.reason") == reason
+    expect ann.get(square).text_at("early.reason") == reason
+    expect ann.delete("{square}/claim").status() == 204
+
+    bob = volunteer_for("bob", survey, [])
+    hidden = `{"outcome":"missed","reason":null}`
+    expect claim_square(bob, survey, code).json_at("early") == hidden
+    expect bob.get(square).json_at("early") == hidden
+    expect bob.get("{survey}/claims").json_at("items.0.early") == hidden
+    expect report_refusal(bob, survey, code).json_at("early") == hidden
+    expect report(bob, survey, code, "late", `{}`).json_at("early") == hidden
+    expect olga.get(square).text_at("early.reason") == reason
+  })
+}
+
 // Each volunteer is a customer. The next two tests find the routes by themselves.
 fn set_up_customer(name: Str) -> Customer {
   (olga, volunteer, spare) = (log_in("olga"), sign_up(name), log_in(name))

@@ -84,8 +84,15 @@ pub fn report(volunteer: TestClient, survey: Str, code: Str, period: Str, counts
   volunteer.put("{survey}/squares/{code}/visits/{period}", body)
 }
 
-pub fn report_missed(volunteer: TestClient, survey: Str, code: Str, period: Str) -> Reply {
-  volunteer.put("{survey}/squares/{code}/visits/{period}", `{"outcome":"missed","reason":"fog"}`)
+pub fn report_missed(
+  volunteer: TestClient,
+  survey: Str,
+  code: Str,
+  period: Str,
+  reason: Str = "fog",
+) -> Reply {
+  body = json.object().put("outcome", "missed").put("reason", reason)
+  volunteer.put("{survey}/squares/{code}/visits/{period}", body.finish())
 }
 
 // Signs up a volunteer, who claims these squares from their first offer.
