@@ -876,6 +876,32 @@ test "a square's next volunteer isn't told why the last one missed a visit" with
   })
 }
 
+// In one world Ann gives one reason, and in the other another. Bob then has her square, and tries
+// every route.
+test "no other volunteer can tell what the reason on Ann's visit is" with scenarios {
+  set_time_limit(5m)
+  two_worlds.run(
+    with_server,
+    worlds => {
+      (olga, survey, farms) = late_in_the_season()
+      code = farms[0]
+      (ann, bob) = (volunteer_for("ann", survey, [code]), enroll("bob", survey))
+      _ = worlds.secretly_either(
+        owner: ann,
+        outsiders: [bob],
+        () => report_missed(ann, survey, code, "early", "I was in hospital"),
+        () => report_missed(ann, survey, code, "early", "I overslept"),
+      )
+
+      expect olga.delete("{survey}/squares/{code}/claim").status() == 204
+      _ = offer_to(bob, survey)
+      expect claim_square(bob, survey, code).status() == 200
+      expect report_missed(bob, survey, code, "late").status() == 200
+    },
+    except: [visit_route],
+  )
+}
+
 // Each volunteer is a customer. The next two tests find the routes by themselves.
 fn set_up_customer(name: Str) -> Customer {
   (olga, volunteer, spare) = (log_in("olga"), sign_up(name), log_in(name))
