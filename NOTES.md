@@ -6,7 +6,6 @@
 - **Should a square be kept from year to year?** SPEC.md speaks of trends but not of years. For now a survey is one season, with its own map and its own random order.
 - **What if access is refused after the early visit?** For now the reserve comes in and the early count stays in the averages, so a refusal can't be used to drop a poor count.
 - **May a claim hint at where a volunteer lives?** Organizers see who claimed a square, which had to be within that volunteer's range. For now rule 7 covers the reach and the squares that were offered, but not those that were claimed, or whether someone has asked for an offer.
-- **Should a square's next volunteer see why the last one missed a visit?** For now they see the earlier counts and the reason, which may be personal, but not who gave them.
 
 ## Rules that must always hold
 1. Once a group is loaded, nobody can change its squares or their random order.
@@ -16,6 +15,7 @@
 5. A visit that found nothing counts as zero and is never dropped. A missed visit is left out of the averages.
 6. A group weighs as much as its share of the map, however many volunteers it drew. A group with no counts is named as a gap, and never taken as zero.
 7. Nobody else can see where I travel from.
+8. No other volunteer can read the reason on my visit.
 
 ## Other rules
 - A survey and its groups can't be edited or removed, so a mistaken map needs a new survey. Groups may be added at any time.
@@ -28,6 +28,7 @@
 - A claim doesn't expire. A released square is offered again unless its late visit has been counted.
 - A count's date has to be in its window, not in the future, and not after the square's access problem. A day begins at UTC+14 and ends at UTC-12.
 - A missed visit can be changed to a count, but not the reverse. Only an organizer can correct another volunteer's count. An organizer can also report on an unclaimed sample square.
+- What an organizer enters on a claimed square is its volunteer's visit. But if they reword a missed visit from before that claim, only organizers can read the new reason, since it could be about either volunteer.
 - A visit that isn't reported by the end of its window shows as missed. It can still be reported afterward. A replaced square shows only as that. One that needs a volunteer shows as `unclaimed`, and if either visit has been reported, under its missed visits too.
 - When the late window ends, so do offers, new claims, access problems and requests for them. A square can still be released. A request that's waiting stays listed, and can be dropped but not confirmed.
 - A square whose late visit is counted can't be replaced.

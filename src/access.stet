@@ -18,6 +18,8 @@ pub fn reader(caller: http.SignedIn<Text>) -> Actor {
   Actor { id: caller.id, is_organizer: caller.role >= organizer_role }
 }
 
+pub fn organizer(caller: Organizer) -> Actor { Actor { id: caller.id, is_organizer: true } }
+
 // Use this inside a change, so that a proof of the rules knows who is acting.
 pub fn writer(tx: Tx) -> Actor {
   Actor { id: tx.user_id, is_organizer: tx.role >= organizer_role }

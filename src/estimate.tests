@@ -1,7 +1,7 @@
 import time
 import ./fieldwork { Fieldwork }
 import ./group { max_group_size }
-import ./visit { Count, Counted, Missed, Visit }
+import ./visit { Count, Counted, Reason, Report, Visit }
 
 type Seen = birds(Count) | nothing | missed | unreported
 
@@ -10,7 +10,10 @@ fn visit(seen: Seen) -> Visit? {
   match seen {
     :birds(count) => counted.counts["coot"] = count
     :nothing => {}
-    :missed => return Visit { observer: "ann", outcome: :missed(Missed { reason: "fog" }) }
+    :missed => return Visit {
+      observer: "ann",
+      outcome: Report.missed(Reason { reason: "fog" }).outcome(),
+    }
     :unreported => return none
   }
 

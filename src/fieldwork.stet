@@ -2,7 +2,7 @@
 import error
 import json { Json }
 import ./survey { Period }
-import ./visit { Note, Outcome, Visit }
+import ./visit { Note, Report, Visit }
 
 // Having few birds isn't among these, and mustn't be added.
 pub type ProblemKind = refused | unsafe | unreachable
@@ -124,9 +124,9 @@ pub fn Fieldwork.free(edit self) {
 
 // Records a visit, or corrects the report of one. What an organizer enters for a claimed square is
 // its volunteer's visit.
-pub fn Fieldwork.report(edit self, actor: Actor, period: Period, outcome: Outcome) {
+pub fn Fieldwork.report(edit self, actor: Actor, period: Period, report: Report) {
   claim if succeeds {
-    @visit(period) is some(saved) and identical(saved.outcome, outcome)
+    @visit(period) is some(saved) and identical(saved.outcome, report.outcome())
   }
 
   // The square's volunteer can always report a visit that has no count yet, whatever it found.
@@ -142,7 +142,7 @@ pub fn Fieldwork.report(edit self, actor: Actor, period: Period, outcome: Outcom
 
   @permit(actor)
   if @problem is some(problem)
-      and outcome is :counted(counted)
+      and report is :counted(counted)
       and not survey.has_begun(counted.date, problem.recorded_at) {
     fail error.conflict("the square was replaced before that day", code: "replaced")
   }
@@ -153,13 +153,19 @@ pub fn Fieldwork.report(edit self, actor: Actor, period: Period, outcome: Outcom
       fail error.forbidden("only an organizer can correct someone else's count", code: "not_yours")
     }
 
-    if outcome is :missed(_) {
+    if report is :missed(_) {
       fail error.conflict("a count can be corrected, but not taken back", code: "already_counted")
     }
 
     observer = earlier.observer
+  } else if report is :missed(_)
+      and @visit(period) is some(earlier)
+      and earlier.observer != observer {
+    // An organizer's new words could be about either volunteer, so neither gets to read them.
+    observer = actor.id
   }
 
+  outcome = report.outcome()
   match period {
     :early => @early = Visit { observer, outcome }
     :late => @late = Visit { observer, outcome }

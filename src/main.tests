@@ -876,6 +876,29 @@ test "a square's next volunteer isn't told why the last one missed a visit" with
   })
 }
 
+test "a reason that an organizer enters is the volunteer's, unless it rewords an earlier one's"
+    with scenarios {
+  with_server(() => {
+    (olga, survey, farms) = late_in_the_season()
+    (code, square) = (farms[0], "{survey}/squares/{farms[0]}")
+    ann = volunteer_for("ann", survey, [code])
+    for reason in ["Ann was ill", "Ann was in hospital"] {
+      _ = report_missed(olga, survey, code, "early", reason)
+      expect ann.get(square).text_at("early.reason") == reason
+    }
+
+    _ = ann.delete("{square}/claim")
+    bob = volunteer_for("bob", survey, [code])
+    expect report_missed(olga, survey, code, "early", "Ann broke her leg").status() == 200
+    expect bob.get(square).json_at("early.reason") == "null"
+    expect report_missed(bob, survey, code, "early", "Too late").text_at("early.reason")
+      == "Too late"
+
+    _ = bob.delete("{square}/claim")
+    expect claim_square(ann, survey, code).json_at("early.reason") == "null"
+  })
+}
+
 // In one world Ann gives one reason, and in the other another. Bob then has her square, and tries
 // every route.
 test "no other volunteer can tell what the reason on Ann's visit is" with scenarios {
@@ -893,6 +916,7 @@ test "no other volunteer can tell what the reason on Ann's visit is" with scenar
         () => report_missed(ann, survey, code, "early", "I overslept"),
       )
 
+      expect ann.get("{survey}/squares/{code}").text_at("early.reason").starts_with("I ")
       expect olga.delete("{survey}/squares/{code}/claim").status() == 204
       _ = offer_to(bob, survey)
       expect claim_square(bob, survey, code).status() == 200

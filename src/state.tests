@@ -4,7 +4,7 @@ import json
 import server/members
 import ./group { Code }
 import ./scenes
-import ./visit { Count, Counted, Missed }
+import ./visit { Count, Counted, Reason, Report }
 
 fn spring() -> Survey { json.decode<Survey>(scenes.spring) }
 
@@ -254,9 +254,13 @@ fn free(edit state: State, ids: [SquareId]) {
   for id in ids { hold(edit state, id, none) }
 }
 
+fn missed_by(observer: Text, reason: visit.Note = "dull") -> Visit {
+  Visit { observer, outcome: Report.missed(Reason { reason }).outcome() }
+}
+
 test "a visit that was counted stays counted" {
   rule = "a visit that was counted stays counted"
-  missed = Visit { observer: "cy", outcome: :missed(Missed { reason: "dull" }) }
+  missed = missed_by("cy")
   expect is_allowed("cy", state => state.fieldwork.put(first, Fieldwork {
     ..visited(),
     late: missed,
@@ -310,6 +314,16 @@ test "a count's numbers are changed only by its observer or an organizer" {
   expect breaks(visit_rule, "bo", state => enter(edit state, first, period, "cy", 9), made)
   expect breaks(visit_rule, "bo", state => enter(edit state, first, period, "bo", 0), made)
   expect breaks(visit_rule, "olga", state => enter(edit state, first, period, "bo", 0), made)
+}
+
+test "an organizer's rewording doesn't pass a missed visit to the next volunteer" {
+  held = Fieldwork { holder: "bo", early: missed_by("ann") }
+  var before = example()
+  before.fieldwork.put(second, held)
+  (member, observer, rule) =
+    each(("bo", "bo", none), ("olga", "olga", none), ("olga", "bo", some(Text(visit_rule))))
+  reworded = Fieldwork { ..held, early: missed_by(observer, "ill") }
+  expect broken_rule(member, state => state.fieldwork.put(second, reworded), before) == rule
 }
 
 fn refuse(edit state: State, id: SquareId, recorded_by: Text) {

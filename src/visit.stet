@@ -2,6 +2,8 @@
 import error
 import json { Json }
 import time { Date }
+import server/store
+import ./fieldwork { Actor }
 import ./survey { Period, Survey }
 
 pub type Count = Int where 0 <= it <= 1_000_000
@@ -13,13 +15,44 @@ pub type Note = Text
 // report which forgets it isn't taken for a visit that found nothing.
 pub data Counted { date: Date, counts: Map<Text, Count> }
 
-pub data Missed { reason: Note }
+pub data Reason is Json { reason: Note }
+
+// A visit as it's sent in.
+pub type Report = counted(Counted) | missed(Reason)
+pub Report is Json { tag = :member("outcome") }
+
+// A reason may be personal. So it's stored in a private field, of a type that has no JSON, and only
+// `Visit.reason_for` gives it out.
+pub type Missed { reason: Note }
+pub Missed is store.Row
 
 pub type Outcome = counted(Counted) | missed(Missed)
-pub Outcome is Json { tag = :member("outcome") }
+
+pub fn Report.outcome(self) -> Outcome {
+  claim match self {
+    :counted(counted) => result is :counted(saved) and identical(saved, counted)
+    :missed(given) => result is :missed(saved) and saved.reason == given.reason
+  }
+
+  match self {
+    :counted(counted) => :counted(counted)
+    :missed(given) => :missed(Missed { reason: given.reason })
+  }
+}
 
 // `observer` is the id of the member whose visit it was.
 pub data Visit { observer: Text, outcome: Outcome }
+
+pub fn Visit.reason_for(self, reader: Actor) -> Note? {
+  claim (result is not none)
+    == (@outcome is not :counted(_) and (reader.is_organizer or reader.id == @observer))
+
+  if not reader.is_organizer and reader.id != @observer { return none }
+  match @outcome {
+    :counted(_) => none
+    :missed(missed) => missed.reason
+  }
+}
 
 // Refuses a count that can't belong to this visit of the survey.
 pub fn Counted.check(self, of: Survey, period: Period, now: Moment) {

@@ -20,21 +20,22 @@ fn list(
   survey: Str,
   query: PageQuery,
 ) -> Page<FieldworkView> {
-  members = database.members()
+  (members, reader) = (database.members(), access.reader(caller))
   database.read(request, state => {
     _ = state.survey(survey)
     held = state.fieldwork.all_with_key(it => it.holder, caller.id).under(survey)
-    page = held.page(query.from, query.limit, (id, _) => views.fieldwork(state, members, id))
+    page =
+      held.page(query.from, query.limit, (id, _) => views.fieldwork(state, members, reader, id))
     Page { items: page.items, next: page.next }
   })
 }
 
 fn show(caller: SignedIn<Text>, request: Request, survey: Str, code: Str) -> FieldworkView {
-  members = database.members()
+  (members, reader) = (database.members(), access.reader(caller))
   database.read(request, state => {
     id = state.find_drawn(survey, code)
-    state.fieldwork_at(id).permit(access.reader(caller))
-    views.fieldwork(state, members, id)
+    state.fieldwork_at(id).permit(reader)
+    views.fieldwork(state, members, reader, id)
   })
 }
 
@@ -49,7 +50,7 @@ fn claim_square(caller: SignedIn<Text>, request: Request, survey: Str, code: Str
 
     work.assign(tx.user_id)
     state.fieldwork.put(id, work)
-    http.json_of(200, views.fieldwork(state, tx.members, id))
+    http.json_of(200, views.fieldwork(state, tx.members, access.writer(tx), id))
   })
 }
 

@@ -48,7 +48,7 @@ fn report(
     })
 
     state.fieldwork.put(id, work)
-    Accepted(views.fieldwork(state, tx.members, id)).respond()
+    Accepted(views.fieldwork(state, tx.members, access.writer(tx), id)).respond()
   })
 }
 
@@ -63,7 +63,7 @@ fn confirm(caller: Organizer, request: Request, survey: Str, code: Str) -> Respo
 
 fn replace_square(edit state: State, tx: Tx, id: SquareId, problem: AccessProblem) -> Response {
   next_reserve = state.replace(id, problem)
-  replaced = views.fieldwork(state, tx.members, id)
+  replaced = views.fieldwork(state, tx.members, access.writer(tx), id)
   Created(Replacement { replaced, replacement: next_reserve?.code }).respond()
 }
 
@@ -81,12 +81,13 @@ fn drop(caller: SignedIn<Text>, request: Request, survey: Str, code: Str) -> Res
   })
 }
 
-fn list(_: Organizer, request: Request, survey: Str, query: PageQuery) -> Page<FieldworkView> {
-  members = database.members()
+fn list(caller: Organizer, request: Request, survey: Str, query: PageQuery) -> Page<FieldworkView> {
+  (members, reader) = (database.members(), access.organizer(caller))
   database.read(request, state => {
     _ = state.survey(survey)
     waiting = state.fieldwork.all_by(it => it.request).under(survey)
-    page = waiting.page(query.from, query.limit, (id, _) => views.fieldwork(state, members, id))
+    page =
+      waiting.page(query.from, query.limit, (id, _) => views.fieldwork(state, members, reader, id))
     Page { items: page.items, next: page.next }
   })
 }

@@ -1,10 +1,10 @@
 // The parts of replies that several routes send.
 import json { Json }
 import server/members { Members }
-import /src/fieldwork { ProblemKind }
+import /src/fieldwork { Actor, ProblemKind }
 import /src/group { SquareId }
 import /src/state { State }
-import /src/visit { Outcome }
+import /src/visit { Counted, Visit }
 
 pub data SquareView { code: Text, region: Text, habitat: Text, latitude: F64, longitude: F64 }
 pub SquareView is Json
@@ -17,6 +17,19 @@ pub fn square(state: State, id: SquareId) -> SquareView {
     habitat: group.habitat,
     latitude: found.latitude,
     longitude: found.longitude,
+  }
+}
+
+pub data MissedView { reason: Text? }
+pub MissedView is Json { writes_null = true }
+
+pub type VisitView = counted(Counted) | missed(MissedView)
+pub VisitView is Json { tag = :member("outcome") }
+
+fn visit(made: Visit, reader: Actor) -> VisitView {
+  match made.outcome {
+    :counted(counted) => :counted(counted)
+    :missed(_) => :missed(MissedView { reason: made.reason_for(reader) })
   }
 }
 
@@ -37,21 +50,21 @@ pub RequestView is Json { writes_null = true }
 pub data FieldworkView {
   square: SquareView,
   volunteer: Text?,
-  early: Outcome?,
-  late: Outcome?,
+  early: VisitView?,
+  late: VisitView?,
   access_problem: ProblemView?,
   access_request: RequestView?,
 }
 
 pub FieldworkView is Json { writes_null = true }
 
-pub fn fieldwork(state: State, members: Members, id: SquareId) -> FieldworkView {
+pub fn fieldwork(state: State, members: Members, reader: Actor, id: SquareId) -> FieldworkView {
   work = state.fieldwork_at(id)
   FieldworkView {
     square: square(state, id),
     volunteer: name_of(members, work.holder),
-    early: work.early?.outcome,
-    late: work.late?.outcome,
+    early: work.early.map(made => visit(made, reader)),
+    late: work.late.map(made => visit(made, reader)),
     access_problem: work.problem.map(problem => ProblemView {
       kind: problem.kind,
       note: problem.note,

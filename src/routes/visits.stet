@@ -4,13 +4,13 @@ import server/verbs { Verbs }
 import /src/access
 import /src/state { database }
 import /src/survey { Period }
-import /src/visit { Outcome }
+import /src/visit { Report }
 import ./views
 
 pub fn add_routes(edit router: http.Router<Text>) {
   // There's room for a count of every species on the longest list.
   router.with(http.Options { max_body: 1 << 20 }, large => {
-    // allow(mass-assignment): the volunteer gives the whole outcome, but not who the observer is.
+    // allow(mass-assignment): the volunteer gives the whole report, but not who the observer is.
     large.write("PUT /surveys/:survey/squares/:code/visits/:period", report)
   })
 }
@@ -21,14 +21,14 @@ fn report(
   survey: Str,
   code: Str,
   period: Period,
-  outcome: Outcome,
+  sent: Report,
 ) -> Response {
   database.write(request, caller, (state, tx) => {
-    if outcome is :counted(counted) { counted.check(state.survey(survey), period, tx.now) }
+    if sent is :counted(counted) { counted.check(state.survey(survey), period, tx.now) }
     id = state.find_drawn(survey, code)
     var work = state.fieldwork_at(id)
-    work.report(access.writer(tx), period, outcome)
+    work.report(access.writer(tx), period, sent)
     state.fieldwork.put(id, work)
-    http.json_of(200, views.fieldwork(state, tx.members, id))
+    http.json_of(200, views.fieldwork(state, tx.members, access.writer(tx), id))
   })
 }
