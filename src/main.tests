@@ -10,7 +10,7 @@ import server/two_worlds
 import ./scenes {
   add_group, add_survey, claim_square, column, confirm_request, confirmed_refusal, drop_request,
   enroll, load_group, log_in, offer_to, report, report_missed, report_refusal, volunteer_for,
-  set_reach, sign_up, spring, waiting,
+  set_reach, sign_up, spring, strike, waiting,
 }
 import ./season
 
@@ -852,6 +852,72 @@ test "a missed visit stays in the report when its volunteer lets the square go" 
     expect freed.status() == 204
     wait(1m)
     expect column(olga.get("{survey}/results"), "gaps", "kind") == ["unclaimed", "late_missed"]
+  })
+}
+
+// The kinds of gap that list this square.
+fn gaps_of(results: Reply, code: Str) -> List<Text> {
+  var kinds = List<Text>()
+  for at, kind in column(results, "gaps", "kind") {
+    if results.json_at("gaps.{at}.squares").contains(json.quote(code)) { kinds.push(kind) }
+  }
+
+  kinds
+}
+
+test "an organizer strikes out a false count, and the square can be counted again" with scenarios {
+  with_server(() => {
+    (olga, survey, farms) = late_in_the_season()
+    (bob, eve) =
+      (volunteer_for("bob", survey, farms[..1]), volunteer_for("eve", survey, farms[1..2]))
+    (code, square, results) = (farms[1], "{survey}/squares/{farms[1]}", "{survey}/results")
+    _ = report(bob, survey, farms[0], "late", `{"skylark":4}`)
+    _ = report(eve, survey, code, "late", `{"skylark":900}`)
+    expect olga.get(results).text_at("species.0.per_square") == "452.0000"
+
+    expect strike(eve, survey, code, "late").status() == 403
+    expect strike(olga, survey, code, "late", " ").status() == 400
+    expect strike(olga, survey, code, "early").status() == 409
+    struck = strike(olga, survey, code, "late")
+    expect struck.status() == 200
+      and struck.json_at("late")
+        == `{"outcome":"struck","date":"2027-03-04","counts":{"skylark":900},`
+          + `"reason":"Never went","struck_by":"olga"}`
+
+    kill()
+    start([])
+    expect olga.get(results).json_at("species.0")
+      == `{"name":"skylark","per_square":4.0000,"total":40.0000}`
+    expect gaps_of(olga.get(results), code) == ["early_missed", "late_struck"]
+    expect strike(olga, survey, code, "late").status() == 409
+    expect report_missed(each(eve, olga), survey, code, "late").status() == 409
+    expect eve.get(square).text_at("late.reason") == "Never went"
+
+    expect olga.delete("{square}/claim").status() == 204
+    expect gaps_of(olga.get(results), code) == ["unclaimed", "early_missed", "late_struck"]
+    ann = enroll("ann", survey)
+    expect offer_to(ann, survey) == [code]
+    expect claim_square(ann, survey, code).json_at("late.reason") == "null"
+    expect report(ann, survey, code, "late", `{}`).status() == 200
+    expect olga.get(results).text_at("species.0.per_square") == "2.0000"
+    expect gaps_of(olga.get(results), code) == ["early_missed"]
+  })
+}
+
+test "a replaced square's count can be struck out, even when the survey is over" with scenarios {
+  with_server(() => {
+    (olga, survey, farms) = late_in_the_season()
+    ann = volunteer_for("ann", survey, farms[..1])
+    _ = report(ann, survey, farms[0], "early", `{"skylark":6}`)
+    expect report_refusal(olga, survey, farms[0]).status() == 201
+    expect olga.get("{survey}/results").text_at("species.0.per_square") == "6.0000"
+
+    if each(false, true) { wait(5 * day) }
+    expect strike(olga, survey, farms[0], "early").status() == 200
+    results = olga.get("{survey}/results")
+    expect results.json_at("species.0.per_square") == "null"
+    expect column(results, "gaps", "kind").has("no_counts")
+    expect gaps_of(results, farms[0]) == ["early_struck", "access_problem"]
   })
 }
 

@@ -95,6 +95,17 @@ pub fn report_missed(
   volunteer.put("{survey}/squares/{code}/visits/{period}", body.finish())
 }
 
+pub fn strike(
+  organizer: TestClient,
+  survey: Str,
+  code: Str,
+  period: Str,
+  reason: Str = "Never went",
+) -> Reply {
+  body = json.object().put("reason", reason)
+  organizer.post("{survey}/squares/{code}/visits/{period}/strike", body.finish())
+}
+
 // Signs up a volunteer, who claims these squares from their first offer.
 pub fn volunteer_for(name: Str, survey: Str, codes: [Text], latitude: F64 = 52.0) -> TestClient {
   volunteer = enroll(name, survey, latitude)
