@@ -5,7 +5,7 @@ import random
 import server/scenarios { TestClient, day, wait }
 import ./scenes {
   add_survey, claim_square, column, confirm_request, drop_request, log_in, offer_to, report,
-  report_missed, report_refusal, set_reach, sign_up, waiting,
+  report_missed, report_refusal, set_reach, sign_up, strike, waiting,
 }
 
 // Every place is on one meridian, a whole number of steps north of the first. A step is just over
@@ -40,6 +40,7 @@ data Square {
   refused_in: Int? = none,           // the phase
   counts: Map<Text, Count> = Map(),  // by period
   missed: Set<Text> = Set(),
+  struck: Set<Text> = Set(),
 }
 
 data Volunteer { home: Spot, range_km: Int, offer: List<Text>? = none }
@@ -147,6 +148,7 @@ fn Model.visit(edit self, who: Int?, at: Int, period: Str, birds: List<Int>?) ->
   if is_late_count and @phase == 0 { return 400 }
   if square.is_closed_to(who) { return 404 }
   if is_late_count and square.refused_in == 0 { return 409 }
+  if birds is none and square.struck.has(period) { return 409 }
 
   var observer = square.holder
   if square.counts.get(period) is some(earlier) {
@@ -160,7 +162,19 @@ fn Model.visit(edit self, who: Int?, at: Int, period: Str, birds: List<Int>?) ->
     none => _ = square.missed.add(period)
   }
 
+  _ = square.struck.swap_remove(period)
   if is_late_count { @end_request(at) }
+  200
+}
+
+// The visit is then a missed one, but for its gap.
+fn Model.strike(edit self, who: Int?, at: Int, period: Str) -> Int {
+  edit square = @squares[at]
+  if who is not none { return 403 }
+  if not square.is_drawn { return 404 }
+  if square.counts.swap_remove(period) is none { return 409 }
+  _ = square.missed.add(period)
+  _ = square.struck.add(period)
   200
 }
 
@@ -184,11 +198,16 @@ data Report is Json {
 }
 
 const square_gaps: List<Text> = [
-  "unclaimed", "early_missed", "late_missed", "early_awaited", "late_awaited", "access_problem",
+  "unclaimed", "early_missed", "late_missed", "early_struck", "late_struck", "early_awaited",
+  "late_awaited", "access_problem",
 ]
 
 fn Square.has_gap(self, kind: Str, phase: Int) -> Bool {
   if not @is_drawn { return false }
+  for period in @struck {
+    if kind.starts_with(period) { return kind == "{period}_struck" }
+  }
+
   if @refused_in is not none { return kind == "access_problem" }
   if @is_vacant() {
     has_report = not @counts.is_empty() or not @missed.is_empty()
@@ -310,6 +329,7 @@ pub type Move =
   | drop
   | miss
   | count
+  | strike
   | widen
   | move_house
   | withdrawal
@@ -318,9 +338,8 @@ pub type Move =
 type Who = Int where 0 <= it <= 2
 type Pick = Int where 0 <= it <= 17
 
-// `who` acts on a square that they hold or were offered, or on any at all if it's a `wild` step. A
-// move that needs a claim begins with one, unless it's wild, so that most steps get somewhere.
-// Likewise, only a wild step has a volunteer try an organizer's move.
+// So that most steps get somewhere, `who` acts on a square that suits the move, and tries to claim
+// it first, and an organizer's move is made by an organizer. A `wild` step has none of that help.
 pub data Step {
   move: Move,
   who: Who,
@@ -334,8 +353,19 @@ pub data Step {
 // Generated lists are mostly short, and end the season early. This one has time to use up reserves.
 pub fn long_season(seed: u64) -> List<Step> {
   var rng = random.new(seed)
-  moves = Move.all.filter(it => it is not :next_phase)[..]
-    + [:ask, :ask, :ask, :count, :count, :refusal, :refusal, :confirmation, :confirmation]
+  moves = Move.all.filter(it => it is not :next_phase)[..] + [
+    :ask,
+    :ask,
+    :ask,
+    :count,
+    :count,
+    :count,
+    :strike,
+    :refusal,
+    :refusal,
+    :confirmation,
+    :confirmation,
+  ]
   List.filled_by(120, at => Step {
     move: if at is 50 | 110 { :next_phase } else { moves[rng.below(moves.size)] },
     who: rng.below(3),
@@ -396,14 +426,24 @@ fn Model.take_step(edit self, step: Step, olga: TestClient, client: TestClient, 
       wait(5 * day)
       @phase += 1
     }
-    :take_square | :give_back | :refusal | :confirmation | :drop | :miss | :count =>
+    :take_square | :give_back | :refusal | :confirmation | :drop | :miss | :count | :strike =>
       @act_on_square(step, olga, client, survey)
   }
 }
 
-fn Model.act_on_square(edit self, step: Step, olga: TestClient, client: TestClient, survey: Str) {
+fn Model.squares_for(self, step: Step) -> List<Square> {
+  if step.is_wild { return copy @squares }
+  if step.move is :confirmation | :drop { return @requests.map(at => @squares[at]) }
+  if step.move is :strike {
+    return @squares.filter(it => it.counts.has(periods[Int(step.is_late)]))
+  }
+
   offer = copy @volunteers[step.who].offer else []
-  known = @squares.filter(it => step.is_wild or it.holder == step.who or offer.has(it.code))
+  @squares.filter(it => it.holder == step.who or offer.has(it.code))
+}
+
+fn Model.act_on_square(edit self, step: Step, olga: TestClient, client: TestClient, survey: Str) {
+  known = @squares_for(step)
   if known.is_empty() { return }
   code = known[step.square % known.size].code
   at = @squares.find_where(it => it.code == code) else panic("it's in the list")
@@ -411,7 +451,7 @@ fn Model.act_on_square(edit self, step: Step, olga: TestClient, client: TestClie
     expect claim_square(client, survey, code).status() == @take_square(step.who, at)
   }
 
-  by_organizer = step.by_organizer or (step.move is :confirmation and not step.is_wild)
+  by_organizer = step.by_organizer or (step.move is :confirmation | :strike and not step.is_wild)
   sender = if by_organizer { olga } else { client }
   who = if by_organizer { none } else { some(step.who) }
   period = periods[Int(step.is_late)]
@@ -433,6 +473,8 @@ fn Model.act_on_square(edit self, step: Step, olga: TestClient, client: TestClie
     expect drop_request(sender, survey, code).status() == @drop(who, at)
   } else if step.move is :miss {
     expect report_missed(sender, survey, code, period).status() == @visit(who, at, period, none)
+  } else if step.move is :strike {
+    expect strike(sender, survey, code, period).status() == @strike(who, at, period)
   } else if step.move is :count {
     // Half of the numbers stand for a species that wasn't found, which is left out of the report.
     birds = [step.numbers.0, step.numbers.1].map(n => if n % 2 == 0 { 0 } else { n })
