@@ -1,7 +1,6 @@
 # Notes
 
 ## Open questions
-- **Should an organizer be able to strike out a count?** For now one that's false, or was entered on the wrong square, can be corrected but stays in the averages. If it's a late count, its square is never offered again. Striking out would be an exception to rule 5.
 - **Should a range have a minimum, or widen only once?** For now a volunteer can begin with 1 km and widen it a step at a time, and so be offered the three nearest sample squares. Weighting corrects that between groups, but not within one.
 - **Should a square be kept from year to year?** SPEC.md speaks of trends but not of years. For now a survey is one season, with its own map and its own random order.
 - **What if access is refused after the early visit?** For now the reserve comes in and the early count stays in the averages, so a refusal can't be used to drop a poor count.
@@ -12,7 +11,7 @@
 2. Asking again never reshuffles my offer, and it only has sample squares within my reach.
 3. A square has one volunteer at a time, who claimed it from their own offer.
 4. A square is replaced only for a recorded access problem, never for having few birds, and what comes in is its group's next reserve. No square is replaced without an organizer, whatever volunteers do with any number of accounts.
-5. A visit that found nothing counts as zero and is never dropped. A missed visit is left out of the averages.
+5. A visit that found nothing counts as zero, and a missed visit is left out of the averages. A count leaves the averages only when an organizer strikes it out with a reason, and the report then says so.
 6. A group weighs as much as its share of the map, however many volunteers it drew. A group with no counts is named as a gap, and never taken as zero.
 7. Nobody else can see where I travel from.
 8. No other volunteer can read the reason on my visit.
@@ -29,8 +28,9 @@
 - A count's date has to be in its window, not in the future, and not after the square's access problem. A day begins at UTC+14 and ends at UTC-12.
 - A missed visit can be changed to a count, but not the reverse. Only an organizer can correct another volunteer's count. An organizer can also report on an unclaimed sample square.
 - What an organizer enters on a claimed square is its volunteer's visit. But if they reword a missed visit from before that claim, only organizers can read the new reason, since it could be about either volunteer.
-- A visit that isn't reported by the end of its window shows as missed. It can still be reported afterward. A replaced square shows only as that. One that needs a volunteer shows as `unclaimed`, and if either visit has been reported, under its missed visits too.
+- A visit that isn't reported by the end of its window shows as missed. It can still be reported afterward. A replaced square shows only as that, and under any count that was struck out. One that needs a volunteer shows as `unclaimed`, and if either visit has been reported, under its missed visits too.
+- Striking out a count leaves the claim alone, so the square's volunteer may count again unless it's released. A new count takes the place of the struck one, and of its reason. If the square had already left their offer, it doesn't come back.
 - When the late window ends, so do offers, new claims, access problems and requests for them. A square can still be released. A request that's waiting stays listed, and can be dropped but not confirmed.
 - A square whose late visit is counted can't be replaced.
 - A member who leaves loses their reaches, offers and claims, shortly afterward. Their visits and access problems stay, without their name. Even the last organizer may leave.
-- A group has at most 20,000 squares. A survey has at most 5,000 groups and 1,000 species, and its targets add up to at most 50,000. A count is at most 1,000,000.
+- A group has at most 20,000 squares. A survey has at most 5,000 groups and 1,000 species, and its targets add up to at most 50,000. A count is at most 1,000,000, and a reason or a note at most 2,000 bytes.

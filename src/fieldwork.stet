@@ -2,7 +2,7 @@
 import error
 import json { Json }
 import ./survey { Period }
-import ./visit { Note, Report, Visit }
+import ./visit { Note, Report, Struck, Visit }
 
 // Having few birds isn't among these, and mustn't be added.
 pub type ProblemKind = refused | unsafe | unreachable
@@ -67,6 +67,12 @@ pub fn Fieldwork.is_counted(self, period: Period) -> Bool {
   @visit(period) is some(made) and made.outcome is :counted(_)
 }
 
+pub fn Fieldwork.is_struck(self, period: Period) -> Bool {
+  claim result == ((if period is :early { @early } else { @late })?.outcome is some(:struck(_)))
+
+  @visit(period) is some(made) and made.outcome is :struck(_)
+}
+
 fn Fieldwork.is_counted_by(self, period: Period, member: Str) -> Bool {
   @visit(period) is some(made) and made.outcome is :counted(_) and made.observer == member
 }
@@ -129,9 +135,10 @@ pub fn Fieldwork.report(edit self, actor: Actor, period: Period, report: Report)
     @visit(period) is some(saved) and identical(saved.outcome, report.outcome())
   }
 
-  // The square's volunteer can always report a visit that has no count yet, whatever it found.
+  // The square's volunteer can always report a visit that has no count, whatever it found. Only
+  // a new count can take the place of one that was struck out.
   claim if old @holder == actor.id and old @problem is none and not (old self).is_counted(period) {
-    succeeds
+    succeeds == (report is :counted(_) or not (old self).is_struck(period))
   }
 
   claim if period is :early { identical(@late, old @late) } else { identical(@early, old @early) }
@@ -145,6 +152,10 @@ pub fn Fieldwork.report(edit self, actor: Actor, period: Period, report: Report)
       and report is :counted(counted)
       and not survey.has_begun(counted.date, problem.recorded_at) {
     fail error.conflict("the square was replaced before that day", code: "replaced")
+  }
+
+  if report is :missed(_) and @is_struck(period) {
+    fail error.conflict("only a new count can overwrite one that's struck out", code: "struck")
   }
 
   var observer = @holder else actor.id
@@ -165,13 +176,27 @@ pub fn Fieldwork.report(edit self, actor: Actor, period: Period, report: Report)
     observer = actor.id
   }
 
-  outcome = report.outcome()
-  match period {
-    :early => @early = Visit { observer, outcome }
-    :late => @late = Visit { observer, outcome }
+  @set_visit(period, Visit { observer, outcome: report.outcome() })
+  if @is_counted(:late) { @request = none }
+}
+
+// Takes a count out of the averages. It's still its observer's visit.
+pub fn Fieldwork.strike(edit self, organizer: Str, period: Period, reason: Note) {
+  claim succeeds == (old self).is_counted(period)
+  claim if succeeds { @is_struck(period) }
+
+  if @visit(period) is some(made) and made.outcome is :counted(count) {
+    return @set_visit(period, Visit { ..made, outcome: :struck(Struck(count, reason, organizer)) })
   }
 
-  if @is_counted(:late) { @request = none }
+  fail error.conflict("that visit has no count", code: "not_counted")
+}
+
+fn Fieldwork.set_visit(edit self, period: Period, take made: Visit) {
+  match period {
+    :early => @early = made
+    :late => @late = made
+  }
 }
 
 pub fn Fieldwork.request_replacement(edit self, request: AccessRequest) {

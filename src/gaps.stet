@@ -10,6 +10,8 @@ pub table Shortfall | words: Str {
   unclaimed         | "no volunteer"
   early_missed      | "a missed early visit, which is left out of the averages"
   late_missed       | "a missed late visit, which is left out of the averages"
+  early_struck      | "an early count that was struck out of the averages"
+  late_struck       | "a late count that was struck out of the averages"
   early_awaited     | "an early visit still to be reported"
   late_awaited      | "a late visit still to be reported"
   access_problem    | "an access problem"
@@ -20,6 +22,11 @@ table of_visit(period: Period, is_missed: Bool) -> Shortfall {
   :late  | true  => :late_missed
   :early | false => :early_awaited
   :late  | false => :late_awaited
+}
+
+table of_strike(period: Period) -> Shortfall {
+  :early => :early_struck
+  :late  => :late_struck
 }
 
 spec fn was_missed(visit: Visit?, window: Window, now: Moment) -> Bool {
@@ -47,15 +54,19 @@ pub fn shortfalls(work: Fieldwork, of: Survey, now: Moment) -> List<Shortfall> {
       and result.has(:late_missed) == was_missed(work.late, of.late, now)
   }
 
-  if work.problem is not none { return [:access_problem] }
+  // A count that was struck out is named, whatever has become of its square.
+  claim result.has(:early_struck) == work.is_struck(:early)
+  claim result.has(:late_struck) == work.is_struck(:late)
+
+  var found = Period.all.filter(period => work.is_struck(period)).map(period => of_strike(period))
+  if work.problem is not none { return found[..] + [:access_problem] }
 
   is_vacant = work.needs_volunteer()
   if is_vacant and work.early is none and work.late is none { return [:unclaimed] }
 
-  var found = List<Shortfall>()
   if is_vacant { found.push(:unclaimed) }
   for period in Period.all {
-    if work.is_counted(period) { continue }
+    if work.is_counted(period) or work.is_struck(period) { continue }
     is_missed = work.visit(period) is not none or survey.has_ended(of.window(period).last, now)
     if is_missed or not is_vacant { found.push(of_visit(period, is_missed)) }
   }

@@ -188,14 +188,16 @@ fn busy_survey() -> (Text, Text, List<TestClient>) {
   (survey, farms[0], [volunteer_for("bo", survey, farms[..1]), olga, anonymous()])
 }
 
-// `two_worlds` tries every other route by itself. Its search of this one outgrows a test's limits,
-// so the outsiders send their visits in the scene, where the replies are compared too.
+// `two_worlds` tries every other route by itself. Its search of these outgrows a test's limits, so
+// the outsiders send their visits and strikes in the scene, where the replies are compared too.
 const visit_route = "PUT /surveys/:survey/squares/:code/visits/:period"
+const strike_route = "POST /surveys/:survey/squares/:code/visits/:period/strike"
 
 fn go_on_working(survey: Str, code: Str, outsiders: [TestClient]) {
   for outsider in outsiders {
     _ = report_missed(outsider, survey, code, "late")
     _ = report(outsider, survey, code, "early", `{"coot":2}`)
+    _ = strike(outsider, survey, code, "early")
     _ = outsider.post("{survey}/offer", "")
   }
 }
@@ -210,7 +212,7 @@ test "nobody else can tell that Ann has given her reach" with scenarios {
       _ = worlds.secretly(owner: ann, outsiders, () => set_reach(ann, survey, 25))
       go_on_working(survey, code, outsiders)
     },
-    except: [visit_route],
+    except: [visit_route, strike_route],
   )
 }
 
@@ -231,7 +233,7 @@ test "nobody else can tell where Ann travels from, or what she was offered" with
 
       go_on_working(survey, code, outsiders)
     },
-    except: [visit_route],
+    except: [visit_route, strike_route],
   )
 }
 
@@ -891,6 +893,7 @@ test "an organizer strikes out a false count, and the square can be counted agai
     expect gaps_of(olga.get(results), code) == ["early_missed", "late_struck"]
     expect strike(olga, survey, code, "late").status() == 409
     expect report_missed(each(eve, olga), survey, code, "late").status() == 409
+    expect eve.put("{square}/visits/late", struck.json_at("late")).status() == 400
     expect eve.get(square).text_at("late.reason") == "Never went"
 
     expect olga.delete("{square}/claim").status() == 204
@@ -965,31 +968,40 @@ test "a reason that an organizer enters is the volunteer's, unless it rewords an
   })
 }
 
-// In one world Ann gives one reason, and in the other another. Bob then has her square, and tries
-// every route.
+// Ann's visit is missed or struck out, for one reason in one world and another in the other. Bob
+// then has her square, and tries every route.
 test "no other volunteer can tell what the reason on Ann's visit is" with scenarios {
   set_time_limit(5m)
+  is_struck = each(false, true)
   two_worlds.run(
     with_server,
     worlds => {
       (olga, survey, farms) = late_in_the_season()
       code = farms[0]
       (ann, bob) = (volunteer_for("ann", survey, [code]), enroll("bob", survey))
+      if is_struck { _ = report(ann, survey, code, "early", `{}`) }
+      author = if is_struck { olga } else { ann }
       _ = worlds.secretly_either(
         owner: ann,
         outsiders: [bob],
-        () => report_missed(ann, survey, code, "early", "I was in hospital"),
-        () => report_missed(ann, survey, code, "early", "I overslept"),
+        () => give_reason(author, survey, code, is_struck, "In hospital"),
+        () => give_reason(author, survey, code, is_struck, "In bed"),
       )
 
-      expect ann.get("{survey}/squares/{code}").text_at("early.reason").starts_with("I ")
+      expect ann.get("{survey}/squares/{code}").text_at("early.reason").starts_with("In ")
       expect olga.delete("{survey}/squares/{code}/claim").status() == 204
       _ = offer_to(bob, survey)
       expect claim_square(bob, survey, code).status() == 200
       expect report_missed(bob, survey, code, "late").status() == 200
+      expect strike(bob, survey, code, "early").status() == 403
     },
-    except: [visit_route],
+    except: [visit_route, strike_route],
   )
+}
+
+fn give_reason(author: TestClient, survey: Str, code: Str, is_struck: Bool, reason: Str) -> Reply {
+  if is_struck { return strike(author, survey, code, "early", reason) }
+  report_missed(author, survey, code, "early", reason)
 }
 
 // Each volunteer is a customer. The next two tests find the routes by themselves.
@@ -1017,9 +1029,14 @@ fn set_up_customer(name: Str) -> Customer {
   _ = report(volunteer, survey, offer[1], "early", `{"coot":2,"skylark":1}`)
   _ = volunteer.put("{survey}/squares/{offer[1]}/visits/late", late_count)
   _ = report_missed(volunteer, survey, offer[0], "early")
+  _ = strike(olga, survey, offer[1], "late")
   _ = confirmed_refusal(volunteer, olga, survey, offer[2])
-  _ = report_refusal(volunteer, survey, offer[0])
-  _ = drop_request(volunteer, survey, offer[0])
+  for kind in ["unsafe", "unreachable"] {
+    problem = json.object().put("kind", kind).put("note", "No way in").finish()
+    _ = volunteer.post("{survey}/squares/{offer[0]}/access-problem", problem)
+    _ = drop_request(volunteer, survey, offer[0])
+  }
+
   _ = report_refusal(volunteer, survey, offer[0])
 
   _ = olga.put("/organizers/{name}", "")
@@ -1030,7 +1047,7 @@ fn set_up_customer(name: Str) -> Customer {
     staff_only: [
       "POST /surveys", "/organizers/*", "/surveys/:survey/groups/*", "/surveys/:survey/offers/*",
       "/surveys/:survey/results", "/surveys/:survey/squares/:code/access-request/confirm",
-      "/surveys/:survey/access-requests",
+      "/surveys/:survey/access-requests", "/surveys/:survey/squares/:code/visits/:period/strike",
     ],
     leavers: [(spare, spare.new_request("POST", "/logout", ""))],
   }

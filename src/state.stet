@@ -289,11 +289,16 @@ pub State is saved_state.Stored {
     kept_few_are_freed = tx.keeps_rule("squares are freed a few at a time", few_are_freed)
     proved require kept_few_are_freed
 
+    organizer = if is_organizer { some(tx.user_id) } else { none }
     counts_stay = fieldwork.all_changes(before.fieldwork, (_, was, now) => {
-      keeps_count(was, now, :early) and keeps_count(was, now, :late)
+      keeps_count(was?.early, now?.early, organizer)
+        and keeps_count(was?.late, now?.late, organizer)
     })
 
-    kept_counts_stay = tx.keeps_rule("a visit that was counted stays counted", counts_stay)
+    kept_counts_stay = tx.keeps_rule(
+      "a count stays until an organizer strikes it out, and the strike until a new count",
+      counts_stay,
+    )
     proved require kept_counts_stay
 
     visits_are_own = fieldwork.all_changes(before.fieldwork, (_, was, now) => {
@@ -389,8 +394,16 @@ fn has_stale_request(row: Fieldwork?) -> Bool {
   work.holder != request.requested_by or work.problem is not none or work.is_counted(:late)
 }
 
-fn keeps_count(was: Fieldwork?, now: Fieldwork?, period: Period) -> Bool {
-  was?.is_counted(period) != true or now?.is_counted(period) == true
+// `organizer` is the id of whoever makes the change, if they're one.
+fn keeps_count(was: Visit?, now: Visit?, organizer: Text?) -> Bool {
+  match (was?.outcome, now?.outcome) {
+    (_, some(:counted(_))) => true
+    (some(:counted(count)), some(:struck(struck))) =>
+      organizer == struck.struck_by and struck.count == count
+    (some(:counted(_)), _) => false
+    (some(:struck(_)), _) | (_, some(:struck(_))) => was == now
+    _ => true
+  }
 }
 
 // Whether this member may turn one report of a visit into the other. A count keeps its observer, or

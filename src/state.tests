@@ -258,20 +258,22 @@ fn missed_by(observer: Text, reason: visit.Note = "dull") -> Visit {
   Visit { observer, outcome: Report.missed(Reason { reason }).outcome() }
 }
 
-test "a visit that was counted stays counted" {
-  rule = "a visit that was counted stays counted"
+const count_rule =
+  "a count stays until an organizer strikes it out, and the strike until a new count"
+
+test "a count can't be dropped, or turned into a missed visit" {
   missed = missed_by("cy")
   expect is_allowed("cy", state => state.fieldwork.put(first, Fieldwork {
     ..visited(),
     late: missed,
   }))
 
-  expect breaks(rule, "olga", state => state.fieldwork.put(first, Fieldwork {
+  expect breaks(count_rule, "olga", state => state.fieldwork.put(first, Fieldwork {
     ..visited(),
     early: missed,
   }))
 
-  expect breaks(rule, "olga", state => state.fieldwork.remove(first))
+  expect breaks(count_rule, "olga", state => state.fieldwork.remove(first))
 }
 
 fn enter(edit state: State, id: SquareId, period: Period, observer: Text, coots: Count) {
@@ -283,6 +285,34 @@ fn enter(edit state: State, id: SquareId, period: Period, observer: Text, coots:
   }
 
   state.fieldwork.put(id, work)
+}
+
+fn strike(edit state: State, period: Period, struck_by: Str) {
+  _ = state.fieldwork.update(first, work => work.strike(struck_by, period, "Never went"))
+}
+
+test "only an organizer strikes out a count, and only a new count overwrites that" {
+  period = each(Period.all)
+  var made = example()
+  enter(edit made, first, period, "cy", 900)
+  expect is_allowed("olga", state => strike(edit state, period, "olga"), made)
+  for (member, named) in [("cy", "cy"), ("cy", "olga"), ("olga", "cy")] {
+    expect breaks(count_rule, member, state => strike(edit state, period, named), made)
+  }
+
+  // Nor can a strike show a count that wasn't there.
+  var struck = copy made
+  strike(edit struck, period, "olga")
+  expect breaks(count_rule, "olga", state => state.fieldwork.put(first, struck.fieldwork_at(first)))
+
+  expect is_allowed("cy", state => enter(edit state, first, period, "cy", 4), struck)
+  other = each(some(missed_by("cy")), none)
+  overwritten = match period {
+    :early => Fieldwork { ..struck.fieldwork_at(first), early: other }
+    :late => Fieldwork { ..struck.fieldwork_at(first), late: other }
+  }
+
+  expect breaks(count_rule, "olga", state => state.fieldwork.put(first, overwritten), struck)
 }
 
 const visit_rule =

@@ -17,7 +17,7 @@ pub data Counted { date: Date, counts: Map<Text, Count> }
 
 pub data Reason is Json { reason: Note }
 
-// A visit as it's sent in.
+// A visit as it's sent in, which is never as struck out.
 pub type Report = counted(Counted) | missed(Reason)
 pub Report is Json { tag = :member("outcome") }
 
@@ -26,7 +26,15 @@ pub Report is Json { tag = :member("outcome") }
 pub type Missed { reason: Note }
 pub Missed is store.Row
 
-pub type Outcome = counted(Counted) | missed(Missed)
+// A count that an organizer has struck out. `struck_by` is their id.
+pub type Struck { pub readonly count: Counted, reason: Note, pub readonly struck_by: Text }
+pub Struck is store.Row
+
+pub fn Struck.new(count: Counted, reason: Note, struck_by: Str) -> Struck {
+  Struck { count, reason, struck_by }
+}
+
+pub type Outcome = counted(Counted) | missed(Missed) | struck(Struck)
 
 pub fn Report.outcome(self) -> Outcome {
   claim match self {
@@ -51,6 +59,7 @@ pub fn Visit.reason_for(self, reader: Actor) -> Note? {
   match @outcome {
     :counted(_) => none
     :missed(missed) => missed.reason
+    :struck(struck) => struck.reason
   }
 }
 

@@ -1,10 +1,11 @@
 // The parts of replies that several routes send.
 import json { Json }
+import time { Date }
 import server/members { Members }
 import /src/fieldwork { Actor, ProblemKind }
 import /src/group { SquareId }
 import /src/state { State }
-import /src/visit { Counted, Visit }
+import /src/visit { Count, Counted, Visit }
 
 pub data SquareView { code: Text, region: Text, habitat: Text, latitude: F64, longitude: F64 }
 pub SquareView is Json
@@ -23,13 +24,22 @@ pub fn square(state: State, id: SquareId) -> SquareView {
 pub data MissedView { reason: Text? }
 pub MissedView is Json { writes_null = true }
 
-pub type VisitView = counted(Counted) | missed(MissedView)
+pub data StruckView { date: Date, counts: Map<Text, Count>, reason: Text?, struck_by: Text? }
+pub StruckView is Json { writes_null = true }
+
+pub type VisitView = counted(Counted) | missed(MissedView) | struck(StruckView)
 pub VisitView is Json { tag = :member("outcome") }
 
-fn visit(made: Visit, reader: Actor) -> VisitView {
+fn visit(members: Members, reader: Actor, made: Visit) -> VisitView {
   match made.outcome {
     :counted(counted) => :counted(counted)
     :missed(_) => :missed(MissedView { reason: made.reason_for(reader) })
+    :struck(struck) => :struck(StruckView {
+      date: struck.count.date,
+      counts: struck.count.counts,
+      reason: made.reason_for(reader),
+      struck_by: name_of(members, struck.struck_by),
+    })
   }
 }
 
@@ -63,8 +73,8 @@ pub fn fieldwork(state: State, members: Members, reader: Actor, id: SquareId) ->
   FieldworkView {
     square: square(state, id),
     volunteer: name_of(members, work.holder),
-    early: work.early.map(made => visit(made, reader)),
-    late: work.late.map(made => visit(made, reader)),
+    early: work.early.map(made => visit(members, reader, made)),
+    late: work.late.map(made => visit(members, reader, made)),
     access_problem: work.problem.map(problem => ProblemView {
       kind: problem.kind,
       note: problem.note,

@@ -1,10 +1,10 @@
-// Reporting the early and the late visit.
+// Reporting the early and the late visit, and striking out a false count.
 import server/http { Request, Response, SignedIn }
 import server/verbs { Verbs }
-import /src/access
+import /src/access { Organizer }
 import /src/state { database }
 import /src/survey { Period }
-import /src/visit { Report }
+import /src/visit { Reason, Report }
 import ./views
 
 pub fn add_routes(edit router: http.Router<Text>) {
@@ -13,6 +13,8 @@ pub fn add_routes(edit router: http.Router<Text>) {
     // allow(mass-assignment): the volunteer gives the whole report, but not who the observer is.
     large.write("PUT /surveys/:survey/squares/:code/visits/:period", report)
   })
+
+  router.write("POST /surveys/:survey/squares/:code/visits/:period/strike", strike)
 }
 
 fn report(
@@ -28,6 +30,23 @@ fn report(
     id = state.find_drawn(survey, code)
     var work = state.fieldwork_at(id)
     work.report(access.writer(tx), period, sent)
+    state.fieldwork.put(id, work)
+    http.json_of(200, views.fieldwork(state, tx.members, access.writer(tx), id))
+  })
+}
+
+fn strike(
+  caller: Organizer,
+  request: Request,
+  survey: Str,
+  code: Str,
+  period: Period,
+  sent: Reason,
+) -> Response {
+  database.write(request, caller, (state, tx) => {
+    id = state.find_drawn(survey, code)
+    var work = state.fieldwork_at(id)
+    work.strike(tx.user_id, period, sent.reason)
     state.fieldwork.put(id, work)
     http.json_of(200, views.fieldwork(state, tx.members, access.writer(tx), id))
   })
