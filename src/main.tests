@@ -820,6 +820,15 @@ test "results are weighted by the map, and spell out what they leave out" with s
   })
 }
 
+test "a misspelled filter is refused, and a blank one is ignored" with scenarios {
+  with_server(() => {
+    (olga, survey, _) = late_in_the_season()
+    refused = olga.get("{survey}/results?regoin=Fens")
+    expect refused.status() == 400 and refused.text_at("message").contains("regoin")
+    expect column(olga.get("{survey}/results?region=Fens&habitat="), "groups", "region") == ["Fens"]
+  })
+}
+
 test "a visit that isn't reported is awaited until its window ends, and then missed"
     with scenarios {
   with_server(() => {
