@@ -829,6 +829,24 @@ test "a misspelled filter is refused, and a blank one is ignored" with scenarios
   })
 }
 
+test "a report is sent only if every parameter is one that it understands" (drawn: Text)
+    with scenarios {
+  with_server(() => {
+    (olga, survey, _) = late_in_the_season()
+    for name in [drawn, "", "Region", "region ", "?region", "habitats", "habitat{drawn}"] {
+      if name is "region" | "habitat" { continue }
+      for query in ["NAME=Fens", "NAME=", "region=Fens&NAME=Fens", "NAME=x&habitat=farmland"] {
+        refused = olga.get("{survey}/results?{query.replace("NAME", name.percent_encode())}")
+        expect refused.status() == 400 and refused.text_at("message").contains(name)
+      }
+    }
+
+    for query in ["", "region", "&reg%69on=Fens&", "habitat=farmland&region="] {
+      expect olga.get("{survey}/results?{query}").status() == 200
+    }
+  })
+}
+
 test "a visit that isn't reported is awaited until its window ends, and then missed"
     with scenarios {
   with_server(() => {
