@@ -19,7 +19,7 @@
 ## Other rules
 - A survey and its groups can't be edited or removed, so a mistaken map needs a new survey. Groups may be added at any time.
 - Regions, habitats and square codes ignore case. A square's code is used once in a survey. A species has to be spelled as on the survey's list.
-- The report ignores a filter that's blank or unknown, so `?regoin=Fens` gives the whole survey's. A region or a habitat that no group has gets 404.
+- The report ignores a filter that's blank. A region or a habitat that no group has gets 404.
 - A range is measured in a straight line to the square's center.
 - Once a volunteer has asked for an offer, even an empty one, they can only widen their range. An organizer's withdrawal lets them start again, and leaves their claims alone.
 - Between squares with the same place in their orders, in groups of equal need, the group that was loaded first is offered first.
