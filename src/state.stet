@@ -142,7 +142,10 @@ pub fn State.remove_member(edit self, edit tx: Tx, _member_id: Str) -> Bool {
   for done, id in held {
     invariant @fieldwork.sum_change(old @fieldwork, holders) is some(change) and change >= -done
     invariant every any_id: SquareId {
-      @fieldwork.row(any_id)?.problem == (old @fieldwork).row(any_id)?.problem
+      (was, now) = ((old @fieldwork).row(any_id), @fieldwork.row(any_id))
+      now?.problem == was?.problem
+        and identical(now?.early, was?.early)
+        and identical(now?.late, was?.late)
     }
 
     _ = @fieldwork.update(id, work => work.free())
