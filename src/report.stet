@@ -55,6 +55,7 @@ pub fn results(state: State, survey_id: Str, scope: Scope, now: Moment) -> Resul
     state.surveys.row(survey_id) is some(survey)
       and has_right_figures(result, state, survey, groups)
       and names_every_gap(result.gaps, state, groups)
+      and names_every_strike(result.gaps, state, groups)
   }
 
   survey = state.survey(survey_id)
@@ -86,6 +87,7 @@ fn groups_in(state: State, survey_id: Str, scope: Scope) -> List<(GroupKey, Grou
 fn gather(state: State, survey: Survey, groups: [(GroupKey, Group)], now: Moment) -> Results {
   claim has_right_figures(result, state, survey, groups)
   claim names_every_gap(result.gaps, state, groups)
+  claim names_every_strike(result.gaps, state, groups)
 
   var estimates = List.filled(survey.species.size, Estimate {})
   var listed = List<GroupResult>(), all_gaps = List<Gap>()
@@ -100,6 +102,7 @@ fn gather(state: State, survey: Survey, groups: [(GroupKey, Group)], now: Moment
     }
 
     invariant names_every_gap(all_gaps, state, groups[..done])
+    invariant names_every_strike(all_gaps, state, groups[..done])
 
     (tally, short) = review_sample(state, key, survey, now)
     add_to_each(edit estimates, survey, group, tally)
@@ -152,12 +155,28 @@ fn review_sample(
     }
   }
 
+  claim every rank in 0..state.sample_size(group) {
+    every kind: Shortfall {
+      if is_strike(kind, work_at(state, group, rank)) {
+        result.1.any(it => it.0 == kind and code_at(state, group, rank) == it.1)
+      }
+    }
+  }
+
   var tally = Tally(), short = List<(Shortfall, Text)>()
   for done, (id, square) in state.drawn_squares(group) {
     invariant is_tally_of(tally, state, group, done)
     invariant every rank in 0..done {
       if lacks_count(work_at(state, group, rank)) {
         short.any(it => code_at(state, group, rank) == it.1)
+      }
+    }
+
+    invariant every rank in 0..done {
+      every kind: Shortfall {
+        if is_strike(kind, work_at(state, group, rank)) {
+          short.any(it => it.0 == kind and code_at(state, group, rank) == it.1)
+        }
       }
     }
 

@@ -62,6 +62,26 @@ spec fn names_every_gap(found: [Gap], state: State, groups: [(GroupKey, Group)])
   }
 }
 
+// Each count that was struck out has its square under the gap that says so.
+spec fn names_every_strike(found: [Gap], state: State, groups: [(GroupKey, Group)]) -> Bool {
+  every (key, _) in groups {
+    every rank in 0..state.sample_size(key) {
+      every kind: Shortfall {
+        if is_strike(kind, work_at(state, key, rank)) {
+          any gap in found {
+            gap.kind == kind.name and any code in gap.squares { code_at(state, key, rank) == code }
+          }
+        }
+      }
+    }
+  }
+}
+
+spec fn is_strike(kind: Shortfall, work: Fieldwork) -> Bool {
+  (kind is :early_struck and work.early?.outcome is some(:struck(_)))
+    or (kind is :late_struck and work.late?.outcome is some(:struck(_)))
+}
+
 // This and the next two are about the group's squares before the rank `end`.
 spec fn is_tally_of(tally: Tally, state: State, key: GroupKey, end: Int) -> Bool {
   tally.squares == counted(state, key, end) and every species: Text {
