@@ -1,10 +1,8 @@
 # Notes
 
 ## Open questions
-- **Should a range have a minimum, or widen only once?** For now a volunteer can begin with 1 km and widen it a step at a time, and so be offered the three nearest sample squares. Weighting corrects that between groups, but not within one.
-- **Should a square be kept from year to year?** SPEC.md speaks of trends but not of years. For now a survey is one season, with its own map and its own random order.
-- **What if access is refused after the early visit?** For now the reserve comes in and the early count stays in the averages, so a refusal can't be used to drop a poor count.
-- **May a claim hint at where a volunteer lives?** Organizers see who claimed a square, which had to be within that volunteer's range. For now rule 7 covers the reach and the squares that were offered, but not those that were claimed, or whether someone has asked for an offer.
+- **Should a strike outlast a new count?** For now the new count overwrites the struck one, its reason and its gap. So whoever still has the square can enter the false count again, unless an organizer releases the square first.
+- **Who may read a reason that an organizer rewords once the square has a new volunteer?** It could be about either of them, so for now only organizers can.
 
 ## Rules that must always hold
 1. Once a group is loaded, nobody can change its squares or their random order.
@@ -17,20 +15,23 @@
 8. No other volunteer can read the reason on my visit.
 
 ## Other rules
+- Anyone may join.
+- A survey is one season, with its own map and its own random order.
 - A survey and its groups can't be edited or removed, so a mistaken map needs a new survey. Groups may be added at any time.
 - Regions, habitats and square codes ignore case. A square's code is used once in a survey. A species has to be spelled as on the survey's list.
 - The report ignores a filter that's blank. A region or a habitat that no group has gets 404.
-- A range is measured in a straight line to the square's center.
+- A range is measured in a straight line to the square's center. It may be as little as 1 km, and may be widened any number of times.
 - Once a volunteer has asked for an offer, even an empty one, they can only widen their range. An organizer's withdrawal lets them start again, and leaves their claims alone.
 - Between squares with the same place in their orders, in groups of equal need, the group that was loaded first is offered first.
 - An offer doesn't reserve its squares, so the first to claim one gets it. A place is refilled when its square is taken by someone else, is replaced, is counted by this volunteer, or has its late count entered while unclaimed.
+- Organizers see who claimed a square. Rule 7 covers the reach and the squares that were offered, but not those that were claimed, or whether someone has asked for an offer.
 - A claim doesn't expire. A released square is offered again unless its late visit has been counted.
 - A count's date has to be in its window, not in the future, and not after the square's access problem. A day begins at UTC+14 and ends at UTC-12.
 - A missed visit can be changed to a count, but not the reverse. Only an organizer can correct another volunteer's count. An organizer can also report on an unclaimed sample square.
-- What an organizer enters on a claimed square is its volunteer's visit. But if they reword a missed visit from before that claim, only organizers can read the new reason, since it could be about either volunteer.
+- What an organizer enters on a claimed square is its volunteer's visit. The exception is a missed visit from before that claim, which they report as missed again.
 - A visit that isn't reported by the end of its window shows as missed. It can still be reported afterward. A replaced square shows only as that, and under any count that was struck out. One that needs a volunteer shows as `unclaimed`, and if either visit has been reported, under its missed visits too.
-- Striking out a count leaves the claim alone, so the square's volunteer may count again unless it's released. A new count takes the place of the struck one, and of its reason. If the square had already left their offer, it doesn't come back.
+- Striking out a count leaves the claim alone, so the square's volunteer may count again. If the square had already left their offer, it doesn't come back.
 - When the late window ends, so do offers, new claims, access problems and requests for them. A square can still be released. A request that's waiting stays listed, and can be dropped but not confirmed.
-- A square whose late visit is counted can't be replaced.
-- A member who leaves loses their reaches, offers and claims, shortly afterward. Their visits and access problems stay, without their name. Even the last organizer may leave.
+- A square whose late visit is counted can't be replaced. A count made before a refusal stays in the averages.
+- A member who leaves loses their reaches, offers, claims and requests, shortly afterward. Their visits, strikes and access problems stay, without their name. Even the last organizer may leave.
 - A group has at most 20,000 squares. A survey has at most 5,000 groups and 1,000 species, and its targets add up to at most 50,000. A count is at most 1,000,000, and a reason or a note at most 2,000 bytes.
