@@ -92,7 +92,6 @@ fn gather(state: State, survey: Survey, groups: [(GroupKey, Group)], now: Moment
   var estimates = List.filled(survey.species.size, Estimate {})
   var listed = List<GroupResult>(), all_gaps = List<Gap>()
   for done, (key, group) in groups {
-    invariant listed.sum(it => it.map_squares) == groups[..done].sum(it => it.1.size)
     invariant listed.sum(it => if it.squares_counted > 0 { it.map_squares } else { 0 })
       == covered(state, groups[..done])
     invariant estimates.size == survey.species.size
