@@ -631,7 +631,7 @@ test "a request ends when it's dropped, the late visit is counted or the square 
   })
 }
 
-test "a survey's requests are listed in pages, and can only be dropped once it's over"
+test "requests are listed in pages, and after the survey they can be dropped but not confirmed"
     with scenarios {
   with_server(() => {
     (olga, survey, farms) = late_in_the_season()

@@ -48,7 +48,7 @@ fn report(
     })
 
     state.fieldwork.put(id, work)
-    Accepted(views.fieldwork(state, tx.members, access.writer(tx), id)).respond()
+    Accepted(views.fieldwork(state, tx.members, actor, id)).respond()
   })
 }
 
