@@ -1,25 +1,31 @@
 # Notes
 
 ## Open questions
-- **Should a strike outlast a new count?** For now the new count overwrites the struck one, its reason and its gap. So whoever still has the square can enter the false count again, unless an organizer releases the square first.
-- **Who may read a reason that an organizer rewords once the square has a new volunteer?** It could be about either of them, so for now only organizers can.
+- **Can a next season that was opened by mistake be taken back?** For now it can't, since a survey is never edited or removed and has only one next season. So one with the wrong dates or species stays in the line, and the season after it has to wait for its late window to end.
 
 ## Rules that must always hold
 1. Once a group is loaded, nobody can change its squares or their random order.
 2. Asking again never reshuffles my offer, and it only has sample squares within my reach.
-3. A square has one volunteer at a time, who claimed it from their own offer.
+3. A square has one volunteer at a time, who claimed it from their own offer or kept it from the season before.
 4. A square is replaced only for a recorded access problem, never for having few birds, and what comes in is its group's next reserve. No square is replaced without an organizer, whatever volunteers do with any number of accounts.
 5. A visit that found nothing counts as zero, and a missed visit is left out of the averages. A count leaves the averages only when an organizer strikes it out with a reason, and the report then says so.
 6. A group weighs as much as its share of the map, however many volunteers it drew. A group with no counts is named as a gap, and never taken as zero.
 7. Nobody else can see where I travel from.
 8. No other volunteer can read the reason on my visit.
+9. A new season never reshuffles the sample, or brings back a replaced square.
+10. A change in which squares or visits were counted never shows as a change in birds. If every pair has the same count of a species in both seasons, its `before` and `after` are equal.
 
 ## Other rules
 - Anyone may join.
-- A survey is one season, with its own map and its own random order.
-- A survey and its groups can't be edited or removed, so a mistaken map needs a new survey. Groups may be added at any time.
-- Regions, habitats and square codes ignore case. A square's code is used once in a survey. A species has to be spelled as on the survey's list.
-- The report ignores a filter that's blank. A region or a habitat that no group has gets 404.
+- A survey is one season. One from `POST /surveys` has its own map and its own random order, and a next season has those of the season before, under the same group ids.
+- A survey and its groups can't be edited or removed, so a mistaken map needs a new survey. Groups may be added until it has a next season.
+- If a next season is both refused (409) and begins too early (400), it gets the 409.
+- A square that a volunteer keeps takes no place in their new offer. Keeping is settled when the season opens, so a later count, strike or release in the season before doesn't change it.
+- On a square that was replaced in an earlier season, a count's date and species are still checked first (400), and a volunteer gets 404, as on any square that isn't theirs.
+- Regions, habitats and square codes ignore case. A square's code is used once in a survey, counting the groups that it took over. A species has to be spelled as on the survey's list.
+- The report and the trend ignore a parameter that's blank. A region or a habitat that no group has gets 404.
+- The trend is over the later season's groups, so one that the earlier season didn't have is under `no_pairs`. A count that was struck out doesn't put a square under `unpaired`, and a count on a square that was then replaced does.
+- The trend's figures are rounded once, with a half going to the even digit. So a `before` that shows as 0.0000 may still have a `change_percent`.
 - A range is measured in a straight line to the square's center. It may be as little as 1 km, and may be widened any number of times.
 - Once a volunteer has asked for an offer, even an empty one, they can only widen their range. An organizer's withdrawal lets them start again, and leaves their claims alone.
 - Between squares with the same place in their orders, in groups of equal need, the group that was loaded first is offered first.
@@ -28,10 +34,10 @@
 - A claim doesn't expire. A released square is offered again unless its late visit has been counted.
 - A count's date has to be in its window, not in the future, and not after the square's access problem. A day begins at UTC+14 and ends at UTC-12.
 - A missed visit can be changed to a count, but not the reverse. Only an organizer can correct another volunteer's count. An organizer can also report on an unclaimed sample square.
-- What an organizer enters on a claimed square is its volunteer's visit. The exception is a missed visit from before that claim, which they report as missed again.
+- What an organizer enters on a claimed square is its volunteer's visit. The exception is a missed visit from before that claim, which they report as missed again. Only organizers can read that reason.
 - A visit that isn't reported by the end of its window shows as missed. It can still be reported afterward. A replaced square shows only as that, and under any count that was struck out. One that needs a volunteer shows as `unclaimed`, and if either visit has been reported, under its missed visits too.
-- Striking out a count leaves the claim alone, so the square's volunteer may count again. If the square had already left their offer, it doesn't come back.
+- Striking out a count leaves the claim alone, so the square's volunteer may count again. If the square had already left their offer, it doesn't come back. A new count overwrites the struck one, its reason and its gap.
 - When the late window ends, so do offers, new claims, access problems and requests for them. A square can still be released. A request that's waiting stays listed, and can be dropped but not confirmed.
 - A square whose late visit is counted can't be replaced. A count made before a refusal stays in the averages.
 - A member who leaves loses their reaches, offers, claims and requests, shortly afterward. Their visits, strikes and access problems stay, without their name. Even the last organizer may leave.
-- A group has at most 20,000 squares. A survey has at most 5,000 groups and 1,000 species, and its targets add up to at most 50,000. A count is at most 1,000,000, and a reason or a note at most 2,000 bytes.
+- A group has at most 20,000 squares. A survey has at most 5,000 groups and 1,000 species, and its targets add up to at most 50,000, counting the groups that it took over. A count is at most 1,000,000, and a reason or a note at most 2,000 bytes.
