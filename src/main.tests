@@ -13,8 +13,9 @@ import ./scenes {
   set_reach, sign_up, spring, strike, waiting,
 }
 import ./season
+import ./years { open_next, season_of }
 
-fn with_server(scene: fn()) {
+pub fn with_server(scene: fn()) {
   scenarios.run(main, settings: ["ORGANIZER_NAME=olga", "ORGANIZER_PASSWORD=olga password"], scene)
 }
 
@@ -199,6 +200,7 @@ fn go_on_working(survey: Str, code: Str, outsiders: [TestClient]) {
     _ = report(outsider, survey, code, "early", `{"coot":2}`)
     _ = strike(outsider, survey, code, "early")
     _ = outsider.post("{survey}/offer", "")
+    _ = open_next(outsider, survey, season_of(2028))
   }
 }
 
@@ -1066,6 +1068,8 @@ fn set_up_customer(name: Str) -> Customer {
 
   _ = report_refusal(volunteer, survey, offer[0])
 
+  _ = open_next(olga, "/surveys/{olga.post("/surveys", season_of(2026)).text_at("id")}", spring)
+
   _ = olga.put("/organizers/{name}", "")
   _ = olga.delete("/organizers/{name}")
   Customer {
@@ -1075,6 +1079,7 @@ fn set_up_customer(name: Str) -> Customer {
       "POST /surveys", "/organizers/*", "/surveys/:survey/groups/*", "/surveys/:survey/offers/*",
       "/surveys/:survey/results", "/surveys/:survey/squares/:code/access-request/confirm",
       "/surveys/:survey/access-requests", "/surveys/:survey/squares/:code/visits/:period/strike",
+      "/surveys/:survey/next-season",
     ],
     leavers: [(spare, spare.new_request("POST", "/logout", ""))],
   }

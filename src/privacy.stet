@@ -11,10 +11,13 @@ pub data Inputs {
   group: Group,
   order: List<Square>,
   problem: AccessProblem,
+  next: Survey,
 }
 
 pub type Call =
   | survey
+  | season_before
+  | open_next_season
   | find_drawn
   | drawn
   | drawn_squares
@@ -32,6 +35,7 @@ pub type Call =
 type Reply =
   | done
   | survey(Survey)
+  | season(Text?)
   | id(SquareId)
   | number(Int)
   | squares(List<(SquareId, Square)>)
@@ -44,10 +48,12 @@ type Reply =
   | refused(error.Error)
 
 fn State.make_call(edit self, caller: SignedIn<Text>, tx: Tx, call: Call, inputs: Inputs) -> Reply {
-  Inputs { id, code, member, reach, group, order, problem } = inputs
+  Inputs { id, code, member, reach, group, order, problem, next } = inputs
   (survey, group_id, _) = id
   match call {
     :survey => return :survey(@survey(survey))
+    :season_before => return :season(@season_before(survey))
+    :open_next_season => @open_next_season(survey, code, next, tx.now)
     :find_drawn => return :id(@find_drawn(survey, code))
     :drawn => return :number(@drawn((survey, group_id)))
     :drawn_squares => return :squares(@drawn_squares((survey, group_id)))

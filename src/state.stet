@@ -1,5 +1,5 @@
 // The stored data, and the rules that every change to it has to pass.
-part sample, offering, offering_spec, privacy
+part sample, next_season, offering, offering_spec, privacy
 
 import error
 import unicode
@@ -12,11 +12,14 @@ import ./fieldwork { AccessProblem, AccessRequest, Fieldwork }
 import ./group { Group, Square, SquareId }
 import ./offer { Candidate, offer_size }
 import ./reach { Reach }
-import ./survey { Period, Survey }
+import ./survey { Period, Survey, has_ended }
 import ./visit { Visit }
 
 pub type State {
   pub surveys: Table<Text, Survey> = Table(),
+
+  // The id of the season before, under the id of each survey that has one.
+  follows: Table<Text, Text, InMemory, FollowsIndexes> = Table(),
 
   // The map. A group's key is its survey's id and its own.
   pub groups: Table<(Text, Text), Group, InMemory, GroupIndexes> = Table(),
@@ -32,6 +35,12 @@ pub type State {
 }
 
 pub State is store.Tables
+
+pub data FollowsIndexes { earlier: Index<Text> }
+
+pub FollowsIndexes is store.Indexes<Text, Text> {
+  fn add_keys(edit self, _id: Text, earlier: Text) { @earlier.add_unique(earlier) }
+}
 
 pub data GroupIndexes { names: Index<(Text, Text, Text)> }
 
@@ -135,7 +144,8 @@ pub fn State.remove_member(edit self, edit tx: Tx, _member_id: Str) -> Bool {
   if not has_left(tx) { panic("only a member who has left is removed") }
 
   // A new table won't compile until it's listed here.
-  State { surveys: _, groups: _, squares: _, fieldwork: _, reaches: _, offers: _ } = self
+  State { surveys: _, follows: _, groups: _, squares: _, fieldwork: _, reaches: _, offers: _ } =
+    self
   _ = @reaches.remove_range(:under(tx.user_id))
   _ = @offers.remove_range(:under(tx.user_id))
   held = @fieldwork.all_with_key(it => it.holder, tx.user_id).limit(max_freed_at_once).keys()
@@ -159,7 +169,7 @@ pub State is saved_state.Stored {
 
   fn rules(before: State, after: State, edit tx: Tx) {
     // A new table won't compile until it's listed here.
-    State { surveys, groups, squares, fieldwork, reaches, offers } = after
+    State { surveys, follows, groups, squares, fieldwork, reaches, offers } = after
 
     is_organizer = tx.role >= organizer_role
     surveys_are_fixed =
@@ -167,6 +177,22 @@ pub State is saved_state.Stored {
     kept_surveys_are_fixed =
       tx.keeps_rule("a survey is added by an organizer, and never changes", surveys_are_fixed)
     proved require kept_surveys_are_fixed
+
+    // So a line of seasons has no fork and no loop.
+    line_is_fixed = follows.all_changes(before.follows, (id, was, now) => {
+      earlier = now else return false
+      was is none
+        and surveys.has(id)
+        and not before.surveys.has(id)
+        and before.surveys.has(earlier)
+        and not before.has_next_season(earlier)
+    })
+
+    kept_line_is_fixed = tx.keeps_rule(
+      "only a new survey follows another, which is the latest, for good",
+      line_is_fixed,
+    )
+    proved require kept_line_is_fixed
 
     groups_are_fixed =
       groups.all_changes(before.groups, (_, was, _) => was is none and is_organizer)

@@ -75,6 +75,22 @@ test "a survey is added by an organizer, and never changes" {
   expect breaks(rule, "olga", state => state.surveys.put("s", Survey { ..spring(), name: "x" }))
 }
 
+fn follow(edit state: State, id: Str, earlier: Str) {
+  state.surveys.insert(id, spring())
+  state.follows.insert(id, earlier)
+}
+
+test "only a new survey follows another, which is the latest, for good" {
+  rule = "only a new survey follows another, which is the latest, for good"
+  var before = State {}
+  for id in ["s", "other"] { before.surveys.insert(id, spring()) }
+  follow(edit before, "t", "s")
+  expect is_allowed("olga", state => follow(edit state, "u", "t"), before)
+  expect breaks(rule, "olga", state => follow(edit state, "u", each("s", "u", "none")), before)
+  expect breaks(rule, "olga", state => state.follows.put(each("s", "t", "u"), "other"), before)
+  expect breaks(rule, "olga", state => state.follows.remove("t"), before)
+}
+
 test "a group is added by an organizer, and keeps its size and target" {
   rule = "a group is added by an organizer, and keeps its size and target"
   expect is_allowed("olga", state => add_lakes(edit state))

@@ -1,40 +1,70 @@
-// Setting up surveys, and listing them.
+// Setting up surveys and their next seasons, and listing them.
 import error
 import json { Json }
 import server/http { Created, Reply, Request, Response, SignedIn }
 import server/verbs { Verbs }
 import /src/access { Organizer }
-import /src/state { database }
+import /src/state { State, database }
 import /src/survey { Survey, Window }
 import ./paging { Page, PageQuery }
 
 pub fn add_routes(edit router: http.Router<Text>) {
   router.read("GET /surveys", list)
 
-  // allow(mass-assignment): the organizer gives every field of a survey.
-  router.with(http.Options { max_body: 1 << 20 }, group => group.write("POST /surveys", create))
+  router.with(http.Options { max_body: 1 << 20 }, large => {
+    // allow(mass-assignment): the organizer gives every field of a survey.
+    large.write("POST /surveys", create)
+
+    // allow(mass-assignment): the same goes for its next season.
+    large.write("POST /surveys/:survey/next-season", open_next_season)
+  })
 }
 
-data SurveyView is Json { id: Text, name: Text, early: Window, late: Window, species: List<Text> }
+// `follows` is the id of the season before.
+data SurveyView {
+  id: Text,
+  name: Text,
+  early: Window,
+  late: Window,
+  species: List<Text>,
+  follows: Text?,
+}
 
-fn view(id: Str, survey: Survey) -> SurveyView {
+SurveyView is Json { writes_null = true }
+
+fn view(state: State, id: Str, survey: Survey) -> SurveyView {
   Survey { name, early, late, species } = survey
-  SurveyView { id, name, early, late, species: species.map(each => Text(each)) }
+  follows = state.season_before(id)
+  SurveyView { id, name, early, late, species: species.map(each => Text(each)), follows }
 }
 
 fn create(caller: Organizer, request: Request, survey: Survey) -> Response {
-  error.check(not survey.repeats_a_species(), "a species is listed twice", code: "repeated_species")
+  check_species(survey)
   database.write(request, caller, (state, tx) => {
     id = tx.new_id()
     state.surveys.insert(id, survey)
-    Created(view(id, survey)).respond()
+    Created(view(state, id, survey)).respond()
   })
+}
+
+fn open_next_season(caller: Organizer, request: Request, survey: Str, next: Survey) -> Response {
+  check_species(next)
+  database.write(request, caller, (state, tx) => {
+    id = tx.new_id()
+    state.open_next_season(survey, id, next, tx.now)
+    Created(view(state, id, next)).respond()
+  })
+}
+
+fn check_species(survey: Survey) {
+  error.check(not survey.repeats_a_species(), "a species is listed twice", code: "repeated_species")
 }
 
 fn list(_: SignedIn<Text>, request: Request, query: PageQuery) -> Page<SurveyView> {
   database.read(request, state => {
-    page =
-      state.surveys.all().reversed().page(query.from, query.limit, (id, each) => view(id, each))
+    page = state.surveys.all()
+      .reversed()
+      .page(query.from, query.limit, (id, each) => view(state, id, each))
     Page { items: page.items, next: page.next }
   })
 }

@@ -1,0 +1,45 @@
+// Steps for the scenes that run over several seasons. Each season's windows are 1 April to 15 May
+// and 16 May to 30 June. A session doesn't last from one to the next, so people log in again.
+import time
+import server/scenarios { Reply, TestClient, move_clock }
+import ./scenes { add_group, log_in }
+
+pub fn season_of(year: Int, species: Str = `["skylark","coot"]`) -> Text {
+  (
+    `{"name":"YEAR","species":SPECIES,"early":{"first":"YEAR-04-01","last":"YEAR-05-15"},`
+      + `"late":{"first":"YEAR-05-16","last":"YEAR-06-30"}}`
+  )
+    .replace("YEAR", "{year}")
+    .replace("SPECIES", species)
+}
+
+// Sets the server's clock to a time in UTC, and logs Olga in.
+pub fn olga_on(date: Str, time_of_day: Str = "12:00") -> TestClient {
+  move_clock((time.parse("{date}T{time_of_day}:00Z") else panic("that's a time")) - Clock.now())
+  log_in("olga")
+}
+
+pub fn open_next(organizer: TestClient, survey: Str, body: Str) -> Reply {
+  organizer.post("{survey}/next-season", body)
+}
+
+pub fn id_of(survey: Str) -> Str { survey.trim_prefix("/surveys/") }
+
+// Sets up 2026, with 30 farms and a target of 3, and 10 lakes and a target of 1. It's then 20 June.
+// Returns Olga, the survey, and the farms and the lakes in their orders.
+pub fn first_season() -> (TestClient, Text, List<Text>, List<Text>) {
+  olga = olga_on("2026-06-20")
+  survey = "/surveys/{olga.post("/surveys", season_of(2026)).text_at("id")}"
+  farms = add_group(olga, survey, "farmland", size: 30, target: 3)
+  (olga, survey, farms, add_group(olga, survey, "lake", size: 10, target: 1))
+}
+
+// Opens this year's season on its 20 June, and returns Olga and the new survey.
+pub fn next_season(
+  survey: Str,
+  year: Int,
+  species: Str = `["skylark","coot"]`,
+) -> (TestClient, Text) {
+  olga = olga_on("{year}-06-20")
+  (olga, "/surveys/{open_next(olga, survey, season_of(year, species)).text_at("id")}")
+}
