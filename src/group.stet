@@ -25,9 +25,20 @@ pub type SquareId = (Text, Text, Int)
 
 pub type GroupSize = Int where 1 <= it <= max_group_size
 
-// `size` counts its squares on the map, and `target` is how many of them should be surveyed.
-pub data Group { region: Name, habitat: Name, size: GroupSize, target: GroupSize }
-  where target <= size
+// `size` counts its squares on the map, and `target` is how many of them should be surveyed. If it
+// was taken over from an earlier season, its squares are stored only under the survey `loaded_in`.
+pub data Group {
+  region: Name,
+  habitat: Name,
+  size: GroupSize,
+  target: GroupSize,
+  loaded_in: Text? = none,
+} where target <= size
+
+// The group as the season after `survey` has it.
+pub fn Group.carried_from(self, survey: Str) -> Group {
+  Group { ..self, loaded_in: @loaded_in else Text(survey) }
+}
 
 // How far the sample has got through the order, once this many of its squares have had an access
 // problem. The squares from that rank on are reserves.

@@ -3,9 +3,26 @@ part of state
 
 pub fn State.season_before(self, id: Str) -> Text? { @follows.get(id) }
 
+// The seasons before this one in its line, latest first.
+pub fn State.earlier_seasons(self, id: Str) -> List<Text> { seasons_before(@follows, id) }
+
+// This and the other loops here are given just their table, so that privacy.stet's proof needn't
+// follow them.
+fn seasons_before(follows: Table<Text, Text, InMemory, FollowsIndexes>, id: Str) -> List<Text> {
+  var seasons = List<Text>()
+  while follows.get(seasons.last() else id) is some(earlier) { seasons.push(earlier) }
+  seasons
+}
+
 fn State.has_next_season(self, id: Str) -> Bool { @follows.count_by(it => it.earlier, id) > 0 }
 
-// Stores `survey` as the season after `earlier`.
+// The season that this one follows, if it has been opened since the state was `before`.
+fn State.opened_after(self, before: State, id: Str) -> Text? {
+  if before.follows.has(id) { none } else { @follows.get(id) }
+}
+
+// Stores `survey` as the season after `earlier`. No square is copied, since a national map is far
+// too large for one change.
 pub fn State.open_next_season(edit self, earlier: Str, id: Str, survey: Survey, now: Moment) {
   last_day = @survey(earlier).late.last
   if not has_ended(last_day, now) {
@@ -21,6 +38,17 @@ pub fn State.open_next_season(edit self, earlier: Str, id: Str, survey: Survey, 
 
   @surveys.insert(id, survey)
   @follows.insert(id, earlier)
+  carry_groups(edit @groups, earlier, id)
+}
+
+fn carry_groups(
+  edit groups: Table<(Text, Text), Group, InMemory, GroupIndexes>,
+  earlier: Str,
+  next: Str,
+) {
+  for ((_, id), group) in groups.all().under(earlier).to_list() {
+    groups.insert((next, id), group.carried_from(earlier))
+  }
 }
 
 fn State.check_is_latest(self, id: Str) {

@@ -14,13 +14,13 @@ spec fn State.is_vacant(self, id: SquareId) -> Bool {
 // Whether this is a vacant square, with its true place on the map and its group's true need.
 spec fn State.is_candidate(self, candidate: Candidate) -> Bool {
   @is_vacant(candidate.id)
-    and identical(@squares.row(candidate.id), some(candidate.square))
+    and identical(@square_at(candidate.id), some(candidate.square))
     and candidate.target == @target(candidate.id)
     and candidate.vacant == @vacancies(candidate.id)
 }
 
 spec fn State.is_within(self, id: SquareId, reach: Reach) -> Bool {
-  @squares.row(id) is some(square) and reach.covers(square)
+  @square_at(id) is some(square) and reach.covers(square)
 }
 
 // How many of the sample squares in this square's group are open.

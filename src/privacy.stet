@@ -17,10 +17,12 @@ pub data Inputs {
 pub type Call =
   | survey
   | season_before
+  | earlier_seasons
   | open_next_season
   | find_drawn
   | drawn
   | drawn_squares
+  | order_key
   | square
   | group_of
   | fieldwork_at
@@ -36,6 +38,8 @@ type Reply =
   | done
   | survey(Survey)
   | season(Text?)
+  | seasons(List<Text>)
+  | key((Text, Text))
   | id(SquareId)
   | number(Int)
   | squares(List<(SquareId, Square)>)
@@ -53,10 +57,12 @@ fn State.make_call(edit self, caller: SignedIn<Text>, tx: Tx, call: Call, inputs
   match call {
     :survey => return :survey(@survey(survey))
     :season_before => return :season(@season_before(survey))
+    :earlier_seasons => return :seasons(@earlier_seasons(survey))
     :open_next_season => @open_next_season(survey, code, next, tx.now)
     :find_drawn => return :id(@find_drawn(survey, code))
     :drawn => return :number(@drawn((survey, group_id)))
     :drawn_squares => return :squares(@drawn_squares((survey, group_id)))
+    :order_key => return :key(@order_key((survey, group_id)))
     :square => return :square(@square(id))
     :group_of => return :group(@group_of(id))
     :fieldwork_at => return :fieldwork(@fieldwork_at(id))

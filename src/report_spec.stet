@@ -110,5 +110,5 @@ spec fn lacks_count(work: Fieldwork) -> Bool {
 }
 
 spec fn code_at(state: State, key: GroupKey, rank: Int) -> Text? {
-  state.squares.row((key.0, key.1, rank))?.code
+  state.square_at((key.0, key.1, rank))?.code
 }

@@ -3,7 +3,9 @@ part of state
 
 // Finds a square that has been drawn into the sample. A reserve gets 404, as an unknown code does.
 pub fn State.find_drawn(self, survey: Str, code: Str) -> SquareId {
-  (id, _) = error.found(@squares.find(it => it.code, (survey, code.lower_ascii())))
+  (_, group, rank) =
+    error.found(find_code(@squares, @earlier_seasons(survey) + [Text(survey)], code))
+  id = (Text(survey), group, rank)
   if not @is_drawn(id) { fail error.not_found() }
   id
 }
@@ -27,16 +29,16 @@ pub spec fn State.sample_size(self, key: (Text, Text)) -> Int {
 pub fn State.drawn_squares(self, key: (Text, Text)) -> List<(SquareId, Square)> {
   claim result.size == @sample_size(key)
   claim every rank, (id, square) in result {
-    id == (key.0, key.1, rank) and identical(@squares.row(id), some(square))
+    id == (key.0, key.1, rank) and identical(@square_at(id), some(square))
   }
 
   drawn = @drawn(key)
-  squares = @squares.all().under(key).limit(drawn).to_list()
+  squares = @squares.all().under(@order_key(key)).limit(drawn).to_list()
 
   // A proof doesn't know which rows `limit` keeps, and looking up each rank would be slower.
   is_whole = squares.size == drawn and every rank, (id, _) in squares { id.2 == rank }
   if not is_whole { panic("a group has a square for each rank") }
-  squares
+  squares.map(((id, square)) => ((key.0, key.1, id.2), square))
 }
 
 fn State.is_drawn(self, id: SquareId) -> Bool { 0 <= id.2 < @drawn((id.0, id.1)) }
@@ -49,7 +51,7 @@ pub fn State.replace(edit self, id: SquareId, problem: AccessProblem) -> Square?
   // The sample takes in one more square, which is the one that's returned.
   claim if succeeds and @groups.row(key) is some(group) {
     next = (old self).drawn(key)
-    @drawn(key) == min(next + 1, group.size) and identical(result, @squares.row((id.0, id.1, next)))
+    @drawn(key) == min(next + 1, group.size) and identical(result, @square_at((id.0, id.1, next)))
   }
 
   claim every other: (Text, Text) {
@@ -58,7 +60,7 @@ pub fn State.replace(edit self, id: SquareId, problem: AccessProblem) -> Square?
 
   var work = @fieldwork_at(id)
   work.record_problem(problem)
-  next_reserve = @squares.get((id.0, id.1, @drawn((id.0, id.1))))
+  next_reserve = @find_square((id.0, id.1, @drawn((id.0, id.1))))
   @fieldwork.put(id, work)
   next_reserve
 }

@@ -21,7 +21,8 @@ pub type State {
   // The id of the season before, under the id of each survey that has one.
   follows: Table<Text, Text, InMemory, FollowsIndexes> = Table(),
 
-  // The map. A group's key is its survey's id and its own.
+  // The map. A group's key is its survey's id and its own. Later seasons share its squares, so
+  // those are found through `order_key`.
   pub groups: Table<(Text, Text), Group, InMemory, GroupIndexes> = Table(),
   pub squares: Table<SquareId, Square, InMemory, SquareIndexes> = Table(),
 
@@ -84,8 +85,26 @@ pub fn State.survey(self, id: Str) -> Survey { error.found(@surveys.get(id)) }
 
 pub fn State.fieldwork_at(self, id: SquareId) -> Fieldwork { @fieldwork.get(id) else Fieldwork {} }
 
+// The key that a group's squares are stored under, which is its key in the season that loaded it.
+pub fn State.order_key(self, key: (Text, Text)) -> (Text, Text) {
+  claim result == (@groups.row(key)?.loaded_in else key.0, key.1)
+
+  (@groups.read(key, group => group.loaded_in else key.0) else key.0, key.1)
+}
+
+pub spec fn State.square_at(self, id: SquareId) -> Square? {
+  @squares.row((@groups.row((id.0, id.1))?.loaded_in else id.0, id.1, id.2))
+}
+
+fn State.find_square(self, id: SquareId) -> Square? {
+  claim identical(result, @square_at(id))
+
+  (survey, group) = @order_key((id.0, id.1))
+  @squares.get((survey, group, id.2))
+}
+
 pub fn State.square(self, id: SquareId) -> Square {
-  @squares.get(id) else panic("a square is never removed")
+  @find_square(id) else panic("a square is never removed")
 }
 
 pub fn State.group_of(self, id: SquareId) -> Group {
@@ -94,34 +113,50 @@ pub fn State.group_of(self, id: SquareId) -> Group {
 
 // Stores a group with its squares in the order given.
 pub fn State.add_group(edit self, survey: Str, id: Str, group: Group, order: [Square]) {
-  require order.size == group.size
+  require order.size == group.size and group.loaded_in is none
   claim if succeeds {
     every rank, square in order { @squares.row((survey, id, rank)) == some(square) }
   }
 
+  @check_is_latest(survey)
   if @groups.has_conflict((survey, id), group) {
     fail error.conflict("that region and habitat already have their order", code: "group_exists")
   }
 
   @groups.insert((survey, id), group)
-  add_squares(edit @squares, survey, id, order)
+  add_squares(edit @squares, survey, @earlier_seasons(survey), id, order)
 }
 
 // This is given just its table, so that privacy.stet's proof needn't follow the loop.
 fn add_squares(
   edit squares: Table<SquareId, Square, InMemory, SquareIndexes>,
   survey: Str,
+  earlier_seasons: [Text],
   group: Str,
   order: [Square],
 ) {
   for rank, square in order {
-    if squares.has_conflict((survey, group, rank), square) {
+    if squares.has_conflict((survey, group, rank), square)
+        or find_code(squares, earlier_seasons, square.code) is not none {
       repeated = error.conflict("a square's code is used twice", code: "repeated_square")
       fail error.with_field(repeated, "squares.{square.code}")
     }
 
     squares.insert((survey, group, rank), square)
   }
+}
+
+// Finds the square with this code among those that were loaded in any of these seasons.
+fn find_code(
+  squares: Table<SquareId, Square, InMemory, SquareIndexes>,
+  seasons: [Text],
+  code: Str,
+) -> SquareId? {
+  for season in seasons {
+    if squares.find(it => it.code, (season, code.lower_ascii())) is some((id, _)) { return id }
+  }
+
+  none
 }
 
 // Freeing a square writes its counts again, which may be over 200 KB. Other writers wait for a
@@ -213,7 +248,8 @@ pub State is saved_state.Stored {
 
     // Otherwise a square could be left out of the order, or the next reserve be missing.
     groups_are_whole = groups.all_changes(before.groups, ((survey, group), _, now) => {
-      every rank in 0..(now?.size else 0) { squares.has((survey, group, rank)) }
+      now?.loaded_in is not none
+        or every rank in 0..(now?.size else 0) { squares.has((survey, group, rank)) }
     })
       and squares.all_changes(before.squares, ((survey, group, rank), _, _) => {
         0 <= rank < (groups.read((survey, group), it => it.size) else 0)
@@ -221,6 +257,28 @@ pub State is saved_state.Stored {
 
     kept_groups_are_whole = tx.keeps_rule("a group has one square for each rank", groups_are_whole)
     proved require kept_groups_are_whole
+
+    groups_are_carried = groups.all_changes(before.groups, ((survey, group), _, now) => {
+      earlier = after.opened_after(before, survey) else return now?.loaded_in is none
+      now == before.groups.get((earlier, group))?.carried_from(earlier)
+    })
+      and follows.all_changes(before.follows, (id, _, now) => {
+        earlier = now else return true
+        before.groups.all().under(earlier).keys().all(key => groups.has((id, key.1)))
+      })
+
+    kept_groups_are_carried = tx.keeps_rule(
+      "a season opens with just the groups, targets and orders of the one before",
+      groups_are_carried,
+    )
+
+    proved require kept_groups_are_carried
+
+    // Otherwise its next season would lack the group.
+    past_is_closed =
+      groups.all_changes(before.groups, ((survey, _), _, _) => not after.has_next_season(survey))
+    kept_past_is_closed = tx.keeps_rule("only the latest season gets a new group", past_is_closed)
+    proved require kept_past_is_closed
 
     only_own_reach = reaches.all_changes(before.reaches, ((member, _), _, now) => {
       member == tx.user_id and (now is none or now?.owner == member)
@@ -462,10 +520,10 @@ fn State.adds_fairly(self, offer: [SquareId], kept: Size, survey: Str, reach: Re
 }
 
 fn State.may_offer(self, id: SquareId, reach: Reach) -> Bool {
-  claim result == (@is_vacant(id) and @squares.row(id) is some(square) and reach.covers(square))
+  claim result == (@is_vacant(id) and @square_at(id) is some(square) and reach.covers(square))
 
   @is_drawn(id)
     and @fieldwork_at(id).needs_volunteer()
-    and @squares.get(id) is some(square)
+    and @find_square(id) is some(square)
     and reach.covers(square)
 }

@@ -121,6 +121,63 @@ test "a group has one square for each rank" {
   expect breaks(rule, "olga", state => state.squares.insert(("s", "moors", 0), square("e")))
 }
 
+const autumn = Moment.from_seconds(1_825_000_000)
+
+// Opens "t" as the season after "s", and then makes another edit in the same change.
+fn open_and(edit state: State, make_edit: fn(edit State)) {
+  body = scenes.spring.replace("2027", "2028")
+  state.open_next_season("s", "t", json.decode<Survey>(body), autumn)
+  make_edit(edit state)
+}
+
+fn opened(take state: State = example()) -> State {
+  open_and(edit state, _ => {})
+  state
+}
+
+test "a season opens with just the groups, targets and orders of the one before" {
+  rule = "a season opens with just the groups, targets and orders of the one before"
+  expect is_allowed("olga", state => open_and(edit state, _ => {}))
+  expect breaks(rule, "olga", state => open_and(edit state, it => it.groups.remove(("t", "g"))))
+
+  carried = farms.carried_from("s")
+  for (id, group) in [
+    ("g", Group { ..carried, target: 3 }),
+    ("g", Group { ..carried, loaded_in: "other" }),
+    ("lakes", Group { ..carried, habitat: "lake" }),
+  ] {
+    expect breaks(
+      rule,
+      "olga",
+      state => open_and(edit state, it => it.groups.put(("t", id), group)),
+    )
+  }
+
+  // The group is loaded again, in another order.
+  expect breaks(rule, "olga", state => open_and(edit state, it => {
+    it.groups.put(("t", "g"), farms)
+    add_squares(edit it.squares, "t", [], "g", ["d", "c", "b", "a"].map(code => square(code)))
+  }))
+
+  // No other group may go without squares of its own.
+  expect breaks(rule, "olga", state => state.groups.insert(("s", "lakes"), Group {
+    ..carried,
+    habitat: "lake",
+  }))
+}
+
+fn add_moor(edit state: State, survey: Str) {
+  state.groups.insert((survey, "moor"), Group { ..farms, habitat: "moor", size: 1, target: 1 })
+  state.squares.insert((survey, "moor", 0), square("m"))
+}
+
+test "only the latest season gets a new group" {
+  rule = "only the latest season gets a new group"
+  expect is_allowed("olga", state => add_moor(edit state, "t"), opened())
+  expect breaks(rule, "olga", state => add_moor(edit state, "s"), opened())
+  expect breaks(rule, "olga", state => open_and(edit state, it => add_moor(edit it, "s")))
+}
+
 test "a reach is set by its own volunteer" {
   rule = "a reach is set by its own volunteer"
   expect is_allowed("cy", state => set_reach(edit state, "cy", home))

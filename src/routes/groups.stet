@@ -29,7 +29,7 @@ data NewGroup is Json { region: Name, habitat: Name, target: GroupSize, squares:
 data GroupView is Json { id: Text, region: Text, habitat: Text, map_squares: Int, target: Int }
 
 fn view(id: Str, group: Group) -> GroupView {
-  Group { region, habitat, size, target } = group
+  Group { region, habitat, size, target, .. } = group
   GroupView { id, region, habitat, map_squares: size, target }
 }
 
@@ -93,7 +93,7 @@ fn list_squares(
   database.read(request, state => {
     if not state.groups.has((survey, group)) { fail error.not_found() }
     drawn = state.drawn((survey, group))
-    squares = state.squares.all().under((survey, group))
+    squares = state.squares.all().under(state.order_key((survey, group)))
     page = squares.page(query.from, query.limit, ((_, _, rank), square) => {
       is_replaced = state.fieldwork_at((survey, group, rank)).problem is not none
       RankedSquare { position: rank + 1, square, is_reserve: rank >= drawn, is_replaced }

@@ -1,0 +1,116 @@
+// Scenes in which a next season is opened on the running server.
+import tasks
+import server/scenarios { TestClient, kill, start }
+import ./main { with_server }
+import ./scenes { add_group, column, enroll, load_group, offer_to, report_refusal, sign_up }
+import ./years { first_season, id_of, next_season, olga_on, open_next, season_of }
+
+test "an organizer opens one next season, once the late window has ended" with scenarios {
+  with_server(() => {
+    (in_june, s, _, _) = first_season()
+    expect open_next(in_june, s, season_of(2027)).text_at("error") == "survey_not_over"
+
+    olga = olga_on("2026-12-01")
+    expect open_next(sign_up("ann"), s, season_of(2027)).status() == 403
+    expect open_next(olga, "/surveys/none", season_of(2027)).status() == 404
+    for (good, bad) in [("2027-04-01", "2026-06-30"), ("coot", "Skylark"), ("05-16", "05-15")] {
+      expect open_next(olga, s, season_of(2027).replace(good, bad)).status() == 400
+    }
+
+    opened = open_next(olga, s, season_of(2027))
+    expect opened.status() == 201 and opened.text_at("follows") == id_of(s)
+
+    kill()
+    start([])
+    surveys = olga.get("/surveys")
+    expect surveys.json_at("items.0") == opened.body
+      and surveys.json_at("items.1.follows") == "null"
+    again = open_next(olga, s, season_of(2028))
+    expect again.status() == 409 and again.text_at("error") == "has_next_season"
+  })
+}
+
+test "a next season may open as the last day ends everywhere, and begin the day after it"
+    with scenarios {
+  with_server(() => {
+    (_, s, _, _) = first_season()
+    at_once = season_of(2027).replace("2027-04-01", "2026-07-01")
+    expect open_next(olga_on("2026-07-01", "11:59"), s, at_once).status() == 409
+    expect open_next(olga_on("2026-07-01", "12:01"), s, at_once).status() == 201
+  })
+}
+
+test "a survey can't be told what it follows" with scenarios {
+  with_server(() => {
+    (olga, s, _, _) = first_season()
+    body = season_of(2027).replace(`"name"`, "\"follows\":\"{id_of(s)}\",\"name\"")
+    expect olga.post("/surveys", body).status() == 400
+  })
+}
+
+test "when three organizers open the next season at once, one does" with scenarios {
+  with_server(() => {
+    (_, s, _, _) = first_season()
+    olga = olga_on("2026-12-01")
+    statuses = simulate(
+      only: [],
+      () => tasks.map_index(3, i => open_next(olga, s, season_of(2027 + i)).status()),
+    )
+    expect statuses.sorted() == [201, 409, 409]
+    expect column(olga.get("/surveys"), "items", "id").size == 2
+  })
+}
+
+// The list of groups, and then each group's list of squares.
+fn map_of(olga: TestClient, survey: Str) -> List<Text> {
+  groups = olga.get("{survey}/groups")
+  ids = column(groups, "items", "id")
+  ids.map(id => olga.get("{survey}/groups/{id}/squares").json_at("items"))
+    + [groups.json_at("items")]
+}
+
+test "every later season has the same groups, with the same squares in the same order"
+    with scenarios {
+  with_server(() => {
+    (_, s, farms, lakes) = first_season()
+    (_, t) = next_season(s, 2027)
+    (olga, u) = next_season(t, 2028)
+    kill()
+    start([])
+    expect map_of(olga, s).size == 3
+    expect map_of(olga, t) == map_of(olga, s) and map_of(olga, u) == map_of(olga, s)
+
+    page = "{u}/groups/{olga.get("{u}/groups").text_at("items.0.id")}/squares?limit=2"
+    expect column(olga.get("{page}&from={olga.get(page).text_at("next")}"), "items", "square.code")
+      == farms[2..4]
+    expect offer_to(enroll("ann", u), u) == [farms[0], lakes[0], farms[1]]
+    expect olga.get("{u}/squares/{farms[3]}").status() == 404
+    expect report_refusal(olga, u, farms[0].upper_ascii()).text_at("replacement") == farms[3]
+  })
+}
+
+test "only the latest season takes a new group, whose name and codes are new to the line"
+    with scenarios {
+  with_server(() => {
+    (_, s, farms, _) = first_season()
+    (olga, t) = next_season(s, 2027)
+    before = map_of(olga, s)
+    expect load_group(olga, s, "moor", size: 5, target: 2).text_at("error") == "has_next_season"
+    moors = add_group(olga, t, "moor", size: 5, target: 2)
+    expect map_of(olga, s) == before and olga.get("{s}/squares/{moors[0]}").status() == 404
+
+    (later, u) = next_season(t, 2028)
+    expect map_of(later, u) == map_of(later, t)
+    expect later.get("{u}/squares/{moors[0]}").text_at("square.habitat") == "moor"
+    expect load_group(later, u, "Lake", size: 1, target: 1).text_at("error") == "group_exists"
+
+    wood = `{"region":"Fens","habitat":"wood","target":1,`
+      + `"squares":[{"code":"CODE","latitude":0,"longitude":0}]}`
+    for code in [farms[0], farms[29].upper_ascii(), moors[4]] {
+      refused = later.post("{u}/groups", wood.replace("CODE", code))
+      expect refused.status() == 409 and refused.text_at("field") == "squares.{code}"
+    }
+
+    expect later.post("{u}/groups", wood).status() == 201
+  })
+}
