@@ -9,12 +9,14 @@ pub type ProblemKind = refused | unsafe | unreachable
 pub ProblemKind is Json
 
 // `recorded_by` and `confirmed_by` are members' ids. An organizer's own has no `confirmed_by`.
+// It `is_carried` in every season after the one that it was recorded in.
 pub data AccessProblem {
   kind: ProblemKind,
   note: Note,
   recorded_by: Text,
   recorded_at: Moment,
   confirmed_by: Text? = none,
+  is_carried: Bool = false,
 }
 
 // A volunteer's word that there's an access problem, which waits for an organizer's. `id` puts
@@ -96,6 +98,16 @@ pub fn Fieldwork.stays_offered_to(self, member: Str) -> Bool {
   @needs_volunteer() or (@is_held_by(member) and @problem is none and not has_counted)
 }
 
+// What the square starts the next season with, if anything.
+pub fn Fieldwork.carried(self) -> Fieldwork? {
+  claim if @problem is some(problem) {
+    identical(result, some(Fieldwork { problem: AccessProblem { ..problem, is_carried: true } }))
+  }
+
+  problem = try @problem
+  Fieldwork { problem: AccessProblem { ..problem, is_carried: true } }
+}
+
 // Lets through the square's volunteer, and any organizer.
 pub fn Fieldwork.permit(self, actor: Actor) {
   claim succeeds == (actor.is_organizer or @holder == actor.id)
@@ -148,6 +160,10 @@ pub fn Fieldwork.report(edit self, actor: Actor, period: Period, report: Report)
   }
 
   @permit(actor)
+  if @problem?.is_carried == true {
+    fail error.conflict("the square was replaced in an earlier season", code: "replaced")
+  }
+
   if @problem is some(problem)
       and report is :counted(counted)
       and not survey.has_begun(counted.date, problem.recorded_at) {

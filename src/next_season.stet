@@ -21,6 +21,8 @@ fn State.opened_after(self, before: State, id: Str) -> Text? {
   if before.follows.has(id) { none } else { @follows.get(id) }
 }
 
+fn State.is_opening(self, before: State, id: Str) -> Bool { @opened_after(before, id) is not none }
+
 // Stores `survey` as the season after `earlier`. No square is copied, since a national map is far
 // too large for one change.
 pub fn State.open_next_season(edit self, earlier: Str, id: Str, survey: Survey, now: Moment) {
@@ -39,6 +41,7 @@ pub fn State.open_next_season(edit self, earlier: Str, id: Str, survey: Survey, 
   @surveys.insert(id, survey)
   @follows.insert(id, earlier)
   carry_groups(edit @groups, earlier, id)
+  carry_fieldwork(edit @fieldwork, earlier, id)
 }
 
 fn carry_groups(
@@ -49,6 +52,17 @@ fn carry_groups(
   for ((_, id), group) in groups.all().under(earlier).to_list() {
     groups.insert((next, id), group.carried_from(earlier))
   }
+}
+
+fn carry_fieldwork(edit fieldwork: FieldworkTable, earlier: Str, next: Str) {
+  for id in fieldwork.all().under(earlier).keys() {
+    fieldwork.insert((next, id.1, id.2), carried_work(fieldwork, id) else continue)
+  }
+}
+
+// `read` saves copying the square's counts, while other writers wait.
+fn carried_work(fieldwork: FieldworkTable, id: SquareId) -> Fieldwork? {
+  fieldwork.read(id, work => work.carried()) else none
 }
 
 fn State.check_is_latest(self, id: Str) {

@@ -2,8 +2,10 @@
 import tasks
 import server/scenarios { TestClient, kill, start }
 import ./main { with_server }
-import ./scenes { add_group, column, enroll, load_group, offer_to, report_refusal, sign_up }
-import ./years { first_season, id_of, next_season, olga_on, open_next, season_of }
+import ./scenes {
+  add_group, column, enroll, load_group, offer_to, report_missed, report_refusal, sign_up,
+}
+import ./years { count, first_season, gaps_in, id_of, next_season, olga_on, open_next, season_of }
 
 test "an organizer opens one next season, once the late window has ended" with scenarios {
   with_server(() => {
@@ -112,5 +114,63 @@ test "only the latest season takes a new group, whose name and codes are new to 
     }
 
     expect later.post("{u}/groups", wood).status() == 201
+  })
+}
+
+test "a replaced square stays replaced, and its reserve stays in the sample" with scenarios {
+  with_server(() => {
+    (in_june, s, farms, lakes) = first_season()
+    _ = count(in_june, s, 2026, farms[2], "early", `{"skylark":1}`)
+    problem = report_refusal(in_june, s, farms[2]).json_at("replaced.access_problem")
+
+    (olga, t) = next_season(s, 2027)
+    replaced = olga.get("{t}/squares/{farms[2]}")
+    expect replaced.json_at("access_problem") == problem and replaced.json_at("early") == "null"
+    for period in ["early", "late"] {
+      expect count(olga, t, 2027, farms[2], period, `{}`).status() == 409
+      expect report_missed(olga, t, farms[2], period).status() == 409
+    }
+
+    expect report_refusal(olga, t, farms[2]).text_at("error") == "replaced"
+    expect gaps_in(olga.get("{t}/results")) == [
+      "no_counts: ",
+      "unclaimed: {farms[0]} {farms[1]} {farms[3]}",
+      "access_problem: {farms[2]}",
+      "no_counts: ",
+      "unclaimed: {lakes[0]}",
+    ]
+
+    before = olga.get("{s}/results").body
+    expect report_refusal(olga, t, farms[1]).text_at("replacement") == farms[4]
+    expect olga.get("{s}/results").body == before
+
+    (later, u) = next_season(t, 2028)
+    expect gaps_in(later.get("{u}/results"))[1..3]
+      == ["unclaimed: {farms[0]} {farms[3]} {farms[4]}", "access_problem: {farms[1]} {farms[2]}"]
+    expect count(later, u, 2028, farms[each(1, 2)], "early", `{}`).status() == 409
+  })
+}
+
+// In one season, this count would be from before the refusal.
+test "a square replaced in a season's last hour takes no count on the next one's first day"
+    with scenarios {
+  with_server(() => {
+    (_, s, farms, _) = first_season()
+    expect report_refusal(olga_on("2026-07-01", "11:30"), s, farms[0]).status() == 201
+    olga = olga_on("2026-07-01", "12:30")
+    t = open_next(olga, s, season_of(2027).replace("2027-04-01", "2026-07-01")).text_at("id")
+    visit = `{"outcome":"counted","date":"2026-07-01","counts":{}}`
+    for (code, status) in [(farms[0], 409), (farms[1], 200)] {
+      expect olga.put("/surveys/{t}/squares/{code}/visits/early", visit).status() == status
+    }
+  })
+}
+
+test "setting the clock back doesn't let a square be replaced behind the next season's back"
+    with scenarios {
+  with_server(() => {
+    (_, s, farms, _) = first_season()
+    _ = next_season(s, 2027)
+    expect report_refusal(olga_on("2026-06-21"), s, farms[0]).text_at("error") == "has_next_season"
   })
 }

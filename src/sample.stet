@@ -58,6 +58,8 @@ pub fn State.replace(edit self, id: SquareId, problem: AccessProblem) -> Square?
     if fails or other != key { @drawn(other) == (old self).drawn(other) }
   }
 
+  // A season that has a next one is over, unless the clock has been set back.
+  @check_is_latest(id.0)
   var work = @fieldwork_at(id)
   work.record_problem(problem)
   next_reserve = @find_square((id.0, id.1, @drawn((id.0, id.1))))

@@ -27,7 +27,7 @@ pub type State {
   pub squares: Table<SquareId, Square, InMemory, SquareIndexes> = Table(),
 
   // A sample square has a row once something has happened on it.
-  pub fieldwork: Table<SquareId, Fieldwork, InMemory, FieldworkIndexes> = Table(),
+  pub fieldwork: FieldworkTable = Table(),
 
   // These are keyed by a member's id and a survey's. Both tell where a volunteer lives, so routes
   // only get at them through offering.stet's functions, which privacy.stet has a proof about.
@@ -58,6 +58,8 @@ pub SquareIndexes is store.Indexes<SquareId, Square> {
     @code.add_unique((id.0, square.code.lower_ascii()))
   }
 }
+
+pub type FieldworkTable = Table<SquareId, Fieldwork, InMemory, FieldworkIndexes>
 
 pub data FieldworkIndexes {
   holder: Index<Text>,
@@ -274,10 +276,34 @@ pub State is saved_state.Stored {
 
     proved require kept_groups_are_carried
 
-    // Otherwise its next season would lack the group.
-    past_is_closed =
-      groups.all_changes(before.groups, ((survey, _), _, _) => not after.has_next_season(survey))
-    kept_past_is_closed = tx.keeps_rule("only the latest season gets a new group", past_is_closed)
+    work_is_carried = fieldwork.all_changes(before.fieldwork, ((survey, group, rank), was, now) => {
+      earlier = after.opened_after(before, survey) else return true
+      was is none and now == carried_work(before.fieldwork, (earlier, group, rank))
+    })
+      and follows.all_changes(before.follows, (id, _, now) => {
+        earlier = now else return true
+        before.fieldwork.all().under(earlier).keys().all(key => {
+          fieldwork.has((id, key.1, key.2)) or carried_work(before.fieldwork, key) is none
+        })
+      })
+
+    kept_work_is_carried = tx.keeps_rule(
+      "a season opens with just the replaced squares of the one before",
+      work_is_carried,
+    )
+    proved require kept_work_is_carried
+
+    // Otherwise its next season would lack the group, or bring the square back.
+    past_is_closed = groups.all_changes(
+      before.groups,
+      ((survey, _), _, _) => not after.has_next_season(survey),
+    )
+      and fieldwork.all_changes(before.fieldwork, (id, was, now) => {
+        was?.problem == now?.problem or not after.has_next_season(id.0)
+      })
+
+    kept_past_is_closed =
+      tx.keeps_rule("only the latest season gets a new group or access problem", past_is_closed)
     proved require kept_past_is_closed
 
     only_own_reach = reaches.all_changes(before.reaches, ((member, _), _, now) => {
@@ -348,10 +374,11 @@ pub State is saved_state.Stored {
     )
     tx.guard_rule("a reserve square is never offered", offers_are_drawn)
 
-    // A square that has been drawn stays drawn, since problems are only added.
+    // A square that has been drawn stays drawn, since problems are only added. What a season
+    // opens with was on a drawn square of the one before.
     only_sample = fieldwork.all_changes(
       before.fieldwork,
-      (id, was, _) => was is not none or before.is_drawn(id),
+      (id, was, _) => was is not none or before.is_drawn(id) or after.is_opening(before, id.0),
     )
     kept_only_sample = tx.keeps_rule("nothing is done on a reserve square", only_sample)
     proved require kept_only_sample
@@ -412,8 +439,9 @@ pub State is saved_state.Stored {
 
     problems_stay = fieldwork.all_changes(
       before.fieldwork,
-      (_, was, now) => match (was?.problem, now?.problem) {
-        (none, some(problem)) => names_its_source(problem, was?.request, tx.user_id, tx.now)
+      (id, was, now) => match (was?.problem, now?.problem) {
+        (none, some(problem)) => after.is_opening(before, id.0)
+          or names_its_source(problem, was?.request, tx.user_id, tx.now)
         (earlier, later) => earlier == later
       },
     )
@@ -424,6 +452,16 @@ pub State is saved_state.Stored {
     )
 
     proved require kept_problems_stay
+
+    replaced_rest = fieldwork.all_changes(before.fieldwork, (_, was, now) => {
+      was?.problem?.is_carried != true
+        or ((was?.early is not none or now?.early is none)
+          and (was?.late is not none or now?.late is none))
+    })
+
+    kept_replaced_rest =
+      tx.keeps_rule("a square that was replaced in an earlier season gets no visit", replaced_rest)
+    proved require kept_replaced_rest
 
     finished_stay = fieldwork.all_changes(before.fieldwork, (_, was, now) => {
       was?.is_counted(:late) != true or was?.problem == now?.problem
@@ -466,7 +504,7 @@ fn names_its_source(
   member: Str,
   now: Moment,
 ) -> Bool {
-  if problem.recorded_at != now { return false }
+  if problem.recorded_at != now or problem.is_carried { return false }
   confirmer = problem.confirmed_by else return problem.recorded_by == member
   request = waiting else return false
   confirmer == member

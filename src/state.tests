@@ -171,8 +171,39 @@ fn add_moor(edit state: State, survey: Str) {
   state.squares.insert((survey, "moor", 0), square("m"))
 }
 
-test "only the latest season gets a new group" {
-  rule = "only the latest season gets a new group"
+test "a season opens with just the replaced squares of the one before" {
+  rule = "a season opens with just the replaced squares of the one before"
+  var before = example()
+  refuse(edit before, second, "olga")
+  expect is_allowed("olga", state => open_and(edit state, _ => {}), before)
+
+  tamper = each(0..4)
+  expect breaks(
+    rule,
+    "olga",
+    state => open_and(edit state, it => match tamper {
+      0 => it.fieldwork.remove(("t", "g", 1))
+      1 => refuse(edit it, ("t", "g", each(1, 2)), "olga")
+      2 => hold(edit it, ("t", "g", each(1, 2)), "cy")
+      else => it.fieldwork.put(("t", "g", 0), visited())
+    }),
+    before,
+  )
+}
+
+test "a square that was replaced in an earlier season gets no visit" {
+  rule = "a square that was replaced in an earlier season gets no visit"
+  var before = example()
+  refuse(edit before, second, "olga")
+  (period, next) = (each(Period.all), opened(before))
+  expect is_allowed("olga", state => enter(edit state, second, period, "olga", 1), next)
+  expect breaks(rule, "olga", state => enter(edit state, ("t", "g", 1), period, "olga", 1), next)
+}
+
+test "only the latest season gets a new group or access problem" {
+  rule = "only the latest season gets a new group or access problem"
+  expect is_allowed("olga", state => refuse(edit state, ("t", "g", 1), "olga"), opened())
+  expect breaks(rule, "olga", state => refuse(edit state, second, "olga"), opened())
   expect is_allowed("olga", state => add_moor(edit state, "t"), opened())
   expect breaks(rule, "olga", state => add_moor(edit state, "s"), opened())
   expect breaks(rule, "olga", state => open_and(edit state, it => add_moor(edit it, "s")))
@@ -484,6 +515,7 @@ test "an access problem says who reported it and who confirmed it, for good" {
     AccessProblem { ..confirmed, recorded_by: "bo" },
     AccessProblem { ..confirmed, recorded_at: Moment.epoch() + 1s },
     AccessProblem { ..confirmed, confirmed_by: "bo" },
+    AccessProblem { ..confirmed, is_carried: true },
   ] {
     expect breaks(rule, "olga", state => record(edit state, forged), with_request())
   }

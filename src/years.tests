@@ -1,5 +1,6 @@
 // Steps for the scenes that run over several seasons. Each season's windows are 1 April to 15 May
 // and 16 May to 30 June. A session doesn't last from one to the next, so people log in again.
+import json
 import time
 import server/scenarios { Reply, TestClient, move_clock }
 import ./scenes { add_group, log_in }
@@ -24,6 +25,27 @@ pub fn open_next(organizer: TestClient, survey: Str, body: Str) -> Reply {
 }
 
 pub fn id_of(survey: Str) -> Str { survey.trim_prefix("/surveys/") }
+
+// Reports a count on the first day of that visit's window.
+pub fn count(
+  member: TestClient,
+  survey: Str,
+  year: Int,
+  code: Str,
+  period: Str,
+  counts: Str,
+) -> Reply {
+  date = if period == "early" { "{year}-04-01" } else { "{year}-05-16" }
+  body = "\{\"outcome\":\"counted\",\"date\":\"{date}\",\"counts\":{counts}}"
+  member.put("{survey}/squares/{code}/visits/{period}", body)
+}
+
+// Each gap as its kind and its squares, as in "unclaimed: farm-1 farm-2".
+pub fn gaps_in(reply: Reply) -> List<Text> {
+  json.parse(reply.body).at("gaps").items().map(gap => {
+    "{gap.at("kind").text()}: {gap.at("squares").decode<List<Text>>().join(" ")}"
+  })
+}
 
 // Sets up 2026, with 30 farms and a target of 3, and 10 lakes and a target of 1. It's then 20 June.
 // Returns Olga, the survey, and the farms and the lakes in their orders.
