@@ -79,6 +79,10 @@ fn Fieldwork.is_counted_by(self, period: Period, member: Str) -> Bool {
   @visit(period) is some(made) and made.outcome is :counted(_) and made.observer == member
 }
 
+fn Fieldwork.has_count_by(self, member: Str) -> Bool {
+  @is_counted_by(:early, member) or @is_counted_by(:late, member)
+}
+
 // After the late count, there's nothing left to go there for.
 pub fn Fieldwork.needs_volunteer(self) -> Bool {
   @holder is none and @problem is none and not @is_counted(:late)
@@ -94,18 +98,29 @@ pub fn Fieldwork.stays_offered_to(self, member: Str) -> Bool {
     result == (@holder is none or @holder == member)
   }
 
-  has_counted = @is_counted_by(:early, member) or @is_counted_by(:late, member)
-  @needs_volunteer() or (@is_held_by(member) and @problem is none and not has_counted)
+  @needs_volunteer() or (@is_held_by(member) and @problem is none and not @has_count_by(member))
 }
 
 // What the square starts the next season with, if anything.
 pub fn Fieldwork.carried(self) -> Fieldwork? {
   claim if @problem is some(problem) {
     identical(result, some(Fieldwork { problem: AccessProblem { ..problem, is_carried: true } }))
+  } else if @holder is not none and (is_count_by(@early, @holder) or is_count_by(@late, @holder)) {
+    identical(result, some(Fieldwork { holder: @holder }))
+  } else {
+    result is none
   }
 
-  problem = try @problem
-  Fieldwork { problem: AccessProblem { ..problem, is_carried: true } }
+  if @problem is some(problem) {
+    return Fieldwork { problem: AccessProblem { ..problem, is_carried: true } }
+  }
+
+  holder = try @holder
+  if @has_count_by(holder) { Fieldwork { holder } } else { none }
+}
+
+spec fn is_count_by(visit: Visit?, member: Text?) -> Bool {
+  visit?.outcome is some(:counted(_)) and visit?.observer == member
 }
 
 // Lets through the square's volunteer, and any organizer.

@@ -1,9 +1,10 @@
 // Scenes in which a next season is opened on the running server.
 import tasks
-import server/scenarios { TestClient, kill, start }
+import server/scenarios { TestClient, becomes_true, kill, start }
 import ./main { with_server }
 import ./scenes {
   add_group, column, enroll, load_group, offer_to, report_missed, report_refusal, sign_up,
+  claim_square, log_in, set_reach, strike, volunteer_for, waiting,
 }
 import ./years { count, first_season, gaps_in, id_of, next_season, olga_on, open_next, season_of }
 
@@ -172,5 +173,144 @@ test "setting the clock back doesn't let a square be replaced behind the next se
     (_, s, farms, _) = first_season()
     _ = next_season(s, 2027)
     expect report_refusal(olga_on("2026-06-21"), s, farms[0]).text_at("error") == "has_next_season"
+  })
+}
+
+fn claims_of(volunteer: TestClient, survey: Str) -> List<Text> {
+  column(volunteer.get("{survey}/claims"), "items", "square.code")
+}
+
+test "a volunteer keeps a square that they counted, and the rest starts afresh" with scenarios {
+  with_server(() => {
+    (in_june, s, farms, lakes) = first_season()
+    [a, b, c, d, e, ..] = farms else panic("there are 30")
+    _ = count(volunteer_for("dan", s, lakes[..1]), s, 2026, lakes[0], "late", `{"skylark":1}`)
+    _ = count(volunteer_for("ann", s, [a]), s, 2026, a, "early", `{}`)
+    _ = volunteer_for("bob", s, [b])
+    for period in ["early", "late"] { _ = report_missed(log_in("bob"), s, b, period) }
+    _ = count(volunteer_for("cat", s, [c]), s, 2026, c, "early", `{"skylark":1}`)
+    expect report_refusal(in_june, s, c).status() == 201
+    expect strike(in_june, s, lakes[0], "late").status() == 200
+    expect report_refusal(log_in("ann"), s, a).status() == 202
+
+    (olga, t) = next_season(s, 2027)
+    (ann, bob) = (log_in("ann"), log_in("bob"))
+    expect claims_of(ann, t) == [a] and ann.get("{t}/reach").status() == 404
+    for field in ["early", "late", "access_request"] {
+      expect ann.get("{t}/claims").json_at("items.0.{field}") == "null"
+    }
+
+    for name in ["bob", "cat", "dan"] { expect claims_of(log_in(name), t) == [] }
+    expect waiting(olga, t) == [] and waiting(olga, s) == [a]
+    expect set_reach(bob, t, 50).status() == 200 and offer_to(bob, t) == [lakes[0], b, d]
+
+    expect olga.get("{t}/squares/{c}").text_at("access_problem.kind") == "refused"
+    expect olga.get("{t}/squares/{c}").json_at("volunteer") == "null"
+    expect count(olga, t, 2027, c, "early", `{}`).status() == 409
+    expect gaps_in(olga.get("{t}/results")) == [
+      "no_counts: ",
+      "unclaimed: {b} {d}",
+      "early_missed: {a}",
+      "late_awaited: {a}",
+      "access_problem: {c}",
+      "no_counts: ",
+      "unclaimed: {lakes[0]}",
+    ]
+
+    before = olga.get("{s}/results").body
+    expect report_refusal(olga, t, b).text_at("replacement") == e
+    expect olga.get("{s}/results").body == before
+
+    // Ann made no count in 2027.
+    (later, u) = next_season(t, 2028)
+    expect gaps_in(later.get("{u}/results"))[1..3]
+      == ["unclaimed: {a} {d} {e}", "access_problem: {b} {c}"]
+  })
+}
+
+test "a square isn't kept for someone else's count, or by a counter who let it go" with scenarios {
+  with_server(() => {
+    (in_june, s, farms, _) = first_season()
+    ann = volunteer_for("ann", s, farms[..2])
+    for code in farms[..2] {
+      _ = count(ann, s, 2026, code, "early", `{}`)
+      expect ann.delete("{s}/squares/{code}/claim").status() == 204
+    }
+
+    // What an organizer enters is the volunteer's count.
+    _ = volunteer_for("bob", s, farms[..1])
+    _ = volunteer_for("cat", s, farms[2..3])
+    _ = count(in_june, s, 2026, farms[2], "late", `{}`)
+
+    (_, t) = next_season(s, 2027)
+    expect ["ann", "bob", "cat"].map(name => claims_of(log_in(name), t)) == [[], [], [farms[2]]]
+  })
+}
+
+test "a kept square is like any other claim, whatever happens in the other season" with scenarios {
+  with_server(() => {
+    (_, s, farms, _) = first_season()
+    a = farms[0]
+    _ = count(volunteer_for("ann", s, [a]), s, 2026, a, "early", `{"coot":1}`)
+    (olga, t) = next_season(s, 2027)
+    (ann, bob) = (log_in("ann"), enroll("bob", t))
+    expect claim_square(ann, t, a).status() == 200 and not offer_to(bob, t).has(a)
+
+    in_s = olga.get("{s}/squares/{a}").body
+    expect count(ann, t, 2027, a, "early", `{"coot":5}`).status() == 200
+    expect olga.get("{s}/squares/{a}").body == in_s
+
+    in_t = [olga.get("{t}/squares/{a}").body, olga.get("{t}/results").body]
+    expect count(ann, s, 2026, a, "early", `{"coot":2}`).status() == 200
+    expect report_missed(ann, s, a, "late").status() == 200
+    expect strike(olga, s, a, "early").status() == 200
+    expect ann.delete("{s}/squares/{a}/claim").status() == 204
+    expect [olga.get("{t}/squares/{a}").body, olga.get("{t}/results").body] == in_t
+
+    freed = if each(true, false) { ann.delete("{t}/squares/{a}/claim") } else { ann.delete("/me") }
+    expect freed.status() == 204
+    cat = enroll("cat", t)
+    expect becomes_true(
+      1m,
+      () => gaps_in(olga.get("{t}/results"))[0].starts_with("unclaimed: {a} "),
+    )
+    expect offer_to(cat, t).has(a)
+  })
+}
+
+test "a volunteer who leaves as the season opens ends up with no square in it" with scenarios {
+  with_server(() => {
+    (_, s, farms, _) = first_season()
+    a = farms[0]
+    _ = count(volunteer_for("ann", s, [a]), s, 2026, a, "early", `{}`)
+    (olga, ann) = (olga_on("2026-12-01"), log_in("ann"))
+    replies = simulate(only: [], () => tasks.map_index(2, i => {
+      if i == 0 { open_next(olga, s, season_of(2027)) } else { ann.delete("/me") }
+    }))
+
+    expect replies[1].status() == 204
+    t = "/surveys/{replies[0].text_at("id")}"
+    expect becomes_true(
+      1m,
+      () => gaps_in(olga.get("{t}/results"))[1].starts_with("unclaimed: {a} "),
+    )
+  })
+}
+
+// This runs with a crash, a power loss or a disk fault at each write in turn.
+test "whatever fails, a next season appears whole or not at all" with scenarios {
+  set_time_limit(5m)
+  with_server(() => {
+    (in_june, s, farms, _) = first_season()
+    _ = count(volunteer_for("ann", s, farms[..1]), s, 2026, farms[0], "early", `{}`)
+    _ = report_refusal(in_june, s, farms[1])
+    (olga, ann) = (olga_on("2026-12-01"), log_in("ann"))
+    opened = simulate(() => open_next(olga, s, season_of(2027)))
+
+    is_there = olga.get("/surveys").int_at("items.size") == 2
+    expect is_there or opened.end is not :status(201)
+    expect open_next(olga, s, season_of(2027)).status() == if is_there { 409 } else { 201 }
+    t = "/surveys/{olga.get("/surveys").text_at("items.0.id")}"
+    expect t != s and map_of(olga, t) == map_of(olga, s) and claims_of(ann, t) == farms[..1]
   })
 }

@@ -288,7 +288,7 @@ pub State is saved_state.Stored {
       })
 
     kept_work_is_carried = tx.keeps_rule(
-      "a season opens with just the replaced squares of the one before",
+      "a season opens with just the replaced squares and the kept claims of the one before",
       work_is_carried,
     )
     proved require kept_work_is_carried
@@ -387,16 +387,19 @@ pub State is saved_state.Stored {
       before.fieldwork,
       (id, was, now) => match (was?.holder, now?.holder) {
         (none, none) => true
-        (none, some(taker)) => taker == tx.user_id
-          and before.offer_to(taker, id.0).has(id)
-          and was?.needs_volunteer() != false
+        (none, some(taker)) => after.is_opening(before, id.0)
+          or (taker == tx.user_id
+            and before.offer_to(taker, id.0).has(id)
+            and was?.needs_volunteer() != false)
         (some(holder), none) => holder == tx.user_id or is_organizer
         (some(holder), some(taker)) => holder == taker
       },
     )
 
-    kept_one_holder =
-      tx.keeps_rule("a square has one volunteer, who claimed it from their offer", one_holder)
+    kept_one_holder = tx.keeps_rule(
+      "a square has one volunteer, who claimed it from their offer or kept it",
+      one_holder,
+    )
     proved require kept_one_holder
 
     few_are_freed = fieldwork.total_change(before.fieldwork, holders) >= -max_freed_at_once

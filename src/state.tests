@@ -171,20 +171,21 @@ fn add_moor(edit state: State, survey: Str) {
   state.squares.insert((survey, "moor", 0), square("m"))
 }
 
-test "a season opens with just the replaced squares of the one before" {
-  rule = "a season opens with just the replaced squares of the one before"
+test "a season opens with just the replaced squares and the kept claims of the one before" {
+  rule = "a season opens with just the replaced squares and the kept claims of the one before"
   var before = example()
   refuse(edit before, second, "olga")
   expect is_allowed("olga", state => open_and(edit state, _ => {}), before)
 
-  tamper = each(0..4)
+  tamper = each(0..5)
   expect breaks(
     rule,
     "olga",
     state => open_and(edit state, it => match tamper {
-      0 => it.fieldwork.remove(("t", "g", 1))
+      0 => it.fieldwork.remove(("t", "g", each(0, 1)))
       1 => refuse(edit it, ("t", "g", each(1, 2)), "olga")
       2 => hold(edit it, ("t", "g", each(1, 2)), "cy")
+      3 => hold(edit it, ("t", "g", 0), each(some(Text("bo")), none))
       else => it.fieldwork.put(("t", "g", 0), visited())
     }),
     before,
@@ -330,8 +331,8 @@ test "nothing is done on a reserve square" {
   expect breaks(rule, "olga", state => state.fieldwork.put(("s", "g", 2), Fieldwork {}))
 }
 
-test "a square has one volunteer, who claimed it from their offer" {
-  rule = "a square has one volunteer, who claimed it from their offer"
+test "a square has one volunteer, who claimed it from their offer or kept it" {
+  rule = "a square has one volunteer, who claimed it from their offer or kept it"
   expect is_allowed("ann", state => hold(edit state, second, "ann"))
   expect breaks(rule, "cy", state => hold(edit state, second, "cy"))
   expect breaks(rule, "bo", state => hold(edit state, second, "ann"))
