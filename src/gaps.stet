@@ -115,6 +115,25 @@ pub fn in_group(group: Group, counted: Int, short: [(Shortfall, Text)]) -> List<
   gaps
 }
 
+// `paired` is how many of the group's squares have a pair, and `unpaired` has the codes of those
+// that have a count but no pair.
+pub fn in_trend(group: Group, paired: Int, unpaired: [Text]) -> List<Gap> {
+  var gaps = List<Gap>()
+  if paired == 0 {
+    left_out = group.size.with_noun("map square", "map squares")
+    words = "no visit is counted in both seasons, so the trend leaves out its {left_out}"
+    gaps.push(gap(group, "no_pairs", words))
+  }
+
+  if not unpaired.is_empty() {
+    squares = unpaired.size.with_noun("square has", "squares have")
+    words = "{squares} a count, but no visit that's counted in both seasons"
+    gaps.push(Gap { ..gap(group, "unpaired", words), squares: copy unpaired })
+  }
+
+  gaps
+}
+
 fn gap(group: Group, kind: Str, words: Str) -> Gap {
   Group { region, habitat, .. } = group
   Gap { region, habitat, kind, message: "{region}, {habitat}: {words}.", squares: [] }

@@ -2,8 +2,8 @@
 // rules that must always hold, and README.md says what checks each of them.
 //
 // routes/ has the HTTP handlers, state.stet and its parts the stored data and its rules,
-// report.stet the results, and access.stet says who may do what. The other modules make the
-// survey's decisions, on plain values.
+// report.stet and trend.stet the results, and access.stet says who may do what. The other modules
+// make the survey's decisions, on plain values.
 
 import cores
 import settings

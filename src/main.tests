@@ -1079,7 +1079,7 @@ fn set_up_customer(name: Str) -> Customer {
       "POST /surveys", "/organizers/*", "/surveys/:survey/groups/*", "/surveys/:survey/offers/*",
       "/surveys/:survey/results", "/surveys/:survey/squares/:code/access-request/confirm",
       "/surveys/:survey/access-requests", "/surveys/:survey/squares/:code/visits/:period/strike",
-      "/surveys/:survey/next-season",
+      "/surveys/:survey/next-season", "/surveys/:survey/trend",
     ],
     leavers: [(spare, spare.new_request("POST", "/logout", ""))],
   }

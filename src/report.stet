@@ -13,11 +13,18 @@ import ./state { State }
 import ./survey { Survey }
 import ./tally { Tally, twice_average }
 
-// Narrows the report to one region, one habitat or both.
+// Narrows the report or the trend to one region, one habitat or both.
 pub data Scope is http.Query { region: Text?, habitat: Text? }
 
-fn Scope.has(self, group: Group) -> Bool {
+pub fn Scope.has(self, group: Group) -> Bool {
   matches(@region, group.region) and matches(@habitat, group.habitat)
+}
+
+// An empty report for a misspelled region would look like one with no gaps.
+pub fn Scope.check_matches(self, groups: [(GroupKey, Group)]) {
+  if groups.is_empty() and self != Scope { region: none, habitat: none } {
+    fail error.not_found("no group has that region and habitat")
+  }
 }
 
 fn matches(wanted: Text?, name: Str) -> Bool {
@@ -47,7 +54,7 @@ pub data GroupResult is Json {
   squares_counted: Int,
 }
 
-type GroupKey = (Text, Text)
+pub type GroupKey = (Text, Text)
 
 pub fn results(state: State, survey_id: Str, scope: Scope, now: Moment) -> Results {
   claim if succeeds {
@@ -60,16 +67,11 @@ pub fn results(state: State, survey_id: Str, scope: Scope, now: Moment) -> Resul
 
   survey = state.survey(survey_id)
   groups = groups_in(state, survey_id, scope)
-
-  // An empty report for a misspelled region would look like one with no gaps.
-  if groups.is_empty() and scope != Scope { region: none, habitat: none } {
-    fail error.not_found("no group has that region and habitat")
-  }
-
+  scope.check_matches(groups)
   gather(state, survey, groups, now)
 }
 
-fn groups_in(state: State, survey_id: Str, scope: Scope) -> List<(GroupKey, Group)> {
+pub fn groups_in(state: State, survey_id: Str, scope: Scope) -> List<(GroupKey, Group)> {
   claim result.all_distinct(it => it.0)
   claim every (key, group) in result {
     key.0 == survey_id and state.groups.row(key) == group and scope.has(group)

@@ -1,0 +1,140 @@
+// The organizers' trend: how the birds have changed since an earlier season, and the gaps in what
+// that covers.
+import error
+import json { Json }
+import unicode
+import ./change { Change, Percent }
+import ./estimate { Birds }
+import ./fieldwork { Fieldwork }
+import ./gaps { Gap }
+import ./group { Group }
+import ./pairs { Pairs, has_pair }
+import ./report { GroupKey, Scope }
+import ./state { State }
+import ./survey { Survey }
+
+// `since` is the earlier season's id. The species' figures are for `map_squares_covered`, which are
+// those of the groups that have a pair.
+pub data Trend is Json {
+  since: Text,
+  map_squares: Int,
+  map_squares_covered: Int,
+  species: List<SpeciesTrend>,
+  groups: List<GroupTrend>,
+  gaps: List<Gap>,
+}
+
+pub data SpeciesTrend {
+  name: Text,
+  before: Birds? = none,
+  after: Birds? = none,
+  change_percent: Percent? = none,
+  squares_found: Int? = none,
+}
+
+pub SpeciesTrend is Json { writes_null = true }
+
+pub data GroupTrend is Json {
+  region: Text,
+  habitat: Text,
+  map_squares: Int,
+  target: Int,
+  squares_paired: Int,
+}
+
+// Compares a survey with the season before it, or with the earlier one whose id is `since`.
+pub fn compare(state: State, survey_id: Str, since: Text?, scope: Scope) -> Trend {
+  later = state.survey(survey_id)
+  earlier_id = state.earlier_seasons(survey_id).first_where(id => since is none or since == id)
+    else fail error.not_found("the survey has no such earlier season")
+  groups = report.groups_in(state, survey_id, scope)
+  scope.check_matches(groups)
+  gather(state, earlier_id, match_species(state.survey(earlier_id), later), groups)
+}
+
+// A species of the later season, and how the earlier one spelled it, if it listed it at all.
+data Species { name: Text, earlier_name: Text? }
+
+fn match_species(earlier: Survey, later: Survey) -> List<Species> {
+  by_key = Map.of(earlier.species, name => (unicode.name_key(name), Text(name)))
+  later.species.map(name => Species { name, earlier_name: by_key.get(unicode.name_key(name)) })
+}
+
+fn gather(state: State, since: Str, species: [Species], groups: [(GroupKey, Group)]) -> Trend {
+  later_names = Map.of_pairs(species.filter_map(it => (try it.earlier_name, it.name)))
+  var totals = List.filled(species.size, Total {})
+  var listed = List<GroupTrend>(), all_gaps = List<Gap>()
+  for (key, group) in groups {
+    (paired, unpaired) = pair_sample(state, since, key, later_names)
+    add_to_each(edit totals, species, group, paired)
+    all_gaps.append(gaps.in_trend(group, paired.after.squares, unpaired))
+    listed.push(GroupTrend {
+      region: group.region,
+      habitat: group.habitat,
+      map_squares: group.size,
+      target: group.target,
+      squares_paired: paired.after.squares,
+    })
+  }
+
+  Trend {
+    since,
+    map_squares: listed.sum(it => it.map_squares),
+    map_squares_covered: listed.sum(it => if it.squares_paired > 0 { it.map_squares } else { 0 }),
+    species: List.filled_by(species.size, at => species_trend(species[at].name, totals[at])),
+    groups: listed,
+    gaps: all_gaps,
+  }
+}
+
+// Returns a group's pairs, and the codes of its squares that have a count but no pair. A square has
+// the same group and rank in every season of its line, and once it's drawn it stays drawn.
+fn pair_sample(
+  state: State,
+  since: Str,
+  group: GroupKey,
+  later_names: Map<Text, Text>,
+) -> (Pairs, List<Text>) {
+  var paired = Pairs(), unpaired = List<Text>()
+  for (id, square) in state.drawn_squares(group) {
+    (earlier, later) = (state.fieldwork_at((since, id.1, id.2)), state.fieldwork_at(id))
+    paired.add(earlier, later, later_names)
+    if not has_pair(earlier, later) and (has_count(earlier) or has_count(later)) {
+      unpaired.push(square.code)
+    }
+  }
+
+  (paired, unpaired)
+}
+
+fn has_count(work: Fieldwork) -> Bool { work.is_counted(:early) or work.is_counted(:late) }
+
+// One species over the groups so far. It stays empty if the earlier season didn't list it.
+data Total { change: Change = Change(), squares_found: Int = 0 }
+
+fn add_to_each(edit totals: List<Total>, species: [Species], group: Group, paired: Pairs) {
+  require totals.size == species.size
+
+  if paired.after.squares == 0 { return }
+  for at, Species { name, earlier_name } in species {
+    before = paired.before.half_birds(earlier_name else continue)
+    totals[at].change.add_group(
+      group.size,
+      paired.after.squares,
+      before,
+      paired.after.half_birds(name),
+    )
+    totals[at].squares_found += paired.squares_found(name)
+  }
+}
+
+fn species_trend(name: Str, total: Total) -> SpeciesTrend {
+  (before, after) = total.change.per_square() else return SpeciesTrend { name }
+  SpeciesTrend {
+    name,
+    before,
+    after,
+    change_percent: total.change.percent(),
+    squares_found: total.squares_found,
+  }
+}
