@@ -1112,3 +1112,8 @@ test "they agree through a long season too" (seed: u64) with scenarios {
   set_time_limit(5m)
   with_server(() => season.play(season.long_season(seed)))
 }
+
+test "they agree through three seasons, and so do the trends" (seed: u64) with scenarios {
+  set_time_limit(5m)
+  with_server(() => season.play(season.three_seasons(seed)))
+}

@@ -78,8 +78,15 @@ pub fn claim_square(volunteer: TestClient, survey: Str, code: Str) -> Reply {
 }
 
 // Reports a visit on the last day of February, or on 4 March for a late one.
-pub fn report(volunteer: TestClient, survey: Str, code: Str, period: Str, counts: Str) -> Reply {
-  date = if period == "early" { "2027-02-28" } else { "2027-03-04" }
+pub fn report(
+  volunteer: TestClient,
+  survey: Str,
+  code: Str,
+  period: Str,
+  counts: Str,
+  year: Int = 2027,
+) -> Reply {
+  date = if period == "early" { "{year}-02-28" } else { "{year}-03-04" }
   body = "\{\"outcome\":\"counted\",\"date\":\"{date}\",\"counts\":{counts}}"
   volunteer.put("{survey}/squares/{code}/visits/{period}", body)
 }

@@ -1,12 +1,13 @@
-// A plain model of a season, written from README.md and NOTES.md. It shares no code with the
-// server, and says exactly what each offer, status and report should be.
+// A plain model of a line of seasons, written from README.md and NOTES.md. It shares no code with
+// the server, and says exactly what each offer, status, report and trend should be.
 import json { Json }
 import random
 import server/scenarios { TestClient, day, wait }
 import ./scenes {
   add_survey, claim_square, column, confirm_request, drop_request, log_in, offer_to, report,
-  report_missed, report_refusal, set_reach, sign_up, strike, waiting,
+  report_missed, report_refusal, set_reach, sign_up, spring, strike, waiting,
 }
+import ./years { id_of, olga_on, open_next }
 
 // Every place is on one meridian, a whole number of steps north of the first. A step is just over
 // 1 km, so a range of 3 km covers two steps each way.
@@ -37,7 +38,7 @@ data Square {
   spot: Int,
   is_drawn: Bool,
   holder: Int? = none,
-  refused_in: Int? = none,           // the phase
+  refused_in: Int? = none,           // the phase, or -1 for an earlier season
   counts: Map<Text, Count> = Map(),  // by period
   missed: Set<Text> = Set(),
   struck: Set<Text> = Set(),
@@ -46,12 +47,30 @@ data Square {
 data Volunteer { home: Spot, range_km: Int, offer: List<Text>? = none }
 
 // `phase` is 0 in the early window, 1 in the late one, and 2 after it. `requests` has the
-// places in `squares` of those that wait for an organizer, oldest first.
+// places in `squares` of those that wait for an organizer, oldest first. `past` has each
+// earlier season's id and squares, first to last.
 data Model {
   squares: List<Square>,
   volunteers: List<Volunteer>,
   requests: List<Int> = [],
   phase: Int = 0,
+  past: List<(Text, List<Square>)> = [],
+}
+
+fn Model.year(self) -> Int { 2027 + @past.size }
+
+fn Model.open_next_season(edit self, ended: Str) {
+  @past.push((Text(ended), copy @squares))
+  @squares = @squares.map(it => {
+    Square { code, plot, rank, spot, is_drawn, .. } = it
+    is_kept = it.refused_in is none and it.counts.any((_, count) => count.observer == it.holder)
+    holder = if is_kept { it.holder } else { none }
+    Square { code, plot, rank, spot, is_drawn, holder, refused_in: it.refused_in.map(_ => -1) }
+  })
+
+  for edit volunteer in @volunteers { volunteer.offer = none }
+  @requests = []
+  @phase = 0
 }
 
 fn Model.end_request(edit self, at: Int) { @requests.retain(it => it != at) }
@@ -147,6 +166,7 @@ fn Model.visit(edit self, who: Int?, at: Int, period: Str, birds: List<Int>?) ->
   is_late_count = period == "late" and birds is not none
   if is_late_count and @phase == 0 { return 400 }
   if square.is_closed_to(who) { return 404 }
+  if square.refused_in == -1 { return 409 }
   if is_late_count and square.refused_in == 0 { return 409 }
   if birds is none and square.struck.has(period) { return 409 }
 
@@ -297,6 +317,113 @@ fn Model.expect_report(self, olga: TestClient, survey: Str, query: Str, scope: [
   }
 }
 
+data Shift is Json {
+  name: Text,
+  before: F64?,
+  after: F64?,
+  change_percent: F64?,
+  squares_found: Int?,
+}
+
+data Pairing is Json { region: Text, habitat: Text, map_squares: Int, squares_paired: Int }
+
+data Trend is Json {
+  since: Text,
+  map_squares: Int = 0,
+  map_squares_covered: Int = 0,
+  species: List<Shift> = [],
+  groups: List<Pairing> = [],
+  gaps: List<Gap> = [],
+}
+
+// A square's pairs, each as its birds before and after.
+fn pairs_of(was: Square, now: Square) -> List<(List<Int>, List<Int>)> {
+  periods.filter_map(
+    period => ((try was.counts.get(period)).birds, (try now.counts.get(period)).birds)
+  )
+}
+
+fn Model.trend(self, since: Str, earlier: [Square], scope: [Int]) -> Trend {
+  var expected = Trend { since }
+  var before = species.map(_ => 0.0), after = species.map(_ => 0.0), found = species.map(_ => 0)
+  for plot in scope {
+    Plot { region, habitat, size, .. } = plots[plot]
+    var paired = List<List<(List<Int>, List<Int>)>>(), unpaired = List<Text>()
+    for at, now in @squares {
+      if now.plot != plot or (now.counts.is_empty() and earlier[at].counts.is_empty()) { continue }
+      pairs = pairs_of(earlier[at], now)
+      if pairs.is_empty() { unpaired.push(now.code) } else { paired.push(pairs) }
+    }
+
+    expected.map_squares += size
+    expected.groups.push(Pairing {
+      region,
+      habitat,
+      map_squares: size,
+      squares_paired: paired.size,
+    })
+
+    if paired.is_empty() {
+      expected.gaps.push(Gap { region, habitat, kind: "no_pairs", squares: [] })
+    } else {
+      expected.map_squares_covered += size
+      for i in 0..species.size {
+        before[i] += F64(size)
+          * average(paired.map(pairs => average(pairs.map(it => F64(it.0[i])))))
+        after[i] += F64(size) * average(paired.map(pairs => average(pairs.map(it => F64(it.1[i])))))
+        found[i] += paired.count(pairs => pairs.any(it => it.0[i] + it.1[i] > 0))
+      }
+    }
+
+    if not unpaired.is_empty() {
+      expected.gaps.push(Gap { region, habitat, kind: "unpaired", squares: unpaired })
+    }
+  }
+
+  area = F64(expected.map_squares_covered)
+  for i, name in species {
+    var shift = Shift { name, before: none, after: none, change_percent: none, squares_found: none }
+    if area > 0.0 {
+      shift = Shift {
+        ..shift,
+        before: before[i] / area,
+        after: after[i] / area,
+        squares_found: found[i],
+      }
+    }
+
+    if before[i] > 0.0 {
+      shift.change_percent = 100.0 * (after[i] - before[i]) / before[i]
+    }
+
+    expected.species.push(shift)
+  }
+
+  expected
+}
+
+// Checks the trend since each earlier season.
+fn Model.expect_trends(self, olga: TestClient, survey: Str, query: Str, scope: [Int]) {
+  for (since, earlier) in @past {
+    got = json.decode<Trend>(olga.get("{survey}/trend?since={since}{query.replace("?", "&")}").body)
+    wanted = @trend(since, earlier, scope)
+    expect Trend { ..got, species: [] } == Trend { ..wanted, species: [] }
+    expect got.species.map(it => it.name) == species
+    for i, shift in wanted.species {
+      Shift { before, after, change_percent, squares_found, .. } = got.species[i]
+      expect is_close(before, shift.before, 1) and is_close(after, shift.after, 1)
+      expect squares_found == shift.squares_found
+
+      // A percentage has one place, where the others have four.
+      expect is_close(
+        change_percent.map(it => it / 1e3),
+        shift.change_percent.map(it => it / 1e3),
+        1,
+      )
+    }
+  }
+}
+
 fn load_plots(olga: TestClient, survey: Str) -> List<Square> {
   var squares = List<Square>()
   for plot, Plot { region, habitat, first_spot, size, target } in plots {
@@ -334,6 +461,7 @@ pub type Move =
   | move_house
   | withdrawal
   | next_phase
+  | next_season
 
 type Who = Int where 0 <= it <= 2
 type Pick = Int where 0 <= it <= 17
@@ -352,8 +480,21 @@ pub data Step {
 
 // Generated lists are mostly short, and end the season early. This one has time to use up reserves.
 pub fn long_season(seed: u64) -> List<Step> {
+  random_steps(seed, 120, [(50, :next_phase), (110, :next_phase)])
+}
+
+pub fn three_seasons(seed: u64) -> List<Step> {
+  turns: List<(Int, Move)> = [0, 60, 120].flat_map(start => {
+    [(start + 10, Move.next_phase), (start + 56, Move.next_phase), (start + 59, Move.next_season)]
+  })
+
+  random_steps(seed, 179, turns)
+}
+
+// Time only moves on at the steps that `turns` names.
+fn random_steps(seed: u64, size: Int, turns: [(Int, Move)]) -> List<Step> {
   var rng = random.new(seed)
-  moves = Move.all.filter(it => it is not :next_phase)[..] + [
+  moves = Move.all.filter(it => it is not :next_phase | :next_season)[..] + [
     :ask,
     :ask,
     :ask,
@@ -366,8 +507,8 @@ pub fn long_season(seed: u64) -> List<Step> {
     :confirmation,
     :confirmation,
   ]
-  List.filled_by(120, at => Step {
-    move: if at is 50 | 110 { :next_phase } else { moves[rng.below(moves.size)] },
+  List.filled_by(size, at => Step {
+    move: turns.first_where(it => it.0 == at)?.1 else moves[rng.below(moves.size)],
     who: rng.below(3),
     by_organizer: rng.chance(0.2),
     is_wild: rng.chance(0.2),
@@ -379,23 +520,40 @@ pub fn long_season(seed: u64) -> List<Step> {
 
 // Takes the steps on both the server and the model, and compares their reports after each one.
 pub fn play(steps: [Step]) {
-  olga = log_in("olga")
-  survey = add_survey(olga)
-  clients = names.map(name => sign_up(name))
+  var olga = log_in("olga")
+  var survey = add_survey(olga), clients = names.map(name => sign_up(name))
   volunteers = [(0, 4), (8, 3), (4, 9)].map(((home, range_km)) => Volunteer { home, range_km })
   var model = Model { squares: load_plots(olga, survey), volunteers }
-  for who, volunteer in volunteers {
-    _ = set_reach(clients[who], survey, volunteer.range_km, latitude_of(volunteer.home))
-    expect offer_to(clients[who], survey) == model.ask(who)
-  }
+  model.begin_season(clients, survey)
 
   for number, step in steps {
-    model.take_step(step, olga, clients[step.who], survey)
+    if step.move is :next_season and model.phase == 2 {
+      model.open_next_season(id_of(survey))
+      olga = olga_on("{model.year()}-03-01")
+      survey = "/surveys/{open_next(olga, survey, spring_of(model.year())).text_at("id")}"
+      clients = names.map(name => log_in(name))
+      model.begin_season(clients, survey)
+    } else {
+      model.take_step(step, olga, clients[step.who], survey)
+    }
+
     (query, scope) = scopes[number % scopes.size]
     model.expect_report(olga, survey, query, scope)
+    model.expect_trends(olga, survey, query, scope)
   }
 
   for (query, scope) in scopes { model.expect_report(olga, survey, query, scope) }
+}
+
+fn spring_of(year: Int) -> Text { spring.replace("2027", "{year}") }
+
+fn Model.begin_season(edit self, clients: [TestClient], survey: Str) {
+  for who, client in clients {
+    expect column(client.get("{survey}/claims"), "items", "square.code")
+      == @squares.filter(it => it.holder == who).map(it => it.code)
+    _ = set_reach(client, survey, @volunteers[who].range_km, latitude_of(@volunteers[who].home))
+    expect offer_to(client, survey) == @ask(who)
+  }
 }
 
 fn Model.take_step(edit self, step: Step, olga: TestClient, client: TestClient, survey: Str) {
@@ -426,6 +584,7 @@ fn Model.take_step(edit self, step: Step, olga: TestClient, client: TestClient, 
       wait(5 * day)
       @phase += 1
     }
+    :next_season => expect open_next(olga, survey, spring_of(@year() + 1)).status() == 409
     :take_square | :give_back | :refusal | :confirmation | :drop | :miss | :count | :strike =>
       @act_on_square(step, olga, client, survey)
   }
@@ -483,7 +642,7 @@ fn Model.act_on_square(edit self, step: Step, olga: TestClient, client: TestClie
       if birds[i] > 0 { counts[name] = birds[i] }
     }
 
-    expect report(sender, survey, code, period, json.encode(counts)).status()
+    expect report(sender, survey, code, period, json.encode(counts), @year()).status()
       == @visit(who, at, period, birds)
   }
 
