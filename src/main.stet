@@ -58,9 +58,12 @@ fn main() {
     logged_params: ["survey", "code"],
   }
 
+  // Nothing limits how many replaced squares a new season has to take over in its one change.
+  store_options = saved_state.Options { max_change_bytes: system.no_limit }
+
   // Check the settings first, since opening the data may upgrade it, and that can't be undone.
   http_config.validate(host)
-  with saved_state.Store = database.open() {
+  with saved_state.Store = database.open(store_options) {
     members.add_admin_from_env(
       "ORGANIZER_NAME",
       "ORGANIZER_PASSWORD",

@@ -314,3 +314,40 @@ test "whatever fails, a next season appears whole or not at all" with scenarios 
     expect t != s and map_of(olga, t) == map_of(olga, s) and claims_of(ann, t) == farms[..1]
   })
 }
+
+test "a national map's next season has every group and every kept square, or isn't there"
+    with scenarios {
+  set_time_limit(10m)
+  with_server(() => {
+    in_june = olga_on("2026-06-20")
+    s = "/surveys/{in_june.post("/surveys", season_of(2026)).text_at("id")}"
+    keeper = sign_up("ann")
+    expect set_reach(keeper, s, 200).status() == 200
+
+    // An offer is quicker while few squares are vacant, so each group is claimed as it's loaded.
+    for number in 0..13 {
+      expect load_group(in_june, s, "farm{number}", size: 20_000, target: 300).status() == 201
+      for _ in 0..100 {
+        for code in offer_to(keeper, s) {
+          expect claim_square(keeper, s, code).status() == 200
+          _ = count(keeper, s, 2026, code, "early", `{}`)
+        }
+      }
+    }
+
+    olga = olga_on("2027-01-01")
+    (opened, _) = tasks.all(() => open_next(olga, s, season_of(2027)), () => kill())
+    start([])
+    is_there = olga.get("/surveys").int_at("items.size") == 2
+    expect is_there or opened.end is not :status(201)
+    expect open_next(olga, s, season_of(2027)).status() == if is_there { 409 } else { 201 }
+
+    kill()
+    start([])
+    results = olga.get("/surveys/{olga.get("/surveys").text_at("items.0.id")}/results")
+    expect results.int_at("map_squares") == 260_000
+    expect column(results, "gaps", "message")
+        .count(it => it.contains("300 squares have an early visit still"))
+      == 13
+  })
+}

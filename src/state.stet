@@ -162,7 +162,7 @@ fn find_code(
 }
 
 // Freeing a square writes its counts again, which may be over 200 KB. Other writers wait for a
-// change, and the store refuses one of over 64 MiB.
+// change, and the store stops one that takes too long.
 const max_freed_at_once = 50
 
 fn holders(work: Fieldwork) -> Int {

@@ -1,8 +1,9 @@
 // Runs the built server on the largest group, sample and species list, and kills it partway. Then
 // it loads the most groups that a survey may have, and has a volunteer with the largest counts
-// leave.
+// leave. Last, it opens the next season of a national map, and asks for its trend.
 //
 // This starts in an empty folder, with the program's path in PROGRAM and its address in URL.
+import error
 import exec
 import json { Json }
 import settings
@@ -83,7 +84,7 @@ fn first_offered(volunteer: web.Client, survey: Str) -> Text? {
   offer.at("squares").item(0).at("square").at("code").opt_text()
 }
 
-// Together, this many squares with the largest counts are more than the store takes in one change.
+// Together, this many squares with the largest counts are too much to write in one change.
 const heavy_squares = 400
 
 // Bo counts on every square but one, which is Ann's for the taking once he has left.
@@ -120,6 +121,75 @@ fn leave_with_largest_counts(olga: web.Client, ann: web.Client, today: time.Date
   }
 
   panic("a volunteer who has left still holds a square")
+}
+
+fn date_in(year: Int, month: Int, day: Int) -> time.Date {
+  time.Date.of(year, month, day) else panic("that's a date")
+}
+
+fn season_of(year: Int) -> Survey {
+  Survey {
+    name: "National",
+    early: Window { first: date_in(year, 4, 1), last: date_in(year, 5, 15) },
+    late: Window { first: date_in(year, 5, 16), last: date_in(year, 6, 30) },
+    species: List.filled_by(50, i => "bird {i}"),
+  }
+}
+
+// Returns the codes of the sample.
+fn load_national_map(olga: web.Client, survey: Str) -> List<Text> {
+  var sample = List<Text>()
+  for number in 0..13 {
+    squares =
+      List.filled_by(20_000, i => Square { code: "{number}-{i}", latitude: 52.0, longitude: 0.0 })
+    group = Group { region: "Region {number}", habitat: "farm", target: 300, squares }
+    id = post(olga, "/surveys/{survey}/groups", json.encode(group)).at("id").text()
+    page = olga.get_json<json.Tree>("/surveys/{survey}/groups/{id}/squares?limit=300")
+    for item in page.at("items").items() { sample.push(item.at("square").at("code").text()) }
+  }
+
+  sample
+}
+
+fn count_everywhere(olga: web.Client, survey: Str, season: Survey, sample: [Text], birds: Int) {
+  _ = tasks.map_index(sample.size, max_tasks: 16, at => {
+    for (period, date) in [("early", season.early.first), ("late", season.late.first)] {
+      visit = Visit {
+        outcome: "counted",
+        date,
+        counts: Map.of(season.species, name => (Text(name), birds)),
+      }
+
+      put(olga, "/surveys/{survey}/squares/{sample[at]}/visits/{period}", json.encode(visit))
+    }
+  })
+}
+
+fn within_ten_seconds(request: fn() -> json.Tree fails error.Error) -> json.Tree {
+  started = Clock.monotonic()
+  reply = request()
+  if Clock.monotonic() - started > 10s { panic("an answer took over 10 seconds") }
+  reply
+}
+
+// Nobody can claim a square in a season that's over, so src/opening.tests has the kept squares.
+fn compare_national_seasons(olga: web.Client) {
+  earlier = post(olga, "/surveys", json.encode(season_of(2020))).at("id").text()
+  sample = load_national_map(olga, earlier)
+  count_everywhere(olga, earlier, season_of(2020), sample, 4)
+
+  body = json.encode(season_of(2021))
+  later =
+    within_ten_seconds(() => post(olga, "/surveys/{earlier}/next-season", body)).at("id").text()
+  count_everywhere(olga, later, season_of(2021), sample, 5)
+
+  trend = within_ten_seconds(() => olga.get_json<json.Tree>("/surveys/{later}/trend"))
+  last = trend.at("species").item(49)
+  if trend.at("map_squares_covered").int() != 260_000
+      or last.at("change_percent").float() != 25.0
+      or last.at("squares_found").int() != 3_900 {
+    panic("the national trend is wrong")
+  }
 }
 
 fn main() {
@@ -181,6 +251,7 @@ fn main() {
     post(olga, "/surveys", json.encode(Survey { name: "Most groups", early, late, species }))
   load_most_groups(olga, another.at("id").text())
   leave_with_largest_counts(olga, ann, today, species)
+  compare_national_seasons(olga)
 
   if exec.stop(server, :term, 10s) is not :exited(0) { panic("the server didn't stop cleanly") }
 }

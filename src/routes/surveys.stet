@@ -1,6 +1,7 @@
 // Setting up surveys and their next seasons, and listing them.
 import error
 import json { Json }
+import system
 import server/http { Created, Reply, Request, Response, SignedIn }
 import server/verbs { Verbs }
 import /src/access { Organizer }
@@ -15,8 +16,11 @@ pub fn add_routes(edit router: http.Router<Text>) {
     // allow(mass-assignment): the organizer gives every field of a survey.
     large.write("POST /surveys", create)
 
-    // allow(mass-assignment): the same goes for its next season.
-    large.write("POST /surveys/:survey/next-season", open_next_season)
+    // This one change writes a row for each kept square, and for each that has ever been replaced.
+    large.with(http.Options { cpu: 60s, memory: system.no_limit }, long => {
+      // allow(mass-assignment): the same goes for its next season.
+      long.write("POST /surveys/:survey/next-season", open_next_season)
+    })
   })
 }
 
