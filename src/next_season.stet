@@ -38,6 +38,7 @@ pub fn State.open_next_season(edit self, earlier: Str, id: Str, survey: Survey, 
     code: "seasons_overlap",
   )
 
+  if @has_next_season(id) { panic("nothing follows a survey that isn't there yet") }
   @surveys.insert(id, survey)
   @follows.insert(id, earlier)
   carry_groups(edit @groups, earlier, id)
@@ -49,19 +50,69 @@ fn carry_groups(
   earlier: Str,
   next: Str,
 ) {
-  for ((_, id), group) in groups.all().under(earlier).to_list() {
+  claim every key: (Text, Text) {
+    if key.0 == next and (old groups).row((earlier, key.1)) is some(group) {
+      (old groups).row(key) is none and groups.row(key) == group.carried_from(earlier)
+    } else {
+      groups.row(key) == (old groups).row(key)
+    }
+  }
+
+  rows = groups.all().under(earlier).to_list()
+  for done, ((_, id), group) in rows {
+    invariant every at in 0..done {
+      (old groups).row((next, rows[at].0.1)) is none
+        and groups.row((next, rows[at].0.1)) == rows[at].1.carried_from(earlier)
+    }
+
+    invariant every key: (Text, Text) {
+      groups.row(key) == (old groups).row(key)
+        or (key.0 == next
+          and (old groups).row(key) is none
+          and (old groups).row((earlier, key.1)) is not none)
+    }
+
     groups.insert((next, id), group.carried_from(earlier))
   }
 }
 
 fn carry_fieldwork(edit fieldwork: FieldworkTable, earlier: Str, next: Str) {
-  for id in fieldwork.all().under(earlier).keys() {
+  require earlier != next
+  claim fieldwork.sum_change(old fieldwork, holders) is some(change) and change >= 0
+  claim every id: SquareId {
+    if id.0 == next and (old fieldwork).row((earlier, id.1, id.2))?.carried() is some(work) {
+      (old fieldwork).row(id) is none and identical(fieldwork.row(id), some(work))
+    } else {
+      identical(fieldwork.row(id), (old fieldwork).row(id))
+    }
+  }
+
+  ids = fieldwork.all().under(earlier).keys()
+  for done, id in ids {
+    invariant fieldwork.sum_change(old fieldwork, holders) is some(change) and change >= 0
+    invariant every at in 0..done {
+      if (old fieldwork).row(ids[at])?.carried() is some(work) {
+        (old fieldwork).row((next, ids[at].1, ids[at].2)) is none
+          and identical(fieldwork.row((next, ids[at].1, ids[at].2)), some(work))
+      }
+    }
+
+    invariant every key: SquareId {
+      identical(fieldwork.row(key), (old fieldwork).row(key))
+        or (key.0 == next
+          and (old fieldwork).row(key) is none
+          and (old fieldwork).row((earlier, key.1, key.2))?.carried() is not none)
+    }
+
+    prove id.0 == earlier and identical(fieldwork.row(id), (old fieldwork).row(id))
     fieldwork.insert((next, id.1, id.2), carried_work(fieldwork, id) else continue)
   }
 }
 
 // `read` saves copying the square's counts, while other writers wait.
 fn carried_work(fieldwork: FieldworkTable, id: SquareId) -> Fieldwork? {
+  claim identical(result, fieldwork.row(id)?.carried())
+
   fieldwork.read(id, work => work.carried()) else none
 }
 
@@ -69,4 +120,64 @@ fn State.check_is_latest(self, id: Str) {
   if @has_next_season(id) {
     fail error.conflict("that survey has a next season", code: "has_next_season")
   }
+}
+
+// These two are for the rules. They say whether `next` has a row for each that it should take over.
+fn State.lacks_no_group(self, before: State, earlier: Str, next: Str) -> Bool {
+  claim result or any group: Text {
+    before.groups.row((earlier, group)) is not none and @groups.row((next, group)) is none
+  }
+
+  for (_, group) in before.groups.all().under(earlier).keys() {
+    if not @groups.has((next, group)) { return false }
+  }
+
+  true
+}
+
+fn State.lacks_no_work(self, before: State, earlier: Str, next: Str) -> Bool {
+  claim result or any id: SquareId {
+    id.0 == earlier
+      and before.fieldwork.row(id)?.carried() is not none
+      and @fieldwork.row((next, id.1, id.2)) is none
+  }
+
+  for id in before.fieldwork.all().under(earlier).keys() {
+    is_there = @fieldwork.has((next, id.1, id.2))
+    if not is_there and carried_work(before.fieldwork, id) is not none { return false }
+  }
+
+  true
+}
+
+// Every season has each group of the one before, with the same target, and the same square at each
+// rank.
+spec fn State.never_reshuffles(self) -> Bool {
+  every next: Text {
+    every id: SquareId {
+      if @follows.row(next) == id.0 and @groups.row((id.0, id.1)) is some(group) {
+        @groups.row((next, id.1)) is some(later)
+          and (later.size, later.target) == (group.size, group.target)
+          and later.loaded_in == (group.loaded_in else id.0)
+          and identical(@square_at((next, id.1, id.2)), @square_at(id))
+      }
+    }
+  }
+}
+
+// A square that's replaced in one season is replaced in the next.
+spec fn State.never_brings_back(self) -> Bool {
+  every next: Text {
+    every id: SquareId {
+      if @follows.row(next) == id.0 and @fieldwork.row(id)?.problem is not none {
+        @fieldwork.row((next, id.1, id.2))?.problem is not none
+      }
+    }
+  }
+}
+
+// So both are true of a new server, and of data from before there were next seasons.
+pub proof fn first_seasons_are_sound(state: State) {
+  require every id: Text { state.season_before(id) is none }
+  claim state.never_reshuffles() and state.never_brings_back()
 }

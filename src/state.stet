@@ -266,7 +266,7 @@ pub State is saved_state.Stored {
     })
       and follows.all_changes(before.follows, (id, _, now) => {
         earlier = now else return true
-        before.groups.all().under(earlier).keys().all(key => groups.has((id, key.1)))
+        after.lacks_no_group(before, earlier, id)
       })
 
     kept_groups_are_carried = tx.keeps_rule(
@@ -282,9 +282,7 @@ pub State is saved_state.Stored {
     })
       and follows.all_changes(before.follows, (id, _, now) => {
         earlier = now else return true
-        before.fieldwork.all().under(earlier).keys().all(key => {
-          fieldwork.has((id, key.1, key.2)) or carried_work(before.fieldwork, key) is none
-        })
+        after.lacks_no_work(before, earlier, id)
       })
 
     kept_work_is_carried = tx.keeps_rule(
@@ -305,6 +303,11 @@ pub State is saved_state.Stored {
     kept_past_is_closed =
       tx.keeps_rule("only the latest season gets a new group or access problem", past_is_closed)
     proved require kept_past_is_closed
+
+    if not tx.skips_proof {
+      proved require if before.never_reshuffles() { after.never_reshuffles() }
+      proved require if before.never_brings_back() { after.never_brings_back() }
+    }
 
     only_own_reach = reaches.all_changes(before.reaches, ((member, _), _, now) => {
       member == tx.user_id and (now is none or now?.owner == member)
