@@ -32,7 +32,7 @@ pub fn Change.add_group(edit self, size: GroupSize, squares: Int, before: Int, a
     == @scale.value() * (was.before.value() * squares + size * before * was.scale.value())
   claim @after.value() * was.scale.value() * squares
     == @scale.value() * (was.after.value() * squares + size * after * was.scale.value())
-  claim if was.is_nil() and before == after { @is_nil() }
+  claim if was.is_flat() and before == after { @is_flat() }
 
   @map_squares += size
   if before == 0 and after == 0 { return }
@@ -51,7 +51,7 @@ pub fn Change.add_group(edit self, size: GroupSize, squares: Int, before: Int, a
   @after = @after.add(share.mul_int(size * after))
 }
 
-pub spec fn Change.is_nil(self) -> Bool { @before.value() == @after.value() }
+pub spec fn Change.is_flat(self) -> Bool { @before.value() == @after.value() }
 
 // Birds per square, before and after. It's none, and not zero, if nothing is paired.
 pub fn Change.per_square(self) -> (Birds, Birds)? {
@@ -60,7 +60,7 @@ pub fn Change.per_square(self) -> (Birds, Birds)? {
   claim if result is some((before, after)) {
     is_nearest(before.units, 10_000 * @before.value(), area)
       and is_nearest(after.units, 10_000 * @after.value(), area)
-      and (before == after or not @is_nil())
+      and (before == after or not @is_flat())
   }
 
   if @map_squares == 0 { return none }
@@ -75,7 +75,7 @@ pub fn Change.percent(self) -> Percent? {
   claim (result is none) == (@before.value() == 0)
   claim if result is some(percent) {
     is_nearest(percent.units, 1_000 * (@after.value() - @before.value()), @before.value())
-      and (percent == 0 or not @is_nil())
+      and (percent == 0 or not @is_flat())
   }
 
   if @before.is_zero() { return none }

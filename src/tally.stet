@@ -13,7 +13,7 @@ pub fn Tally.new() -> Tally { Tally {} }
 pub fn Tally.half_birds(self, species: Str) -> Int { @by_species.get(species) else 0 }
 
 // What a visit found, which is none if it wasn't made or was struck out.
-spec fn found(visit: Visit?, species: Str) -> Int? {
+pub spec fn found(visit: Visit?, species: Str) -> Int? {
   match visit?.outcome {
     some(:counted(counted)) => some(counted.counts.get(species) else 0)
     some(:missed(_)) | some(:struck(_)) | none => none

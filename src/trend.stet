@@ -1,5 +1,7 @@
 // The organizers' trend: how the birds have changed since an earlier season, and the gaps in what
 // that covers.
+part trend_spec
+
 import error
 import json { Json }
 import unicode
@@ -7,7 +9,7 @@ import ./change { Change, Percent }
 import ./estimate { Birds }
 import ./fieldwork { Fieldwork }
 import ./gaps { Gap }
-import ./group { Group }
+import ./group { Group, SquareId }
 import ./pairs { Pairs, has_pair }
 import ./report { GroupKey, Scope }
 import ./state { State }
@@ -44,27 +46,72 @@ pub data GroupTrend is Json {
 
 // Compares a survey with the season before it, or with the earlier one whose id is `since`.
 pub fn compare(state: State, survey_id: Str, since: Text?, scope: Scope) -> Trend {
+  claim if succeeds {
+    area = covered(state, result.since, report.groups_in(state, survey_id, scope))
+    state.surveys.row(result.since) is some(earlier)
+      and shows_no_false_change(result, state, survey_id, earlier)
+      and result.map_squares_covered == area
+      and every it in result.species { is_null_if(it, area == 0 or not lists(earlier, it.name)) }
+  }
+
   later = state.survey(survey_id)
   earlier_id = state.earlier_seasons(survey_id).first_where(id => since is none or since == id)
     else fail error.not_found("the survey has no such earlier season")
   groups = report.groups_in(state, survey_id, scope)
   scope.check_matches(groups)
-  gather(state, earlier_id, match_species(state.survey(earlier_id), later), groups)
+  gather(state, earlier_id, survey_id, match_species(state.survey(earlier_id), later), groups)
 }
 
 // A species of the later season, and how the earlier one spelled it, if it listed it at all.
 data Species { name: Text, earlier_name: Text? }
 
 fn match_species(earlier: Survey, later: Survey) -> List<Species> {
+  claim every it in result {
+    match it.earlier_name {
+      some(spelling) => unicode.name_key(spelling) == unicode.name_key(it.name)
+        and any listed in earlier.species { listed == spelling }
+      none => not lists(earlier, it.name)
+    }
+  }
+
   by_key = Map.of(earlier.species, name => (unicode.name_key(name), Text(name)))
   later.species.map(name => Species { name, earlier_name: by_key.get(unicode.name_key(name)) })
 }
 
-fn gather(state: State, since: Str, species: [Species], groups: [(GroupKey, Group)]) -> Trend {
+fn gather(
+  state: State,
+  since: Str,
+  survey_id: Str,
+  species: [Species],
+  groups: [(GroupKey, Group)],
+) -> Trend {
+  proved require every (key, _) in groups { key.0 == survey_id }
+  claim result.since == since and result.species.size == species.size
+  claim result.map_squares_covered == covered(state, since, groups)
+  claim every at, it in result.species {
+    it.name == species[at].name and match species[at].earlier_name {
+      some(spelling) => is_null_if(it, result.map_squares_covered == 0)
+        and (is_flat(it) or not is_steady(state, since, survey_id, spelling, it.name))
+      none => is_null_if(it, true)
+    }
+  }
+
   later_names = Map.of_pairs(species.filter_map(it => (try it.earlier_name, it.name)))
   var totals = List.filled(species.size, Total {})
   var listed = List<GroupTrend>(), all_gaps = List<Gap>()
-  for (key, group) in groups {
+  for done, (key, group) in groups {
+    invariant listed.sum(it => if it.squares_paired > 0 { it.map_squares } else { 0 })
+      == covered(state, since, groups[..done])
+    invariant totals.size == species.size
+    invariant every at, total in totals {
+      match species[at].earlier_name {
+        some(spelling) => total.change.map_squares == covered(state, since, groups[..done])
+          and (total.change.is_flat()
+            or not is_steady(state, since, survey_id, spelling, species[at].name))
+        none => total.change.map_squares == 0
+      }
+    }
+
     (paired, unpaired) = pair_sample(state, since, key, later_names)
     add_to_each(edit totals, species, group, paired)
     all_gaps.append(gaps.in_trend(group, paired.after.squares, unpaired))
@@ -95,8 +142,12 @@ fn pair_sample(
   group: GroupKey,
   later_names: Map<Text, Text>,
 ) -> (Pairs, List<Text>) {
+  claim is_pairing_of(result.0, state, since, group, state.sample_size(group))
+
   var paired = Pairs(), unpaired = List<Text>()
-  for (id, square) in state.drawn_squares(group) {
+  for done, (id, square) in state.drawn_squares(group) {
+    invariant is_pairing_of(paired, state, since, group, done)
+
     (earlier, later) = (state.fieldwork_at((since, id.1, id.2)), state.fieldwork_at(id))
     paired.add(earlier, later, later_names)
     if not has_pair(earlier, later) and (has_count(earlier) or has_count(later)) {
@@ -114,6 +165,18 @@ data Total { change: Change = Change(), squares_found: Int = 0 }
 
 fn add_to_each(edit totals: List<Total>, species: [Species], group: Group, paired: Pairs) {
   require totals.size == species.size
+  claim totals.size == species.size
+  claim every at, total in totals {
+    was = (old totals)[at].change
+    match species[at].earlier_name {
+      some(spelling) => total.change.map_squares
+          == was.map_squares + (if paired.after.squares > 0 { group.size } else { 0 })
+        and (total.change.is_flat()
+          or not was.is_flat()
+          or paired.before.half_birds(spelling) != paired.after.half_birds(species[at].name))
+      none => total.change.map_squares == was.map_squares
+    }
+  }
 
   if paired.after.squares == 0 { return }
   for at, Species { name, earlier_name } in species {
@@ -129,6 +192,9 @@ fn add_to_each(edit totals: List<Total>, species: [Species], group: Group, paire
 }
 
 fn species_trend(name: Str, total: Total) -> SpeciesTrend {
+  claim result.name == name and is_null_if(result, total.change.map_squares == 0)
+  claim if total.change.is_flat() { is_flat(result) }
+
   (before, after) = total.change.per_square() else return SpeciesTrend { name }
   SpeciesTrend {
     name,
