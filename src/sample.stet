@@ -32,12 +32,13 @@ pub fn State.drawn_squares(self, key: (Text, Text)) -> List<(SquareId, Square)> 
     id == (key.0, key.1, rank) and identical(@square_at(id), some(square))
   }
 
-  drawn = @drawn(key)
-  squares = @squares.all().under(@order_key(key)).limit(drawn).to_list()
+  (drawn, stored_under) = (@drawn(key), @order_key(key))
+  squares = @squares.all().under(stored_under).limit(drawn).to_list()
 
   // A proof doesn't know which rows `limit` keeps, and looking up each rank would be slower.
   is_whole = squares.size == drawn and every rank, (id, _) in squares { id.2 == rank }
   if not is_whole { panic("a group has a square for each rank") }
+  if stored_under == key { return squares }
   squares.map(((id, square)) => ((key.0, key.1, id.2), square))
 }
 
