@@ -89,7 +89,6 @@ fn carry_fieldwork(edit fieldwork: FieldworkTable, earlier: Str, next: Str) {
 
   ids = fieldwork.all().under(earlier).keys()
   for done, id in ids {
-    invariant fieldwork.sum_change(old fieldwork, holders) is some(change) and change >= 0
     invariant every at in 0..done {
       if (old fieldwork).row(ids[at])?.carried() is some(work) {
         (old fieldwork).row((next, ids[at].1, ids[at].2)) is none

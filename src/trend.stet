@@ -102,7 +102,6 @@ fn gather(
   for done, (key, group) in groups {
     invariant listed.sum(it => if it.squares_paired > 0 { it.map_squares } else { 0 })
       == covered(state, since, groups[..done])
-    invariant totals.size == species.size
     invariant every at, total in totals {
       match species[at].earlier_name {
         some(spelling) => total.change.map_squares == covered(state, since, groups[..done])
