@@ -19,7 +19,7 @@
 - Anyone may join.
 - A survey is one season. One from `POST /surveys` has its own map and its own random order, and a next season has those of the season before, under the same group ids.
 - A survey and its groups can't be edited or removed, so a mistaken map needs a new survey. Groups may be added until it has a next season.
-- If a next season is both refused (409) and begins too early (400), it gets the 409.
+- A next season that begins too early (400) gets 409 instead if none can be opened yet, or one already has been.
 - A square that a volunteer keeps takes no place in their new offer. Keeping is settled when the season opens, so a later count, strike or release in the season before doesn't change it.
 - On a square that was replaced in an earlier season, a count's date and species are still checked first (400), and a volunteer gets 404, as on any square that isn't theirs.
 - Regions, habitats and square codes ignore case. A square's code is used once in a survey, counting the groups that it took over. A species has to be spelled as on the survey's list.
