@@ -1068,7 +1068,10 @@ fn set_up_customer(name: Str) -> Customer {
 
   _ = report_refusal(volunteer, survey, offer[0])
 
-  _ = open_next(olga, "/surveys/{olga.post("/surveys", season_of(2026)).text_at("id")}", spring)
+  // Without a trend to copy, the search for requests spends most of its time looking for one.
+  earlier = olga.post("/surveys", season_of(2026)).text_at("id")
+  later = open_next(olga, "/surveys/{earlier}", spring).text_at("id")
+  _ = olga.get("/surveys/{later}/trend?since={earlier}")
 
   _ = olga.put("/organizers/{name}", "")
   _ = olga.delete("/organizers/{name}")
