@@ -1070,8 +1070,9 @@ fn set_up_customer(name: Str) -> Customer {
 
   // Without a trend to copy, the search for requests spends most of its time looking for one.
   earlier = olga.post("/surveys", season_of(2026)).text_at("id")
+  _ = load_group(olga, "/surveys/{earlier}", name, size: 2, target: 1)
   later = open_next(olga, "/surveys/{earlier}", spring).text_at("id")
-  _ = olga.get("/surveys/{later}/trend?since={earlier}")
+  _ = olga.get("/surveys/{later}/trend?since={earlier}&region=Fens&habitat={name}")
 
   _ = olga.put("/organizers/{name}", "")
   _ = olga.delete("/organizers/{name}")
