@@ -1,7 +1,8 @@
 # Notes
 
 ## Open questions
-- **Can a next season that was opened by mistake be taken back?** For now it can't, since a survey is never edited or removed and has only one next season. So one with the wrong dates or species stays in the line, and the season after it has to wait for its late window to end.
+- **Should a correction be able to drop or rename a species that has been counted?** The ticket lets it replace the list, but those birds would then leave the report with no strike (rule 5), and a renamed one would show in the trend as a fall to zero (rule 10). So for now that gets 409, unless only the name's case changes. Nothing in the request tells "skylrak" put right from one bird swapped for another. To mend such a name, list both spellings, enter its counts again under the right one, and then drop the wrong one.
+- **What should a species that's added partway through a season show for the visits before that?** For now it's zero, like any species that a count leaves out, though nobody could have reported it. Until those counts are entered again, its figures are too low, and if an earlier season listed it, the trend may show a fall.
 
 ## Rules that must always hold
 1. Once a group is loaded, nobody can change its squares or their random order.
@@ -14,12 +15,18 @@
 8. No other volunteer can read the reason on my visit.
 9. A new season never reshuffles the sample, or brings back a replaced square.
 10. A change in which squares or visits were counted never shows as a change in birds. If every pair has the same count of a species in both seasons, its `before` and `after` are equal.
+11. Only an organizer can correct a survey, and only the latest season of its line.
+12. The seasons of a line never overlap.
+13. A correction that's refused changes nothing.
 
 ## Other rules
 - Anyone may join.
 - A survey is one season. One from `POST /surveys` has its own map and its own random order, and a next season has those of the season before, under the same group ids.
-- A survey and its groups can't be edited or removed, so a mistaken map needs a new survey. Groups may be added until it has a next season.
+- A survey can't be removed, and its groups can't be edited or removed, so a mistaken map needs a new survey. Groups may be added until it has a next season.
 - A next season that begins too early (400) gets 409 instead if none can be opened yet, or one already has been.
+- A correction is checked in this order: what `POST /surveys` checks (400), an unknown survey (404), a next season (409), an overlap (400), and a counted species that it drops (409).
+- A species may be dropped if this season's counts of it are all zero or struck out. A square's record still shows those, and a count that's struck out keeps its old spelling.
+- A count stays in the averages when a correction leaves its date outside the window. Entering it again takes a date in the new one.
 - A square that a volunteer keeps takes no place in their new offer. Keeping is settled when the season opens, so a later count, strike or release in the season before doesn't change it.
 - On a square that was replaced in an earlier season, a count's date and species are still checked first (400), and a volunteer gets 404, as on any square that isn't theirs.
 - Regions, habitats and square codes ignore case. A square's code is used once in a survey, counting the groups that it took over. A species has to be spelled as on the survey's list.
