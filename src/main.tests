@@ -1040,6 +1040,7 @@ fn set_up_customer(name: Str) -> Customer {
   // The late window has begun, so that both visits can be counted.
   under_way = spring.replace("03-03", "02-28").replace("03-04", "03-01")
   survey = "/surveys/{olga.post("/surveys", under_way).text_at("id")}"
+  _ = olga.put(survey, under_way)
   _ = add_group(olga, survey, name, size: 9, target: 4)
 
   // A reach has no text to put a name in, so each customer's has a latitude of its own.
@@ -1080,10 +1081,17 @@ fn set_up_customer(name: Str) -> Customer {
     people: [volunteer],
     staff: [olga],
     staff_only: [
-      "POST /surveys", "/organizers/*", "/surveys/:survey/groups/*", "/surveys/:survey/offers/*",
-      "/surveys/:survey/results", "/surveys/:survey/squares/:code/access-request/confirm",
-      "/surveys/:survey/access-requests", "/surveys/:survey/squares/:code/visits/:period/strike",
-      "/surveys/:survey/next-season", "/surveys/:survey/trend",
+      "POST /surveys",
+      "/organizers/*",
+      "/surveys/:survey/groups/*",
+      "/surveys/:survey/offers/*",
+      "/surveys/:survey/results",
+      "/surveys/:survey/squares/:code/access-request/confirm",
+      "/surveys/:survey/access-requests",
+      "/surveys/:survey/squares/:code/visits/:period/strike",
+      "/surveys/:survey/next-season",
+      "/surveys/:survey/trend",
+      "PUT /surveys/:survey",
     ],
     leavers: [(spare, spare.new_request("POST", "/logout", ""))],
   }

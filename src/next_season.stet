@@ -26,17 +26,13 @@ fn State.is_opening(self, before: State, id: Str) -> Bool { @opened_after(before
 // Stores `survey` as the season after `earlier`. No square is copied, since a national map is far
 // too large for one change.
 pub fn State.open_next_season(edit self, earlier: Str, id: Str, survey: Survey, now: Moment) {
-  last_day = @survey(earlier).late.last
-  if not has_ended(last_day, now) {
+  last_season = @survey(earlier)
+  if not has_ended(last_season.late.last, now) {
     fail error.conflict("the late window hasn't ended yet", code: "survey_not_over")
   }
 
   @check_is_latest(earlier)
-  error.check(
-    survey.early.first > last_day,
-    "the early window has to begin after the last season's late one",
-    code: "seasons_overlap",
-  )
+  survey.check_begins_after(last_season)
 
   if @has_next_season(id) { panic("nothing follows a survey that isn't there yet") }
   @surveys.insert(id, survey)

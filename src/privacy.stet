@@ -19,6 +19,7 @@ pub type Call =
   | season_before
   | earlier_seasons
   | open_next_season
+  | correct_survey
   | find_drawn
   | drawn
   | drawn_squares
@@ -59,6 +60,7 @@ fn State.make_call(edit self, caller: SignedIn<Text>, tx: Tx, call: Call, inputs
     :season_before => return :season(@season_before(survey))
     :earlier_seasons => return :seasons(@earlier_seasons(survey))
     :open_next_season => @open_next_season(survey, code, next, tx.now)
+    :correct_survey => @correct_survey(survey, next)
     :find_drawn => return :id(@find_drawn(survey, code))
     :drawn => return :number(@drawn((survey, group_id)))
     :drawn_squares => return :squares(@drawn_squares((survey, group_id)))

@@ -1,5 +1,5 @@
 // The stored data, and the rules that every change to it has to pass.
-part sample, next_season, offering, offering_spec, privacy
+part sample, next_season, correction, offering, offering_spec, privacy
 
 import error
 import unicode
@@ -209,11 +209,18 @@ pub State is saved_state.Stored {
     State { surveys, follows, groups, squares, fieldwork, reaches, offers } = after
 
     is_organizer = tx.role >= organizer_role
-    surveys_are_fixed =
-      surveys.all_changes(before.surveys, (_, was, _) => was is none and is_organizer)
-    kept_surveys_are_fixed =
-      tx.keeps_rule("a survey is added by an organizer, and never changes", surveys_are_fixed)
-    proved require kept_surveys_are_fixed
+    surveys_stay =
+      surveys.all_changes(before.surveys, (_, _, now) => now is not none and is_organizer)
+    kept_surveys_stay =
+      tx.keeps_rule("a survey is added or corrected by an organizer, and stays", surveys_stay)
+    proved require kept_surveys_stay
+
+    only_latest = surveys.all_changes(before.surveys, (id, was, _) => {
+      was is none or not after.has_next_season(id)
+    })
+
+    kept_only_latest = tx.keeps_rule("only the latest season is corrected", only_latest)
+    proved require kept_only_latest
 
     // So a line of seasons has no fork and no loop.
     line_is_fixed = follows.all_changes(before.follows, (id, was, now) => {
@@ -230,6 +237,17 @@ pub State is saved_state.Stored {
       line_is_fixed,
     )
     proved require kept_line_is_fixed
+
+    seasons_are_apart = surveys.all_changes(before.surveys, (id, _, now) => {
+      earlier = follows.get(id) else return true
+      now is some(later)
+        and surveys.get(earlier) is some(ended)
+        and ended.late.last < later.early.first
+    })
+
+    kept_seasons_are_apart =
+      tx.keeps_rule("a season begins after the one before it has ended", seasons_are_apart)
+    proved require kept_seasons_are_apart
 
     groups_are_fixed =
       groups.all_changes(before.groups, (_, was, _) => was is none and is_organizer)

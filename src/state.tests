@@ -67,28 +67,56 @@ fn breaks(rule: Str, member: Str, make_edit: fn(edit State), before: State = exa
   broken_rule(member, make_edit, before) == Text(rule)
 }
 
-test "a survey is added by an organizer, and never changes" {
-  rule = "a survey is added by an organizer, and never changes"
+fn spring_of(year: Int) -> Survey { json.decode<Survey>(scenes.spring.replace("2027", "{year}")) }
+
+fn rename(edit state: State, id: Str) { _ = state.surveys.update(id, it => it.name = "Renamed") }
+
+test "a survey is added or corrected by an organizer, and stays" {
+  rule = "a survey is added or corrected by an organizer, and stays"
   expect is_allowed("olga", state => state.surveys.insert("t", spring()))
   expect breaks(rule, "ann", state => state.surveys.insert("t", spring()))
   expect breaks(rule, "olga", state => state.surveys.remove("s"))
-  expect breaks(rule, "olga", state => state.surveys.put("s", Survey { ..spring(), name: "x" }))
+  expect is_allowed("olga", state => rename(edit state, "s"))
+  expect breaks(rule, "ann", state => rename(edit state, "s"))
 }
 
-fn follow(edit state: State, id: Str, earlier: Str) {
-  state.surveys.insert(id, spring())
+fn follow(edit state: State, id: Str, earlier: Str, year: Int = 2029) {
+  state.surveys.insert(id, spring_of(year))
   state.follows.insert(id, earlier)
+}
+
+// "t" follows "s", and "other" is on its own.
+fn two_seasons() -> State {
+  var state = State {}
+  for id in ["s", "other"] { state.surveys.insert(id, spring()) }
+  follow(edit state, "t", "s", 2028)
+  state
+}
+
+test "only the latest season is corrected" {
+  rule = "only the latest season is corrected"
+  expect is_allowed("olga", state => rename(edit state, "t"), two_seasons())
+  expect breaks(rule, "olga", state => rename(edit state, "s"), two_seasons())
+  expect breaks(rule, "olga", state => open_and(edit state, it => rename(edit it, "s")))
 }
 
 test "only a new survey follows another, which is the latest, for good" {
   rule = "only a new survey follows another, which is the latest, for good"
-  var before = State {}
-  for id in ["s", "other"] { before.surveys.insert(id, spring()) }
-  follow(edit before, "t", "s")
+  before = two_seasons()
   expect is_allowed("olga", state => follow(edit state, "u", "t"), before)
   expect breaks(rule, "olga", state => follow(edit state, "u", each("s", "u", "none")), before)
   expect breaks(rule, "olga", state => state.follows.put(each("s", "t", "u"), "other"), before)
   expect breaks(rule, "olga", state => state.follows.remove("t"), before)
+}
+
+test "a season begins after the one before it has ended" {
+  rule = "a season begins after the one before it has ended"
+  before = two_seasons()
+  expect breaks(rule, "olga", state => follow(edit state, "u", "t", each(2027, 2028)), before)
+
+  (first_day, broken) = each(("2027-03-08", some(Text(rule))), ("2027-03-09", none))
+  moved = json.decode<Survey>(json.encode(spring_of(2028)).replace("2028-02-20", first_day))
+  expect broken_rule("olga", state => state.surveys.put("t", moved), before) == broken
 }
 
 test "a group is added by an organizer, and keeps its size and target" {

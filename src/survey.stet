@@ -40,6 +40,14 @@ pub fn Survey.check_not_over(self, now: Moment) {
   }
 }
 
+pub fn Survey.check_begins_after(self, earlier: Survey) {
+  error.check(
+    @early.first > earlier.late.last,
+    "the early window has to begin after the last season's late one",
+    code: "seasons_overlap",
+  )
+}
+
 // Two spellings of one name would split that bird's count.
 pub fn Survey.repeats_a_species(self) -> Bool {
   Set.of(@species.map(name => unicode.name_key(name))).size < @species.size

@@ -1,4 +1,4 @@
-// Setting up surveys and their next seasons, and listing them.
+// Setting up surveys and their next seasons, correcting them, and listing them.
 import error
 import json { Json }
 import system
@@ -15,6 +15,9 @@ pub fn add_routes(edit router: http.Router<Text>) {
   router.with(http.Options { max_body: 1 << 20 }, large => {
     // allow(mass-assignment): the organizer gives every field of a survey.
     large.write("POST /surveys", create)
+
+    // allow(mass-assignment): a correction gives them all again.
+    large.write("PUT /surveys/:survey", correct)
 
     // This one change writes a row for each kept square, and for each that has ever been replaced.
     large.with(http.Options { cpu: 60s, memory: system.no_limit }, long => {
@@ -57,6 +60,14 @@ fn open_next_season(caller: Organizer, request: Request, survey: Str, next: Surv
     id = tx.new_id()
     state.open_next_season(survey, id, next, tx.now)
     Created(view(state, id, next)).respond()
+  })
+}
+
+fn correct(caller: Organizer, request: Request, survey: Str, corrected: Survey) -> Response {
+  check_species(corrected)
+  database.write(request, caller, (state, _) => {
+    state.correct_survey(survey, corrected)
+    http.json_of(200, view(state, survey, corrected))
   })
 }
 

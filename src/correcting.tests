@@ -1,0 +1,178 @@
+// Scenes in which a survey is corrected on the running server.
+import tasks
+import server/scenarios { TestClient, anonymous, kill, start }
+import ./main { with_server }
+import ./scenes { add_group, column, log_in, offer_to, report_refusal, volunteer_for }
+import ./years { count, gaps_in, id_of, next_season, olga_on, open_next, season_of }
+
+// Sets up 2026 with 30 farms and a target of 3, and has Ann claim the first. It's then 1 March.
+// Returns the survey, and the farms in their order.
+fn set_up() -> (Text, List<Text>) {
+  olga = olga_on("2026-03-01")
+  survey = "/surveys/{olga.post("/surveys", named("Breding birds")).text_at("id")}"
+  farms = add_group(olga, survey, "farmland", size: 30, target: 3)
+  _ = volunteer_for("ann", survey, farms[..1])
+  (survey, farms)
+}
+
+fn named(name: Str) -> Text { season_of(2026).replace(`"2026"`, "\"{name}\"") }
+
+fn olga_and_ann_on(date: Str) -> (TestClient, TestClient) { (olga_on(date), log_in("ann")) }
+
+// What can be read of a season, other than the survey itself.
+fn records_of(olga: TestClient, ann: TestClient, survey: Str) -> List<Text> {
+  group = olga.get("{survey}/groups").text_at("items.0.id")
+  [
+    olga.get("{survey}/groups").body,
+    olga.get("{survey}/groups/{group}/squares").body,
+    olga.get("{survey}/access-requests").body,
+    olga.get("{survey}/results").body,
+    ann.get("{survey}/reach").body,
+    ann.get("{survey}/claims").body,
+    ann.post("{survey}/offer", "").body,
+  ]
+}
+
+// Each species' name, `per_square` and `total`.
+fn reported(olga: TestClient, survey: Str) -> List<Text> {
+  reply = olga.get("{survey}/results")
+  List.filled_by(reply.int_at("species.size"), at => {
+    ["name", "per_square", "total"].map(it => reply.text_at("species.{at}.{it}")).join(" ")
+  })
+}
+
+test "correcting a survey's name changes nothing else, and outlasts a restart" with scenarios {
+  with_server(() => {
+    (s, farms) = set_up()
+    (olga, ann) = olga_and_ann_on("2026-04-10")
+    expect count(ann, s, 2026, farms[0], "early", `{"skylark":4}`).status() == 200
+    expect report_refusal(ann, s, farms[0]).status() == 202
+    before = records_of(olga, ann, s)
+
+    corrected = olga.put(s, named("Breeding birds"))
+    expect corrected.status() == 200 and corrected.text_at("name") == "Breeding birds"
+    expect corrected.text_at("id") == id_of(s) and corrected.json_at("follows") == "null"
+    again = olga.put(s, named("Breeding birds"))
+    expect again.status() == 200 and again.body == corrected.body
+
+    kill()
+    start([])
+    expect olga.get("/surveys").json_at("items") == "[{corrected.body}]"
+    expect column(ann.get("{s}/claims"), "items", "square.code") == farms[..1]
+    expect records_of(olga, ann, s) == before
+  })
+}
+
+test "a correction needs an organizer, a known survey, and what a new survey needs" with scenarios {
+  with_server(() => {
+    (s, _) = set_up()
+    (olga, ann) = olga_and_ann_on("2026-03-02")
+    (before, body) = (olga.get("/surveys").body, named("Breeding birds"))
+    expect ann.put(s, body).status() == 403 and anonymous().put(s, body).status() == 401
+    expect olga.put("/surveys/none", body).status() == 404
+    for (good, bad) in [
+      (`"skylark","coot"`, ""),
+      ("skylark", "Coot"),
+      ("05-15", "05-16"),
+      (`"name"`, `"follows":"other","name"`),
+    ] {
+      expect olga.put(s, body.replace(good, bad)).status() == 400
+    }
+
+    expect olga.get("/surveys").body == before
+  })
+}
+
+test "counts and the report go by the corrected list of species" with scenarios {
+  with_server(() => {
+    (s, farms) = set_up()
+    expect log_in("olga").put(s, season_of(2026, `["wren","skylark"]`)).status() == 200
+    (olga, ann) = olga_and_ann_on("2026-04-10")
+    expect count(ann, s, 2026, farms[0], "early", `{"coot":1}`).status() == 400
+    expect count(ann, s, 2026, farms[0], "early", `{"wren":2}`).status() == 200
+    expect reported(olga, s) == ["wren 2.0000 60.0000", "skylark 0.0000 0.0000"]
+  })
+}
+
+test "each species keeps its counts when the list is reordered" with scenarios {
+  with_server(() => {
+    (s, farms) = set_up()
+    (olga, ann) = olga_and_ann_on("2026-04-10")
+    _ = count(ann, s, 2026, farms[0], "early", `{"skylark":4,"coot":1}`)
+    expect olga.put(s, season_of(2026, `["coot","skylark"]`)).status() == 200
+    expect reported(olga, s) == ["coot 1.0000 30.0000", "skylark 4.0000 120.0000"]
+  })
+}
+
+fn extended() -> Text { season_of(2026).replace("06-30", "07-15") }
+
+const july_count = `{"outcome":"counted","date":"2026-07-04","counts":{"skylark":4}}`
+
+test "extending the late window opens a survey that had ended" with scenarios {
+  with_server(() => {
+    (s, farms) = set_up()
+    [a, b, c, ..] = farms else panic("there are 30")
+    (olga, ann) = olga_and_ann_on("2026-07-05")
+    _ = count(ann, s, 2026, a, "early", `{}`)
+    expect ann.post("{s}/offer", "").status() == 409
+    expect gaps_in(olga.get("{s}/results")) == ["unclaimed: {b} {c}", "late_missed: {a}"]
+
+    expect olga.put(s, extended()).status() == 200
+    expect gaps_in(olga.get("{s}/results")) == ["unclaimed: {b} {c}", "late_awaited: {a}"]
+    expect offer_to(ann, s) == [b, c]
+    expect open_next(olga, s, season_of(2027)).status() == 409
+    expect ann.put("{s}/squares/{a}/visits/late", july_count).status() == 200
+  })
+}
+
+test "shortening a window may end the survey, but leaves its counts in the averages"
+    with scenarios {
+  with_server(() => {
+    (s, farms) = set_up()
+    (olga, ann) = olga_and_ann_on("2026-07-05")
+    late_visit = "{s}/squares/{farms[0]}/visits/late"
+    _ = olga.put(s, extended())
+    _ = ann.put(late_visit, july_count)
+    expect olga.put(s, season_of(2026)).status() == 200
+    expect ann.post("{s}/offer", "").text_at("error") == "survey_over"
+    expect ann.put(late_visit, july_count).text_at("error") == "outside_window"
+    expect reported(olga, s)[0] == "skylark 4.0000 120.0000"
+  })
+}
+
+test "a next season that was opened for the wrong year can be put right" with scenarios {
+  with_server(() => {
+    (s, farms) = set_up()
+    in_december = olga_on("2026-12-01")
+    _ = count(log_in("ann"), s, 2026, farms[0], "early", `{"skylark":4}`)
+    t = "/surveys/{open_next(in_december, s, season_of(2072)).text_at("id")}"
+    before = in_december.get("/surveys").body
+    expect in_december.put(s, named("Breeding birds")).status() == 409
+    expect in_december.put(t, season_of(2027).replace("2027-04-01", "2026-06-30")).status() == 400
+    expect in_december.get("/surveys").body == before
+
+    expect in_december.put(t, season_of(2027).replace("2027-04-01", "2026-07-01")).status() == 200
+    corrected = in_december.put(t, season_of(2027))
+    expect corrected.status() == 200 and corrected.text_at("follows") == id_of(s)
+
+    (olga, ann) = olga_and_ann_on("2027-04-10")
+    expect count(ann, t, 2027, farms[0], "early", `{"skylark":3}`).text_at("volunteer") == "ann"
+    expect olga.get("{t}/trend").json_at("species.0")
+      == `{"name":"skylark","before":4.0000,"after":3.0000,"change_percent":-25.0,"squares_found":1}`
+  })
+}
+
+test "when a season is extended as its next one opens, the two don't overlap" with scenarios {
+  with_server(() => {
+    (s, _) = set_up()
+    olga = olga_on("2026-12-01")
+    from_july = season_of(2027).replace("2027-04-01", "2026-07-01")
+    statuses = simulate(only: [], () => tasks.map_index(2, i => {
+      (if i == 0 { olga.put(s, extended()) } else { open_next(olga, s, from_july) }).status()
+    }))
+
+    last_days = column(olga.get("/surveys"), "items", "late.last")
+    expect (statuses == [200, 400] and last_days == ["2026-07-15"])
+      or (statuses == [409, 201] and last_days == ["2027-06-30", "2026-06-30"])
+  })
+}
