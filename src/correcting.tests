@@ -2,7 +2,7 @@
 import tasks
 import server/scenarios { TestClient, anonymous, kill, start }
 import ./main { with_server }
-import ./scenes { add_group, column, log_in, offer_to, report_refusal, volunteer_for }
+import ./scenes { add_group, column, log_in, offer_to, report_refusal, strike, volunteer_for }
 import ./years { count, gaps_in, id_of, next_season, olga_on, open_next, season_of }
 
 // Sets up 2026 with 30 farms and a target of 3, and has Ann claim the first. It's then 1 March.
@@ -101,6 +101,59 @@ test "each species keeps its counts when the list is reordered" with scenarios {
     _ = count(ann, s, 2026, farms[0], "early", `{"skylark":4,"coot":1}`)
     expect olga.put(s, season_of(2026, `["coot","skylark"]`)).status() == 200
     expect reported(olga, s) == ["coot 1.0000 30.0000", "skylark 4.0000 120.0000"]
+  })
+}
+
+test "a species that has been counted can't be dropped or renamed until its count is struck out"
+    with scenarios {
+  with_server(() => {
+    (s, farms) = set_up()
+    (olga, ann) = olga_and_ann_on("2026-06-20")
+    period = each("early", "late")
+    _ = count(ann, s, 2026, farms[0], "early", `{"skylark":4,"coot":0}`)
+
+    // A count from before a refusal is in the averages too.
+    if each(false, true) { _ = report_refusal(olga, s, farms[2]) }
+    _ = count(olga, s, 2026, farms[2], period, `{"coot":1}`)
+    before = (olga.get("/surveys").body, records_of(olga, ann, s))
+    for species in [`["skylark"]`, `["skylark","common coot"]`] {
+      refused = olga.put(s, season_of(2026, species))
+      expect refused.status() == 409 and refused.text_at("error") == "species_counted"
+      expect refused.text_at("field") == "species.coot"
+      expect (olga.get("/surveys").body, records_of(olga, ann, s)) == before
+    }
+
+    expect strike(olga, s, farms[2], period).status() == 200
+    expect olga.put(s, season_of(2026, `["skylark"]`)).status() == 200
+    expect reported(olga, s) == ["skylark 4.0000 120.0000"]
+    expect olga.get("{s}/squares/{farms[2]}").int_at("{period}.counts.coot") == 1
+  })
+}
+
+test "a misspelled bird can be dropped once its counts are entered under the right name"
+    with scenarios {
+  with_server(() => {
+    (s, farms) = set_up()
+    (olga, ann) = olga_and_ann_on("2026-04-10")
+    _ = olga.put(s, season_of(2026, `["skylrak"]`))
+    expect count(ann, s, 2026, farms[0], "early", `{"skylrak":4}`).status() == 200
+    expect olga.put(s, season_of(2026, `["skylrak","skylark"]`)).status() == 200
+    expect reported(olga, s) == ["skylrak 4.0000 120.0000", "skylark 0.0000 0.0000"]
+
+    _ = count(olga, s, 2026, farms[0], "early", `{"skylark":4}`)
+    expect olga.put(s, season_of(2026, `["skylark"]`)).status() == 200
+    expect reported(olga, s) == ["skylark 4.0000 120.0000"]
+  })
+}
+
+test "a count in the season before doesn't keep a species on this one's list" with scenarios {
+  with_server(() => {
+    (s, farms) = set_up()
+    (olga, t) = next_season(s, 2027)
+    _ = count(olga, s, 2026, farms[0], "early", `{"coot":1}`)
+    expect olga.put(t, season_of(2027, `["wren","skylark"]`)).status() == 200
+    expect column(olga.get("{t}/trend"), "species", "name") == ["wren", "skylark"]
+    expect reported(olga, s)[1] == "coot 1.0000 30.0000"
   })
 }
 

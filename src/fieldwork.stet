@@ -75,6 +75,19 @@ pub fn Fieldwork.is_struck(self, period: Period) -> Bool {
   @visit(period) is some(made) and made.outcome is :struck(_)
 }
 
+// The species of which a count that isn't struck out has at least one bird.
+pub fn Fieldwork.species_found(self) -> List<Text> {
+  var names = List<Text>()
+  for period in Period.all {
+    some(:counted(counted)) = @visit(period)?.outcome else continue
+    for species, count in counted.counts {
+      if count > 0 { names.push(species) }
+    }
+  }
+
+  names
+}
+
 fn Fieldwork.is_counted_by(self, period: Period, member: Str) -> Bool {
   @visit(period) is some(made) and made.outcome is :counted(_) and made.observer == member
 }

@@ -56,8 +56,8 @@ pub fn Pairs.add(edit self, earlier: Fieldwork, later: Fieldwork, later_names: M
   @before.add(was)
   @after.add(now)
 
-  var seen = Set.of(species_found(now))
-  seen.extend(species_found(was).filter_map(name => later_names.get(name)))
+  var seen = Set.of(now.species_found())
+  seen.extend(was.species_found().filter_map(name => later_names.get(name)))
   for species in seen { @found_on.increment(species) }
 }
 
@@ -67,16 +67,4 @@ fn paired_visits(work: Fieldwork, other: Fieldwork) -> Fieldwork {
     early: if is_pair(work, other, :early) { work.early } else { none },
     late: if is_pair(work, other, :late) { work.late } else { none },
   }
-}
-
-fn species_found(work: Fieldwork) -> List<Text> {
-  var names = List<Text>()
-  for period in Period.all {
-    some(:counted(counted)) = work.visit(period)?.outcome else continue
-    for species, count in counted.counts {
-      if count > 0 { names.push(species) }
-    }
-  }
-
-  names
 }

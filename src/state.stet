@@ -222,6 +222,15 @@ pub State is saved_state.Stored {
     kept_only_latest = tx.keeps_rule("only the latest season is corrected", only_latest)
     proved require kept_only_latest
 
+    birds_stay_listed = surveys.all_changes(before.surveys, (id, was, now) => {
+      (some(earlier), some(later)) = (was, now) else return true
+      find_counted(fieldwork, id, earlier.names_missing_from(later)) is none
+    })
+
+    kept_birds_stay_listed =
+      tx.keeps_rule("a species that has been counted stays on the list", birds_stay_listed)
+    proved require kept_birds_stay_listed
+
     // So a line of seasons has no fork and no loop.
     line_is_fixed = follows.all_changes(before.follows, (id, was, now) => {
       earlier = now else return false

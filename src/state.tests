@@ -100,6 +100,15 @@ test "only the latest season is corrected" {
   expect breaks(rule, "olga", state => open_and(edit state, it => rename(edit it, "s")))
 }
 
+test "a species that has been counted stays on the list" {
+  rule = "a species that has been counted stays on the list"
+  corrected = json.decode<Survey>(scenes.spring.replace("coot", each("wren", "Coot")))
+  (coots, broken) = each((1, some(Text(rule))), (0, none))
+  var before = example()
+  enter(edit before, first, each(Period.all), "cy", coots)
+  expect broken_rule("olga", state => state.surveys.put("s", corrected), before) == broken
+}
+
 test "only a new survey follows another, which is the latest, for good" {
   rule = "only a new survey follows another, which is the latest, for good"
   before = two_seasons()

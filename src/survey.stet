@@ -52,3 +52,10 @@ pub fn Survey.check_begins_after(self, earlier: Survey) {
 pub fn Survey.repeats_a_species(self) -> Bool {
   Set.of(@species.map(name => unicode.name_key(name))).size < @species.size
 }
+
+// The species that the other survey doesn't list, or spells differently.
+pub fn Survey.names_missing_from(self, other: Survey) -> Set<Text> {
+  @species_names().difference(other.species_names())
+}
+
+pub fn Survey.species_names(self) -> Set<Text> { Set.of(@species.map(name => Text(name))) }

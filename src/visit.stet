@@ -73,7 +73,7 @@ pub fn Counted.check(self, of: Survey, period: Period, now: Moment) {
   )
   error.check(survey.has_begun(@date, now), "that day hasn't come yet", code: "future_date")
 
-  listed = Set.of(of.species.map(name => Text(name)))
+  listed = of.species_names()
   for species, _ in @counts {
     if not listed.has(species) {
       unknown =
