@@ -2,7 +2,9 @@
 import tasks
 import server/scenarios { TestClient, anonymous, kill, start }
 import ./main { with_server }
-import ./scenes { add_group, column, log_in, offer_to, report_refusal, strike, volunteer_for }
+import ./scenes {
+  add_group, column, log_in, offer_to, report_missed, report_refusal, strike, volunteer_for,
+}
 import ./years { count, gaps_in, id_of, next_season, olga_on, open_next, season_of }
 
 // Sets up 2026 with 30 farms and a target of 3, and has Ann claim the first. It's then 1 March.
@@ -116,7 +118,7 @@ test "a species that has been counted can't be dropped or renamed until its coun
     if each(false, true) { _ = report_refusal(olga, s, farms[2]) }
     _ = count(olga, s, 2026, farms[2], period, `{"coot":1}`)
     before = (olga.get("/surveys").body, records_of(olga, ann, s))
-    for species in [`["skylark"]`, `["skylark","common coot"]`] {
+    for species in [`["skylark"]`, `["Skylark"]`, `["skylark","common coot"]`] {
       refused = olga.put(s, season_of(2026, species))
       expect refused.status() == 409 and refused.text_at("error") == "species_counted"
       expect refused.text_at("field") == "species.coot"
@@ -154,6 +156,68 @@ test "a count in the season before doesn't keep a species on this one's list" wi
     expect olga.put(t, season_of(2027, `["wren","skylark"]`)).status() == 200
     expect column(olga.get("{t}/trend"), "species", "name") == ["wren", "skylark"]
     expect reported(olga, s)[1] == "coot 1.0000 30.0000"
+  })
+}
+
+const capitalized = `["Skylark","Coot"]`
+
+test "when only a name's case changes, its counts follow, and the trend stays flat" with scenarios {
+  with_server(() => {
+    (s, farms) = set_up()
+    _ = count(olga_on("2026-04-10"), s, 2026, farms[0], "early", `{"skylark":4}`)
+    (olga, t) = next_season(s, 2027)
+    (ann, square) = (log_in("ann"), "{t}/squares/{farms[0]}")
+    _ = count(ann, t, 2027, farms[0], "early", `{"skylark":4,"coot":0}`)
+    _ = report_missed(ann, t, farms[0], "late")
+    expect report_refusal(ann, t, farms[0]).status() == 202
+    for period in ["early", "late"] { _ = count(olga, t, 2027, farms[1], period, `{"coot":2}`) }
+    struck = strike(olga, t, farms[1], "early").json_at("early")
+    (record, last_year) = (ann.get(square).body, olga.get("{s}/results").body)
+
+    expect olga.put(t, season_of(2027, capitalized)).status() == 200
+    expect reported(olga, t) == ["Skylark 2.0000 60.0000", "Coot 1.0000 30.0000"]
+    expect olga.get("{t}/trend").json_at("species.0")
+      == `{"name":"Skylark","before":4.0000,"after":4.0000,"change_percent":0.0,"squares_found":1}`
+    expect ann.get(square).body == record.replace("skylark", "Skylark").replace("coot", "Coot")
+    expect olga.get("{t}/squares/{farms[1]}").json_at("early") == struck
+    expect olga.get("{s}/results").body == last_year
+
+    // It's still Ann's count.
+    expect count(ann, t, 2027, farms[0], "early", `{"skylark":5}`).status() == 400
+    expect count(ann, t, 2027, farms[0], "early", `{"Skylark":5}`).status() == 200
+  })
+}
+
+// This runs with a crash, a power loss or a disk fault at each write in turn.
+test "whatever fails, the list and its counts are respelled together or not at all" with scenarios {
+  set_time_limit(5m)
+  with_server(() => {
+    (s, farms) = set_up()
+    olga = olga_on("2026-04-10")
+    for code in farms[..2] { _ = count(olga, s, 2026, code, "early", `{"skylark":4}`) }
+    corrected = simulate(() => olga.put(s, season_of(2026, capitalized)))
+
+    name = olga.get("/surveys").text_at("items.0.species.0")
+    expect name == "Skylark" or corrected.end is not :status(200)
+    expect reported(olga, s)[0] == "{name} 4.0000 120.0000"
+  })
+}
+
+test "when a species is counted and dropped at once, one of the two is refused" with scenarios {
+  with_server(() => {
+    (s, farms) = set_up()
+    (olga, ann) = olga_and_ann_on("2026-04-10")
+    (counted, dropped) = simulate(
+      only: [],
+      () => tasks.all(
+        () => count(ann, s, 2026, farms[0], "early", `{"coot":1}`).status(),
+        () => olga.put(s, season_of(2026, `["skylark"]`)).status(),
+      ),
+    )
+
+    figures = reported(olga, s)
+    expect (counted == 200 and dropped == 409 and figures.has("coot 1.0000 30.0000"))
+      or (counted == 400 and dropped == 200 and figures == ["skylark null null"])
   })
 }
 

@@ -236,6 +236,14 @@ pub fn Fieldwork.strike(edit self, organizer: Str, period: Period, reason: Note)
   fail error.conflict("that visit has no count", code: "not_counted")
 }
 
+pub fn Fieldwork.respelled(self, spellings: Map<Text, Text>) -> Fieldwork {
+  Fieldwork {
+    ..self,
+    early: @early.map(made => made.respelled(spellings)),
+    late: @late.map(made => made.respelled(spellings)),
+  }
+}
+
 fn Fieldwork.set_visit(edit self, period: Period, take made: Visit) {
   match period {
     :early => @early = made

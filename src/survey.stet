@@ -58,4 +58,15 @@ pub fn Survey.names_missing_from(self, other: Survey) -> Set<Text> {
   @species_names().difference(other.species_names())
 }
 
+// Of those, each that's the same species but for its case, with how the other survey spells it.
+pub fn Survey.new_spellings_in(self, other: Survey) -> Map<Text, Text> {
+  by_key = Map.of(other.species, name => (unicode.name_key(name), Text(name)))
+  var spellings = Map<Text, Text>()
+  for name in @names_missing_from(other) {
+    spellings[name] = by_key.get(unicode.name_key(name)) else continue
+  }
+
+  spellings
+}
+
 pub fn Survey.species_names(self) -> Set<Text> { Set.of(@species.map(name => Text(name))) }

@@ -63,6 +63,17 @@ pub fn Visit.reason_for(self, reader: Actor) -> Note? {
   }
 }
 
+// `spellings` has the new name of each species that gets one. A strike never changes.
+pub fn Visit.respelled(self, spellings: Map<Text, Text>) -> Visit {
+  :counted(counted) = @outcome else return self
+  var counts = Map<Text, Count>()
+  for name, count in counted.counts {
+    counts.get_or_insert(spellings.get(name) else name, 0) += count
+  }
+
+  Visit { observer: @observer, outcome: :counted(Counted { date: counted.date, counts }) }
+}
+
 // Refuses a count that can't belong to this visit of the survey.
 pub fn Counted.check(self, of: Survey, period: Period, now: Moment) {
   window = of.window(period)

@@ -16,13 +16,14 @@ pub fn add_routes(edit router: http.Router<Text>) {
     // allow(mass-assignment): the organizer gives every field of a survey.
     large.write("POST /surveys", create)
 
-    // allow(mass-assignment): a correction gives them all again.
-    large.write("PUT /surveys/:survey", correct)
-
-    // This one change writes a row for each kept square, and for each that has ever been replaced.
+    // Each of these is one change. Opening a season writes a row for each kept square, and for each
+    // that has ever been replaced. A correction writes one for each whose counts it respells.
     large.with(http.Options { cpu: 60s, memory: system.no_limit }, long => {
       // allow(mass-assignment): the same goes for its next season.
       long.write("POST /surveys/:survey/next-season", open_next_season)
+
+      // allow(mass-assignment): and for a correction.
+      long.write("PUT /surveys/:survey", correct)
     })
   })
 }
