@@ -26,6 +26,22 @@ const plots: List<Plot> = [
 const names: List<Text> = ["ann", "bo", "cy"]
 const species: List<Text> = ["skylark", "coot"]
 
+// What a correction may change that list to.
+const corrected_lists: List<List<Text>> = [
+  ["coot", "skylark"],
+  ["Skylark", "coot"],
+  ["COOT", "Skylark"],
+  ["skylark"],
+  ["Coot"],
+]
+
+// A species' place in a count's `birds`, however it's spelled.
+fn bird(name: Str) -> Int {
+  species.find(name.lower_ascii()) else panic("there are only these")
+}
+
+fn is_listed(listed: [Text], place: Int) -> Bool { listed.any(name => bird(name) == place) }
+
 const periods: List<Text> = ["early", "late"]
 
 // `observer` is none for an organizer.
@@ -48,19 +64,28 @@ data Volunteer { home: Spot, range_km: Int, offer: List<Text>? = none }
 
 // `phase` is 0 in the early window, 1 in the late one, and 2 after it. `requests` has the
 // places in `squares` of those that wait for an organizer, oldest first. `past` has each
-// earlier season's id and squares, first to last.
+// earlier season's id, squares and species, first to last. A late window that `is_extended` goes
+// on through phase 2.
 data Model {
   squares: List<Square>,
   volunteers: List<Volunteer>,
   requests: List<Int> = [],
   phase: Int = 0,
-  past: List<(Text, List<Square>)> = [],
+  is_extended: Bool = false,
+  listed: List<Text> = species,
+  past: List<(Text, List<Square>, List<Text>)> = [],
 }
+
+fn Model.windows_ended(self) -> Int {
+  if @is_extended { min(@phase, 1) } else { @phase }
+}
+
+fn Model.is_over(self) -> Bool { @windows_ended() == 2 }
 
 fn Model.year(self) -> Int { 2027 + @past.size }
 
 fn Model.open_next_season(edit self, ended: Str) {
-  @past.push((Text(ended), copy @squares))
+  @past.push((Text(ended), copy @squares, copy @listed))
   @squares = @squares.map(it => {
     Square { code, plot, rank, spot, is_drawn, .. } = it
     is_kept = it.refused_in is none and it.counts.any((_, count) => count.observer == it.holder)
@@ -71,6 +96,22 @@ fn Model.open_next_season(edit self, ended: Str) {
   for edit volunteer in @volunteers { volunteer.offer = none }
   @requests = []
   @phase = 0
+  @is_extended = false
+  @listed = species
+}
+
+fn Model.correct(edit self, listed: [Text], is_extended: Bool) -> Int {
+  if @squares.any(it => it.counts.any((_, count) => has_unlisted(count.birds, listed))) {
+    return 409
+  }
+
+  @listed = copy listed
+  @is_extended = is_extended
+  200
+}
+
+fn has_unlisted(birds: [Int], listed: [Text]) -> Bool {
+  any place, number in birds { number > 0 and not is_listed(listed, place) }
 }
 
 fn Model.end_request(edit self, at: Int) { @requests.retain(it => it != at) }
@@ -105,8 +146,8 @@ fn Model.ask(edit self, who: Int) -> List<Text> {
 // Each of these takes a step on the square at `at`, and returns the status that it should get.
 // `who` is none for an organizer.
 fn Model.take_square(edit self, who: Int, at: Int) -> Int {
+  if @is_over() { return 409 }
   edit square = @squares[at]
-  if @phase == 2 { return 409 }
   if square.holder == who {
     return if square.refused_in is none { 200 } else { 409 }
   }
@@ -130,7 +171,7 @@ fn Model.give_back(edit self, who: Int?, at: Int) -> Int {
 
 fn Model.refuse(edit self, who: Int?, at: Int) -> Int {
   square = copy @squares[at]
-  if @phase == 2 { return 409 }
+  if @is_over() { return 409 }
   if square.is_closed_to(who) { return 404 }
   if square.refused_in is not none or square.counts.has("late") { return 409 }
   if who is not none {
@@ -150,7 +191,7 @@ fn Model.refuse(edit self, who: Int?, at: Int) -> Int {
 
 fn Model.confirm(edit self, who: Int?, at: Int) -> Int {
   if who is not none { return 403 }
-  if @phase < 2 and not @requests.has(at) { return 404 }
+  if not @is_over() and not @requests.has(at) { return 404 }
   @refuse(none, at)
 }
 
@@ -165,6 +206,7 @@ fn Model.visit(edit self, who: Int?, at: Int, period: Str, birds: List<Int>?) ->
   edit square = @squares[at]
   is_late_count = period == "late" and birds is not none
   if is_late_count and @phase == 0 { return 400 }
+  if birds is some(sent) and has_unlisted(sent, @listed) { return 400 }
   if square.is_closed_to(who) { return 404 }
   if square.refused_in == -1 { return 409 }
   if is_late_count and square.refused_in == 0 { return 409 }
@@ -274,15 +316,15 @@ fn Model.report(self, scope: [Int]) -> Report {
     }
 
     for kind in square_gaps {
-      codes = squares.filter(it => it.has_gap(kind, @phase)).map(it => it.code)
+      codes = squares.filter(it => it.has_gap(kind, @windows_ended())).map(it => it.code)
       if not codes.is_empty() {
         expected.gaps.push(Gap { region, habitat, kind, squares: codes })
       }
     }
   }
 
-  for i, name in species {
-    total = if expected.map_squares_covered > 0 { some(totals[i]) } else { none }
+  for name in @listed {
+    total = if expected.map_squares_covered > 0 { some(totals[bird(name)]) } else { none }
     per_square = total.map(it => it / F64(expected.map_squares_covered))
     expected.species.push(Figure { name, per_square, total })
   }
@@ -310,7 +352,7 @@ fn Model.expect_report(self, olga: TestClient, survey: Str, query: Str, scope: [
   got = json.decode<Report>(olga.get("{survey}/results{query}").body)
   wanted = @report(scope)
   expect Report { ..got, species: [] } == Report { ..wanted, species: [] }
-  expect got.species.map(it => it.name) == species
+  expect got.species.map(it => it.name) == @listed
   for i, figure in wanted.species {
     expect is_close(got.species[i].total, figure.total, scope.size)
     expect is_close(got.species[i].per_square, figure.per_square, min(scope.size, 2))
@@ -343,7 +385,7 @@ fn pairs_of(was: Square, now: Square) -> List<(List<Int>, List<Int>)> {
   )
 }
 
-fn Model.trend(self, since: Str, earlier: [Square], scope: [Int]) -> Trend {
+fn Model.trend(self, since: Str, earlier: [Square], listed_then: [Text], scope: [Int]) -> Trend {
   var expected = Trend { since }
   var before = species.map(_ => 0.0), after = species.map(_ => 0.0), found = species.map(_ => 0)
   for plot in scope {
@@ -381,9 +423,10 @@ fn Model.trend(self, since: Str, earlier: [Square], scope: [Int]) -> Trend {
   }
 
   area = F64(expected.map_squares_covered)
-  for i, name in species {
+  for name in @listed {
+    i = bird(name)
     var shift = Shift { name, before: none, after: none, change_percent: none, squares_found: none }
-    if area > 0.0 {
+    if area > 0.0 and is_listed(listed_then, i) {
       shift = Shift {
         ..shift,
         before: before[i] / area,
@@ -404,11 +447,11 @@ fn Model.trend(self, since: Str, earlier: [Square], scope: [Int]) -> Trend {
 
 // Checks the trend since each earlier season.
 fn Model.expect_trends(self, olga: TestClient, survey: Str, query: Str, scope: [Int]) {
-  for (since, earlier) in @past {
+  for (since, earlier, listed_then) in @past {
     got = json.decode<Trend>(olga.get("{survey}/trend?since={since}{query.replace("?", "&")}").body)
-    wanted = @trend(since, earlier, scope)
+    wanted = @trend(since, earlier, listed_then, scope)
     expect Trend { ..got, species: [] } == Trend { ..wanted, species: [] }
-    expect got.species.map(it => it.name) == species
+    expect got.species.map(it => it.name) == @listed
     for i, shift in wanted.species {
       Shift { before, after, change_percent, squares_found, .. } = got.species[i]
       expect is_close(before, shift.before, 1) and is_close(after, shift.after, 1)
@@ -460,6 +503,7 @@ pub type Move =
   | widen
   | move_house
   | withdrawal
+  | correction
   | next_phase
   | next_season
 
@@ -560,7 +604,7 @@ fn Model.take_step(edit self, step: Step, olga: TestClient, client: TestClient, 
   who = step.who
   volunteer = copy @volunteers[who]
   match step.move {
-    :ask => if @phase == 2 {
+    :ask => if @is_over() {
       expect client.post("{survey}/offer", "").status() == 409
     } else {
       offer = @ask(who)
@@ -579,6 +623,15 @@ fn Model.take_step(edit self, step: Step, olga: TestClient, client: TestClient, 
       expect olga.delete("{survey}/offers/{names[who]}").status()
         == if volunteer.offer is none { 404 } else { 204 }
       @volunteers[who].offer = none
+    }
+    :correction => {
+      listed = corrected_lists[step.square % corrected_lists.size]
+      body = spring_of(@year())
+        .replace(json.encode(species), json.encode(listed))
+        .replace("03-08", if step.is_late { "03-31" } else { "03-08" })
+      expect client.put(survey, body).status() == 403
+      for (id, _, _) in @past { expect olga.put("/surveys/{id}", body).status() == 409 }
+      expect olga.put(survey, body).status() == @correct(listed, step.is_late)
     }
     :next_phase => if @phase < 2 {
       wait(5 * day)
@@ -636,10 +689,12 @@ fn Model.act_on_square(edit self, step: Step, olga: TestClient, client: TestClie
     expect strike(sender, survey, code, period).status() == @strike(who, at, period)
   } else if step.move is :count {
     // Half of the numbers stand for a species that wasn't found, which is left out of the report.
-    birds = [step.numbers.0, step.numbers.1].map(n => if n % 2 == 0 { 0 } else { n })
+    var birds = [step.numbers.0, step.numbers.1].map(n => if n % 2 == 0 { 0 } else { n })
     var counts = Map<Text, Int>()
     for i, name in species {
-      if birds[i] > 0 { counts[name] = birds[i] }
+      spelling = @listed.first_where(it => bird(it) == i)
+      if spelling is none and not step.is_wild { birds[i] = 0 }
+      if birds[i] > 0 { counts[spelling else name] = birds[i] }
     }
 
     expect report(sender, survey, code, period, json.encode(counts), @year()).status()
