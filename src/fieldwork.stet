@@ -2,6 +2,7 @@
 import error
 import json { Json }
 import ./survey { Period }
+import ./tally { found }
 import ./visit { Note, Report, Struck, Visit }
 
 // Having few birds isn't among these, and mustn't be added.
@@ -77,15 +78,31 @@ pub fn Fieldwork.is_struck(self, period: Period) -> Bool {
 
 // The species of which a count that isn't struck out has at least one bird.
 pub fn Fieldwork.species_found(self) -> List<Text> {
+  claim every species: Text { result.has(species) == @has_birds(species) }
+
   var names = List<Text>()
-  for period in Period.all {
+  for done, period in Period.all {
+    invariant every name: Text {
+      names.has(name) == any it in Period.all[..done] { (found(@visit(it), name) else 0) > 0 }
+    }
+
     some(:counted(counted)) = @visit(period)?.outcome else continue
+    spec earlier = names
     for species, count in counted.counts {
+      invariant every name: Text {
+        names.has(name)
+          == (earlier.has(name) or (not _rest.has(name) and (counted.counts.get(name) else 0) > 0))
+      }
+
       if count > 0 { names.push(species) }
     }
   }
 
   names
+}
+
+pub spec fn Fieldwork.has_birds(self, species: Str) -> Bool {
+  (found(@early, species) else 0) > 0 or (found(@late, species) else 0) > 0
 }
 
 fn Fieldwork.is_counted_by(self, period: Period, member: Str) -> Bool {
@@ -237,11 +254,19 @@ pub fn Fieldwork.strike(edit self, organizer: Str, period: Period, reason: Note)
 }
 
 pub fn Fieldwork.respelled(self, spellings: Map<Text, Text>) -> Fieldwork {
+  claim result.is_respelling_of(self, spellings)
+
   Fieldwork {
     ..self,
     early: @early.map(made => made.respelled(spellings)),
     late: @late.map(made => made.respelled(spellings)),
   }
+}
+
+pub spec fn Fieldwork.is_respelling_of(self, was: Fieldwork, spellings: Map<Text, Text>) -> Bool {
+  identical(self, Fieldwork { ..was, early: @early, late: @late })
+    and visit.is_respelling(was.early, @early, spellings)
+    and visit.is_respelling(was.late, @late, spellings)
 }
 
 fn Fieldwork.set_visit(edit self, period: Period, take made: Visit) {

@@ -117,6 +117,14 @@ fn State.check_is_latest(self, id: Str) {
   }
 }
 
+// Whether a season begins after the end of the one that it follows, if any.
+fn State.begins_in_turn(self, id: Str) -> Bool {
+  earlier = @follows.get(id) else return true
+  @surveys.get(earlier) is some(ended)
+    and @surveys.get(id) is some(later)
+    and ended.late.last < later.early.first
+}
+
 // These two are for the rules. They say whether `next` has a row for each that it should take over.
 fn State.lacks_no_group(self, before: State, earlier: Str, next: Str) -> Bool {
   claim result or any group: Text {
@@ -171,8 +179,19 @@ spec fn State.never_brings_back(self) -> Bool {
   }
 }
 
-// So both are true of a new server, and of data from before there were next seasons.
+// A season's last day is before the first day of the next.
+spec fn State.never_overlaps(self) -> Bool {
+  every next: Text {
+    if @follows.row(next) is some(id) {
+      @surveys.row(id) is some(earlier)
+        and @surveys.row(next) is some(later)
+        and earlier.late.last < later.early.first
+    }
+  }
+}
+
+// So all three are true of a new server, and of data from before there were next seasons.
 pub proof fn first_seasons_are_sound(state: State) {
   require every id: Text { state.season_before(id) is none }
-  claim state.never_reshuffles() and state.never_brings_back()
+  claim state.never_reshuffles() and state.never_brings_back() and state.never_overlaps()
 }

@@ -247,12 +247,11 @@ pub State is saved_state.Stored {
     )
     proved require kept_line_is_fixed
 
-    seasons_are_apart = surveys.all_changes(before.surveys, (id, _, now) => {
-      earlier = follows.get(id) else return true
-      now is some(later)
-        and surveys.get(earlier) is some(ended)
-        and ended.late.last < later.early.first
-    })
+    seasons_are_apart = follows.all_changes(before.follows, (id, _, _) => after.begins_in_turn(id))
+      and surveys.all_changes(
+        before.surveys,
+        (id, was, _) => was is none or after.begins_in_turn(id),
+      )
 
     kept_seasons_are_apart =
       tx.keeps_rule("a season begins after the one before it has ended", seasons_are_apart)
@@ -334,6 +333,7 @@ pub State is saved_state.Stored {
     if not tx.skips_proof {
       proved require if before.never_reshuffles() { after.never_reshuffles() }
       proved require if before.never_brings_back() { after.never_brings_back() }
+      proved require if before.never_overlaps() { after.never_overlaps() }
     }
 
     only_own_reach = reaches.all_changes(before.reaches, ((member, _), _, now) => {

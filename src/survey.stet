@@ -55,14 +55,36 @@ pub fn Survey.repeats_a_species(self) -> Bool {
 
 // The species that the other survey doesn't list, or spells differently.
 pub fn Survey.names_missing_from(self, other: Survey) -> Set<Text> {
+  claim every name: Text { result.has(name) == (@lists(name) and not other.lists(name)) }
+
   @species_names().difference(other.species_names())
 }
 
 // Of those, each that's the same species but for its case, with how the other survey spells it.
 pub fn Survey.new_spellings_in(self, other: Survey) -> Map<Text, Text> {
+  claim every name: Text {
+    match result.get(name) {
+      some(spelling) => @lists(name)
+        and not other.lists(name)
+        and other.lists(spelling)
+        and unicode.name_key(spelling) == unicode.name_key(name)
+      none => not @lists(name) or other.lists(name) or not other.lists_in_any_case(name)
+    }
+  }
+
   by_key = Map.of(other.species, name => (unicode.name_key(name), Text(name)))
   var spellings = Map<Text, Text>()
-  for name in @names_missing_from(other) {
+  missing = @names_missing_from(other)
+  for name in missing {
+    invariant every it: Text {
+      spellings.get(it)
+        == if missing.has(it) and not _rest.has(it) {
+          by_key.get(unicode.name_key(it))
+        } else {
+          none
+        }
+    }
+
     spellings[name] = by_key.get(unicode.name_key(name)) else continue
   }
 
@@ -70,3 +92,11 @@ pub fn Survey.new_spellings_in(self, other: Survey) -> Map<Text, Text> {
 }
 
 pub fn Survey.species_names(self) -> Set<Text> { Set.of(@species.map(name => Text(name))) }
+
+pub spec fn Survey.lists(self, name: Str) -> Bool {
+  any listed in @species { listed == name }
+}
+
+pub spec fn Survey.lists_in_any_case(self, name: Str) -> Bool {
+  any listed in @species { unicode.name_key(listed) == unicode.name_key(name) }
+}

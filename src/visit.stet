@@ -65,13 +65,40 @@ pub fn Visit.reason_for(self, reader: Actor) -> Note? {
 
 // `spellings` has the new name of each species that gets one. A strike never changes.
 pub fn Visit.respelled(self, spellings: Map<Text, Text>) -> Visit {
+  claim is_respelling(self, result, spellings)
+
   :counted(counted) = @outcome else return self
   var counts = Map<Text, Count>()
-  for name, count in counted.counts {
-    counts.get_or_insert(spellings.get(name) else name, 0) += count
+  entries = counted.counts.entry_list()
+  for done, entry in entries {
+    invariant every name: Text {
+      (counts.get(name) else 0) == birds_named(name, entries[..done], spellings)
+    }
+
+    counts.get_or_insert(spellings.get(entry.key) else entry.key, 0) += entry.value
   }
 
   Visit { observer: @observer, outcome: :counted(Counted { date: counted.date, counts }) }
+}
+
+// Whether two reports differ only in that a count's birds are under their species' new names.
+pub spec fn is_respelling(was: Visit?, now: Visit?, spellings: Map<Text, Text>) -> Bool {
+  some(:counted(earlier)) = was?.outcome else return identical(was, now)
+  some(:counted(later)) = now?.outcome else return false
+  now?.observer == was?.observer and later.date == earlier.date and every name: Text {
+    (later.counts.get(name) else 0) == birds_named(name, earlier.counts.entry_list(), spellings)
+  }
+}
+
+// How many of a count's birds have this name once they're respelled.
+spec fn birds_named(
+  name: Str,
+  entries: [MapEntry<Text, Count>],
+  spellings: Map<Text, Text>,
+) -> Int {
+  claim result == 0 or any it in entries { (spellings.get(it.key) else it.key) == name }
+
+  entries.sum(it => if (spellings.get(it.key) else it.key) == name { it.value } else { 0 })
 }
 
 // Refuses a count that can't belong to this visit of the survey.
