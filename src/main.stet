@@ -58,7 +58,8 @@ fn main() {
     logged_params: ["survey", "code"],
   }
 
-  // Nothing limits how many replaced squares a new season has to take over in its one change.
+  // Nothing limits how many replaced squares a new season has to take over in its one change, or
+  // how many counts a correction has to respell.
   store_options = saved_state.Options { max_change_bytes: system.no_limit }
 
   // Check the settings first, since opening the data may upgrade it, and that can't be undone.

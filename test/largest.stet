@@ -1,6 +1,7 @@
 // Runs the built server on the largest group, sample and species list, and kills it partway. Then
 // it loads the most groups that a survey may have, and has a volunteer with the largest counts
-// leave. Last, it opens the next season of a national map, and asks for its trend.
+// leave, after respelling every species in them. Last, it opens the next season of a national map,
+// and asks for its trend.
 //
 // This starts in an empty folder, with the program's path in PROGRAM and its address in URL.
 import error
@@ -84,7 +85,22 @@ fn first_offered(volunteer: web.Client, survey: Str) -> Text? {
   offer.at("squares").item(0).at("square").at("code").opt_text()
 }
 
-// Together, this many squares with the largest counts are too much to write in one change.
+fn respell_every_species(olga: web.Client, survey: Str, was: Survey) {
+  before = olga.get_json<json.Tree>("/surveys/{survey}/results")
+  species = was.species.map(name => name.upper_ascii())
+  put(olga, "/surveys/{survey}", json.encode(Survey { ..was, species }))
+
+  after = olga.get_json<json.Tree>("/surveys/{survey}/results")
+  for at, name in species {
+    figures = after.at("species").item(at)
+    if figures.at("name").text() != name
+        or figures.at("total").float() != before.at("species").item(at).at("total").float() {
+      panic("a species didn't keep its birds under its new spelling")
+    }
+  }
+}
+
+// Together, this many squares with the largest counts are too much to free in one change.
 const heavy_squares = 400
 
 // Bo counts on every square but one, which is Ann's for the taking once he has left.
@@ -114,6 +130,7 @@ fn leave_with_largest_counts(olga: web.Client, ann: web.Client, today: time.Date
     }
   }
 
+  respell_every_species(olga, survey, Survey { name: "Respelled", early, late, species })
   _ = bo.request("/me", web.Request { method: "DELETE" })
   for _ in 0..300 {
     if first_offered(ann, survey) is not none { return }
@@ -200,7 +217,7 @@ fn main() {
   today = time.date(Clock.now())
   early = Window { first: days_from(today, -9), last: today }
   late = Window { first: days_from(today, 1), last: days_from(today, 9) }
-  species = List.filled_by(species_count, i => i.zero_pad(100))
+  species = List.filled_by(species_count, i => "bird {i.zero_pad(95)}")
   survey = post(olga, "/surveys", json.encode(Survey { name: "Largest", early, late, species }))
     .at("id")
     .text()
