@@ -135,7 +135,11 @@ pub fn no_call_tells(
 
   // allow(lost-edit): the edited copy is only there to be compared.
   there = moved.reply_to(caller, tx, call, inputs)
+
+  // Taking the functions one at a time, each gives the same reply.
   prove identical(here, there) by { cases call }
+
+  // And each saves the same.
   prove moved.is_alike_but_for(state, (secret.member, secret.survey)) by { cases call }
   proof_only(
     identical(here, there) and moved.is_alike_but_for(state, (secret.member, secret.survey))
