@@ -25,6 +25,7 @@
 - A survey can't be removed, and its groups can't be edited or removed, so a mistaken map needs a new survey. Groups may be added until it has a next season.
 - A next season that begins too early (400) gets 409 instead if none can be opened yet, or one already has been.
 - A correction is checked in this order: what `POST /surveys` checks (400), an unknown survey (404), a next season (409), an overlap (400), and a counted species that it drops (409).
+- A correction takes two names for one species if they differ only in case, in spaces at either end or in how an accent was typed, as the trend does.
 - A species may be dropped if this season's counts of it are all zero or struck out. A square's record still shows those, and a count that's struck out keeps its old spelling.
 - A count stays in the averages when a correction leaves its date outside the window. Entering it again takes a date in the new one.
 - A square that a volunteer keeps takes no place in their new offer. Keeping is settled when the season opens, so a later count, strike or release in the season before doesn't change it.
