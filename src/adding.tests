@@ -1,0 +1,149 @@
+// Scenes in which a species is added to a season that already has counts.
+import json
+import server/scenarios { Reply, TestClient, kill, start }
+import ./main { with_server }
+import ./scenes { add_group, column }
+import ./years { count, next_season, olga_on, season_of }
+
+const both = `["skylark","coot"]`
+const just_skylark = `["skylark"]`
+const both_found = `{"skylark":4,"coot":2}`
+const skylarks_found = `{"skylark":4}`
+
+// Sets up 2026 with ten farms, which are all in the sample. Returns Olga, the survey and the farms.
+fn ten_farms(species: Str) -> (TestClient, Text, List<Text>) {
+  olga = olga_on("2026-06-20")
+  survey = "/surveys/{olga.post("/surveys", season_of(2026, species)).text_at("id")}"
+  (olga, survey, add_group(olga, survey, "farmland", size: 10, target: 10))
+}
+
+fn count_early(olga: TestClient, survey: Str, year: Int, codes: [Text], counts: Str) {
+  for code in codes {
+    expect count(olga, survey, year, code, "early", counts).status() == 200
+  }
+}
+
+fn relist(olga: TestClient, survey: Str, year: Int, species: Str) {
+  expect olga.put(survey, season_of(year, species)).status() == 200
+}
+
+fn figures(reply: Reply, fields: [Str]) -> List<Text> {
+  List.filled_by(reply.int_at("species.size"), at => {
+    values = fields.map(it => reply.json_at("species.{at}.{it}"))
+    "{reply.text_at("species.{at}.name")} {values.join(" ")}"
+  })
+}
+
+fn reported(olga: TestClient, survey: Str) -> List<Text> {
+  figures(olga.get("{survey}/results"), ["per_square", "total", "map_squares_covered"])
+}
+
+fn trended(olga: TestClient, survey: Str) -> List<Text> {
+  fields = ["before", "after", "change_percent", "squares_found", "map_squares_covered"]
+  figures(olga.get("{survey}/trend"), fields)
+}
+
+// The habitat, squares and species of each gap of the kind `species_unlisted`.
+fn unlisted(olga: TestClient, path: Str) -> List<(Text, List<Text>, List<Text>)> {
+  json.parse(olga.get(path).body).at("gaps").items().filter_map(gap => {
+    if gap.at("kind").text() != "species_unlisted" { return none }
+    (
+      gap.at("habitat").text(),
+      gap.at("squares").decode<List<Text>>(),
+      gap.at("species").decode<List<Text>>(),
+    )
+  })
+}
+
+fn lacks_coot(codes: [Text]) -> List<(Text, List<Text>, List<Text>)> {
+  [("farmland", copy codes, ["coot"])]
+}
+
+test "a species that's added partway through a season shows no false fall" with scenarios {
+  with_server(() => {
+    (in_2026, s, farms) = ten_farms(both)
+    count_early(in_2026, s, 2026, farms, both_found)
+    (olga, t) = next_season(s, 2027, just_skylark)
+    count_early(olga, t, 2027, farms[..8], skylarks_found)
+    relist(olga, t, 2027, both)
+    expect olga.get("{t}/trend").json_at("species.1.change_percent") == "null"
+    expect reported(olga, t)[1] == "coot null null 0"
+    expect trended(olga, t)[1] == "coot null null null null 0"
+    for path in ["{t}/results", "{t}/trend"] {
+      expect unlisted(olga, path) == lacks_coot(farms[..8])
+    }
+
+    count_early(olga, t, 2027, farms[8..], both_found)
+    for _ in 0..2 {
+      expect reported(olga, t) == ["skylark 4.0000 40.0000 10", "coot 2.0000 20.0000 10"]
+      expect trended(olga, t) == ["skylark 4.0000 4.0000 0.0 10 10", "coot 2.0000 2.0000 0.0 2 10"]
+      kill()
+      start([])
+    }
+
+    // Now that coot is listed, the same count says that there were none.
+    count_early(olga, t, 2027, farms[..1], skylarks_found)
+    expect reported(olga, t)[1] == "coot 1.3333 13.3333 10"
+    expect trended(olga, t)[1] == "coot 2.0000 1.3333 -33.3 3 10"
+    for path in ["{t}/results", "{t}/trend"] {
+      expect unlisted(olga, path) == lacks_coot(farms[1..8])
+    }
+  })
+}
+
+test "one that was added partway through the season before shows no false rise" with scenarios {
+  with_server(() => {
+    (in_2026, s, farms) = ten_farms(just_skylark)
+    count_early(in_2026, s, 2026, farms[..8], skylarks_found)
+    relist(in_2026, s, 2026, both)
+    count_early(in_2026, s, 2026, farms[8..], both_found)
+    (olga, t) = next_season(s, 2027, both)
+    count_early(olga, t, 2027, farms, both_found)
+    expect olga.get("{t}/trend").json_at("species.1.change_percent") == "0.0"
+    expect trended(olga, t)[1] == "coot 2.0000 2.0000 0.0 2 10"
+    expect unlisted(olga, "{t}/trend") == lacks_coot(farms[..8])
+    expect unlisted(olga, "{t}/results") == []
+  })
+}
+
+test "a group is left out of a species' figures until one of its counts covers it" with scenarios {
+  with_server(() => {
+    olga = olga_on("2026-06-20")
+    s = "/surveys/{olga.post("/surveys", season_of(2026, just_skylark)).text_at("id")}"
+    farms = add_group(olga, s, "farmland", size: 30, target: 30)
+    lakes = add_group(olga, s, "lake", size: 10, target: 10)
+    count_early(olga, s, 2026, farms[..1], skylarks_found)
+    relist(olga, s, 2026, both)
+    count_early(olga, s, 2026, lakes[..1], `{"coot":6}`)
+    expect column(olga.get("{s}/results"), "species", "per_square") == ["3.0000", "6.0000"]
+    expect reported(olga, s) == ["skylark 3.0000 120.0000 40", "coot 6.0000 60.0000 10"]
+    expect olga.get("{s}/results").int_at("map_squares_covered") == 40
+    expect unlisted(olga, "{s}/results") == lacks_coot(farms[..1])
+
+    expect count(olga, s, 2026, farms[0], "late", `{"skylark":2}`).status() == 200
+    expect reported(olga, s) == ["skylark 2.2500 90.0000 40", "coot 1.5000 60.0000 40"]
+    expect unlisted(olga, "{s}/results") == lacks_coot(farms[..1])
+  })
+}
+
+test "a zero outlasts its species' being dropped and listed again, and a spelling can be mended"
+    with scenarios {
+  with_server(() => {
+    (olga, s, farms) = ten_farms(`["skylrak","coot"]`)
+    count_early(olga, s, 2026, farms[..1], `{"skylrak":4}`)
+    relist(olga, s, 2026, `["skylrak"]`)
+    relist(olga, s, 2026, `["skylrak","Coot"]`)
+    expect olga.get("{s}/results").text_at("species.1.per_square") == "0.0000"
+    expect unlisted(olga, "{s}/results") == []
+
+    expect olga.put(s, season_of(2026, `["skylark","Coot"]`)).status() == 409
+    relist(olga, s, 2026, `["skylrak","skylark","Coot"]`)
+    expect olga.get("{s}/results").json_at("species.1.per_square") == "null"
+    expect reported(olga, s)[1] == "skylark null null 0"
+
+    count_early(olga, s, 2026, farms[..1], skylarks_found)
+    relist(olga, s, 2026, `["skylark","Coot"]`)
+    expect reported(olga, s) == ["skylark 4.0000 40.0000 10", "Coot 0.0000 0.0000 10"]
+    expect unlisted(olga, "{s}/results") == []
+  })
+}
