@@ -26,8 +26,8 @@ const plots: List<Plot> = [
 const names: List<Text> = ["ann", "bo", "cy"]
 const species: List<Text> = ["skylark", "coot"]
 
-// What a correction may change that list to.
-const corrected_lists: List<List<Text>> = [
+// What a next season may open with, or a correction may change that list to.
+const other_lists: List<List<Text>> = [
   ["coot", "skylark"],
   ["Skylark", "coot"],
   ["COOT", "Skylark"],
@@ -44,8 +44,13 @@ fn is_listed(listed: [Text], place: Int) -> Bool { listed.any(name => bird(name)
 
 const periods: List<Text> = ["early", "late"]
 
-// `observer` is none for an organizer.
-data Count { observer: Int?, birds: List<Int> }
+// `observer` is none for an organizer. `listed` is the season's list when the count was entered.
+data Count { observer: Int?, birds: List<Int>, listed: List<Text> }
+
+// This is none for a species that nobody could report.
+fn Count.of(self, name: Str) -> Int? {
+  if is_listed(@listed, bird(name)) { @birds[bird(name)] } else { none }
+}
 
 data Square {
   code: Text,
@@ -84,7 +89,7 @@ fn Model.is_over(self) -> Bool { @windows_ended() == 2 }
 
 fn Model.year(self) -> Int { 2027 + @past.size }
 
-fn Model.open_next_season(edit self, ended: Str) {
+fn Model.open_next_season(edit self, ended: Str, listed: [Text]) {
   @past.push((Text(ended), copy @squares, copy @listed))
   @squares = @squares.map(it => {
     Square { code, plot, rank, spot, is_drawn, .. } = it
@@ -97,7 +102,7 @@ fn Model.open_next_season(edit self, ended: Str) {
   @requests = []
   @phase = 0
   @is_extended = false
-  @listed = species
+  @listed = copy listed
 }
 
 fn Model.correct(edit self, listed: [Text], is_extended: Bool) -> Int {
@@ -220,7 +225,7 @@ fn Model.visit(edit self, who: Int?, at: Int, period: Str, birds: List<Int>?) ->
   }
 
   match birds {
-    some(found) => square.counts[period] = Count { observer, birds: found }
+    some(found) => square.counts[period] = Count { observer, birds: found, listed: @listed }
     none => _ = square.missed.add(period)
   }
 
@@ -240,8 +245,15 @@ fn Model.strike(edit self, who: Int?, at: Int, period: Str) -> Int {
   200
 }
 
-data Figure is Json { name: Text, per_square: F64?, total: F64? }
-data Gap is Json { region: Text, habitat: Text, kind: Text, squares: List<Text> }
+data Figure is Json { name: Text, per_square: F64?, total: F64?, map_squares_covered: Int }
+
+data Gap is Json {
+  region: Text,
+  habitat: Text,
+  kind: Text,
+  squares: List<Text>,
+  species: List<Text>? = none,
+}
 
 data Coverage is Json {
   region: Text,
@@ -287,7 +299,7 @@ fn Square.has_gap(self, kind: Str, phase: Int) -> Bool {
 fn average(numbers: [F64]) -> F64 { numbers.sum() / F64(numbers.size) }
 
 fn Model.report(self, scope: [Int]) -> Report {
-  var expected = Report {}, totals = species.map(_ => 0.0)
+  var expected = Report {}, totals = @listed.map(_ => 0.0), areas = @listed.map(_ => 0)
   for plot in scope {
     Plot { region, habitat, size, target, .. } = plots[plot]
     squares = @squares.filter(it => it.plot == plot)
@@ -305,10 +317,14 @@ fn Model.report(self, scope: [Int]) -> Report {
       expected.gaps.push(Gap { region, habitat, kind: "no_counts", squares: [] })
     } else {
       expected.map_squares_covered += size
-      for i in 0..species.size {
-        means = counted.map(it => average(it.counts.values().map(count => F64(count.birds[i]))))
-        totals[i] += F64(size) * average(means)
-      }
+    }
+
+    for i, name in @listed {
+      visits = counted.map(it => it.counts.values().filter_map(count => F64(try count.of(name))))
+      means = visits.filter(it => not it.is_empty()).map(it => average(it))
+      if means.is_empty() { continue }
+      totals[i] += F64(size) * average(means)
+      areas[i] += size
     }
 
     if squares.count(it => it.refused_in is none) < target {
@@ -321,15 +337,30 @@ fn Model.report(self, scope: [Int]) -> Report {
         expected.gaps.push(Gap { region, habitat, kind, squares: codes })
       }
     }
+
+    lacking = counted.map(it => {
+      (it.code, @listed.filter(name => it.counts.any((_, count) => count.of(name) is none)))
+    })
+
+    expected.gaps.append(@unlisted_gap(plot, lacking))
   }
 
-  for name in @listed {
-    total = if expected.map_squares_covered > 0 { some(totals[bird(name)]) } else { none }
-    per_square = total.map(it => it / F64(expected.map_squares_covered))
-    expected.species.push(Figure { name, per_square, total })
+  for i, name in @listed {
+    total = if areas[i] > 0 { some(totals[i]) } else { none }
+    per_square = total.map(it => it / F64(areas[i]))
+    expected.species.push(Figure { name, per_square, total, map_squares_covered: areas[i] })
   }
 
   expected
+}
+
+// `lacking` has squares' codes, each with the species for which a visit there is left out.
+fn Model.unlisted_gap(self, plot: Int, lacking: [(Text, List<Text>)]) -> List<Gap> {
+  squares = lacking.filter(it => not it.1.is_empty()).map(it => it.0)
+  if squares.is_empty() { return [] }
+  Plot { region, habitat, .. } = plots[plot]
+  left_out = @listed.filter(name => lacking.any(it => it.1.has(name)))
+  [Gap { region, habitat, kind: "species_unlisted", squares, species: left_out }]
 }
 
 // Each group's share is rounded to four places, so it can be out by half of the last.
@@ -356,15 +387,17 @@ fn Model.expect_report(self, olga: TestClient, survey: Str, query: Str, scope: [
   for i, figure in wanted.species {
     expect is_close(got.species[i].total, figure.total, scope.size)
     expect is_close(got.species[i].per_square, figure.per_square, min(scope.size, 2))
+    expect got.species[i].map_squares_covered == figure.map_squares_covered
   }
 }
 
 data Shift is Json {
   name: Text,
-  before: F64?,
-  after: F64?,
-  change_percent: F64?,
-  squares_found: Int?,
+  before: F64? = none,
+  after: F64? = none,
+  change_percent: F64? = none,
+  squares_found: Int? = none,
+  map_squares_covered: Int,
 }
 
 data Pairing is Json { region: Text, habitat: Text, map_squares: Int, squares_paired: Int }
@@ -378,23 +411,28 @@ data Trend is Json {
   gaps: List<Gap> = [],
 }
 
-// A square's pairs, each as its birds before and after.
-fn pairs_of(was: Square, now: Square) -> List<(List<Int>, List<Int>)> {
-  periods.filter_map(
-    period => ((try was.counts.get(period)).birds, (try now.counts.get(period)).birds)
-  )
+// A square's pairs, each as its counts before and after.
+fn pairs_of(was: Square, now: Square) -> List<(Count, Count)> {
+  periods.filter_map(period => (try was.counts.get(period), try now.counts.get(period)))
+}
+
+// The birds before and after, in each pair whose counts both cover this species.
+fn birds_in(pairs: [(Count, Count)], name: Str) -> List<(Int, Int)> {
+  pairs.filter_map(it => (try it.0.of(name), try it.1.of(name)))
 }
 
 fn Model.trend(self, since: Str, earlier: [Square], listed_then: [Text], scope: [Int]) -> Trend {
   var expected = Trend { since }
-  var before = species.map(_ => 0.0), after = species.map(_ => 0.0), found = species.map(_ => 0)
+  var before = @listed.map(_ => 0.0), after = @listed.map(_ => 0.0)
+  var found = @listed.map(_ => 0), areas = @listed.map(_ => 0)
+  in_both = @listed.filter(name => is_listed(listed_then, bird(name)))
   for plot in scope {
     Plot { region, habitat, size, .. } = plots[plot]
-    var paired = List<List<(List<Int>, List<Int>)>>(), unpaired = List<Text>()
+    var paired = List<(Text, List<(Count, Count)>)>(), unpaired = List<Text>()
     for at, now in @squares {
       if now.plot != plot or (now.counts.is_empty() and earlier[at].counts.is_empty()) { continue }
       pairs = pairs_of(earlier[at], now)
-      if pairs.is_empty() { unpaired.push(now.code) } else { paired.push(pairs) }
+      if pairs.is_empty() { unpaired.push(now.code) } else { paired.push((now.code, pairs)) }
     }
 
     expected.map_squares += size
@@ -409,24 +447,32 @@ fn Model.trend(self, since: Str, earlier: [Square], listed_then: [Text], scope: 
       expected.gaps.push(Gap { region, habitat, kind: "no_pairs", squares: [] })
     } else {
       expected.map_squares_covered += size
-      for i in 0..species.size {
-        before[i] += F64(size)
-          * average(paired.map(pairs => average(pairs.map(it => F64(it.0[i])))))
-        after[i] += F64(size) * average(paired.map(pairs => average(pairs.map(it => F64(it.1[i])))))
-        found[i] += paired.count(pairs => pairs.any(it => it.0[i] + it.1[i] > 0))
-      }
+    }
+
+    for i, name in @listed {
+      birds = paired.map(it => birds_in(it.1, name)).filter(pairs => not pairs.is_empty())
+      if birds.is_empty() or not in_both.has(name) { continue }
+      before[i] += F64(size) * average(birds.map(pairs => average(pairs.map(it => F64(it.0)))))
+      after[i] += F64(size) * average(birds.map(pairs => average(pairs.map(it => F64(it.1)))))
+      found[i] += birds.count(pairs => pairs.any(it => it.0 + it.1 > 0))
+      areas[i] += size
     }
 
     if not unpaired.is_empty() {
       expected.gaps.push(Gap { region, habitat, kind: "unpaired", squares: unpaired })
     }
+
+    lacking = paired.map(((code, pairs)) => {
+      (code, in_both.filter(name => birds_in(pairs, name).size < pairs.size))
+    })
+
+    expected.gaps.append(@unlisted_gap(plot, lacking))
   }
 
-  area = F64(expected.map_squares_covered)
-  for name in @listed {
-    i = bird(name)
-    var shift = Shift { name, before: none, after: none, change_percent: none, squares_found: none }
-    if area > 0.0 and is_listed(listed_then, i) {
+  for i, name in @listed {
+    var shift = Shift { name, map_squares_covered: areas[i] }
+    if areas[i] > 0 {
+      area = F64(areas[i])
       shift = Shift {
         ..shift,
         before: before[i] / area,
@@ -456,6 +502,7 @@ fn Model.expect_trends(self, olga: TestClient, survey: Str, query: Str, scope: [
       Shift { before, after, change_percent, squares_found, .. } = got.species[i]
       expect is_close(before, shift.before, 1) and is_close(after, shift.after, 1)
       expect squares_found == shift.squares_found
+      expect got.species[i].map_squares_covered == shift.map_squares_covered
 
       // A percentage has one place, where the others have four.
       expect is_close(
@@ -572,9 +619,10 @@ pub fn play(steps: [Step]) {
 
   for number, step in steps {
     if step.move is :next_season and model.phase == 2 {
-      model.open_next_season(id_of(survey))
+      model.open_next_season(id_of(survey), step.species())
       olga = olga_on("{model.year()}-03-01")
-      survey = "/surveys/{open_next(olga, survey, spring_of(model.year())).text_at("id")}"
+      opened = open_next(olga, survey, spring_of(model.year(), step.species()))
+      survey = "/surveys/{opened.text_at("id")}"
       clients = names.map(name => log_in(name))
       model.begin_season(clients, survey)
     } else {
@@ -589,7 +637,11 @@ pub fn play(steps: [Step]) {
   for (query, scope) in scopes { model.expect_report(olga, survey, query, scope) }
 }
 
-fn spring_of(year: Int) -> Text { spring.replace("2027", "{year}") }
+fn Step.species(self) -> List<Text> { other_lists[@square % other_lists.size] }
+
+fn spring_of(year: Int, listed: [Text] = species) -> Text {
+  spring.replace("2027", "{year}").replace(json.encode(species), json.encode(listed))
+}
 
 fn Model.begin_season(edit self, clients: [TestClient], survey: Str) {
   for who, client in clients {
@@ -625,10 +677,9 @@ fn Model.take_step(edit self, step: Step, olga: TestClient, client: TestClient, 
       @volunteers[who].offer = none
     }
     :correction => {
-      listed = corrected_lists[step.square % corrected_lists.size]
-      body = spring_of(@year())
-        .replace(json.encode(species), json.encode(listed))
-        .replace("03-08", if step.is_late { "03-31" } else { "03-08" })
+      listed = step.species()
+      body =
+        spring_of(@year(), listed).replace("03-08", if step.is_late { "03-31" } else { "03-08" })
       expect client.put(survey, body).status() == 403
       for (id, _, _) in @past { expect olga.put("/surveys/{id}", body).status() == 409 }
       expect olga.put(survey, body).status() == @correct(listed, step.is_late)
