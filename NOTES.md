@@ -1,8 +1,7 @@
 # Notes
 
 ## Open questions
-- **Should a correction be able to drop or rename a species that has been counted?** The ticket lets it replace the list, but those birds would then leave the report with no strike (rule 5), and a renamed one would show in the trend as a fall to zero (rule 10). So for now that gets 409, unless only the name's case changes. Nothing in the request tells "skylrak" put right from one bird swapped for another. To mend such a name, list both spellings, enter its counts again under the right one, and then drop the wrong one.
-- **What should a species that's added partway through a season show for the visits before that?** For now it's zero, like any species that a count leaves out, though nobody could have reported it. Until those counts are entered again, its figures are too low, and if an earlier season listed it, the trend may show a fall.
+None.
 
 ## Rules that must always hold
 1. Once a group is loaded, nobody can change its squares or their random order.
@@ -14,10 +13,11 @@
 7. Nobody else can see where I travel from.
 8. No other volunteer can read the reason on my visit.
 9. A new season never reshuffles the sample, or brings back a replaced square.
-10. A change in which squares or visits were counted never shows as a change in birds. If every pair has the same count of a species in both seasons, its `before` and `after` are equal.
+10. A change in which squares or visits were counted never shows as a change in birds. If every pair that covers a species has the same count of it in both seasons, its `before` and `after` are equal.
 11. Only an organizer can correct a survey, and only the latest season of its line.
 12. The seasons of a line never overlap.
 13. A correction that's refused changes nothing.
+14. A bird that nobody could report is never taken as zero, and no correction takes a real zero out of a listed species' averages.
 
 ## Other rules
 - Anyone may join.
@@ -27,6 +27,7 @@
 - A correction is checked in this order: what `POST /surveys` checks (400), an unknown survey (404), a next season (409), an overlap (400), and a counted species that it drops (409).
 - A correction takes two names for one species if they differ only in case, in spaces at either end or in how an accent was typed, as the trend does.
 - A species may be dropped if this season's counts of it are all zero or struck out. A square's record still shows those, and a count that's struck out keeps its old spelling.
+- A `species_unlisted` gap comes last among its group's, and is the only kind that has `species`. `squares_counted`, `squares_paired`, `no_counts`, `no_pairs` and `unpaired` go by all counts, whichever species they cover.
 - A count stays in the averages when a correction leaves its date outside the window. Entering it again takes a date in the new one.
 - A square that a volunteer keeps takes no place in their new offer. Keeping is settled when the season opens, so a later count, strike or release in the season before doesn't change it.
 - On a square that was replaced in an earlier season, a count's date and species are still checked first (400), and a volunteer gets 404, as on any square that isn't theirs.

@@ -126,6 +126,22 @@ test "a group is left out of a species' figures until one of its counts covers i
   })
 }
 
+test "a gap names its species in the list's order, and the trend's only those of both seasons"
+    with scenarios {
+  with_server(() => {
+    (in_2026, s, farms) = ten_farms(just_skylark)
+    count_early(in_2026, s, 2026, farms[..1], skylarks_found)
+    relist(in_2026, s, 2026, `["skylark","COOT"]`)
+    (olga, t) = next_season(s, 2027, both)
+    count_early(olga, t, 2027, farms[..2], both_found)
+    relist(olga, t, 2027, `["wren","coot","skylark","rook"]`)
+    expect unlisted(olga, "{t}/results") == [("farmland", copy farms[..2], ["wren", "rook"])]
+    expect unlisted(olga, "{t}/trend") == lacks_coot(farms[..1])
+    expect column(olga.get("{t}/trend"), "gaps", "message")[1]
+      == "Fens, farmland: 1 square has a visit that's left out for 1 species not listed when it was counted."
+  })
+}
+
 test "a zero outlasts its species' being dropped and listed again, and a spelling can be mended"
     with scenarios {
   with_server(() => {

@@ -140,7 +140,7 @@ test "a misspelled bird can be dropped once its counts are entered under the rig
     _ = olga.put(s, season_of(2026, `["skylrak"]`))
     expect count(ann, s, 2026, farms[0], "early", `{"skylrak":4}`).status() == 200
     expect olga.put(s, season_of(2026, `["skylrak","skylark"]`)).status() == 200
-    expect reported(olga, s) == ["skylrak 4.0000 120.0000", "skylark 0.0000 0.0000"]
+    expect reported(olga, s) == ["skylrak 4.0000 120.0000", "skylark null null"]
 
     _ = count(olga, s, 2026, farms[0], "early", `{"skylark":4}`)
     expect olga.put(s, season_of(2026, `["skylark"]`)).status() == 200
@@ -177,7 +177,8 @@ test "when only a name's case changes, its counts follow, and the trend stays fl
     expect olga.put(t, season_of(2027, capitalized)).status() == 200
     expect reported(olga, t) == ["Skylark 2.0000 60.0000", "Coot 1.0000 30.0000"]
     expect olga.get("{t}/trend").json_at("species.0")
-      == `{"name":"Skylark","before":4.0000,"after":4.0000,"change_percent":0.0,"squares_found":1}`
+      == `{"name":"Skylark","before":4.0000,"after":4.0000,"change_percent":0.0,`
+        + `"squares_found":1,"map_squares_covered":30}`
     expect ann.get(square).body == record.replace("skylark", "Skylark").replace("coot", "Coot")
     expect olga.get("{t}/squares/{farms[1]}").json_at("early") == struck
     expect olga.get("{s}/results").body == last_year
@@ -275,7 +276,8 @@ test "a next season that was opened for the wrong year can be put right" with sc
     (olga, ann) = olga_and_ann_on("2027-04-10")
     expect count(ann, t, 2027, farms[0], "early", `{"skylark":3}`).text_at("volunteer") == "ann"
     expect olga.get("{t}/trend").json_at("species.0")
-      == `{"name":"skylark","before":4.0000,"after":3.0000,"change_percent":-25.0,"squares_found":1}`
+      == `{"name":"skylark","before":4.0000,"after":3.0000,"change_percent":-25.0,`
+        + `"squares_found":1,"map_squares_covered":30}`
   })
 }
 

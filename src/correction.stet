@@ -1,16 +1,31 @@
 // Correcting a survey's name, windows or species, without losing a bird that has been counted.
 part of state
 
+// The number of the list of species that the survey has now.
+pub fn State.list_number(self, survey: Str) -> Int { @earlier_lists.count_under(survey) }
+
 pub fn State.correct_survey(edit self, id: Str, corrected: Survey) {
   claim succeeds == (old self).may_correct(id, corrected)
   claim if fails { identical(self, old self) }
   claim if succeeds { identical(@surveys.row(id), some(corrected)) }
   claim @surveys.differs_only_at(old @surveys, id)
-  claim identical(self, State { ..old self, surveys: @surveys, fieldwork: @fieldwork })
+  claim identical(self, State {
+    ..old self,
+    surveys: @surveys,
+    earlier_lists: @earlier_lists,
+    fieldwork: @fieldwork,
+  })
+
   claim if succeeds and (old @surveys).row(id) is some(was) {
     every square: SquareId {
       is_respelled(old @fieldwork, @fieldwork, square, id, was.new_spellings_in(corrected))
     }
+  }
+
+  // The list that's replaced is kept, and the new one gets the next number.
+  claim if succeeds and (old @surveys).row(id) is some(was) {
+    @list_number(id)
+      == (old self).list_number(id) + if corrected.species == was.species { 0 } else { 1 }
   }
 
   // No bird is left under a name that the report no longer looks for.
@@ -35,6 +50,7 @@ pub fn State.correct_survey(edit self, id: Str, corrected: Survey) {
     fail error.with_field(refusal, "species.{name}")
   }
 
+  if corrected.species != was.species { @earlier_lists.insert((id, @list_number(id)), was.species) }
   @surveys.put(id, corrected)
   respell_counts(edit @fieldwork, id, spellings)
 }

@@ -1,6 +1,8 @@
 import time
+import ./coverage { Coverage, Sources }
 import ./fieldwork { Fieldwork }
 import ./group { max_group_size }
+import ./tally { Tally }
 import ./visit { Count, Counted, Reason, Report, Visit }
 
 type Seen = birds(Count) | nothing | missed | unreported
@@ -23,15 +25,20 @@ fn visit(seen: Seen) -> Visit? {
 fn tally_of(squares: [(Seen, Seen)]) -> Tally {
   var tally = Tally()
   for (early, late) in squares {
-    tally.add(Fieldwork { early: visit(early), late: visit(late) })
+    work = Fieldwork { early: visit(early), late: visit(late) }
+    tally.add(work, Sources.of("s", work), Coverage())
   }
 
   tally
 }
 
+fn Estimate.add_coots(edit self, size: GroupSize, tally: Tally) {
+  @add_group(size, tally.squares_with("coot", Coverage()), tally.half_birds("coot"))
+}
+
 fn average(squares: [(Seen, Seen)]) -> Birds? {
   var estimate = Estimate {}
-  estimate.add_group(100, tally_of(squares), "coot")
+  estimate.add_coots(100, tally_of(squares))
   estimate.per_square()
 }
 
@@ -47,9 +54,9 @@ test "finding nothing counts as zero, and a missed visit is left out" {
 test "more volunteers at the lakes give the lakes no more weight" {
   lake: (Seen, Seen) = (:birds(50), :birds(50))
   var estimate = Estimate {}
-  estimate.add_group(10, tally_of(List.filled(each(1, 10), lake)), "coot")
-  estimate.add_group(90, tally_of([(:nothing, :nothing)]), "coot")
-  estimate.add_group(900, tally_of([]), "coot")
+  estimate.add_coots(10, tally_of(List.filled(each(1, 10), lake)))
+  estimate.add_coots(90, tally_of([(:nothing, :nothing)]))
+  estimate.add_coots(900, tally_of([]))
   expect estimate.total == 500 and estimate.per_square() == 5
 }
 
@@ -64,6 +71,6 @@ test "the largest counts on the largest map fit" {
   most: (Seen, Seen) = (:birds(1_000_000), :birds(1_000_000))
   tally = tally_of(List.filled(max_group_size, most))
   var estimate = Estimate {}
-  for _ in 0..5_000 { estimate.add_group(max_group_size, tally, "coot") }
+  for _ in 0..5_000 { estimate.add_coots(max_group_size, tally) }
   expect estimate.per_square() == 1_000_000
 }

@@ -186,10 +186,12 @@ pub fn Fieldwork.free(edit self) {
 }
 
 // Records a visit, or corrects the report of one. What an organizer enters for a claimed square is
-// its volunteer's visit.
-pub fn Fieldwork.report(edit self, actor: Actor, period: Period, report: Report) {
+// its volunteer's visit. `list` is the number of the survey's list of species.
+pub fn Fieldwork.report(edit self, actor: Actor, period: Period, report: Report, list: Int) {
   claim if succeeds {
-    @visit(period) is some(saved) and identical(saved.outcome, report.outcome())
+    @visit(period) is some(saved)
+      and identical(saved.outcome, report.outcome())
+      and saved.list == list
   }
 
   // The square's volunteer can always report a visit that has no count, whatever it found. Only
@@ -237,7 +239,7 @@ pub fn Fieldwork.report(edit self, actor: Actor, period: Period, report: Report)
     observer = actor.id
   }
 
-  @set_visit(period, Visit { observer, outcome: report.outcome() })
+  @set_visit(period, Visit { observer, outcome: report.outcome(), list })
   if @is_counted(:late) { @request = none }
 }
 

@@ -74,8 +74,16 @@ pub fn shortfalls(work: Fieldwork, of: Survey, now: Moment) -> List<Shortfall> {
   found
 }
 
-// `squares` has the codes of those concerned, unless the gap is about the group as a whole.
-pub data Gap is Json { region: Text, habitat: Text, kind: Text, message: Text, squares: List<Text> }
+// `squares` has the codes of those concerned, unless the gap is about the group as a whole. Only
+// `species_unlisted` has `species`.
+pub data Gap is Json {
+  region: Text,
+  habitat: Text,
+  kind: Text,
+  message: Text,
+  squares: List<Text>,
+  species: List<Text>? = none,
+}
 
 // `counted` is how many of the group's squares have a count, and `short` has each shortfall of a
 // drawn square, with that square's code.
@@ -132,6 +140,15 @@ pub fn in_trend(group: Group, paired: Int, unpaired: [Text]) -> List<Gap> {
   }
 
   gaps
+}
+
+// The gap, if any, for a group's squares where a visit is left out for some of these species.
+pub fn unlisted(group: Group, take squares: List<Text>, take species: List<Text>) -> Gap? {
+  if squares.is_empty() { return none }
+  counted = squares.size.with_noun("square has", "squares have")
+  names = species.size.with_noun("species", "species")
+  words = "{counted} a visit that's left out for {names} not listed when it was counted"
+  Gap { ..gap(group, "species_unlisted", words), squares, species }
 }
 
 fn gap(group: Group, kind: Str, words: Str) -> Gap {

@@ -782,7 +782,7 @@ test "results are weighted by the map, and spell out what they leave out" with s
     farms = add_group(olga, survey, "farm", size: 90, target: 3, latitude: 54.0)
     moors = add_group(olga, survey, "moor", size: 2, target: 2, latitude: 57.0)
     expect olga.get("{survey}/results").json_at("species.0")
-      == `{"name":"skylark","per_square":null,"total":null}`
+      == `{"name":"skylark","per_square":null,"total":null,"map_squares_covered":0}`
 
     ann = volunteer_for("ann", survey, lakes[..2])
     bo = volunteer_for("bo", survey, farms[..3], latitude: 54.4)
@@ -918,7 +918,7 @@ test "an organizer strikes out a false count, and the square can be counted agai
     kill()
     start([])
     expect olga.get(results).json_at("species.0")
-      == `{"name":"skylark","per_square":4.0000,"total":40.0000}`
+      == `{"name":"skylark","per_square":4.0000,"total":40.0000,"map_squares_covered":10}`
     expect gaps_of(olga.get(results), code) == ["early_missed", "late_struck"]
     expect strike(olga, survey, code, "late").status() == 409
     expect report_missed(each(eve, olga), survey, code, "late").status() == 409

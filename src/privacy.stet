@@ -20,6 +20,7 @@ pub type Call =
   | earlier_seasons
   | open_next_season
   | correct_survey
+  | list_number
   | find_drawn
   | drawn
   | drawn_squares
@@ -61,6 +62,7 @@ fn State.make_call(edit self, caller: SignedIn<Text>, tx: Tx, call: Call, inputs
     :earlier_seasons => return :seasons(@earlier_seasons(survey))
     :open_next_season => @open_next_season(survey, code, next, tx.now)
     :correct_survey => @correct_survey(survey, next)
+    :list_number => return :number(@list_number(survey))
     :find_drawn => return :id(@find_drawn(survey, code))
     :drawn => return :number(@drawn((survey, group_id)))
     :drawn_squares => return :squares(@drawn_squares((survey, group_id)))
@@ -135,6 +137,9 @@ pub fn no_call_tells(
 
   // allow(lost-edit): the edited copy is only there to be compared.
   there = moved.reply_to(caller, tx, call, inputs)
+
+  // This one takes the longest search, so the proof is steadier if it comes first.
+  prove if call is :correct_survey { identical(here, there) }
 
   // Taking the functions one at a time, each gives the same reply.
   prove identical(here, there) by { cases call }

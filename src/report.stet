@@ -5,6 +5,7 @@ import error
 import json { Json }
 import unicode
 import server/http
+import ./coverage { Coverage, Sources }
 import ./estimate { Birds, Estimate }
 import ./fieldwork { Fieldwork }
 import ./gaps { Gap, Shortfall }
@@ -31,8 +32,7 @@ fn matches(wanted: Text?, name: Str) -> Bool {
   unicode.name_key(wanted else return true) == unicode.name_key(name)
 }
 
-// The species' figures are for `map_squares_covered`, which are those of the groups that have
-// counts.
+// `map_squares_covered` are those of the groups that have counts.
 pub data Results {
   map_squares: Int,
   map_squares_covered: Int,
@@ -43,7 +43,9 @@ pub data Results {
 
 pub Results is Json
 
-pub data SpeciesResult { name: Text, per_square: Birds?, total: Birds? }
+// The figures are for `map_squares_covered`, which are those of the groups with a count that covers
+// this species.
+pub data SpeciesResult { name: Text, per_square: Birds?, total: Birds?, map_squares_covered: Int }
 pub SpeciesResult is Json { writes_null = true }
 
 pub data GroupResult is Json {
@@ -60,7 +62,13 @@ pub fn results(state: State, survey_id: Str, scope: Scope, now: Moment) -> Resul
   claim if succeeds {
     groups = groups_in(state, survey_id, scope)
     state.surveys.row(survey_id) is some(survey)
-      and has_right_figures(result, state, survey, groups)
+      and has_right_figures(
+        result,
+        state,
+        Coverage.of(state, [survey_id], survey.species_names()),
+        survey,
+        groups,
+      )
       and names_every_gap(result.gaps, state, groups)
       and names_every_strike(result.gaps, state, groups)
   }
@@ -68,7 +76,8 @@ pub fn results(state: State, survey_id: Str, scope: Scope, now: Moment) -> Resul
   survey = state.survey(survey_id)
   groups = groups_in(state, survey_id, scope)
   scope.check_matches(groups)
-  gather(state, survey, groups, now)
+  coverage = Coverage.of(state, [survey_id], survey.species_names())
+  gather(state, survey, coverage, groups, now)
 }
 
 pub fn groups_in(state: State, survey_id: Str, scope: Scope) -> List<(GroupKey, Group)> {
@@ -86,8 +95,14 @@ pub fn groups_in(state: State, survey_id: Str, scope: Scope) -> List<(GroupKey, 
   state.groups.all().under(survey_id).to_list().filter(it => scope.has(it.1))
 }
 
-fn gather(state: State, survey: Survey, groups: [(GroupKey, Group)], now: Moment) -> Results {
-  claim has_right_figures(result, state, survey, groups)
+fn gather(
+  state: State,
+  survey: Survey,
+  coverage: Coverage,
+  groups: [(GroupKey, Group)],
+  now: Moment,
+) -> Results {
+  claim has_right_figures(result, state, coverage, survey, groups)
   claim names_every_gap(result.gaps, state, groups)
   claim names_every_strike(result.gaps, state, groups)
 
@@ -98,22 +113,25 @@ fn gather(state: State, survey: Survey, groups: [(GroupKey, Group)], now: Moment
       == covered(state, groups[..done])
     invariant estimates.size == survey.species.size
     invariant every at, estimate in estimates {
-      estimate.map_squares == covered(state, groups[..done])
-        and is_total(estimate.total, state, groups[..done], survey.species[at])
+      estimate.map_squares == covered_for(state, coverage, groups[..done], survey.species[at])
+        and is_total(estimate.total, state, coverage, groups[..done], survey.species[at])
     }
 
     invariant names_every_gap(all_gaps, state, groups[..done])
     invariant names_every_strike(all_gaps, state, groups[..done])
 
-    (tally, short) = review_sample(state, key, survey, now)
-    add_to_each(edit estimates, survey, group, tally)
-    all_gaps.append(gaps.in_group(group, tally.squares, short))
+    (tally, short, partial) = review_sample(state, key, survey, coverage, now)
+    add_to_each(edit estimates, survey, group, tally, coverage)
+    all_gaps.append(gaps.in_group(group, tally.squares_counted(), short))
+    left_out =
+      survey.species.filter(name => tally.leaves_out(name, coverage)).map(name => Text(name))
+    if gaps.unlisted(group, partial, left_out) is some(gap) { all_gaps.push(gap) }
     listed.push(GroupResult {
       region: group.region,
       habitat: group.habitat,
       map_squares: group.size,
       target: group.target,
-      squares_counted: tally.squares,
+      squares_counted: tally.squares_counted(),
     })
   }
 
@@ -129,27 +147,39 @@ fn gather(state: State, survey: Survey, groups: [(GroupKey, Group)], now: Moment
   }
 }
 
-fn add_to_each(edit estimates: List<Estimate>, survey: Survey, group: Group, tally: Tally) {
+fn add_to_each(
+  edit estimates: List<Estimate>,
+  survey: Survey,
+  group: Group,
+  tally: Tally,
+  coverage: Coverage,
+) {
   require estimates.size == survey.species.size
   claim estimates.size == (old estimates).size
   claim every at, estimate in estimates {
     was = (old estimates)[at]
-    added = weigh(group.size, tally.half_birds(survey.species[at]), tally.squares)
-    estimate.map_squares == was.map_squares + (if tally.squares > 0 { group.size } else { 0 })
+    squares = tally.squares_with(survey.species[at], coverage)
+    added = weigh(group.size, tally.half_birds(survey.species[at]), squares)
+    estimate.map_squares == was.map_squares + (if squares > 0 { group.size } else { 0 })
       and 0 <= estimate.total.units - was.total.units - added <= 1
   }
 
-  for at, name in survey.species { estimates[at].add_group(group.size, tally, name) }
+  for at, name in survey.species {
+    estimates[at].add_group(group.size, tally.squares_with(name, coverage), tally.half_birds(name))
+  }
 }
 
-// This takes in the replaced squares too, so that a count made before a refusal still stands.
+// Returns a group's tally, its squares' shortfalls, and the codes of those where a visit is left
+// out for some species. This takes in the replaced squares too, so that a count made before a
+// refusal still stands.
 fn review_sample(
   state: State,
   group: GroupKey,
   survey: Survey,
+  coverage: Coverage,
   now: Moment,
-) -> (Tally, List<(Shortfall, Text)>) {
-  claim is_tally_of(result.0, state, group, state.sample_size(group))
+) -> (Tally, List<(Shortfall, Text)>, List<Text>) {
+  claim is_tally_of(result.0, coverage, state, group, state.sample_size(group))
   claim every rank in 0..state.sample_size(group) {
     if lacks_count(work_at(state, group, rank)) {
       result.1.any(it => code_at(state, group, rank) == it.1)
@@ -164,9 +194,9 @@ fn review_sample(
     }
   }
 
-  var tally = Tally(), short = List<(Shortfall, Text)>()
+  var tally = Tally(), short = List<(Shortfall, Text)>(), partial = List<Text>()
   for done, (id, square) in state.drawn_squares(group) {
-    invariant is_tally_of(tally, state, group, done)
+    invariant is_tally_of(tally, coverage, state, group, done)
     invariant every rank in 0..done {
       if lacks_count(work_at(state, group, rank)) {
         short.any(it => code_at(state, group, rank) == it.1)
@@ -182,14 +212,21 @@ fn review_sample(
     }
 
     work = state.fieldwork_at(id)
-    tally.add(work)
+    sources = Sources.of(id.0, work)
+    tally.add(work, sources, coverage)
+    if coverage.is_partial(sources) { partial.push(square.code) }
     for kind in gaps.shortfalls(work, survey, now) { short.push((kind, square.code)) }
   }
 
-  (tally, short)
+  (tally, short, partial)
 }
 
 fn species_result(name: Str, estimate: Estimate) -> SpeciesResult {
   per_square = estimate.per_square()
-  SpeciesResult { name, per_square, total: per_square.map(_ => estimate.total) }
+  SpeciesResult {
+    name,
+    per_square,
+    total: per_square.map(_ => estimate.total),
+    map_squares_covered: estimate.map_squares,
+  }
 }

@@ -12,11 +12,14 @@ import ./fieldwork { AccessProblem, AccessRequest, Fieldwork }
 import ./group { Group, Square, SquareId }
 import ./offer { Candidate, offer_size }
 import ./reach { Reach }
-import ./survey { Period, Survey, has_ended }
+import ./survey { ListId, Period, SpeciesList, Survey, has_ended }
 import ./visit { Visit }
 
 pub type State {
   pub surveys: Table<Text, Survey> = Table(),
+
+  // The lists of species that corrections have replaced, which say what older counts cover.
+  pub earlier_lists: Table<ListId, SpeciesList> = Table(),
 
   // The id of the season before, under the id of each survey that has one.
   follows: Table<Text, Text, InMemory, FollowsIndexes> = Table(),
@@ -181,8 +184,17 @@ pub fn State.remove_member(edit self, edit tx: Tx, _member_id: Str) -> Bool {
   if not has_left(tx) { panic("only a member who has left is removed") }
 
   // A new table won't compile until it's listed here.
-  State { surveys: _, follows: _, groups: _, squares: _, fieldwork: _, reaches: _, offers: _ } =
-    self
+  State {
+    surveys: _,
+    earlier_lists: _,
+    follows: _,
+    groups: _,
+    squares: _,
+    fieldwork: _,
+    reaches: _,
+    offers: _,
+  } = self
+
   _ = @reaches.remove_range(:under(tx.user_id))
   _ = @offers.remove_range(:under(tx.user_id))
   held = @fieldwork.all_with_key(it => it.holder, tx.user_id).limit(max_freed_at_once).keys()
@@ -206,7 +218,7 @@ pub State is saved_state.Stored {
 
   fn rules(before: State, after: State, edit tx: Tx) {
     // A new table won't compile until it's listed here.
-    State { surveys, follows, groups, squares, fieldwork, reaches, offers } = after
+    State { surveys, earlier_lists, follows, groups, squares, fieldwork, reaches, offers } = after
 
     is_organizer = tx.role >= organizer_role
     surveys_stay =
@@ -230,6 +242,23 @@ pub State is saved_state.Stored {
     kept_birds_stay_listed =
       tx.keeps_rule("a species that has been counted stays on the list", birds_stay_listed)
     proved require kept_birds_stay_listed
+
+    // Otherwise a correction would change which species the season's counts cover.
+    lists_are_kept = earlier_lists.all_changes(before.earlier_lists, ((id, number), was, now) => {
+      was is none
+        and number == before.list_number(id)
+        and now == before.surveys.get(id)?.species
+        and now != surveys.get(id)?.species
+    })
+      and surveys.all_changes(before.surveys, (id, was, now) => {
+        was is none
+          or was?.species == now?.species
+          or earlier_lists.has((id, before.list_number(id)))
+      })
+
+    kept_lists_are_kept =
+      tx.keeps_rule("a list of species that's replaced is kept under its number", lists_are_kept)
+    proved require kept_lists_are_kept
 
     // So a line of seasons has no fork and no loop.
     line_is_fixed = follows.all_changes(before.follows, (id, was, now) => {
@@ -448,6 +477,19 @@ pub State is saved_state.Stored {
     )
     proved require kept_counts_stay
 
+    counts_name_their_list = fieldwork.all_changes(before.fieldwork, ((id, _, _), was, now) => {
+      list = before.list_number(id)
+      entered_under = if list == after.list_number(id) { some(list) } else { none }
+      names_its_list(was?.early, now?.early, entered_under)
+        and names_its_list(was?.late, now?.late, entered_under)
+    })
+
+    kept_counts_name_their_list = tx.keeps_rule(
+      "a count goes by the list of species that it was last entered under",
+      counts_name_their_list,
+    )
+    proved require kept_counts_name_their_list
+
     visits_are_own = fieldwork.all_changes(before.fieldwork, (_, was, now) => {
       (earlier, later) = (was else Fieldwork {}, now else Fieldwork {})
       may_enter(earlier.early, later.early, earlier.holder, tx.user_id, is_organizer)
@@ -550,6 +592,13 @@ fn has_stale_request(row: Fieldwork?) -> Bool {
   work = row else return false
   request = work.request else return false
   work.holder != request.requested_by or work.problem is not none or work.is_counted(:late)
+}
+
+// `entered_under` is the number of the survey's list. It's none in a correction, which may respell
+// a count but doesn't enter one.
+fn names_its_list(was: Visit?, now: Visit?, entered_under: Int?) -> Bool {
+  if now?.outcome is not some(:counted(_)) or was == now { return true }
+  now?.list == (entered_under else was?.list)
 }
 
 // `organizer` is the id of whoever makes the change, if they're one.

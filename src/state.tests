@@ -106,7 +106,59 @@ test "a species that has been counted stays on the list" {
   (coots, broken) = each((1, some(Text(rule))), (0, none))
   var before = example()
   enter(edit before, first, each(Period.all), "cy", coots)
-  expect broken_rule("olga", state => state.surveys.put("s", corrected), before) == broken
+  expect broken_rule("olga", state => {
+    state.earlier_lists.insert(("s", 0), spring().species)
+    state.surveys.put("s", corrected)
+  }, before) == broken
+}
+
+fn listing(species: Str) -> Survey { json.decode<Survey>(scenes.spring.replace("coot", species)) }
+
+test "a list of species that's replaced is kept under its number" {
+  rule = "a list of species that's replaced is kept under its number"
+  expect is_allowed("olga", state => state.correct_survey("s", listing("wren")))
+  expect breaks(rule, "olga", state => state.surveys.put("s", listing("wren")))
+  expect breaks(rule, "olga", state => state.earlier_lists.insert(("s", 0), spring().species))
+
+  (number, kept) = each((1, "coot"), (0, "rook"))
+  expect breaks(rule, "olga", state => {
+    state.surveys.put("s", listing("wren"))
+    state.earlier_lists.insert(("s", number), listing(kept).species)
+  })
+
+  expect breaks(rule, "olga", state => state.earlier_lists.remove(("s", 0)), relisted())
+  expect breaks(
+    rule,
+    "olga",
+    state => state.earlier_lists.put(("s", 0), listing("rook").species),
+    relisted(),
+  )
+}
+
+fn relisted() -> State {
+  var state = example()
+  state.correct_survey("s", listing("Coot"))
+  state
+}
+
+fn move_to_list(edit state: State, list: Int) {
+  _ = state.fieldwork.update(first, work => work.early = work.early.map(it => Visit { ..it, list }))
+}
+
+test "a count goes by the list of species that it was last entered under" {
+  rule = "a count goes by the list of species that it was last entered under"
+  expect is_allowed("cy", state => move_to_list(edit state, 1), relisted())
+  expect breaks(rule, "cy", state => move_to_list(edit state, 2), relisted())
+  expect breaks(
+    rule,
+    "cy",
+    state => enter(edit state, first, each(Period.all), "cy", 1),
+    relisted(),
+  )
+  expect breaks(rule, "olga", state => {
+    state.correct_survey("s", listing("wren"))
+    move_to_list(edit state, 1)
+  })
 }
 
 test "only a new survey follows another, which is the latest, for good" {

@@ -12,6 +12,10 @@ pub data Window { first: Date, last: Date } where first <= last
 
 pub type SpeciesList = List<Name> where 1 <= it.size <= 1_000
 
+// Identifies a list of species by its survey's id and its number. A survey's first list is 0, and
+// each correction that changes it makes the next.
+pub type ListId = (Text, Int)
+
 pub data Survey { name: Name, early: Window, late: Window, species: SpeciesList }
   where early.last < late.first, "the early window has to end before the late one begins"
 
@@ -62,6 +66,7 @@ pub fn Survey.names_missing_from(self, other: Survey) -> Set<Text> {
 
 // Of those, each that's the same species but for its case, with how the other survey spells it.
 pub fn Survey.new_spellings_in(self, other: Survey) -> Map<Text, Text> {
+  claim if @species == other.species { result.is_empty() }
   claim every name: Text {
     match result.get(name) {
       some(spelling) => @lists(name)

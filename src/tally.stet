@@ -1,13 +1,27 @@
-// Adds up one group's counts. A square's count is the average of the visits that were made there,
-// so a square weighs the same whether it had one visit or two. Counting in half birds keeps that
-// average exact.
+// Adds up one group's counts. A square's count of a species is the average of the visits there that
+// cover it, so a square weighs the same whether it had one visit or two. Counting in half birds
+// keeps that average exact.
+import ./coverage { Coverage, Source, Sources }
 import ./fieldwork { Fieldwork }
 import ./visit { Visit }
 
-// `squares` counts those that had at least one visit.
-pub type Tally { pub readonly squares: Size = 0, by_species: Map<Text, Int> = Map() }
+// `squares` has those with at least one visit.
+pub type Tally { squares: List<Sources> = [], by_species: Map<Text, Int> = Map() }
+  claim every it in @squares { not it.is_empty() }
 
 pub fn Tally.new() -> Tally { Tally {} }
+
+pub fn Tally.squares_counted(self) -> Int { @squares.size }
+
+// How many of those have a visit that covers this species.
+pub fn Tally.squares_with(self, species: Str, coverage: Coverage) -> Int {
+  coverage.squares_with(@squares, species)
+}
+
+// Whether a visit was left out for this species.
+pub fn Tally.leaves_out(self, species: Str, coverage: Coverage) -> Bool {
+  coverage.leaves_out(@squares, species)
+}
 
 // The sum of the squares' counts of this species, in half birds.
 pub fn Tally.half_birds(self, species: Str) -> Int { @by_species.get(species) else 0 }
@@ -20,47 +34,66 @@ pub spec fn found(visit: Visit?, species: Str) -> Int? {
   }
 }
 
-// Twice the average of the visits that were made.
-pub spec fn twice_average(work: Fieldwork, species: Str) -> Int {
-  match (found(work.early, species), found(work.late, species)) {
-    (some(early), some(late)) => early + late
+// Twice the average of the visits that aren't left out.
+pub spec fn twice_average(early: Int?, late: Int?) -> Int {
+  match (early, late) {
+    (some(first), some(second)) => first + second
     (some(only), none) | (none, some(only)) => 2 * only
     (none, none) => 0
   }
 }
 
-pub fn Tally.add(edit self, work: Fieldwork) {
-  // A square where nothing was found is in the average, and one that nobody visited isn't.
-  claim every species: Text {
-    @squares
-      == old @squares
-        + if found(work.early, species) is none and found(work.late, species) is none {
-          0
-        } else {
-          1
-        }
-  }
+// Whether this is `was` with one more square, whose visits are those of `work` in `sources`. For
+// each species, a square where none was found is in the average, and one where nobody looked isn't.
+pub spec fn Tally.has_gained(
+  self,
+  was: Tally,
+  work: Fieldwork,
+  sources: Sources,
+  coverage: Coverage,
+) -> Bool {
+  @squares_counted() == was.squares_counted() + (if sources.is_empty() { 0 } else { 1 })
+    and every species: Text {
+      early = if coverage.covers(sources.early, species) {
+        found(work.early, species)
+      } else {
+        none
+      }
 
-  claim every species: Text {
-    @half_birds(species) == (old self).half_birds(species) + twice_average(work, species)
-  }
-
-  (has_early, has_late) = (work.is_counted(:early), work.is_counted(:late))
-  if not has_early and not has_late { return }
-
-  @squares += 1
-  weight = if has_early and has_late { 1 } else { 2 }
-  @add_visit(work.early, weight)
-  @add_visit(work.late, weight)
+      late = if coverage.covers(sources.late, species) { found(work.late, species) } else { none }
+      added = if early is none and late is none { 0 } else { 1 }
+      @half_birds(species) == was.half_birds(species) + twice_average(early, late)
+        and @squares_with(species, coverage) == was.squares_with(species, coverage) + added
+    }
 }
 
-fn Tally.add_visit(edit self, visit: Visit?, weight: Int) {
+pub fn Tally.add(edit self, work: Fieldwork, sources: Sources, coverage: Coverage) {
+  proved require sources.is_counted_in(work)
+  claim @has_gained(old self, work, sources, coverage)
+
+  if sources.is_empty() { return }
+  @squares.push(sources)
+  @add_visit(work.early, sources.early, sources.late, coverage)
+  @add_visit(work.late, sources.late, sources.early, coverage)
+}
+
+// `other` is the square's other visit.
+fn Tally.add_visit(edit self, visit: Visit?, own: Source?, other: Source?, coverage: Coverage) {
   claim @squares == old @squares
   claim every species: Text {
-    @half_birds(species) == (old self).half_birds(species) + weight * (found(visit, species) else 0)
+    @half_birds(species)
+      == (old self).half_birds(species)
+        + weight(own, other, species, coverage) * (found(visit, species) else 0)
   }
 
   some(made) = visit else return
   :counted(counted) = made.outcome else return
-  for species, count in counted.counts { @by_species.get_or_insert(species, 0) += weight * count }
+  for species, count in counted.counts {
+    @by_species.get_or_insert(species, 0) += weight(own, other, species, coverage) * count
+  }
+}
+
+fn weight(own: Source?, other: Source?, species: Str, coverage: Coverage) -> Int {
+  if not coverage.covers(own, species) { return 0 }
+  if coverage.covers(other, species) { 1 } else { 2 }
 }

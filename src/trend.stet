@@ -6,17 +6,18 @@ import error
 import json { Json }
 import unicode
 import ./change { Change, Percent }
+import ./coverage { Coverage, Sources }
 import ./estimate { Birds }
 import ./fieldwork { Fieldwork }
 import ./gaps { Gap }
 import ./group { Group, SquareId }
-import ./pairs { Pairs, has_pair }
+import ./pairs { Pairs }
 import ./report { GroupKey, Scope }
 import ./state { State }
-import ./survey { Survey }
+import ./survey { ListId, Survey }
 
-// `since` is the earlier season's id. The species' figures are for `map_squares_covered`, which are
-// those of the groups that have a pair.
+// `since` is the earlier season's id. `map_squares_covered` are those of the groups that have a
+// pair.
 pub data Trend is Json {
   since: Text,
   map_squares: Int,
@@ -26,12 +27,15 @@ pub data Trend is Json {
   gaps: List<Gap>,
 }
 
+// The figures are for `map_squares_covered`, which are those of the groups with a pair that covers
+// this species.
 pub data SpeciesTrend {
   name: Text,
   before: Birds? = none,
   after: Birds? = none,
   change_percent: Percent? = none,
   squares_found: Int? = none,
+  map_squares_covered: Int = 0,
 }
 
 pub SpeciesTrend is Json { writes_null = true }
@@ -47,11 +51,17 @@ pub data GroupTrend is Json {
 // Compares a survey with the season before it, or with the earlier one whose id is `since`.
 pub fn compare(state: State, survey_id: Str, since: Text?, scope: Scope) -> Trend {
   claim if succeeds {
-    area = covered(state, result.since, report.groups_in(state, survey_id, scope))
+    groups = report.groups_in(state, survey_id, scope)
     state.surveys.row(result.since) is some(earlier)
-      and shows_no_false_change(result, state, survey_id, earlier)
-      and result.map_squares_covered == area
-      and every it in result.species { is_null_if(it, area == 0 or not lists(earlier, it.name)) }
+      and state.surveys.row(survey_id) is some(survey)
+      and has_sound_figures(
+        result,
+        state,
+        coverage_of(state, [result.since, survey_id], match_species(earlier, survey)),
+        survey_id,
+        earlier,
+        groups,
+      )
   }
 
   later = state.survey(survey_id)
@@ -59,7 +69,9 @@ pub fn compare(state: State, survey_id: Str, since: Text?, scope: Scope) -> Tren
     else fail error.not_found("the survey has no such earlier season")
   groups = report.groups_in(state, survey_id, scope)
   scope.check_matches(groups)
-  gather(state, earlier_id, survey_id, match_species(state.survey(earlier_id), later), groups)
+  species = match_species(state.survey(earlier_id), later)
+  coverage = coverage_of(state, [earlier_id, survey_id], species)
+  gather(state, earlier_id, survey_id, species, coverage, groups)
 }
 
 // A species of the later season, and how the earlier one spelled it, if it listed it at all.
@@ -78,21 +90,47 @@ fn match_species(earlier: Survey, later: Survey) -> List<Species> {
   later.species.map(name => Species { name, earlier_name: by_key.get(unicode.name_key(name)) })
 }
 
+// Looks for the species that both seasons list, under both of their spellings.
+fn coverage_of(state: State, seasons: [Text], species: [Species]) -> Coverage {
+  claim every it in species {
+    if it.earlier_name is some(spelling) {
+      result.is_right(state, seasons, spelling) and result.is_right(state, seasons, it.name)
+    }
+  }
+
+  var names = Set<Text>()
+  for done, it in species {
+    invariant every seen in species[..done] {
+      if seen.earlier_name is some(spelling) { names.has(spelling) and names.has(seen.name) }
+    }
+
+    names.add(it.earlier_name else continue)
+    names.add(it.name)
+  }
+
+  Coverage.of(state, seasons, names)
+}
+
 fn gather(
   state: State,
   since: Str,
   survey_id: Str,
   species: [Species],
+  coverage: Coverage,
   groups: [(GroupKey, Group)],
 ) -> Trend {
   proved require every (key, _) in groups { key.0 == survey_id }
+  proved require every it in species {
+    if it.earlier_name is some(spelling) { is_alike(coverage, spelling, it.name) }
+  }
+
   claim result.since == since and result.species.size == species.size
   claim result.map_squares_covered == covered(state, since, groups)
   claim every at, it in result.species {
     it.name == species[at].name and match species[at].earlier_name {
-      some(spelling) => is_null_if(it, result.map_squares_covered == 0)
-        and (is_flat(it) or not is_steady(state, since, survey_id, spelling, it.name))
-      none => is_null_if(it, true)
+      some(spelling) => is_over(it, covered_for(state, coverage, since, groups, it.name))
+        and (is_flat(it) or not is_steady(state, coverage, since, survey_id, spelling, it.name))
+      none => is_over(it, 0)
     }
   }
 
@@ -104,22 +142,25 @@ fn gather(
       == covered(state, since, groups[..done])
     invariant every at, total in totals {
       match species[at].earlier_name {
-        some(spelling) => total.change.map_squares == covered(state, since, groups[..done])
+        some(spelling) => total.change.map_squares
+            == covered_for(state, coverage, since, groups[..done], species[at].name)
           and (total.change.is_flat()
-            or not is_steady(state, since, survey_id, spelling, species[at].name))
+            or not is_steady(state, coverage, since, survey_id, spelling, species[at].name))
         none => total.change.map_squares == 0
       }
     }
 
-    (paired, unpaired) = pair_sample(state, since, key, later_names)
-    add_to_each(edit totals, species, group, paired)
-    all_gaps.append(gaps.in_trend(group, paired.after.squares, unpaired))
+    (paired, unpaired, partial) = pair_sample(state, since, key, coverage, later_names)
+    add_to_each(edit totals, species, group, paired, coverage)
+    all_gaps.append(gaps.in_trend(group, paired.after.squares_counted(), unpaired))
+    left_out = species.filter(it => paired.after.leaves_out(it.name, coverage)).map(it => it.name)
+    if gaps.unlisted(group, partial, left_out) is some(gap) { all_gaps.push(gap) }
     listed.push(GroupTrend {
       region: group.region,
       habitat: group.habitat,
       map_squares: group.size,
       target: group.target,
-      squares_paired: paired.after.squares,
+      squares_paired: paired.after.squares_counted(),
     })
   }
 
@@ -133,28 +174,33 @@ fn gather(
   }
 }
 
-// Returns a group's pairs, and the codes of its squares that have a count but no pair. A square has
-// the same group and rank in every season of its line, and once it's drawn it stays drawn.
+// Returns a group's pairs, the codes of its squares that have a count but no pair, and those where
+// a pair is left out for some species. A square has the same group and rank in every season of its
+// line, and once it's drawn it stays drawn.
 fn pair_sample(
   state: State,
   since: Str,
   group: GroupKey,
+  coverage: Coverage,
   later_names: Map<Text, Text>,
-) -> (Pairs, List<Text>) {
-  claim is_pairing_of(result.0, state, since, group, state.sample_size(group))
+) -> (Pairs, List<Text>, List<Text>) {
+  claim is_pairing_of(result.0, coverage, state, since, group, state.sample_size(group))
 
-  var paired = Pairs(), unpaired = List<Text>()
+  var paired = Pairs(), unpaired = List<Text>(), partial = List<Text>()
   for done, (id, square) in state.drawn_squares(group) {
-    invariant is_pairing_of(paired, state, since, group, done)
+    invariant is_pairing_of(paired, coverage, state, since, group, done)
 
     (earlier, later) = (state.fieldwork_at((since, id.1, id.2)), state.fieldwork_at(id))
-    paired.add(earlier, later, later_names)
-    if not has_pair(earlier, later) and (has_count(earlier) or has_count(later)) {
+    sources = Sources.of(id.0, later).paired_with(Sources.of(since, earlier))
+    paired.add(earlier, later, sources, coverage, later_names)
+    if sources.is_empty() and (has_count(earlier) or has_count(later)) {
       unpaired.push(square.code)
     }
+
+    if coverage.is_partial(sources) { partial.push(square.code) }
   }
 
-  (paired, unpaired)
+  (paired, unpaired, partial)
 }
 
 fn has_count(work: Fieldwork) -> Bool { work.is_counted(:early) or work.is_counted(:late) }
@@ -162,14 +208,25 @@ fn has_count(work: Fieldwork) -> Bool { work.is_counted(:early) or work.is_count
 // One species over the groups so far. It stays empty if the earlier season didn't list it.
 data Total { change: Change = Change(), squares_found: Int = 0 }
 
-fn add_to_each(edit totals: List<Total>, species: [Species], group: Group, paired: Pairs) {
+fn add_to_each(
+  edit totals: List<Total>,
+  species: [Species],
+  group: Group,
+  paired: Pairs,
+  coverage: Coverage,
+) {
   require totals.size == species.size
   claim totals.size == species.size
   claim every at, total in totals {
     was = (old totals)[at].change
     match species[at].earlier_name {
       some(spelling) => total.change.map_squares
-          == was.map_squares + (if paired.after.squares > 0 { group.size } else { 0 })
+          == was.map_squares
+            + (if paired.after.squares_with(species[at].name, coverage) > 0 {
+              group.size
+            } else {
+              0
+            })
         and (total.change.is_flat()
           or not was.is_flat()
           or paired.before.half_birds(spelling) != paired.after.half_birds(species[at].name))
@@ -177,21 +234,18 @@ fn add_to_each(edit totals: List<Total>, species: [Species], group: Group, paire
     }
   }
 
-  if paired.after.squares == 0 { return }
+  if paired.after.squares_counted() == 0 { return }
   for at, Species { name, earlier_name } in species {
     before = paired.before.half_birds(earlier_name else continue)
-    totals[at].change.add_group(
-      group.size,
-      paired.after.squares,
-      before,
-      paired.after.half_birds(name),
-    )
+    squares = paired.after.squares_with(name, coverage)
+    if squares == 0 { continue }
+    totals[at].change.add_group(group.size, squares, before, paired.after.half_birds(name))
     totals[at].squares_found += paired.squares_found(name)
   }
 }
 
 fn species_trend(name: Str, total: Total) -> SpeciesTrend {
-  claim result.name == name and is_null_if(result, total.change.map_squares == 0)
+  claim result.name == name and is_over(result, total.change.map_squares)
   claim if total.change.is_flat() { is_flat(result) }
 
   (before, after) = total.change.per_square() else return SpeciesTrend { name }
@@ -201,5 +255,6 @@ fn species_trend(name: Str, total: Total) -> SpeciesTrend {
     after,
     change_percent: total.change.percent(),
     squares_found: total.squares_found,
+    map_squares_covered: total.change.map_squares,
   }
 }

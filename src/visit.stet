@@ -11,8 +11,8 @@ pub type Count = Int where 0 <= it <= 1_000_000
 pub type Note = Text
   where it.size <= 2_000 and not it.is_blank(), "must be 1 to 2,000 bytes of text"
 
-// `counts` is by species, and one that it leaves out wasn't found. It has no default, so that a
-// report which forgets it isn't taken for a visit that found nothing.
+// `counts` is by species, and a listed one that it leaves out wasn't found. It has no default, so
+// that a report which forgets it isn't taken for a visit that found nothing.
 pub data Counted { date: Date, counts: Map<Text, Count> }
 
 pub data Reason is Json { reason: Note }
@@ -48,8 +48,9 @@ pub fn Report.outcome(self) -> Outcome {
   }
 }
 
-// `observer` is the id of the member whose visit it was.
-pub data Visit { observer: Text, outcome: Outcome }
+// `observer` is the id of the member whose visit it was, and `list` is the number of the survey's
+// list of species when it was last entered.
+pub data Visit { observer: Text, outcome: Outcome, list: Int = 0 }
 
 pub fn Visit.reason_for(self, reader: Actor) -> Note? {
   claim (result is not none)
@@ -78,16 +79,19 @@ pub fn Visit.respelled(self, spellings: Map<Text, Text>) -> Visit {
     counts.get_or_insert(spellings.get(entry.key) else entry.key, 0) += entry.value
   }
 
-  Visit { observer: @observer, outcome: :counted(Counted { date: counted.date, counts }) }
+  Visit { ..self, outcome: :counted(Counted { date: counted.date, counts }) }
 }
 
 // Whether two reports differ only in that a count's birds are under their species' new names.
 pub spec fn is_respelling(was: Visit?, now: Visit?, spellings: Map<Text, Text>) -> Bool {
   some(:counted(earlier)) = was?.outcome else return identical(was, now)
   some(:counted(later)) = now?.outcome else return false
-  now?.observer == was?.observer and later.date == earlier.date and every name: Text {
-    (later.counts.get(name) else 0) == birds_named(name, earlier.counts.entry_list(), spellings)
-  }
+  now?.observer == was?.observer
+    and now?.list == was?.list
+    and later.date == earlier.date
+    and every name: Text {
+      (later.counts.get(name) else 0) == birds_named(name, earlier.counts.entry_list(), spellings)
+    }
 }
 
 // How many of a count's birds have this name once they're respelled.

@@ -1,5 +1,6 @@
 // Sending organizers their report and the trend.
 import error
+import system
 import url
 import server/http { Request }
 import server/verbs { Verbs }
@@ -9,8 +10,11 @@ import /src/state { database }
 import /src/trend { Trend }
 
 pub fn add_routes(edit router: http.Router<Text>) {
-  router.read("GET /surveys/:survey/results", show)
-  router.read("GET /surveys/:survey/trend", show_trend)
+  // Every group may have a gap that names nearly every species, which comes to 500 MB.
+  router.with(http.Options { cpu: 60s, memory: system.no_limit }, large => {
+    large.read("GET /surveys/:survey/results", show)
+    large.read("GET /surveys/:survey/trend", show_trend)
+  })
 }
 
 fn show(_: Organizer, request: Request, survey: Str, scope: Scope) -> Results {

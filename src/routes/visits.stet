@@ -29,7 +29,7 @@ fn report(
     if sent is :counted(counted) { counted.check(state.survey(survey), period, tx.now) }
     id = state.find_drawn(survey, code)
     var work = state.fieldwork_at(id)
-    work.report(access.writer(tx), period, sent)
+    work.report(access.writer(tx), period, sent, state.list_number(survey))
     state.fieldwork.put(id, work)
     http.json_of(200, views.fieldwork(state, tx.members, access.writer(tx), id))
   })
