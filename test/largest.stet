@@ -1,7 +1,7 @@
 // Runs the built server on the largest group, sample and species list, and kills it partway. Then
-// it loads the most groups that a survey may have, and has a volunteer with the largest counts
-// leave, after respelling every species in them. Last, it opens the next season of a national map,
-// and asks for its trend.
+// it loads the most groups that a survey may have, and adds the most species once each is counted.
+// It has a volunteer with the largest counts leave, after respelling every species in them. Last,
+// it opens the next season of a national map, and asks for its trend.
 //
 // This starts in an empty folder, with the program's path in PROGRAM and its address in URL.
 import error
@@ -78,6 +78,20 @@ fn load_most_groups(olga: web.Client, survey: Str) {
 
   results = olga.get_json<json.Tree>("/surveys/{survey}/results")
   if results.at("map_squares").int() != group_count { panic("a group isn't in the results") }
+}
+
+// Each group's gap then names all but one of the species, which makes the longest report.
+fn add_most_species(olga: web.Client, survey: Str, full: Survey) {
+  put(olga, "/surveys/{survey}", json.encode(Survey { ..full, species: copy full.species[..1] }))
+  visit = json.encode(Visit { outcome: "counted", date: full.early.last, counts: Map() })
+  _ = tasks.map_index(group_count, max_tasks: 16, number => {
+    put(olga, "/surveys/{survey}/squares/{number}/visits/early", visit)
+  })
+
+  put(olga, "/surveys/{survey}", json.encode(full))
+  results = olga.request("/surveys/{survey}/results", web.Request { max_body: 1 << 30 })
+  last_gap = `"species":` + json.encode(full.species[1..]) + `}]}`
+  if not results.body.ends_with(last_gap) { panic("the added species aren't all named") }
 }
 
 fn first_offered(volunteer: web.Client, survey: Str) -> Text? {
@@ -264,9 +278,10 @@ fn main() {
 
   if unclaimed != group_sizes.sum() - 1 { panic("the unclaimed squares aren't all listed") }
 
-  another =
-    post(olga, "/surveys", json.encode(Survey { name: "Most groups", early, late, species }))
-  load_most_groups(olga, another.at("id").text())
+  most_groups = Survey { name: "Most groups", early, late, species }
+  another = post(olga, "/surveys", json.encode(most_groups)).at("id").text()
+  load_most_groups(olga, another)
+  add_most_species(olga, another, most_groups)
   leave_with_largest_counts(olga, ann, today, species)
   compare_national_seasons(olga)
 
