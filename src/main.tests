@@ -936,6 +936,53 @@ test "an organizer strikes out a false count, and the square can be counted agai
   })
 }
 
+test "no volunteer can undo a strike, whoever has the square" with scenarios {
+  with_server(() => {
+    wait(4 * day)
+    olga = log_in("olga")
+    survey = add_survey(olga)
+    code = add_group(olga, survey, "farmland", size: 1, target: 1)[0]
+    (held, results) = ("{survey}/squares/{code}/claim", "{survey}/results")
+    ann = volunteer_for("ann", survey, [code])
+    false_count = `{"skylark":900}`
+    expect report(ann, survey, code, "late", false_count).status() == 200
+    expect strike(olga, survey, code, "late").status() == 200
+    refused = report(ann, survey, code, "late", false_count)
+    expect refused.status() == 409 and refused.text_at("message").contains("to an organizer")
+
+    expect olga.delete(held).status() == 204
+    expect offer_to(ann, survey) == [code] and claim_square(ann, survey, code).status() == 200
+    expect report(ann, survey, code, "late", false_count).status() == 409
+    expect ann.delete(held).status() == 204
+    bob = volunteer_for("bob", survey, [code])
+    expect report(bob, survey, code, "late", false_count).status() == 409
+    expect olga.get(results).json_at("species.0.per_square") == "null"
+    expect gaps_of(olga.get(results), code) == ["early_missed", "late_struck"]
+
+    expect report(bob, survey, code, "early", `{"skylark":3}`).status() == 200
+    expect report(olga, survey, code, "late", `{"skylark":5}`).status() == 200
+    expect olga.get(results).text_at("species.0.per_square") == "4.0000"
+    expect gaps_of(olga.get(results), code) == []
+  })
+}
+
+test "nor can they put the false count back once an organizer has overwritten it" with scenarios {
+  with_server(() => {
+    (olga, survey, farms) = late_in_the_season()
+    (ann, code) = (volunteer_for("ann", survey, farms[..1]), farms[0])
+    _ = report(ann, survey, code, "early", `{"skylark":900}`)
+    _ = strike(olga, survey, code, "early")
+    for birds in [5, 6] {
+      expect report(olga, survey, code, "early", "\{\"skylark\":{birds}}").status() == 200
+      expect report(ann, survey, code, "early", `{"skylark":900}`).status() == 409
+      expect olga.get("{survey}/results").text_at("species.0.per_square") == "{birds}.0000"
+    }
+
+    // It's still her visit, so it frees its place in her offer.
+    expect offer_to(ann, survey) == farms[1..2]
+  })
+}
+
 test "a replaced square's count can be struck out, even when the survey is over" with scenarios {
   with_server(() => {
     (olga, survey, farms) = late_in_the_season()
