@@ -63,6 +63,7 @@ data Square {
   counts: Map<Text, Count> = Map(),  // by period
   missed: Set<Text> = Set(),
   struck: Set<Text> = Set(),
+  ever_struck: Set<Text> = Set(),
 }
 
 data Volunteer { home: Spot, range_km: Int, offer: List<Text>? = none }
@@ -224,6 +225,8 @@ fn Model.visit(edit self, who: Int?, at: Int, period: Str, birds: List<Int>?) ->
     observer = earlier.observer
   }
 
+  if who is not none and square.ever_struck.has(period) { return 409 }
+
   match birds {
     some(found) => square.counts[period] = Count { observer, birds: found, listed: @listed }
     none => _ = square.missed.add(period)
@@ -242,6 +245,7 @@ fn Model.strike(edit self, who: Int?, at: Int, period: Str) -> Int {
   if square.counts.swap_remove(period) is none { return 409 }
   _ = square.missed.add(period)
   _ = square.struck.add(period)
+  _ = square.ever_struck.add(period)
   200
 }
 

@@ -477,6 +477,15 @@ pub State is saved_state.Stored {
     )
     proved require kept_counts_stay
 
+    // Anyone can have any number of accounts, so it wouldn't do to bar just the count's observer.
+    strikes_stand = is_organizer or fieldwork.all_changes(before.fieldwork, (_, was, now) => {
+      keeps_strike(was?.early, now?.early) and keeps_strike(was?.late, now?.late)
+    })
+
+    kept_strikes_stand =
+      tx.keeps_rule("no volunteer changes a visit that has been struck out", strikes_stand)
+    proved require kept_strikes_stand
+
     counts_name_their_list = fieldwork.all_changes(before.fieldwork, ((id, _, _), was, now) => {
       list = before.list_number(id)
       entered_under = if list == after.list_number(id) { some(list) } else { none }
@@ -611,6 +620,10 @@ fn keeps_count(was: Visit?, now: Visit?, organizer: Text?) -> Bool {
     (some(:struck(_)), _) | (_, some(:struck(_))) => was == now
     _ => true
   }
+}
+
+fn keeps_strike(was: Visit?, now: Visit?) -> Bool {
+  was?.outcome is not some(:struck(_)) or was == now
 }
 
 // Whether this member may turn one report of a visit into the other. A count keeps its observer, or

@@ -499,7 +499,7 @@ test "only an organizer strikes out a count, and only a new count overwrites tha
   strike(edit struck, period, "olga")
   expect breaks(count_rule, "olga", state => state.fieldwork.put(first, struck.fieldwork_at(first)))
 
-  expect is_allowed("cy", state => enter(edit state, first, period, "cy", 4), struck)
+  expect is_allowed("olga", state => enter(edit state, first, period, "cy", 4), struck)
   other = each(some(missed_by("cy")), none)
   overwritten = match period {
     :early => Fieldwork { ..struck.fieldwork_at(first), early: other }
@@ -507,6 +507,17 @@ test "only an organizer strikes out a count, and only a new count overwrites tha
   }
 
   expect breaks(count_rule, "olga", state => state.fieldwork.put(first, overwritten), struck)
+}
+
+test "no volunteer changes a visit that has been struck out" {
+  rule = "no volunteer changes a visit that has been struck out"
+  (period, holder) = (each(Period.all), each("cy", "bo"))
+  var struck = example()
+  enter(edit struck, first, period, "cy", 900)
+  strike(edit struck, period, "olga")
+  hold(edit struck, first, Text(holder))
+  expect is_allowed("olga", state => enter(edit state, first, period, holder, 4), struck)
+  expect breaks(rule, holder, state => enter(edit state, first, period, holder, 900), struck)
 }
 
 const visit_rule =
