@@ -1,7 +1,7 @@
 # Notes
 
 ## Open questions
-None.
+- **Should a volunteer be able to correct the count that an organizer enters over a struck one?** It's their visit, and the ticket only names the struck count itself. But they could then put the false count back, against rule 15. So for now they get 409 there too, and only an organizer can change that visit for the rest of its season.
 
 ## Rules that must always hold
 1. Once a group is loaded, nobody can change its squares or their random order.
@@ -18,6 +18,7 @@ None.
 12. The seasons of a line never overlap.
 13. A correction that's refused changes nothing.
 14. A bird that nobody could report is never taken as zero, and no correction takes a real zero out of a listed species' averages.
+15. No volunteer can undo a strike, with any number of accounts.
 
 ## Other rules
 - Anyone may join.
@@ -45,7 +46,7 @@ None.
 - A missed visit can be changed to a count, but not the reverse. Only an organizer can correct another volunteer's count. An organizer can also report on an unclaimed sample square.
 - What an organizer enters on a claimed square is its volunteer's visit. The exception is a missed visit from before that claim, which they report as missed again. Only organizers can read that reason.
 - A visit that isn't reported by the end of its window shows as missed. It can still be reported afterward. A replaced square shows only as that, and under any count that was struck out. One that needs a volunteer shows as `unclaimed`, and if either visit has been reported, under its missed visits too.
-- Striking out a count leaves the claim alone, so the square's volunteer may count again. If the square had already left their offer, it doesn't come back. A new count overwrites the struck one, its reason and its gap.
+- Striking out a count leaves the claim alone. If the square had already left its volunteer's offer, it doesn't come back. An organizer's new count overwrites the struck one, its reason and its gap.
 - When the late window ends, so do offers, new claims, access problems and requests for them. A square can still be released. A request that's waiting stays listed, and can be dropped but not confirmed.
 - A square whose late visit is counted can't be replaced. A count made before a refusal stays in the averages.
 - A member who leaves loses their reaches, offers, claims and requests, shortly afterward. Their visits, strikes and access problems stay, without their name. Even the last organizer may leave.

@@ -76,6 +76,10 @@ pub fn Fieldwork.is_struck(self, period: Period) -> Bool {
   @visit(period) is some(made) and made.outcome is :struck(_)
 }
 
+fn Fieldwork.was_ever_struck(self, period: Period) -> Bool {
+  @visit(period) is some(made) and made.was_ever_struck()
+}
+
 // The species of which a count that isn't struck out has at least one bird.
 pub fn Fieldwork.species_found(self) -> List<Text> {
   claim every species: Text { result.has(species) == @has_birds(species) }
@@ -195,9 +199,14 @@ pub fn Fieldwork.report(edit self, actor: Actor, period: Period, report: Report,
   }
 
   // The square's volunteer can always report a visit that has no count, whatever it found. Only
-  // a new count can take the place of one that was struck out.
+  // an organizer's count can take the place of one that was struck out.
   claim if old @holder == actor.id and old @problem is none and not (old self).is_counted(period) {
-    succeeds == (report is :counted(_) or not (old self).is_struck(period))
+    succeeds
+      == if actor.is_organizer {
+        report is :counted(_) or not (old self).is_struck(period)
+      } else {
+        not (old self).was_ever_struck(period)
+      }
   }
 
   claim if period is :early { identical(@late, old @late) } else { identical(@early, old @early) }
@@ -215,10 +224,6 @@ pub fn Fieldwork.report(edit self, actor: Actor, period: Period, report: Report,
       and report is :counted(counted)
       and not survey.has_begun(counted.date, problem.recorded_at) {
     fail error.conflict("the square was replaced before that day", code: "replaced")
-  }
-
-  if report is :missed(_) and @is_struck(period) {
-    fail error.conflict("only a new count can overwrite one that's struck out", code: "struck")
   }
 
   var observer = @holder else actor.id
@@ -239,7 +244,19 @@ pub fn Fieldwork.report(edit self, actor: Actor, period: Period, report: Report,
     observer = actor.id
   }
 
-  @set_visit(period, Visit { observer, outcome: report.outcome(), list })
+  is_recount = @was_ever_struck(period)
+  if is_recount and not actor.is_organizer {
+    fail error.conflict(
+      "a count of that visit was struck out, so send the new count to an organizer",
+      code: "struck",
+    )
+  }
+
+  if report is :missed(_) and @is_struck(period) {
+    fail error.conflict("only a new count can overwrite one that's struck out", code: "struck")
+  }
+
+  @set_visit(period, Visit { observer, outcome: report.outcome(), list, is_recount })
   if @is_counted(:late) { @request = none }
 }
 

@@ -930,7 +930,8 @@ test "an organizer strikes out a false count, and the square can be counted agai
     ann = enroll("ann", survey)
     expect offer_to(ann, survey) == [code]
     expect claim_square(ann, survey, code).json_at("late.reason") == "null"
-    expect report(ann, survey, code, "late", `{}`).status() == 200
+    expect report(ann, survey, code, "late", `{}`).status() == 409
+    expect report(olga, survey, code, "late", `{}`).status() == 200
     expect olga.get(results).text_at("species.0.per_square") == "2.0000"
     expect gaps_of(olga.get(results), code) == ["early_missed"]
   })

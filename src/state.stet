@@ -478,8 +478,9 @@ pub State is saved_state.Stored {
     proved require kept_counts_stay
 
     // Anyone can have any number of accounts, so it wouldn't do to bar just the count's observer.
-    strikes_stand = is_organizer or fieldwork.all_changes(before.fieldwork, (_, was, now) => {
-      keeps_strike(was?.early, now?.early) and keeps_strike(was?.late, now?.late)
+    strikes_stand = fieldwork.all_changes(before.fieldwork, (_, was, now) => {
+      keeps_strike(was?.early, now?.early, is_organizer)
+        and keeps_strike(was?.late, now?.late, is_organizer)
     })
 
     kept_strikes_stand =
@@ -622,8 +623,10 @@ fn keeps_count(was: Visit?, now: Visit?, organizer: Text?) -> Bool {
   }
 }
 
-fn keeps_strike(was: Visit?, now: Visit?) -> Bool {
-  was?.outcome is not some(:struck(_)) or was == now
+// An organizer's count has to show that it follows a strike, or it would be open to volunteers.
+fn keeps_strike(was: Visit?, now: Visit?, is_organizer: Bool) -> Bool {
+  if was?.was_ever_struck() != true or was == now { return true }
+  is_organizer and now?.was_ever_struck() == true
 }
 
 // Whether this member may turn one report of a visit into the other. A count keeps its observer, or

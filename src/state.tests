@@ -481,6 +481,14 @@ fn enter(edit state: State, id: SquareId, period: Period, observer: Text, coots:
   state.fieldwork.put(id, work)
 }
 
+fn recount(edit state: State, period: Period, observer: Text, coots: Count) {
+  enter(edit state, first, period, observer, coots)
+  _ = state.fieldwork.update(first, work => match period {
+    :early => work.early = work.early.map(it => Visit { ..it, is_recount: true })
+    :late => work.late = work.late.map(it => Visit { ..it, is_recount: true })
+  })
+}
+
 fn strike(edit state: State, period: Period, struck_by: Str) {
   _ = state.fieldwork.update(first, work => work.strike(struck_by, period, "Never went"))
 }
@@ -499,7 +507,7 @@ test "only an organizer strikes out a count, and only a new count overwrites tha
   strike(edit struck, period, "olga")
   expect breaks(count_rule, "olga", state => state.fieldwork.put(first, struck.fieldwork_at(first)))
 
-  expect is_allowed("olga", state => enter(edit state, first, period, "cy", 4), struck)
+  expect is_allowed("olga", state => recount(edit state, period, "cy", 4), struck)
   other = each(some(missed_by("cy")), none)
   overwritten = match period {
     :early => Fieldwork { ..struck.fieldwork_at(first), early: other }
@@ -516,8 +524,15 @@ test "no volunteer changes a visit that has been struck out" {
   enter(edit struck, first, period, "cy", 900)
   strike(edit struck, period, "olga")
   hold(edit struck, first, Text(holder))
-  expect is_allowed("olga", state => enter(edit state, first, period, holder, 4), struck)
-  expect breaks(rule, holder, state => enter(edit state, first, period, holder, 900), struck)
+  if each(false, true) { recount(edit struck, period, holder, 5) }
+  expect is_allowed("olga", state => recount(edit state, period, holder, 4), struck)
+  expect breaks(rule, holder, state => recount(edit state, period, holder, 900), struck)
+  expect breaks(
+    rule,
+    each(holder, "olga"),
+    state => enter(edit state, first, period, holder, 900),
+    struck,
+  )
 }
 
 const visit_rule =

@@ -49,8 +49,13 @@ pub fn Report.outcome(self) -> Outcome {
 }
 
 // `observer` is the id of the member whose visit it was, and `list` is the number of the survey's
-// list of species when it was last entered.
-pub data Visit { observer: Text, outcome: Outcome, list: Int = 0 }
+// list of species when it was last entered. It `is_recount` if it has taken the place of a count
+// that was struck out.
+pub data Visit { observer: Text, outcome: Outcome, list: Int = 0, is_recount: Bool = false }
+
+// Only an organizer enters such a visit. If its volunteer could correct a recount, they could put
+// the false count back.
+pub fn Visit.was_ever_struck(self) -> Bool { @outcome is :struck(_) or @is_recount }
 
 pub fn Visit.reason_for(self, reader: Actor) -> Note? {
   claim (result is not none)
@@ -88,6 +93,7 @@ pub spec fn is_respelling(was: Visit?, now: Visit?, spellings: Map<Text, Text>) 
   some(:counted(later)) = now?.outcome else return false
   now?.observer == was?.observer
     and now?.list == was?.list
+    and now?.is_recount == was?.is_recount
     and later.date == earlier.date
     and every name: Text {
       (later.counts.get(name) else 0) == birds_named(name, earlier.counts.entry_list(), spellings)
