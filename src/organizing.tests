@@ -30,3 +30,10 @@ test "organizers can find a member whose name is an email address" with scenario
     expect log_in("olga").put("/organizers/nobody@example.org", "").status() == 404
   })
 }
+
+test "they can find a member under any name that can join" (one: Text, other: Text) with scenarios {
+  with_server(() => {
+    name = "{one}{each("", "@", "/", "%", ".")}{other}"
+    _ = can_join_and_be_found(name, name.percent_encode())
+  })
+}
