@@ -21,7 +21,7 @@
 15. No volunteer can undo a strike, with any number of accounts.
 
 ## Other rules
-- Anyone may join.
+- Anyone may join, and every name that can join works on each route that takes one. Nobody checks that a name which looks like an email address is the member's own, so an organizer should ask before appointing one.
 - A survey is one season. One from `POST /surveys` has its own map and its own random order, and a next season has those of the season before, under the same group ids.
 - A survey can't be removed, and its groups can't be edited or removed, so a mistaken map needs a new survey. Groups may be added until it has a next season.
 - A next season that begins too early (400) gets 409 instead if none can be opened yet, or one already has been.

@@ -50,7 +50,7 @@ fn ask(caller: SignedIn<Text>, request: Request, survey: Str) -> Response {
 // reach, and ask afresh.
 fn withdraw(caller: Organizer, request: Request, survey: Str, name: Str) -> Response {
   database.write(request, caller, (state, tx) => {
-    state.withdraw_offer(error.found(tx.members.by_name(name)).id, survey)
+    state.withdraw_offer(error.found(tx.members.any_by_name(name)).id, survey)
     http.empty(204)
   })
 }

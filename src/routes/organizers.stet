@@ -24,7 +24,7 @@ fn dismiss(caller: Organizer, request: Request, name: Str) -> Response {
 fn set_role(caller: Organizer, request: Request, name: Str, role: Int) -> Response {
   permission = members.as_staff(caller)
   database.write(request, caller, (_, tx) => {
-    member = error.found(tx.members.by_name(name))
+    member = error.found(tx.members.any_by_name(name))
     members.set_role(edit tx, member.id, role, permission, database)
     http.empty(204)
   })
