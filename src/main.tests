@@ -1022,6 +1022,38 @@ test "a square's next volunteer isn't told why the last one missed a visit" with
   })
 }
 
+test "nor are they told when an organizer enters that visit for the last one" with scenarios {
+  with_server(() => {
+    (olga, survey, farms) = late_in_the_season()
+    (code, reason) = (farms[0], "Ann was in hospital")
+    square = "{survey}/squares/{code}"
+    expect volunteer_for("ann", survey, [code]).delete("{square}/claim").status() == 204
+    bob = volunteer_for("bob", survey, [code])
+    expect report_missed(olga, survey, code, "early", reason).status() == 200
+
+    hidden = `{"outcome":"missed","reason":null}`
+    expect bob.get(square).json_at("early") == hidden
+    expect bob.get("{survey}/claims").json_at("items.0.early") == hidden
+    expect olga.get(square).text_at("early.reason") == reason
+
+    expect report_missed(bob, survey, code, "late", "Fog").status() == 200
+    for reader in [bob, olga] { expect reader.get(square).text_at("late.reason") == "Fog" }
+  })
+}
+
+test "an organizer who is dismissed can't read the reasons that they entered" with scenarios {
+  with_server(() => {
+    (olga, survey, farms) = late_in_the_season()
+    (code, square) = (farms[0], "{survey}/squares/{farms[0]}")
+    cy = volunteer_for("cy", survey, farms[..each(0, 1)])
+    _ = olga.put("/organizers/cy", "")
+    expect report_missed(cy, survey, code, "early", "Ill").text_at("early.reason") == "Ill"
+    _ = olga.delete("/organizers/cy")
+    expect claim_square(cy, survey, code).json_at("early.reason") == "null"
+    expect olga.get(square).text_at("early.reason") == "Ill"
+  })
+}
+
 test "a reason that an organizer enters is the volunteer's, unless it rewords an earlier one's"
     with scenarios {
   with_server(() => {
