@@ -1108,6 +1108,29 @@ test "no other volunteer can tell what the reason on Ann's visit is" with scenar
   )
 }
 
+test "nor what an organizer gives as the reason, whenever that is" with scenarios {
+  set_time_limit(5m)
+  is_bobs_already = each(false, true)
+  two_worlds.run(
+    with_server,
+    worlds => {
+      (olga, survey, farms) = late_in_the_season()
+      code = farms[0]
+      bob = volunteer_for("bob", survey, if is_bobs_already { farms[..1] } else { [] })
+      _ = worlds.secretly_either(
+        owner: olga,
+        outsiders: [bob],
+        () => report_missed(olga, survey, code, "early", "In hospital"),
+        () => report_missed(olga, survey, code, "early", "In bed"),
+      )
+
+      expect claim_square(bob, survey, code).status() == 200
+      expect report_missed(bob, survey, code, "late").status() == 200
+    },
+    except: [visit_route, strike_route],
+  )
+}
+
 fn give_reason(author: TestClient, survey: Str, code: Str, is_struck: Bool, reason: Str) -> Reply {
   if is_struck { return strike(author, survey, code, "early", reason) }
   report_missed(author, survey, code, "early", reason)

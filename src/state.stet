@@ -8,7 +8,7 @@ import server/private_rows { Private }
 import server/saved_state { Tx }
 import server/store { InMemory, Index, Table }
 import ./access { organizer_role }
-import ./fieldwork { AccessProblem, AccessRequest, Fieldwork }
+import ./fieldwork { AccessProblem, AccessRequest, Actor, Fieldwork }
 import ./group { Group, Square, SquareId }
 import ./offer { Candidate, offer_size }
 import ./reach { Reach }
@@ -513,6 +513,17 @@ pub State is saved_state.Stored {
 
     proved require kept_visits_are_own
 
+    reasons_are_hidden = not is_organizer
+      or fieldwork.all_changes(before.fieldwork, (_, was, now) => {
+        hides_new_reason(was?.early, now?.early) and hides_new_reason(was?.late, now?.late)
+      })
+
+    kept_reasons_are_hidden = tx.keeps_rule(
+      "no volunteer can read why an organizer says that a visit was missed",
+      reasons_are_hidden,
+    )
+    proved require kept_reasons_are_hidden
+
     // Anyone can have any number of accounts, so no limit on a volunteer would do instead.
     organizers_replace = fieldwork.all_changes(before.fieldwork, (_, was, now) => {
       is_organizer or was?.problem == now?.problem
@@ -644,6 +655,13 @@ fn may_enter(was: Visit?, now: Visit?, holder: Text?, member: Str, is_organizer:
   }
 
   now?.observer == observer and (is_organizer or (holder == member and observer == member))
+}
+
+// The observer is the only volunteer whom `reason_for` could tell.
+fn hides_new_reason(was: Visit?, now: Visit?) -> Bool {
+  made = now else return true
+  if was == now or made.outcome is not :missed(_) { return true }
+  made.reason_for(Actor { id: made.observer, is_organizer: false }) is none
 }
 
 // In these two, the offer's first `kept` squares were in the last one.
