@@ -19,6 +19,7 @@
 13. A correction that's refused changes nothing.
 14. A bird that nobody could report is never taken as zero, and no correction takes a real zero out of a listed species' averages.
 15. No volunteer can undo a strike, with any number of accounts.
+16. No volunteer can read a reason that an organizer enters for a missed visit.
 
 ## Other rules
 - Anyone may join, and every name that can join works on each route that takes one. Nobody checks that a name which looks like an email address is the member's own, so an organizer should ask before appointing one.
@@ -44,7 +45,7 @@
 - A claim doesn't expire. A released square is offered again unless its late visit has been counted.
 - A count's date has to be in its window, not in the future, and not after the square's access problem. A day begins at UTC+14 and ends at UTC-12.
 - A missed visit can be changed to a count, but not the reverse. Only an organizer can correct another volunteer's count. An organizer can also report on an unclaimed sample square.
-- What an organizer enters on a claimed square is its volunteer's visit. The exception is a missed visit from before that claim, which they report as missed again. Only organizers can read that reason.
+- What an organizer enters on a claimed square is its volunteer's visit. But only organizers can read the reason for a missed one, even if it rewords the volunteer's own. An organizer who is dismissed can't read those that they entered.
 - A visit that isn't reported by the end of its window shows as missed. It can still be reported afterward. A replaced square shows only as that, and under any count that was struck out. One that needs a volunteer shows as `unclaimed`, and if either visit has been reported, under its missed visits too.
 - Striking out a count leaves the claim alone. If the square had already left its volunteer's offer, it doesn't come back. An organizer's new count overwrites the struck one, its reason and its gap.
 - When the late window ends, so do offers, new claims, access problems and requests for them. A square can still be released. A request that's waiting stays listed, and can be dropped but not confirmed.

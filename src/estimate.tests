@@ -1,6 +1,6 @@
 import time
 import ./coverage { Coverage, Sources }
-import ./fieldwork { Fieldwork }
+import ./fieldwork { Actor, Fieldwork }
 import ./group { max_group_size }
 import ./tally { Tally }
 import ./visit { Count, Counted, Reason, Report, Visit }
@@ -14,7 +14,8 @@ fn visit(seen: Seen) -> Visit? {
     :nothing => {}
     :missed => return Visit {
       observer: "ann",
-      outcome: Report.missed(Reason { reason: "fog" }).outcome(),
+      outcome: Report.missed(Reason { reason: "fog" })
+        .outcome(Actor { id: "ann", is_organizer: false }),
     }
     :unreported => return none
   }

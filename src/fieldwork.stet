@@ -194,7 +194,7 @@ pub fn Fieldwork.free(edit self) {
 pub fn Fieldwork.report(edit self, actor: Actor, period: Period, report: Report, list: Int) {
   claim if succeeds {
     @visit(period) is some(saved)
-      and identical(saved.outcome, report.outcome())
+      and identical(saved.outcome, report.outcome(actor))
       and saved.list == list
   }
 
@@ -237,11 +237,6 @@ pub fn Fieldwork.report(edit self, actor: Actor, period: Period, report: Report,
     }
 
     observer = earlier.observer
-  } else if report is :missed(_)
-      and @visit(period) is some(earlier)
-      and earlier.observer != observer {
-    // An organizer's new words could be about either volunteer, so neither gets to read them.
-    observer = actor.id
   }
 
   is_recount = @was_ever_struck(period)
@@ -256,7 +251,7 @@ pub fn Fieldwork.report(edit self, actor: Actor, period: Period, report: Report,
     fail error.conflict("only a new count can overwrite one that's struck out", code: "struck")
   }
 
-  @set_visit(period, Visit { observer, outcome: report.outcome(), list, is_recount })
+  @set_visit(period, Visit { observer, outcome: report.outcome(actor), list, is_recount })
   if @is_counted(:late) { @request = none }
 }
 

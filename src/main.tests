@@ -1054,15 +1054,16 @@ test "an organizer who is dismissed can't read the reasons that they entered" wi
   })
 }
 
-test "a reason that an organizer enters is the volunteer's, unless it rewords an earlier one's"
+test "a reason that an organizer enters isn't the volunteer's, even if it rewords their own"
     with scenarios {
   with_server(() => {
     (olga, survey, farms) = late_in_the_season()
     (code, square) = (farms[0], "{survey}/squares/{farms[0]}")
     ann = volunteer_for("ann", survey, [code])
+    if each(false, true) { _ = report_missed(ann, survey, code, "early", "I was ill") }
     for reason in ["Ann was ill", "Ann was in hospital"] {
-      _ = report_missed(olga, survey, code, "early", reason)
-      expect ann.get(square).text_at("early.reason") == reason
+      expect report_missed(olga, survey, code, "early", reason).text_at("early.reason") == reason
+      expect ann.get(square).json_at("early.reason") == "null"
     }
 
     _ = ann.delete("{square}/claim")
@@ -1126,6 +1127,7 @@ test "nor what an organizer gives as the reason, whenever that is" with scenario
 
       expect claim_square(bob, survey, code).status() == 200
       expect report_missed(bob, survey, code, "late").status() == 200
+      expect open_next(bob, survey, season_of(2028)).status() == 403
     },
     except: [visit_route, strike_route],
   )

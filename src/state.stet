@@ -641,15 +641,12 @@ fn keeps_strike(was: Visit?, now: Visit?, is_organizer: Bool) -> Bool {
 }
 
 // Whether this member may turn one report of a visit into the other. A count keeps its observer, or
-// the next volunteer could make it theirs and then change it. Nor does an organizer's rewording
-// pass one volunteer's missed visit, and so its reason, to the next.
+// the next volunteer could make it theirs and then change it.
 fn may_enter(was: Visit?, now: Visit?, holder: Text?, member: Str, is_organizer: Bool) -> Bool {
   if was == now { return true }
 
   observer = if was is some(earlier) and earlier.outcome is :counted(_) {
     earlier.observer
-  } else if was is not none and was?.observer != holder and now?.outcome is some(:missed(_)) {
-    member
   } else {
     holder else member
   }

@@ -448,8 +448,9 @@ fn free(edit state: State, ids: [SquareId]) {
   for id in ids { hold(edit state, id, none) }
 }
 
-fn missed_by(observer: Text, reason: visit.Note = "dull") -> Visit {
-  Visit { observer, outcome: Report.missed(Reason { reason }).outcome() }
+fn missed_by(observer: Text, is_organizer: Bool = false) -> Visit {
+  author = Actor { id: observer, is_organizer }
+  Visit { observer, outcome: Report.missed(Reason { reason: "dull" }).outcome(author) }
 }
 
 const count_rule =
@@ -566,14 +567,26 @@ test "a count's numbers are changed only by its observer or an organizer" {
   expect breaks(visit_rule, "olga", state => enter(edit state, first, period, "bo", 0), made)
 }
 
-test "an organizer's rewording doesn't pass a missed visit to the next volunteer" {
-  held = Fieldwork { holder: "bo", early: missed_by("ann") }
+fn miss(edit state: State, period: Period, made: Visit) {
+  _ = state.fieldwork.update(second, work => match period {
+    :early => work.early = made
+    :late => work.late = made
+  })
+}
+
+test "no volunteer can read why an organizer says that a visit was missed" {
+  rule = "no volunteer can read why an organizer says that a visit was missed"
+  period = each(Period.all)
   var before = example()
-  before.fieldwork.put(second, held)
-  (member, observer, rule) =
-    each(("bo", "bo", none), ("olga", "olga", none), ("olga", "bo", some(Text(visit_rule))))
-  reworded = Fieldwork { ..held, early: missed_by(observer, "ill") }
-  expect broken_rule(member, state => state.fieldwork.put(second, reworded), before) == rule
+  hold(edit before, second, "bo")
+  if each(false, true) { miss(edit before, period, missed_by("ann")) }
+  expect is_allowed("bo", state => miss(edit state, period, missed_by("bo")), before)
+  expect is_allowed(
+    "olga",
+    state => miss(edit state, period, missed_by("bo", is_organizer: true)),
+    before,
+  )
+  expect breaks(rule, "olga", state => miss(edit state, period, missed_by("bo")), before)
 }
 
 fn refuse(edit state: State, id: SquareId, recorded_by: Text) {

@@ -22,8 +22,9 @@ pub type Report = counted(Counted) | missed(Reason)
 pub Report is Json { tag = :member("outcome") }
 
 // A reason may be personal. So it's stored in a private field, of a type that has no JSON, and only
-// `Visit.reason_for` gives it out.
-pub type Missed { reason: Note }
+// `Visit.reason_for` gives it out. Nothing says whose visit an organizer's reason is about, so
+// that one `is_for_organizers` alone.
+pub type Missed { reason: Note, is_for_organizers: Bool = false }
 pub Missed is store.Row
 
 // A count that an organizer has struck out. `struck_by` is their id.
@@ -36,15 +37,18 @@ pub fn Struck.new(count: Counted, reason: Note, struck_by: Str) -> Struck {
 
 pub type Outcome = counted(Counted) | missed(Missed) | struck(Struck)
 
-pub fn Report.outcome(self) -> Outcome {
+pub fn Report.outcome(self, author: Actor) -> Outcome {
   claim match self {
     :counted(counted) => result is :counted(saved) and identical(saved, counted)
-    :missed(given) => result is :missed(saved) and saved.reason == given.reason
+    :missed(given) => result is :missed(saved)
+      and saved.reason == given.reason
+      and saved.is_for_organizers == author.is_organizer
   }
 
   match self {
     :counted(counted) => :counted(counted)
-    :missed(given) => :missed(Missed { reason: given.reason })
+    :missed(given) =>
+      :missed(Missed { reason: given.reason, is_for_organizers: author.is_organizer })
   }
 }
 
@@ -58,12 +62,17 @@ pub data Visit { observer: Text, outcome: Outcome, list: Int = 0, is_recount: Bo
 pub fn Visit.was_ever_struck(self) -> Bool { @outcome is :struck(_) or @is_recount }
 
 pub fn Visit.reason_for(self, reader: Actor) -> Note? {
-  claim (result is not none)
-    == (@outcome is not :counted(_) and (reader.is_organizer or reader.id == @observer))
+  claim (result is not none) == match @outcome {
+    :counted(_) => false
+    :missed(missed) =>
+      reader.is_organizer or (reader.id == @observer and not missed.is_for_organizers)
+    :struck(_) => reader.is_organizer or reader.id == @observer
+  }
 
   if not reader.is_organizer and reader.id != @observer { return none }
   match @outcome {
     :counted(_) => none
+    :missed(missed) if missed.is_for_organizers and not reader.is_organizer => none
     :missed(missed) => missed.reason
     :struck(struck) => struck.reason
   }
