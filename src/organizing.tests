@@ -1,6 +1,6 @@
 // Scenes in which organizers act on other members.
 import json
-import server/scenarios { anonymous, as_user }
+import server/scenarios { anonymous, as_user, start }
 import ./main { with_server }
 import ./scenes { add_survey, log_in, offer_to, set_reach, spring }
 
@@ -35,5 +35,23 @@ test "they can find a member under any name that can join" (one: Text, other: Te
   with_server(() => {
     name = "{one}{each("", "@", "/", "%", ".")}{other}"
     _ = can_join_and_be_found(name, name.percent_encode())
+  })
+}
+
+fn start_with_lead(name: Str) {
+  start(["ORGANIZER_NAME={name}", "ORGANIZER_PASSWORD={name} password"])
+}
+
+test "a new lead can dismiss a lost one, for good" with scenarios {
+  with_server(() => {
+    olga = log_in("olga")
+    start_with_lead("nina")
+    start_with_lead("olga")
+    expect olga.delete("/organizers/nina").status() == 403
+    expect log_in("nina").delete("/organizers/olga").status() == 204
+    expect olga.post("/surveys", spring).status() == 403
+
+    start_with_lead(each("olga", "Olga"))
+    expect olga.post("/surveys", spring).status() == 403
   })
 }
