@@ -1,5 +1,6 @@
 // Scenes in which organizers act on other members.
 import json
+import random
 import server/scenarios { anonymous, as_user, start }
 import ./main { with_server }
 import ./scenes { add_survey, log_in, offer_to, set_reach, spring }
@@ -53,5 +54,79 @@ test "a new lead can dismiss a lost one, for good" with scenarios {
 
     start_with_lead(each("olga", "Olga"))
     expect olga.post("/surveys", spring).status() == 403
+  })
+}
+
+type Person = olga | nina | pia
+type Action = start_as_lead | dismiss | appoint | leave
+
+// Generated lists seldom get as far as a second lead, so steps are drawn from these.
+const actions: List<Action> = [
+  :start_as_lead,
+  :start_as_lead,
+  :start_as_lead,
+  :dismiss,
+  :dismiss,
+  :dismiss,
+  :appoint,
+  :appoint,
+  :leave,
+]
+
+// A lead's number says how many were added before them.
+type Standing = volunteer | organizer | lead(Int)
+
+table outranks(one: Standing, other: Standing) -> Bool {
+  :lead(_) or :organizer | :volunteer => true
+  :lead(_)               | :organizer => true
+  _                      | _          => false
+}
+
+fn may_dismiss(one: Standing, other: Standing) -> Bool {
+  outranks(one, other) or (one is :lead(later) and other is :lead(earlier) and earlier < later)
+}
+
+// `members` has those who haven't left, and `used` every name that a lead has been added under.
+data Team { members: Map<Person, Standing>, used: List<Person> }
+
+fn Team.take_step(edit self, action: Action, by: Person, of: Person) {
+  if action is :start_as_lead {
+    start_with_lead(by.name)
+    if not @used.has(by) { @members[by] = :lead(@used.size) }
+    return @used.push_unique(by)
+  }
+
+  (own, path) = (@members.get(by) else return, "/organizers/{of.name}")
+  if action is :leave {
+    expect log_in(by.name).delete("/me").status() == 204
+    _ = @members.swap_remove(by)
+    return
+  }
+
+  other = @members.get(of) else return
+  if action is :dismiss {
+    expect log_in(by.name).delete(path).status() == if may_dismiss(own, other) { 204 } else { 403 }
+    if may_dismiss(own, other) { @members[of] = :volunteer }
+  } else {
+    expect log_in(by.name).put(path, "").status() == if outranks(own, other) { 204 } else { 403 }
+    if outranks(own, other) { @members[of] = :organizer }
+  }
+}
+
+test "a lead can dismiss just the leads who were added earlier, whatever has gone before" (
+  seed: u64,
+) with scenarios {
+  set_time_limit(5m)
+  with_server(() => {
+    var team = Team { members: Map.of_pairs([(Person.olga, Standing.lead(0))]), used: [:olga] }
+    var rng = random.new(seed)
+    for _ in 0..20 {
+      action = actions[rng.below(actions.size)]
+      team.take_step(action, by: Person.all[rng.below(3)], of: Person.all[rng.below(3)])
+      for person, standing in team.members {
+        expect log_in(person.name).post("/surveys", spring).status()
+          == if standing is :volunteer { 403 } else { 201 }
+      }
+    }
   })
 }
