@@ -23,6 +23,8 @@
 
 ## Other rules
 - Anyone may join, and every name that can join works on each route that takes one. Nobody checks that a name which looks like an email address is the member's own, so an organizer should ask before appointing one.
+- Appointing someone who is a lead gets 403, and leaves them one. A lead who is dismissed is a volunteer, and can be appointed only as an ordinary organizer. Those whom they appointed stay organizers.
+- Leads who were stored before leads had an order can't dismiss each other, but a new lead can dismiss them all.
 - A survey is one season. One from `POST /surveys` has its own map and its own random order, and a next season has those of the season before, under the same group ids.
 - A survey can't be removed, and its groups can't be edited or removed, so a mistaken map needs a new survey. Groups may be added until it has a next season.
 - A next season that begins too early (400) gets 409 instead if none can be opened yet, or one already has been.

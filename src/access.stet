@@ -2,6 +2,7 @@
 // volunteer. `Fieldwork.permit` says who may act on a square.
 
 import server/http
+import server/members { Member }
 import server/private_rows { Private }
 import server/saved_state { Tx }
 import ./fieldwork { Actor }
@@ -9,8 +10,15 @@ import ./reach { Reach }
 
 pub const organizer_role = 1
 
-// The organizer whom the operator names at startup.
-pub const lead_organizer_role = 2
+// An organizer whom the operator names at startup is a lead, and has this role or a higher one.
+pub const first_lead_role = 2
+
+// A member can only dismiss those with a lower role, so a new lead gets one above everyone's.
+pub fn role_for_new_lead(members: [Member]) -> Int {
+  claim result >= first_lead_role and every member in members { member.role < result }
+
+  max(first_lead_role, (members.map(member => member.role).max() else 0) + 1)
+}
 
 pub type Organizer = http.Staff<Text>
 

@@ -69,7 +69,7 @@ fn main() {
       "ORGANIZER_NAME",
       "ORGANIZER_PASSWORD",
       database,
-      access.lead_organizer_role,
+      access.role_for_new_lead(database.members().list().items),
     )
     cores.each(config.core_count(port), _ => {
       http.serve(
