@@ -33,11 +33,18 @@ fn source_of(survey: Str, work: Fieldwork, period: Period) -> Source? {
 
 // Keeps just the visits that the other season has too.
 pub fn Sources.paired_with(self, other: Sources) -> Sources {
+  claim is_pair_of(result.early, @early, other.early) and is_pair_of(result.late, @late, other.late)
+
   Sources { early: pair(@early, other.early), late: pair(@late, other.late) }
 }
 
 fn pair(one: Source?, other: Source?) -> Source? {
   Source { list: try one?.list, paired_with: try other?.list }
+}
+
+spec fn is_pair_of(paired: Source?, one: Source?, other: Source?) -> Bool {
+  if one is none or other is none { return paired is none }
+  paired?.list == one?.list and paired?.paired_with == other?.list
 }
 
 pub fn Sources.is_empty(self) -> Bool { @early is none and @late is none }
