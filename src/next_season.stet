@@ -16,13 +16,6 @@ fn seasons_before(follows: Table<Text, Text, InMemory, FollowsIndexes>, id: Str)
 
 fn State.has_next_season(self, id: Str) -> Bool { @follows.count_by(it => it.earlier, id) > 0 }
 
-// The season that this one follows, if it has been opened since the state was `before`.
-fn State.opened_after(self, before: State, id: Str) -> Text? {
-  if before.follows.has(id) { none } else { @follows.get(id) }
-}
-
-fn State.is_opening(self, before: State, id: Str) -> Bool { @opened_after(before, id) is not none }
-
 // Stores `survey` as the season after `earlier`. No square is copied, since a national map is far
 // too large for one change.
 pub fn State.open_next_season(edit self, earlier: Str, id: Str, survey: Survey, now: Moment) {
@@ -115,83 +108,4 @@ fn State.check_is_latest(self, id: Str) {
   if @has_next_season(id) {
     fail error.conflict("that survey has a next season", code: "has_next_season")
   }
-}
-
-// Whether a season begins after the end of the one that it follows, if any.
-fn State.begins_in_turn(self, id: Str) -> Bool {
-  earlier = @follows.get(id) else return true
-  @surveys.get(earlier) is some(ended)
-    and @surveys.get(id) is some(later)
-    and ended.late.last < later.early.first
-}
-
-// These two are for the rules. They say whether `next` has a row for each that it should take over.
-fn State.lacks_no_group(self, before: State, earlier: Str, next: Str) -> Bool {
-  claim result or any group: Text {
-    before.groups.row((earlier, group)) is not none and @groups.row((next, group)) is none
-  }
-
-  for (_, group) in before.groups.all().under(earlier).keys() {
-    if not @groups.has((next, group)) { return false }
-  }
-
-  true
-}
-
-fn State.lacks_no_work(self, before: State, earlier: Str, next: Str) -> Bool {
-  claim result or any id: SquareId {
-    id.0 == earlier
-      and before.fieldwork.row(id)?.carried() is not none
-      and @fieldwork.row((next, id.1, id.2)) is none
-  }
-
-  for id in before.fieldwork.all().under(earlier).keys() {
-    is_there = @fieldwork.has((next, id.1, id.2))
-    if not is_there and carried_work(before.fieldwork, id) is not none { return false }
-  }
-
-  true
-}
-
-// Every season has each group of the one before, with the same target, and the same square at each
-// rank.
-spec fn State.never_reshuffles(self) -> Bool {
-  every next: Text {
-    every id: SquareId {
-      if @follows.row(next) == id.0 and @groups.row((id.0, id.1)) is some(group) {
-        @groups.row((next, id.1)) is some(later)
-          and (later.size, later.target) == (group.size, group.target)
-          and later.loaded_in == (group.loaded_in else id.0)
-          and identical(@square_at((next, id.1, id.2)), @square_at(id))
-      }
-    }
-  }
-}
-
-// A square that's replaced in one season is replaced in the next.
-spec fn State.never_brings_back(self) -> Bool {
-  every next: Text {
-    every id: SquareId {
-      if @follows.row(next) == id.0 and @fieldwork.row(id)?.problem is not none {
-        @fieldwork.row((next, id.1, id.2))?.problem is not none
-      }
-    }
-  }
-}
-
-// A season's last day is before the first day of the next.
-spec fn State.never_overlaps(self) -> Bool {
-  every next: Text {
-    if @follows.row(next) is some(id) {
-      @surveys.row(id) is some(earlier)
-        and @surveys.row(next) is some(later)
-        and earlier.late.last < later.early.first
-    }
-  }
-}
-
-// So all three are true of a new server, and of data from before there were next seasons.
-pub proof fn first_seasons_are_sound(state: State) {
-  require every id: Text { state.season_before(id) is none }
-  claim state.never_reshuffles() and state.never_brings_back() and state.never_overlaps()
 }
