@@ -7,13 +7,13 @@ import server/scenarios {
   Reply, TestClient, anonymous, becomes_true, day, kill, server_log, start, stored_rows, wait,
 }
 import server/two_worlds
-import ./scenes {
+import ./scenes/steps {
   add_group, add_survey, claim_square, column, confirm_request, confirmed_refusal, drop_request,
   enroll, load_group, log_in, offer_to, report, report_missed, report_refusal, volunteer_for,
   set_reach, sign_up, spring, strike, waiting,
 }
 import ./season
-import ./years { open_next, season_of }
+import ./scenes/years { open_next, season_of }
 
 pub fn with_server(scene: fn()) {
   scenarios.run(main, settings: ["ORGANIZER_NAME=olga", "ORGANIZER_PASSWORD=olga password"], scene)

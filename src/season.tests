@@ -3,11 +3,11 @@
 import json { Json }
 import random
 import server/scenarios { TestClient, day, wait }
-import ./scenes {
+import ./scenes/steps {
   add_survey, claim_square, column, confirm_request, drop_request, log_in, offer_to, report,
   report_missed, report_refusal, set_reach, sign_up, spring, strike, waiting,
 }
-import ./years { id_of, olga_on, open_next }
+import ./scenes/years { id_of, olga_on, open_next }
 
 // Every place is on one meridian, a whole number of steps north of the first. A step is just over
 // 1 km, so a range of 3 km covers two steps each way.

@@ -3,10 +3,10 @@
 import json
 import server/members
 import ./group { Code }
-import ./scenes
+import ./scenes/steps
 import ./visit { Count, Counted, Reason, Report }
 
-fn spring() -> Survey { json.decode<Survey>(scenes.spring) }
+fn spring() -> Survey { json.decode<Survey>(steps.spring) }
 
 const farms = Group { region: "Fens", habitat: "farm", size: 4, target: 2 }
 const home = Reach { latitude: 52.0, longitude: 0.0, range_km: 10 }
@@ -67,7 +67,7 @@ fn breaks(rule: Str, member: Str, make_edit: fn(edit State), before: State = exa
   broken_rule(member, make_edit, before) == Text(rule)
 }
 
-fn spring_of(year: Int) -> Survey { json.decode<Survey>(scenes.spring.replace("2027", "{year}")) }
+fn spring_of(year: Int) -> Survey { json.decode<Survey>(steps.spring.replace("2027", "{year}")) }
 
 fn rename(edit state: State, id: Str) { _ = state.surveys.update(id, it => it.name = "Renamed") }
 
@@ -102,7 +102,7 @@ test "only the latest season is corrected" {
 
 test "a species that has been counted stays on the list" {
   rule = "a species that has been counted stays on the list"
-  corrected = json.decode<Survey>(scenes.spring.replace("coot", each("wren", "Coot")))
+  corrected = json.decode<Survey>(steps.spring.replace("coot", each("wren", "Coot")))
   (coots, broken) = each((1, some(Text(rule))), (0, none))
   var before = example()
   enter(edit before, first, each(Period.all), "cy", coots)
@@ -112,7 +112,7 @@ test "a species that has been counted stays on the list" {
   }, before) == broken
 }
 
-fn listing(species: Str) -> Survey { json.decode<Survey>(scenes.spring.replace("coot", species)) }
+fn listing(species: Str) -> Survey { json.decode<Survey>(steps.spring.replace("coot", species)) }
 
 test "a list of species that's replaced is kept under its number" {
   rule = "a list of species that's replaced is kept under its number"
@@ -214,7 +214,7 @@ const autumn = Moment.from_seconds(1_825_000_000)
 
 // Opens "t" as the season after "s", and then makes another edit in the same change.
 fn open_and(edit state: State, make_edit: fn(edit State)) {
-  body = scenes.spring.replace("2027", "2028")
+  body = steps.spring.replace("2027", "2028")
   state.open_next_season("s", "t", json.decode<Survey>(body), autumn)
   make_edit(edit state)
 }

@@ -203,7 +203,8 @@ fn within_ten_seconds(request: fn() -> json.Tree fails error.Error) -> json.Tree
   reply
 }
 
-// Nobody can claim a square in a season that's over, so src/opening.tests has the kept squares.
+// Nobody can claim a square in a season that's over, so src/scenes/next_season.tests has the kept
+// squares.
 fn compare_national_seasons(olga: web.Client) {
   earlier = post(olga, "/surveys", json.encode(season_of(2020))).at("id").text()
   sample = load_national_map(olga, earlier)

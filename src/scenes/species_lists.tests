@@ -1,8 +1,8 @@
 // Scenes in which a species is added to a season that already has counts.
 import json
 import server/scenarios { Reply, TestClient, kill, start }
-import ./main { with_server }
-import ./scenes { add_group, column }
+import /src/main { with_server }
+import ./steps { add_group, column }
 import ./years { count, next_season, olga_on, season_of }
 
 const both = `["skylark","coot"]`

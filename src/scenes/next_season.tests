@@ -1,8 +1,8 @@
 // Scenes in which a next season is opened on the running server.
 import tasks
 import server/scenarios { TestClient, becomes_true, kill, start }
-import ./main { with_server }
-import ./scenes {
+import /src/main { with_server }
+import ./steps {
   add_group, column, enroll, load_group, offer_to, report_missed, report_refusal, sign_up,
   claim_square, log_in, set_reach, strike, volunteer_for, waiting,
 }

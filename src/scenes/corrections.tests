@@ -1,8 +1,8 @@
 // Scenes in which a survey is corrected on the running server.
 import tasks
 import server/scenarios { TestClient, anonymous, kill, start }
-import ./main { with_server }
-import ./scenes {
+import /src/main { with_server }
+import ./steps {
   add_group, column, log_in, offer_to, report_missed, report_refusal, strike, volunteer_for,
 }
 import ./years { count, gaps_in, id_of, next_season, olga_on, open_next, season_of }

@@ -3,7 +3,7 @@
 import json
 import time
 import server/scenarios { Reply, TestClient, move_clock }
-import ./scenes { add_group, log_in }
+import ./steps { add_group, log_in }
 
 pub fn season_of(year: Int, species: Str = `["skylark","coot"]`) -> Text {
   (

@@ -1,6 +1,7 @@
+// Scenes in which organizers compare two seasons.
 import server/scenarios { Reply, TestClient }
-import ./main { with_server }
-import ./scenes { add_group, column, report_missed, report_refusal, sign_up, strike }
+import /src/main { with_server }
+import ./steps { add_group, column, report_missed, report_refusal, sign_up, strike }
 import ./years { count, first_season, gaps_in, id_of, next_season, season_of }
 
 // Enters a square's early and late counts of one species. None is a missed visit.

@@ -2,8 +2,8 @@
 import json
 import random
 import server/scenarios { anonymous, as_user, start }
-import ./main { with_server }
-import ./scenes { add_survey, log_in, offer_to, set_reach, spring }
+import /src/main { with_server }
+import ./steps { add_survey, log_in, offer_to, set_reach, spring }
 
 // Someone tries to join under this name. If they can, each route has to find them by `in_path`.
 fn can_join_and_be_found(name: Str, in_path: Str) -> Bool {
