@@ -9,11 +9,11 @@ import server/scenarios {
 import server/two_worlds
 import ./scenes/steps {
   add_group, add_survey, claim_square, column, confirm_request, confirmed_refusal, drop_request,
-  enroll, load_group, log_in, offer_to, report, report_missed, report_refusal, volunteer_for,
-  set_reach, sign_up, spring, strike, waiting,
+  enroll, load_group, log_in, offer_to, path_of, report_count, report_missed, report_refusal,
+  set_reach, sign_up, spring, strike, volunteer_for, waiting,
 }
+import ./scenes/years { id_of, open_next, season_of }
 import ./season
-import ./scenes/years { open_next, season_of }
 
 pub fn with_server(scene: fn()) {
   scenarios.run(main, settings: ["ORGANIZER_NAME=olga", "ORGANIZER_PASSWORD=olga password"], scene)
@@ -197,7 +197,7 @@ const strike_route = "POST /surveys/:survey/squares/:code/visits/:period/strike"
 fn go_on_working(survey: Str, code: Str, outsiders: [TestClient]) {
   for outsider in outsiders {
     _ = report_missed(outsider, survey, code, "late")
-    _ = report(outsider, survey, code, "early", `{"coot":2}`)
+    _ = report_count(outsider, survey, code, "early", `{"coot":2}`)
     _ = strike(outsider, survey, code, "early")
     _ = outsider.post("{survey}/offer", "")
     _ = open_next(outsider, survey, season_of(2028))
@@ -411,7 +411,7 @@ test "a member who leaves takes their offer and their name, but not their counts
     survey = add_survey(olga)
     farms = add_group(olga, survey, "farm", size: 4, target: 2)
     ann = volunteer_for("ann", survey, farms[..2])
-    _ = report(ann, survey, farms[0], "early", `{"coot":3}`)
+    _ = report_count(ann, survey, farms[0], "early", `{"coot":3}`)
     _ = confirmed_refusal(ann, olga, survey, farms[1])
     expect stored_rows("offers").size == 1
     expect ann.delete("/me").status() == 204
@@ -425,7 +425,7 @@ test "a member who leaves takes their offer and their name, but not their counts
     // Someone who takes the name doesn't get the count with it.
     newcomer = volunteer_for("ann", survey, farms[..1])
     expect offer_to(newcomer, survey) == [farms[0], farms[2]]
-    expect report(newcomer, survey, farms[0], "early", `{}`).status() == 403
+    expect report_count(newcomer, survey, farms[0], "early", `{}`).status() == 403
   })
 }
 
@@ -440,7 +440,7 @@ test "whatever fails, all of a busy volunteer's squares are freed when they leav
     for _ in 0..34 {
       for code in offer_to(ann, survey) {
         _ = claim_square(ann, survey, code)
-        expect report(ann, survey, code, "early", `{"coot":1}`).status() == 200
+        expect report_count(ann, survey, code, "early", `{"coot":1}`).status() == 200
       }
     }
 
@@ -468,12 +468,12 @@ test "a count needs its square's volunteer, a past day in the window, and listed
     survey = add_survey(olga)
     code = add_group(olga, survey, "farm", size: 2, target: 1)[0]
     ann = volunteer_for("ann", survey, [code])
-    expect report(sign_up("bo"), survey, code, "early", `{}`).status() == 404
-    expect report(ann, survey, code, "middle", `{}`).status() == 404
-    expect report(ann, survey, code, "late", `{}`).text_at("error") == "future_date"
-    expect report(ann, survey, code, "early", `{"dodo":1}`).text_at("field") == "counts.dodo"
+    expect report_count(sign_up("bo"), survey, code, "early", `{}`).status() == 404
+    expect report_count(ann, survey, code, "middle", `{}`).status() == 404
+    expect report_count(ann, survey, code, "late", `{}`).text_at("error") == "future_date"
+    expect report_count(ann, survey, code, "early", `{"dodo":1}`).text_at("field") == "counts.dodo"
     for counts in [`{"coot":-1}`, `{"coot":1000001}`, `{"coot":1,"coot":2}`, "null"] {
-      expect report(ann, survey, code, "early", counts).status() == 400
+      expect report_count(ann, survey, code, "early", counts).status() == 400
     }
 
     early = "{survey}/squares/{code}/visits/early"
@@ -494,15 +494,15 @@ test "a count can be corrected, but not taken back or changed by the next volunt
     code = add_group(olga, survey, "farm", size: 2, target: 1)[0]
     ann = volunteer_for("ann", survey, [code])
     expect report_missed(ann, survey, code, "early").text_at("early.outcome") == "missed"
-    expect report(ann, survey, code, "early", `{}`).text_at("early.outcome") == "counted"
+    expect report_count(ann, survey, code, "early", `{}`).text_at("early.outcome") == "counted"
     expect report_missed(each(ann, olga), survey, code, "early").text_at("error")
       == "already_counted"
-    expect report(olga, survey, code, "early", `{"coot":1}`).status() == 200
-    expect report(ann, survey, code, "early", `{"coot":2}`).status() == 200
+    expect report_count(olga, survey, code, "early", `{"coot":1}`).status() == 200
+    expect report_count(ann, survey, code, "early", `{"coot":2}`).status() == 200
 
     _ = ann.delete("{survey}/squares/{code}/claim")
     bo = volunteer_for("bo", survey, [code])
-    expect report(bo, survey, code, "early", `{}`).status() == 403
+    expect report_count(bo, survey, code, "early", `{}`).status() == 403
     expect bo.get("{survey}/squares/{code}").int_at("early.counts.coot") == 2
   })
 }
@@ -517,7 +517,7 @@ test "a count frees a place in the offer, and a missed visit doesn't" with scena
     expect offer_to(ann, survey) == farms[..3]
 
     wait(4 * day)
-    _ = report(ann, survey, farms[0], "late", `{}`)
+    _ = report_count(ann, survey, farms[0], "late", `{}`)
     _ = ann.delete("{survey}/squares/{farms[0]}/claim")
     expect offer_to(ann, survey) == farms[1..4]
   })
@@ -533,7 +533,7 @@ test "when the survey is over, reports still come in but nothing is offered or c
     wait(9 * day)
     expect ann.post("{survey}/offer", "").text_at("error") == "survey_over"
     expect claim_square(ann, survey, farms[1]).text_at("error") == "survey_over"
-    expect report(ann, survey, farms[0], "late", `{}`).status() == 200
+    expect report_count(ann, survey, farms[0], "late", `{}`).status() == 200
     expect ann.delete("{survey}/squares/{farms[0]}/claim").status() == 204
   })
 }
@@ -543,7 +543,7 @@ test "when the survey is over, reports still come in but nothing is offered or c
 fn late_in_the_season() -> (TestClient, Text, List<Text>) {
   wait(4 * day)
   olga = log_in("olga")
-  survey = "/surveys/{olga.post("/surveys", spring.replace(`,"coot"`, "")).text_at("id")}"
+  survey = add_survey(olga, spring.replace(`,"coot"`, ""))
   (olga, survey, add_group(olga, survey, "farmland", size: 10, target: 2))
 }
 
@@ -622,7 +622,7 @@ test "a request ends when it's dropped, the late visit is counted or the square 
     expect drop_request(olga, survey, farms[1]).status() == 404
     expect olga.get("{survey}/squares/{farms[1]}").text_at("volunteer") == "bob"
 
-    expect report(ann, survey, farms[0], "late", `{}`).status() == 200
+    expect report_count(ann, survey, farms[0], "late", `{}`).status() == 200
     expect waiting(olga, survey) == [] and confirm_request(olga, survey, farms[0]).status() == 404
 
     expect report_refusal(bob, survey, farms[1]).status() == 202
@@ -713,7 +713,7 @@ test "having few birds replaces nothing" with scenarios {
 
     wait(4 * day)
     for period in ["early", "late"] {
-      expect report(ann, survey, farms[0], period, `{}`).status() == 200
+      expect report_count(ann, survey, farms[0], period, `{}`).status() == 200
     }
 
     expect report_refusal(each(ann, olga), survey, farms[0]).text_at("error") == "finished"
@@ -729,8 +729,8 @@ test "a replaced square takes a count from before the refusal, and none from aft
     ann = volunteer_for("ann", survey, farms[..1])
     _ = confirmed_refusal(ann, olga, survey, farms[0])
     wait(9 * day)
-    expect report(ann, survey, farms[0], "early", `{}`).status() == 200
-    expect report(ann, survey, farms[0], "late", `{}`).text_at("error") == "replaced"
+    expect report_count(ann, survey, farms[0], "early", `{}`).status() == 200
+    expect report_count(ann, survey, farms[0], "late", `{}`).text_at("error") == "replaced"
     expect report_refusal(olga, survey, farms[1]).text_at("error") == "survey_over"
   })
 }
@@ -787,12 +787,12 @@ test "results are weighted by the map, and spell out what they leave out" with s
     ann = volunteer_for("ann", survey, lakes[..2])
     bo = volunteer_for("bo", survey, farms[..3], latitude: 54.4)
     wait(4 * day)
-    _ = report(ann, survey, lakes[0], "early", `{"coot":40}`)
-    _ = report(ann, survey, lakes[0], "late", `{"coot":20}`)
-    _ = report(ann, survey, lakes[1], "early", `{"coot":10}`)
+    _ = report_count(ann, survey, lakes[0], "early", `{"coot":40}`)
+    _ = report_count(ann, survey, lakes[0], "late", `{"coot":20}`)
+    _ = report_count(ann, survey, lakes[1], "early", `{"coot":10}`)
     _ = report_missed(ann, survey, lakes[1], "late")
-    _ = report(bo, survey, farms[0], "early", `{"skylark":3}`)
-    _ = report(bo, survey, farms[1], "early", `{}`)
+    _ = report_count(bo, survey, farms[0], "early", `{"skylark":3}`)
+    _ = report_count(bo, survey, farms[1], "early", `{}`)
     _ = confirmed_refusal(bo, olga, survey, farms[1])
     _ = report_refusal(olga, survey, moors[0])
 
@@ -869,7 +869,7 @@ test "a missed visit stays in the report when its volunteer lets the square go" 
     survey = add_survey(olga)
     code = add_group(olga, survey, "farm", size: 1, target: 1)[0]
     ann = volunteer_for("ann", survey, [code])
-    _ = report(ann, survey, code, "early", `{"coot":2}`)
+    _ = report_count(ann, survey, code, "early", `{"coot":2}`)
     if each(true, false) { _ = report_missed(ann, survey, code, "late") }
     wait(10 * day)
     expect column(olga.get("{survey}/results"), "gaps", "kind") == ["late_missed"]
@@ -902,8 +902,8 @@ test "an organizer strikes out a false count, and the square can be counted agai
     (bob, eve) =
       (volunteer_for("bob", survey, farms[..1]), volunteer_for("eve", survey, farms[1..2]))
     (code, square, results) = (farms[1], "{survey}/squares/{farms[1]}", "{survey}/results")
-    _ = report(bob, survey, farms[0], "late", `{"skylark":4}`)
-    _ = report(eve, survey, code, "late", `{"skylark":900}`)
+    _ = report_count(bob, survey, farms[0], "late", `{"skylark":4}`)
+    _ = report_count(eve, survey, code, "late", `{"skylark":900}`)
     expect olga.get(results).text_at("species.0.per_square") == "452.0000"
 
     expect strike(eve, survey, code, "late").status() == 403
@@ -930,8 +930,8 @@ test "an organizer strikes out a false count, and the square can be counted agai
     ann = enroll("ann", survey)
     expect offer_to(ann, survey) == [code]
     expect claim_square(ann, survey, code).json_at("late.reason") == "null"
-    expect report(ann, survey, code, "late", `{}`).status() == 409
-    expect report(olga, survey, code, "late", `{}`).status() == 200
+    expect report_count(ann, survey, code, "late", `{}`).status() == 409
+    expect report_count(olga, survey, code, "late", `{}`).status() == 200
     expect olga.get(results).text_at("species.0.per_square") == "2.0000"
     expect gaps_of(olga.get(results), code) == ["early_missed"]
   })
@@ -946,22 +946,22 @@ test "no volunteer can undo a strike, whoever has the square" with scenarios {
     (held, results) = ("{survey}/squares/{code}/claim", "{survey}/results")
     ann = volunteer_for("ann", survey, [code])
     false_count = `{"skylark":900}`
-    expect report(ann, survey, code, "late", false_count).status() == 200
+    expect report_count(ann, survey, code, "late", false_count).status() == 200
     expect strike(olga, survey, code, "late").status() == 200
-    refused = report(ann, survey, code, "late", false_count)
+    refused = report_count(ann, survey, code, "late", false_count)
     expect refused.status() == 409 and refused.text_at("message").contains("to an organizer")
 
     expect olga.delete(held).status() == 204
     expect offer_to(ann, survey) == [code] and claim_square(ann, survey, code).status() == 200
-    expect report(ann, survey, code, "late", false_count).status() == 409
+    expect report_count(ann, survey, code, "late", false_count).status() == 409
     expect ann.delete(held).status() == 204
     bob = volunteer_for("bob", survey, [code])
-    expect report(bob, survey, code, "late", false_count).status() == 409
+    expect report_count(bob, survey, code, "late", false_count).status() == 409
     expect olga.get(results).json_at("species.0.per_square") == "null"
     expect gaps_of(olga.get(results), code) == ["early_missed", "late_struck"]
 
-    expect report(bob, survey, code, "early", `{"skylark":3}`).status() == 200
-    expect report(olga, survey, code, "late", `{"skylark":5}`).status() == 200
+    expect report_count(bob, survey, code, "early", `{"skylark":3}`).status() == 200
+    expect report_count(olga, survey, code, "late", `{"skylark":5}`).status() == 200
     expect olga.get(results).text_at("species.0.per_square") == "4.0000"
     expect gaps_of(olga.get(results), code) == []
   })
@@ -971,11 +971,11 @@ test "nor can they put the false count back once an organizer has overwritten it
   with_server(() => {
     (olga, survey, farms) = late_in_the_season()
     (ann, code) = (volunteer_for("ann", survey, farms[..1]), farms[0])
-    _ = report(ann, survey, code, "early", `{"skylark":900}`)
+    _ = report_count(ann, survey, code, "early", `{"skylark":900}`)
     _ = strike(olga, survey, code, "early")
     for birds in [5, 6] {
-      expect report(olga, survey, code, "early", "\{\"skylark\":{birds}}").status() == 200
-      expect report(ann, survey, code, "early", `{"skylark":900}`).status() == 409
+      expect report_count(olga, survey, code, "early", "\{\"skylark\":{birds}}").status() == 200
+      expect report_count(ann, survey, code, "early", `{"skylark":900}`).status() == 409
       expect olga.get("{survey}/results").text_at("species.0.per_square") == "{birds}.0000"
     }
 
@@ -988,7 +988,7 @@ test "a replaced square's count can be struck out, even when the survey is over"
   with_server(() => {
     (olga, survey, farms) = late_in_the_season()
     ann = volunteer_for("ann", survey, farms[..1])
-    _ = report(ann, survey, farms[0], "early", `{"skylark":6}`)
+    _ = report_count(ann, survey, farms[0], "early", `{"skylark":6}`)
     expect report_refusal(olga, survey, farms[0]).status() == 201
     expect olga.get("{survey}/results").text_at("species.0.per_square") == "6.0000"
 
@@ -1017,7 +1017,7 @@ test "a square's next volunteer isn't told why the last one missed a visit" with
     expect bob.get(square).json_at("early") == hidden
     expect bob.get("{survey}/claims").json_at("items.0.early") == hidden
     expect report_refusal(bob, survey, code).json_at("early") == hidden
-    expect report(bob, survey, code, "late", `{}`).json_at("early") == hidden
+    expect report_count(bob, survey, code, "late", `{}`).json_at("early") == hidden
     expect olga.get(square).text_at("early.reason") == reason
   })
 }
@@ -1089,7 +1089,7 @@ test "no other volunteer can tell what the reason on Ann's visit is" with scenar
       (olga, survey, farms) = late_in_the_season()
       code = farms[0]
       (ann, bob) = (volunteer_for("ann", survey, [code]), enroll("bob", survey))
-      if is_struck { _ = report(ann, survey, code, "early", `{}`) }
+      if is_struck { _ = report_count(ann, survey, code, "early", `{}`) }
       author = if is_struck { olga } else { ann }
       _ = worlds.secretly_either(
         owner: ann,
@@ -1144,7 +1144,7 @@ fn set_up_customer(name: Str) -> Customer {
 
   // The late window has begun, so that both visits can be counted.
   under_way = spring.replace("03-03", "02-28").replace("03-04", "03-01")
-  survey = "/surveys/{olga.post("/surveys", under_way).text_at("id")}"
+  survey = add_survey(olga, under_way)
   _ = olga.put(survey, under_way)
   _ = add_group(olga, survey, name, size: 9, target: 4)
 
@@ -1161,7 +1161,7 @@ fn set_up_customer(name: Str) -> Customer {
   // The access test varies the first of these, and only finds every kind of visit in this order.
   late_count = `{"outcome":"counted","date":"2027-03-01","counts":{}}`
   _ = report_missed(volunteer, survey, offer[0], "late")
-  _ = report(volunteer, survey, offer[1], "early", `{"coot":2,"skylark":1}`)
+  _ = report_count(volunteer, survey, offer[1], "early", `{"coot":2,"skylark":1}`)
   _ = volunteer.put("{survey}/squares/{offer[1]}/visits/late", late_count)
   _ = report_missed(volunteer, survey, offer[0], "early")
   _ = strike(olga, survey, offer[1], "late")
@@ -1175,10 +1175,10 @@ fn set_up_customer(name: Str) -> Customer {
   _ = report_refusal(volunteer, survey, offer[0])
 
   // Without a trend to copy, the search for requests spends most of its time looking for one.
-  earlier = olga.post("/surveys", season_of(2026)).text_at("id")
-  _ = load_group(olga, "/surveys/{earlier}", name, size: 2, target: 1)
-  later = open_next(olga, "/surveys/{earlier}", spring).text_at("id")
-  _ = olga.get("/surveys/{later}/trend?since={earlier}&region=Fens&habitat={name}")
+  earlier = add_survey(olga, season_of(2026))
+  _ = load_group(olga, earlier, name, size: 2, target: 1)
+  later = path_of(open_next(olga, earlier, spring))
+  _ = olga.get("{later}/trend?since={id_of(earlier)}&region=Fens&habitat={name}")
 
   _ = olga.put("/organizers/{name}", "")
   _ = olga.delete("/organizers/{name}")

@@ -4,8 +4,9 @@ import json { Json }
 import random
 import server/scenarios { TestClient, day, wait }
 import ./scenes/steps {
-  add_survey, claim_square, column, confirm_request, drop_request, log_in, offer_to, report,
-  report_missed, report_refusal, set_reach, sign_up, spring, strike, waiting,
+  add_survey, claim_square, column, confirm_request, drop_request, log_in, offer_to, path_of,
+  report_count, report_missed, report_refusal, set_reach, sign_up, spring, spring_days, strike,
+  waiting,
 }
 import ./scenes/years { id_of, olga_on, open_next }
 
@@ -626,7 +627,7 @@ pub fn play(steps: [Step]) {
       model.open_next_season(id_of(survey), step.species())
       olga = olga_on("{model.year()}-03-01")
       opened = open_next(olga, survey, spring_of(model.year(), step.species()))
-      survey = "/surveys/{opened.text_at("id")}"
+      survey = path_of(opened)
       clients = names.map(name => log_in(name))
       model.begin_season(clients, survey)
     } else {
@@ -752,7 +753,8 @@ fn Model.act_on_square(edit self, step: Step, olga: TestClient, client: TestClie
       if birds[i] > 0 { counts[spelling else name] = birds[i] }
     }
 
-    expect report(sender, survey, code, period, json.encode(counts), @year()).status()
+    expect report_count(sender, survey, code, period, json.encode(counts), spring_days(@year()))
+        .status()
       == @visit(who, at, period, birds)
   }
 

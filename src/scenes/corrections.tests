@@ -3,15 +3,16 @@ import tasks
 import server/scenarios { TestClient, anonymous, kill, start }
 import /src/main { with_server }
 import ./steps {
-  add_group, column, log_in, offer_to, report_missed, report_refusal, strike, volunteer_for,
+  add_group, add_survey, column, log_in, offer_to, path_of, report_count, report_missed,
+  report_refusal, strike, volunteer_for,
 }
-import ./years { count, gaps_in, id_of, next_season, olga_on, open_next, season_of }
+import ./years { days_of, gaps_in, id_of, next_season, olga_on, open_next, season_of }
 
 // Sets up 2026 with 30 farms and a target of 3, and has Ann claim the first. It's then 1 March.
 // Returns the survey, and the farms in their order.
 fn set_up() -> (Text, List<Text>) {
   olga = olga_on("2026-03-01")
-  survey = "/surveys/{olga.post("/surveys", named("Breding birds")).text_at("id")}"
+  survey = add_survey(olga, named("Breding birds"))
   farms = add_group(olga, survey, "farmland", size: 30, target: 3)
   _ = volunteer_for("ann", survey, farms[..1])
   (survey, farms)
@@ -47,7 +48,7 @@ test "correcting a survey's name changes nothing else, and outlasts a restart" w
   with_server(() => {
     (s, farms) = set_up()
     (olga, ann) = olga_and_ann_on("2026-04-10")
-    expect count(ann, s, 2026, farms[0], "early", `{"skylark":4}`).status() == 200
+    expect report_count(ann, s, farms[0], "early", `{"skylark":4}`, days_of(2026)).status() == 200
     expect report_refusal(ann, s, farms[0]).status() == 202
     before = records_of(olga, ann, s)
 
@@ -90,8 +91,8 @@ test "counts and the report go by the corrected list of species" with scenarios 
     (s, farms) = set_up()
     expect log_in("olga").put(s, season_of(2026, `["wren","skylark"]`)).status() == 200
     (olga, ann) = olga_and_ann_on("2026-04-10")
-    expect count(ann, s, 2026, farms[0], "early", `{"coot":1}`).status() == 400
-    expect count(ann, s, 2026, farms[0], "early", `{"wren":2}`).status() == 200
+    expect report_count(ann, s, farms[0], "early", `{"coot":1}`, days_of(2026)).status() == 400
+    expect report_count(ann, s, farms[0], "early", `{"wren":2}`, days_of(2026)).status() == 200
     expect reported(olga, s) == ["wren 2.0000 60.0000", "skylark 0.0000 0.0000"]
   })
 }
@@ -100,7 +101,7 @@ test "each species keeps its counts when the list is reordered" with scenarios {
   with_server(() => {
     (s, farms) = set_up()
     (olga, ann) = olga_and_ann_on("2026-04-10")
-    _ = count(ann, s, 2026, farms[0], "early", `{"skylark":4,"coot":1}`)
+    _ = report_count(ann, s, farms[0], "early", `{"skylark":4,"coot":1}`, days_of(2026))
     expect olga.put(s, season_of(2026, `["coot","skylark"]`)).status() == 200
     expect reported(olga, s) == ["coot 1.0000 30.0000", "skylark 4.0000 120.0000"]
   })
@@ -112,11 +113,11 @@ test "a species that has been counted can't be dropped or renamed until its coun
     (s, farms) = set_up()
     (olga, ann) = olga_and_ann_on("2026-06-20")
     period = each("early", "late")
-    _ = count(ann, s, 2026, farms[0], "early", `{"skylark":4,"coot":0}`)
+    _ = report_count(ann, s, farms[0], "early", `{"skylark":4,"coot":0}`, days_of(2026))
 
     // A count from before a refusal is in the averages too.
     if each(false, true) { _ = report_refusal(olga, s, farms[2]) }
-    _ = count(olga, s, 2026, farms[2], period, `{"coot":1}`)
+    _ = report_count(olga, s, farms[2], period, `{"coot":1}`, days_of(2026))
     before = (olga.get("/surveys").body, records_of(olga, ann, s))
     for species in [`["skylark"]`, `["Skylark"]`, `["skylark","common coot"]`] {
       refused = olga.put(s, season_of(2026, species))
@@ -138,11 +139,11 @@ test "a misspelled bird can be dropped once its counts are entered under the rig
     (s, farms) = set_up()
     (olga, ann) = olga_and_ann_on("2026-04-10")
     _ = olga.put(s, season_of(2026, `["skylrak"]`))
-    expect count(ann, s, 2026, farms[0], "early", `{"skylrak":4}`).status() == 200
+    expect report_count(ann, s, farms[0], "early", `{"skylrak":4}`, days_of(2026)).status() == 200
     expect olga.put(s, season_of(2026, `["skylrak","skylark"]`)).status() == 200
     expect reported(olga, s) == ["skylrak 4.0000 120.0000", "skylark null null"]
 
-    _ = count(olga, s, 2026, farms[0], "early", `{"skylark":4}`)
+    _ = report_count(olga, s, farms[0], "early", `{"skylark":4}`, days_of(2026))
     expect olga.put(s, season_of(2026, `["skylark"]`)).status() == 200
     expect reported(olga, s) == ["skylark 4.0000 120.0000"]
   })
@@ -152,7 +153,7 @@ test "a count in the season before doesn't keep a species on this one's list" wi
   with_server(() => {
     (s, farms) = set_up()
     (olga, t) = next_season(s, 2027)
-    _ = count(olga, s, 2026, farms[0], "early", `{"coot":1}`)
+    _ = report_count(olga, s, farms[0], "early", `{"coot":1}`, days_of(2026))
     expect olga.put(t, season_of(2027, `["wren","skylark"]`)).status() == 200
     expect column(olga.get("{t}/trend"), "species", "name") == ["wren", "skylark"]
     expect reported(olga, s)[1] == "coot 1.0000 30.0000"
@@ -164,13 +165,16 @@ const capitalized = `["Skylark","Coot"]`
 test "when only a name's case changes, its counts follow, and the trend stays flat" with scenarios {
   with_server(() => {
     (s, farms) = set_up()
-    _ = count(olga_on("2026-04-10"), s, 2026, farms[0], "early", `{"skylark":4}`)
+    _ = report_count(olga_on("2026-04-10"), s, farms[0], "early", `{"skylark":4}`, days_of(2026))
     (olga, t) = next_season(s, 2027)
     (ann, square) = (log_in("ann"), "{t}/squares/{farms[0]}")
-    _ = count(ann, t, 2027, farms[0], "early", `{"skylark":4,"coot":0}`)
+    _ = report_count(ann, t, farms[0], "early", `{"skylark":4,"coot":0}`, days_of(2027))
     _ = report_missed(ann, t, farms[0], "late")
     expect report_refusal(ann, t, farms[0]).status() == 202
-    for period in ["early", "late"] { _ = count(olga, t, 2027, farms[1], period, `{"coot":2}`) }
+    for period in ["early", "late"] {
+      _ = report_count(olga, t, farms[1], period, `{"coot":2}`, days_of(2027))
+    }
+
     struck = strike(olga, t, farms[1], "early").json_at("early")
     (record, last_year) = (ann.get(square).body, olga.get("{s}/results").body)
 
@@ -184,8 +188,8 @@ test "when only a name's case changes, its counts follow, and the trend stays fl
     expect olga.get("{s}/results").body == last_year
 
     // It's still Ann's count.
-    expect count(ann, t, 2027, farms[0], "early", `{"skylark":5}`).status() == 400
-    expect count(ann, t, 2027, farms[0], "early", `{"Skylark":5}`).status() == 200
+    expect report_count(ann, t, farms[0], "early", `{"skylark":5}`, days_of(2027)).status() == 400
+    expect report_count(ann, t, farms[0], "early", `{"Skylark":5}`, days_of(2027)).status() == 200
   })
 }
 
@@ -195,7 +199,10 @@ test "whatever fails, the list and its counts are respelled together or not at a
   with_server(() => {
     (s, farms) = set_up()
     olga = olga_on("2026-04-10")
-    for code in farms[..2] { _ = count(olga, s, 2026, code, "early", `{"skylark":4}`) }
+    for code in farms[..2] {
+      _ = report_count(olga, s, code, "early", `{"skylark":4}`, days_of(2026))
+    }
+
     corrected = simulate(() => olga.put(s, season_of(2026, capitalized)))
 
     name = olga.get("/surveys").text_at("items.0.species.0")
@@ -211,7 +218,7 @@ test "when a species is counted and dropped at once, one of the two is refused" 
     (counted, dropped) = simulate(
       only: [],
       () => tasks.all(
-        () => count(ann, s, 2026, farms[0], "early", `{"coot":1}`).status(),
+        () => report_count(ann, s, farms[0], "early", `{"coot":1}`, days_of(2026)).status(),
         () => olga.put(s, season_of(2026, `["skylark"]`)).status(),
       ),
     )
@@ -231,7 +238,7 @@ test "extending the late window opens a survey that had ended" with scenarios {
     (s, farms) = set_up()
     [a, b, c, ..] = farms else panic("there are 30")
     (olga, ann) = olga_and_ann_on("2026-07-05")
-    _ = count(ann, s, 2026, a, "early", `{}`)
+    _ = report_count(ann, s, a, "early", `{}`, days_of(2026))
     expect ann.post("{s}/offer", "").status() == 409
     expect gaps_in(olga.get("{s}/results")) == ["unclaimed: {b} {c}", "late_missed: {a}"]
 
@@ -262,8 +269,8 @@ test "a next season that was opened for the wrong year can be put right" with sc
   with_server(() => {
     (s, farms) = set_up()
     in_december = olga_on("2026-12-01")
-    _ = count(log_in("ann"), s, 2026, farms[0], "early", `{"skylark":4}`)
-    t = "/surveys/{open_next(in_december, s, season_of(2072)).text_at("id")}"
+    _ = report_count(log_in("ann"), s, farms[0], "early", `{"skylark":4}`, days_of(2026))
+    t = path_of(open_next(in_december, s, season_of(2072)))
     before = in_december.get("/surveys").body
     expect in_december.put(s, named("Breeding birds")).status() == 409
     expect in_december.put(t, season_of(2027).replace("2027-04-01", "2026-06-30")).status() == 400
@@ -274,7 +281,9 @@ test "a next season that was opened for the wrong year can be put right" with sc
     expect corrected.status() == 200 and corrected.text_at("follows") == id_of(s)
 
     (olga, ann) = olga_and_ann_on("2027-04-10")
-    expect count(ann, t, 2027, farms[0], "early", `{"skylark":3}`).text_at("volunteer") == "ann"
+    expect report_count(ann, t, farms[0], "early", `{"skylark":3}`, days_of(2027))
+        .text_at("volunteer")
+      == "ann"
     expect olga.get("{t}/trend").json_at("species.0")
       == `{"name":"skylark","before":4.0000,"after":3.0000,"change_percent":-25.0,`
         + `"squares_found":1,"map_squares_covered":30}`

@@ -3,10 +3,10 @@ import tasks
 import server/scenarios { TestClient, becomes_true, kill, start }
 import /src/main { with_server }
 import ./steps {
-  add_group, column, enroll, load_group, offer_to, report_missed, report_refusal, sign_up,
-  claim_square, log_in, set_reach, strike, volunteer_for, waiting,
+  add_group, add_survey, claim_square, column, enroll, load_group, log_in, offer_to, path_of,
+  report_count, report_missed, report_refusal, set_reach, sign_up, strike, volunteer_for, waiting,
 }
-import ./years { count, first_season, gaps_in, id_of, next_season, olga_on, open_next, season_of }
+import ./years { days_of, first_season, gaps_in, id_of, next_season, olga_on, open_next, season_of }
 
 test "an organizer opens one next season, once the late window has ended" with scenarios {
   with_server(() => {
@@ -121,14 +121,14 @@ test "only the latest season takes a new group, whose name and codes are new to 
 test "a replaced square stays replaced, and its reserve stays in the sample" with scenarios {
   with_server(() => {
     (in_june, s, farms, lakes) = first_season()
-    _ = count(in_june, s, 2026, farms[2], "early", `{"skylark":1}`)
+    _ = report_count(in_june, s, farms[2], "early", `{"skylark":1}`, days_of(2026))
     problem = report_refusal(in_june, s, farms[2]).json_at("replaced.access_problem")
 
     (olga, t) = next_season(s, 2027)
     replaced = olga.get("{t}/squares/{farms[2]}")
     expect replaced.json_at("access_problem") == problem and replaced.json_at("early") == "null"
     for period in ["early", "late"] {
-      expect count(olga, t, 2027, farms[2], period, `{}`).status() == 409
+      expect report_count(olga, t, farms[2], period, `{}`, days_of(2027)).status() == 409
       expect report_missed(olga, t, farms[2], period).status() == 409
     }
 
@@ -148,7 +148,7 @@ test "a replaced square stays replaced, and its reserve stays in the sample" wit
     (later, u) = next_season(t, 2028)
     expect gaps_in(later.get("{u}/results"))[1..3]
       == ["unclaimed: {farms[0]} {farms[3]} {farms[4]}", "access_problem: {farms[1]} {farms[2]}"]
-    expect count(later, u, 2028, farms[each(1, 2)], "early", `{}`).status() == 409
+    expect report_count(later, u, farms[each(1, 2)], "early", `{}`, days_of(2028)).status() == 409
   })
 }
 
@@ -184,11 +184,18 @@ test "a volunteer keeps a square that they counted, and the rest starts afresh" 
   with_server(() => {
     (in_june, s, farms, lakes) = first_season()
     [a, b, c, d, e, ..] = farms else panic("there are 30")
-    _ = count(volunteer_for("dan", s, lakes[..1]), s, 2026, lakes[0], "late", `{"skylark":1}`)
-    _ = count(volunteer_for("ann", s, [a]), s, 2026, a, "early", `{}`)
+    _ = report_count(
+      volunteer_for("dan", s, lakes[..1]),
+      s,
+      lakes[0],
+      "late",
+      `{"skylark":1}`,
+      days_of(2026),
+    )
+    _ = report_count(volunteer_for("ann", s, [a]), s, a, "early", `{}`, days_of(2026))
     _ = volunteer_for("bob", s, [b])
     for period in ["early", "late"] { _ = report_missed(log_in("bob"), s, b, period) }
-    _ = count(volunteer_for("cat", s, [c]), s, 2026, c, "early", `{"skylark":1}`)
+    _ = report_count(volunteer_for("cat", s, [c]), s, c, "early", `{"skylark":1}`, days_of(2026))
     expect report_refusal(in_june, s, c).status() == 201
     expect strike(in_june, s, lakes[0], "late").status() == 200
     expect report_refusal(log_in("ann"), s, a).status() == 202
@@ -206,7 +213,7 @@ test "a volunteer keeps a square that they counted, and the rest starts afresh" 
 
     expect olga.get("{t}/squares/{c}").text_at("access_problem.kind") == "refused"
     expect olga.get("{t}/squares/{c}").json_at("volunteer") == "null"
-    expect count(olga, t, 2027, c, "early", `{}`).status() == 409
+    expect report_count(olga, t, c, "early", `{}`, days_of(2027)).status() == 409
     expect gaps_in(olga.get("{t}/results")) == [
       "no_counts: ",
       "unclaimed: {b} {d}",
@@ -233,14 +240,14 @@ test "a square isn't kept for someone else's count, or by a counter who let it g
     (in_june, s, farms, _) = first_season()
     ann = volunteer_for("ann", s, farms[..2])
     for code in farms[..2] {
-      _ = count(ann, s, 2026, code, "early", `{}`)
+      _ = report_count(ann, s, code, "early", `{}`, days_of(2026))
       expect ann.delete("{s}/squares/{code}/claim").status() == 204
     }
 
     // What an organizer enters is the volunteer's count.
     _ = volunteer_for("bob", s, farms[..1])
     _ = volunteer_for("cat", s, farms[2..3])
-    _ = count(in_june, s, 2026, farms[2], "late", `{}`)
+    _ = report_count(in_june, s, farms[2], "late", `{}`, days_of(2026))
 
     (_, t) = next_season(s, 2027)
     expect ["ann", "bob", "cat"].map(name => claims_of(log_in(name), t)) == [[], [], [farms[2]]]
@@ -251,17 +258,17 @@ test "a kept square is like any other claim, whatever happens in the other seaso
   with_server(() => {
     (_, s, farms, _) = first_season()
     a = farms[0]
-    _ = count(volunteer_for("ann", s, [a]), s, 2026, a, "early", `{"coot":1}`)
+    _ = report_count(volunteer_for("ann", s, [a]), s, a, "early", `{"coot":1}`, days_of(2026))
     (olga, t) = next_season(s, 2027)
     (ann, bob) = (log_in("ann"), enroll("bob", t))
     expect claim_square(ann, t, a).status() == 200 and not offer_to(bob, t).has(a)
 
     in_s = olga.get("{s}/squares/{a}").body
-    expect count(ann, t, 2027, a, "early", `{"coot":5}`).status() == 200
+    expect report_count(ann, t, a, "early", `{"coot":5}`, days_of(2027)).status() == 200
     expect olga.get("{s}/squares/{a}").body == in_s
 
     in_t = [olga.get("{t}/squares/{a}").body, olga.get("{t}/results").body]
-    expect count(ann, s, 2026, a, "early", `{"coot":2}`).status() == 200
+    expect report_count(ann, s, a, "early", `{"coot":2}`, days_of(2026)).status() == 200
     expect report_missed(ann, s, a, "late").status() == 200
     expect strike(olga, s, a, "early").status() == 200
     expect ann.delete("{s}/squares/{a}/claim").status() == 204
@@ -282,14 +289,14 @@ test "a volunteer who leaves as the season opens ends up with no square in it" w
   with_server(() => {
     (_, s, farms, _) = first_season()
     a = farms[0]
-    _ = count(volunteer_for("ann", s, [a]), s, 2026, a, "early", `{}`)
+    _ = report_count(volunteer_for("ann", s, [a]), s, a, "early", `{}`, days_of(2026))
     (olga, ann) = (olga_on("2026-12-01"), log_in("ann"))
     replies = simulate(only: [], () => tasks.map_index(2, i => {
       if i == 0 { open_next(olga, s, season_of(2027)) } else { ann.delete("/me") }
     }))
 
     expect replies[1].status() == 204
-    t = "/surveys/{replies[0].text_at("id")}"
+    t = path_of(replies[0])
     expect becomes_true(
       1m,
       () => gaps_in(olga.get("{t}/results"))[1].starts_with("unclaimed: {a} "),
@@ -302,7 +309,7 @@ test "whatever fails, a next season appears whole or not at all" with scenarios 
   set_time_limit(5m)
   with_server(() => {
     (in_june, s, farms, _) = first_season()
-    _ = count(volunteer_for("ann", s, farms[..1]), s, 2026, farms[0], "early", `{}`)
+    _ = report_count(volunteer_for("ann", s, farms[..1]), s, farms[0], "early", `{}`, days_of(2026))
     _ = report_refusal(in_june, s, farms[1])
     (olga, ann) = (olga_on("2026-12-01"), log_in("ann"))
     opened = simulate(() => open_next(olga, s, season_of(2027)))
@@ -320,7 +327,7 @@ test "a national map's next season has every group and every kept square, or isn
   set_time_limit(10m)
   with_server(() => {
     in_june = olga_on("2026-06-20")
-    s = "/surveys/{in_june.post("/surveys", season_of(2026)).text_at("id")}"
+    s = add_survey(in_june, season_of(2026))
     keeper = sign_up("ann")
     expect set_reach(keeper, s, 200).status() == 200
 
@@ -330,7 +337,7 @@ test "a national map's next season has every group and every kept square, or isn
       for _ in 0..100 {
         for code in offer_to(keeper, s) {
           expect claim_square(keeper, s, code).status() == 200
-          _ = count(keeper, s, 2026, code, "early", `{}`)
+          _ = report_count(keeper, s, code, "early", `{}`, days_of(2026))
         }
       }
     }

@@ -2,8 +2,8 @@
 import json
 import server/scenarios { Reply, TestClient, kill, start }
 import /src/main { with_server }
-import ./steps { add_group, column }
-import ./years { count, next_season, olga_on, season_of }
+import ./steps { add_group, add_survey, column, report_count }
+import ./years { days_of, next_season, olga_on, season_of }
 
 const both = `["skylark","coot"]`
 const just_skylark = `["skylark"]`
@@ -13,13 +13,13 @@ const skylarks_found = `{"skylark":4}`
 // Sets up 2026 with ten farms, which are all in the sample. Returns Olga, the survey and the farms.
 fn ten_farms(species: Str) -> (TestClient, Text, List<Text>) {
   olga = olga_on("2026-06-20")
-  survey = "/surveys/{olga.post("/surveys", season_of(2026, species)).text_at("id")}"
+  survey = add_survey(olga, season_of(2026, species))
   (olga, survey, add_group(olga, survey, "farmland", size: 10, target: 10))
 }
 
 fn count_early(olga: TestClient, survey: Str, year: Int, codes: [Text], counts: Str) {
   for code in codes {
-    expect count(olga, survey, year, code, "early", counts).status() == 200
+    expect report_count(olga, survey, code, "early", counts, days_of(year)).status() == 200
   }
 }
 
@@ -109,7 +109,7 @@ test "one that was added partway through the season before shows no false rise" 
 test "a group is left out of a species' figures until one of its counts covers it" with scenarios {
   with_server(() => {
     olga = olga_on("2026-06-20")
-    s = "/surveys/{olga.post("/surveys", season_of(2026, just_skylark)).text_at("id")}"
+    s = add_survey(olga, season_of(2026, just_skylark))
     farms = add_group(olga, s, "farmland", size: 30, target: 30)
     lakes = add_group(olga, s, "lake", size: 10, target: 10)
     count_early(olga, s, 2026, farms[..1], skylarks_found)
@@ -120,7 +120,7 @@ test "a group is left out of a species' figures until one of its counts covers i
     expect olga.get("{s}/results").int_at("map_squares_covered") == 40
     expect unlisted(olga, "{s}/results") == lacks_coot(farms[..1])
 
-    expect count(olga, s, 2026, farms[0], "late", `{"skylark":2}`).status() == 200
+    expect report_count(olga, s, farms[0], "late", `{"skylark":2}`, days_of(2026)).status() == 200
     expect reported(olga, s) == ["skylark 2.2500 90.0000 40", "coot 1.5000 60.0000 40"]
     expect unlisted(olga, "{s}/results") == lacks_coot(farms[..1])
   })

@@ -15,9 +15,19 @@ pub const spring = `{"name":"Spring","species":["skylark","coot"],`
   + `"early":{"first":"2027-02-20","last":"2027-03-03"},`
   + `"late":{"first":"2027-03-04","last":"2027-03-08"}}`
 
+// The dates that a scene gives its early and its late counts.
+pub data Days { early: Text, late: Text }
+
+pub fn spring_days(year: Int = 2027) -> Days {
+  Days { early: "{year}-02-28", late: "{year}-03-04" }
+}
+
+// The path of the survey that a reply shows.
+pub fn path_of(reply: Reply) -> Text { "/surveys/{reply.text_at("id")}" }
+
 // Returns the new survey's path.
-pub fn add_survey(organizer: TestClient) -> Text {
-  "/surveys/{organizer.post("/surveys", spring).text_at("id")}"
+pub fn add_survey(organizer: TestClient, body: Str = spring) -> Text {
+  path_of(organizer.post("/surveys", body))
 }
 
 // Loads a group in the Fens. Its squares are named after its habitat, as in "farm-0", and run north
@@ -77,16 +87,15 @@ pub fn claim_square(volunteer: TestClient, survey: Str, code: Str) -> Reply {
   volunteer.put("{survey}/squares/{code}/claim", "")
 }
 
-// Reports a visit on the last day of February, or on 4 March for a late one.
-pub fn report(
+pub fn report_count(
   volunteer: TestClient,
   survey: Str,
   code: Str,
   period: Str,
   counts: Str,
-  year: Int = 2027,
+  days: Days = spring_days(),
 ) -> Reply {
-  date = if period == "early" { "{year}-02-28" } else { "{year}-03-04" }
+  date = if period == "early" { days.early } else { days.late }
   body = "\{\"outcome\":\"counted\",\"date\":\"{date}\",\"counts\":{counts}}"
   volunteer.put("{survey}/squares/{code}/visits/{period}", body)
 }

@@ -1,8 +1,8 @@
 // Scenes in which organizers compare two seasons.
 import server/scenarios { Reply, TestClient }
 import /src/main { with_server }
-import ./steps { add_group, column, report_missed, report_refusal, sign_up, strike }
-import ./years { count, first_season, gaps_in, id_of, next_season, season_of }
+import ./steps { add_group, column, report_count, report_missed, report_refusal, sign_up, strike }
+import ./years { days_of, first_season, gaps_in, id_of, next_season }
 
 // Enters a square's early and late counts of one species. None is a missed visit.
 fn enter(
@@ -16,7 +16,8 @@ fn enter(
   for at, number in birds {
     period = if at == 0 { "early" } else { "late" }
     reply = match number {
-      some(found) => count(olga, survey, year, code, period, "\{\"{name}\":{found}}")
+      some(found) =>
+        report_count(olga, survey, code, period, "\{\"{name}\":{found}}", days_of(year))
       none => report_missed(olga, survey, code, period)
     }
 
@@ -95,7 +96,7 @@ test "the species are the later season's, and match ignoring case" with scenario
     (_, s, farms, _) = first_season()
     (olga, t) = next_season(s, 2027, `["wren","Skylark"]`)
     enter(olga, s, 2026, farms[0], [2], "coot")
-    _ = count(olga, t, 2027, farms[0], "early", `{"wren":2,"Skylark":3}`)
+    _ = report_count(olga, t, farms[0], "early", `{"wren":2,"Skylark":3}`, days_of(2027))
     expect figures(olga.get("{t}/trend"))
       == ["wren null null null null", "Skylark 0.0000 3.0000 null 1"]
 

@@ -3,7 +3,7 @@
 import json
 import time
 import server/scenarios { Reply, TestClient, move_clock }
-import ./steps { add_group, log_in }
+import ./steps { Days, add_group, add_survey, log_in, path_of }
 
 pub fn season_of(year: Int, species: Str = `["skylark","coot"]`) -> Text {
   (
@@ -13,6 +13,9 @@ pub fn season_of(year: Int, species: Str = `["skylark","coot"]`) -> Text {
     .replace("YEAR", "{year}")
     .replace("SPECIES", species)
 }
+
+// The first day of each of that season's windows.
+pub fn days_of(year: Int) -> Days { Days { early: "{year}-04-01", late: "{year}-05-16" } }
 
 // Sets the server's clock to a time in UTC, and logs Olga in.
 pub fn olga_on(date: Str, time_of_day: Str = "12:00") -> TestClient {
@@ -26,20 +29,6 @@ pub fn open_next(organizer: TestClient, survey: Str, body: Str) -> Reply {
 
 pub fn id_of(survey: Str) -> Str { survey.trim_prefix("/surveys/") }
 
-// Reports a count on the first day of that visit's window.
-pub fn count(
-  member: TestClient,
-  survey: Str,
-  year: Int,
-  code: Str,
-  period: Str,
-  counts: Str,
-) -> Reply {
-  date = if period == "early" { "{year}-04-01" } else { "{year}-05-16" }
-  body = "\{\"outcome\":\"counted\",\"date\":\"{date}\",\"counts\":{counts}}"
-  member.put("{survey}/squares/{code}/visits/{period}", body)
-}
-
 // Each gap as its kind and its squares, as in "unclaimed: farm-1 farm-2".
 pub fn gaps_in(reply: Reply) -> List<Text> {
   json.parse(reply.body).at("gaps").items().map(gap => {
@@ -51,7 +40,7 @@ pub fn gaps_in(reply: Reply) -> List<Text> {
 // Returns Olga, the survey, and the farms and the lakes in their orders.
 pub fn first_season() -> (TestClient, Text, List<Text>, List<Text>) {
   olga = olga_on("2026-06-20")
-  survey = "/surveys/{olga.post("/surveys", season_of(2026)).text_at("id")}"
+  survey = add_survey(olga, season_of(2026))
   farms = add_group(olga, survey, "farmland", size: 30, target: 3)
   (olga, survey, farms, add_group(olga, survey, "lake", size: 10, target: 1))
 }
@@ -63,5 +52,5 @@ pub fn next_season(
   species: Str = `["skylark","coot"]`,
 ) -> (TestClient, Text) {
   olga = olga_on("{year}-06-20")
-  (olga, "/surveys/{open_next(olga, survey, season_of(year, species)).text_at("id")}")
+  (olga, path_of(open_next(olga, survey, season_of(year, species))))
 }
