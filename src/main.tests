@@ -7,13 +7,14 @@ import server/scenarios {
   Reply, TestClient, anonymous, becomes_true, day, kill, server_log, start, stored_rows, wait,
 }
 import server/two_worlds
+import ./scenes/replies { column, gap_kinds_at, path_of }
 import ./scenes/steps {
-  add_group, add_survey, claim_square, column, confirm_request, confirmed_refusal, drop_request,
-  enroll, load_group, log_in, offer_to, path_of, report_count, report_missed, report_refusal,
-  set_reach, sign_up, spring, strike, volunteer_for, waiting,
+  add_group, add_survey, claim_square, confirm_request, confirmed_refusal, drop_request, enroll,
+  load_group, log_in, offer_to, report_count, report_missed, report_refusal, set_reach, sign_up,
+  spring, strike, volunteer_for, waiting,
 }
-import ./scenes/years { id_of, open_next, season_of }
 import ./season
+import ./scenes/years { id_of, open_next, season_of }
 
 pub fn with_server(scene: fn()) {
   scenarios.run(main, settings: ["ORGANIZER_NAME=olga", "ORGANIZER_PASSWORD=olga password"], scene)
@@ -886,16 +887,6 @@ test "a missed visit stays in the report when its volunteer lets the square go" 
   })
 }
 
-// The kinds of gap that list this square.
-fn gaps_of(results: Reply, code: Str) -> List<Text> {
-  var kinds = List<Text>()
-  for at, kind in column(results, "gaps", "kind") {
-    if results.json_at("gaps.{at}.squares").contains(json.quote(code)) { kinds.push(kind) }
-  }
-
-  kinds
-}
-
 test "an organizer strikes out a false count, and the square can be counted again" with scenarios {
   with_server(() => {
     (olga, survey, farms) = late_in_the_season()
@@ -919,21 +910,21 @@ test "an organizer strikes out a false count, and the square can be counted agai
     start([])
     expect olga.get(results).json_at("species.0")
       == `{"name":"skylark","per_square":4.0000,"total":40.0000,"map_squares_covered":10}`
-    expect gaps_of(olga.get(results), code) == ["early_missed", "late_struck"]
+    expect gap_kinds_at(olga.get(results), code) == ["early_missed", "late_struck"]
     expect strike(olga, survey, code, "late").status() == 409
     expect report_missed(each(eve, olga), survey, code, "late").status() == 409
     expect eve.put("{square}/visits/late", struck.json_at("late")).status() == 400
     expect eve.get(square).text_at("late.reason") == "Never went"
 
     expect olga.delete("{square}/claim").status() == 204
-    expect gaps_of(olga.get(results), code) == ["unclaimed", "early_missed", "late_struck"]
+    expect gap_kinds_at(olga.get(results), code) == ["unclaimed", "early_missed", "late_struck"]
     ann = enroll("ann", survey)
     expect offer_to(ann, survey) == [code]
     expect claim_square(ann, survey, code).json_at("late.reason") == "null"
     expect report_count(ann, survey, code, "late", `{}`).status() == 409
     expect report_count(olga, survey, code, "late", `{}`).status() == 200
     expect olga.get(results).text_at("species.0.per_square") == "2.0000"
-    expect gaps_of(olga.get(results), code) == ["early_missed"]
+    expect gap_kinds_at(olga.get(results), code) == ["early_missed"]
   })
 }
 
@@ -958,12 +949,12 @@ test "no volunteer can undo a strike, whoever has the square" with scenarios {
     bob = volunteer_for("bob", survey, [code])
     expect report_count(bob, survey, code, "late", false_count).status() == 409
     expect olga.get(results).json_at("species.0.per_square") == "null"
-    expect gaps_of(olga.get(results), code) == ["early_missed", "late_struck"]
+    expect gap_kinds_at(olga.get(results), code) == ["early_missed", "late_struck"]
 
     expect report_count(bob, survey, code, "early", `{"skylark":3}`).status() == 200
     expect report_count(olga, survey, code, "late", `{"skylark":5}`).status() == 200
     expect olga.get(results).text_at("species.0.per_square") == "4.0000"
-    expect gaps_of(olga.get(results), code) == []
+    expect gap_kinds_at(olga.get(results), code) == []
   })
 }
 
@@ -997,7 +988,7 @@ test "a replaced square's count can be struck out, even when the survey is over"
     results = olga.get("{survey}/results")
     expect results.json_at("species.0.per_square") == "null"
     expect column(results, "gaps", "kind").has("no_counts")
-    expect gaps_of(results, farms[0]) == ["early_struck", "access_problem"]
+    expect gap_kinds_at(results, farms[0]) == ["early_struck", "access_problem"]
   })
 }
 

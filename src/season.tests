@@ -3,10 +3,10 @@
 import json { Json }
 import random
 import server/scenarios { TestClient, day, wait }
+import ./scenes/replies { column, path_of }
 import ./scenes/steps {
-  add_survey, claim_square, column, confirm_request, drop_request, log_in, offer_to, path_of,
-  report_count, report_missed, report_refusal, set_reach, sign_up, spring, spring_days, strike,
-  waiting,
+  add_survey, claim_square, confirm_request, drop_request, log_in, offer_to, report_count,
+  report_missed, report_refusal, set_reach, sign_up, spring, spring_days, strike, waiting,
 }
 import ./scenes/years { id_of, olga_on, open_next }
 

@@ -2,11 +2,12 @@
 import tasks
 import server/scenarios { TestClient, anonymous, kill, start }
 import /src/main { with_server }
+import ./replies { column, gap_lines, path_of, report_figures }
 import ./steps {
-  add_group, add_survey, column, log_in, offer_to, path_of, report_count, report_missed,
-  report_refusal, strike, volunteer_for,
+  add_group, add_survey, log_in, offer_to, report_count, report_missed, report_refusal, strike,
+  volunteer_for,
 }
-import ./years { days_of, gaps_in, id_of, next_season, olga_on, open_next, season_of }
+import ./years { days_of, id_of, next_season, olga_on, open_next, season_of }
 
 // Sets up 2026 with 30 farms and a target of 3, and has Ann claim the first. It's then 1 March.
 // Returns the survey, and the farms in their order.
@@ -34,14 +35,6 @@ fn records_of(olga: TestClient, ann: TestClient, survey: Str) -> List<Text> {
     ann.get("{survey}/claims").body,
     ann.post("{survey}/offer", "").body,
   ]
-}
-
-// Each species' name, `per_square` and `total`.
-fn reported(olga: TestClient, survey: Str) -> List<Text> {
-  reply = olga.get("{survey}/results")
-  List.filled_by(reply.int_at("species.size"), at => {
-    ["name", "per_square", "total"].map(it => reply.text_at("species.{at}.{it}")).join(" ")
-  })
 }
 
 test "correcting a survey's name changes nothing else, and outlasts a restart" with scenarios {
@@ -93,7 +86,7 @@ test "counts and the report go by the corrected list of species" with scenarios 
     (olga, ann) = olga_and_ann_on("2026-04-10")
     expect report_count(ann, s, farms[0], "early", `{"coot":1}`, days_of(2026)).status() == 400
     expect report_count(ann, s, farms[0], "early", `{"wren":2}`, days_of(2026)).status() == 200
-    expect reported(olga, s) == ["wren 2.0000 60.0000", "skylark 0.0000 0.0000"]
+    expect report_figures(olga, s) == ["wren 2.0000 60.0000 30", "skylark 0.0000 0.0000 30"]
   })
 }
 
@@ -103,7 +96,7 @@ test "each species keeps its counts when the list is reordered" with scenarios {
     (olga, ann) = olga_and_ann_on("2026-04-10")
     _ = report_count(ann, s, farms[0], "early", `{"skylark":4,"coot":1}`, days_of(2026))
     expect olga.put(s, season_of(2026, `["coot","skylark"]`)).status() == 200
-    expect reported(olga, s) == ["coot 1.0000 30.0000", "skylark 4.0000 120.0000"]
+    expect report_figures(olga, s) == ["coot 1.0000 30.0000 30", "skylark 4.0000 120.0000 30"]
   })
 }
 
@@ -128,7 +121,7 @@ test "a species that has been counted can't be dropped or renamed until its coun
 
     expect strike(olga, s, farms[2], period).status() == 200
     expect olga.put(s, season_of(2026, `["skylark"]`)).status() == 200
-    expect reported(olga, s) == ["skylark 4.0000 120.0000"]
+    expect report_figures(olga, s) == ["skylark 4.0000 120.0000 30"]
     expect olga.get("{s}/squares/{farms[2]}").int_at("{period}.counts.coot") == 1
   })
 }
@@ -141,11 +134,11 @@ test "a misspelled bird can be dropped once its counts are entered under the rig
     _ = olga.put(s, season_of(2026, `["skylrak"]`))
     expect report_count(ann, s, farms[0], "early", `{"skylrak":4}`, days_of(2026)).status() == 200
     expect olga.put(s, season_of(2026, `["skylrak","skylark"]`)).status() == 200
-    expect reported(olga, s) == ["skylrak 4.0000 120.0000", "skylark null null"]
+    expect report_figures(olga, s) == ["skylrak 4.0000 120.0000 30", "skylark null null 0"]
 
     _ = report_count(olga, s, farms[0], "early", `{"skylark":4}`, days_of(2026))
     expect olga.put(s, season_of(2026, `["skylark"]`)).status() == 200
-    expect reported(olga, s) == ["skylark 4.0000 120.0000"]
+    expect report_figures(olga, s) == ["skylark 4.0000 120.0000 30"]
   })
 }
 
@@ -156,7 +149,7 @@ test "a count in the season before doesn't keep a species on this one's list" wi
     _ = report_count(olga, s, farms[0], "early", `{"coot":1}`, days_of(2026))
     expect olga.put(t, season_of(2027, `["wren","skylark"]`)).status() == 200
     expect column(olga.get("{t}/trend"), "species", "name") == ["wren", "skylark"]
-    expect reported(olga, s)[1] == "coot 1.0000 30.0000"
+    expect report_figures(olga, s)[1] == "coot 1.0000 30.0000 30"
   })
 }
 
@@ -179,7 +172,7 @@ test "when only a name's case changes, its counts follow, and the trend stays fl
     (record, last_year) = (ann.get(square).body, olga.get("{s}/results").body)
 
     expect olga.put(t, season_of(2027, capitalized)).status() == 200
-    expect reported(olga, t) == ["Skylark 2.0000 60.0000", "Coot 1.0000 30.0000"]
+    expect report_figures(olga, t) == ["Skylark 2.0000 60.0000 30", "Coot 1.0000 30.0000 30"]
     expect olga.get("{t}/trend").json_at("species.0")
       == `{"name":"Skylark","before":4.0000,"after":4.0000,"change_percent":0.0,`
         + `"squares_found":1,"map_squares_covered":30}`
@@ -207,7 +200,7 @@ test "whatever fails, the list and its counts are respelled together or not at a
 
     name = olga.get("/surveys").text_at("items.0.species.0")
     expect name == "Skylark" or corrected.end is not :status(200)
-    expect reported(olga, s)[0] == "{name} 4.0000 120.0000"
+    expect report_figures(olga, s)[0] == "{name} 4.0000 120.0000 30"
   })
 }
 
@@ -223,9 +216,9 @@ test "when a species is counted and dropped at once, one of the two is refused" 
       ),
     )
 
-    figures = reported(olga, s)
-    expect (counted == 200 and dropped == 409 and figures.has("coot 1.0000 30.0000"))
-      or (counted == 400 and dropped == 200 and figures == ["skylark null null"])
+    figures = report_figures(olga, s)
+    expect (counted == 200 and dropped == 409 and figures.has("coot 1.0000 30.0000 30"))
+      or (counted == 400 and dropped == 200 and figures == ["skylark null null 0"])
   })
 }
 
@@ -240,10 +233,10 @@ test "extending the late window opens a survey that had ended" with scenarios {
     (olga, ann) = olga_and_ann_on("2026-07-05")
     _ = report_count(ann, s, a, "early", `{}`, days_of(2026))
     expect ann.post("{s}/offer", "").status() == 409
-    expect gaps_in(olga.get("{s}/results")) == ["unclaimed: {b} {c}", "late_missed: {a}"]
+    expect gap_lines(olga.get("{s}/results")) == ["unclaimed: {b} {c}", "late_missed: {a}"]
 
     expect olga.put(s, extended()).status() == 200
-    expect gaps_in(olga.get("{s}/results")) == ["unclaimed: {b} {c}", "late_awaited: {a}"]
+    expect gap_lines(olga.get("{s}/results")) == ["unclaimed: {b} {c}", "late_awaited: {a}"]
     expect offer_to(ann, s) == [b, c]
     expect open_next(olga, s, season_of(2027)).status() == 409
     expect ann.put("{s}/squares/{a}/visits/late", july_count).status() == 200
@@ -261,7 +254,7 @@ test "shortening a window may end the survey, but leaves its counts in the avera
     expect olga.put(s, season_of(2026)).status() == 200
     expect ann.post("{s}/offer", "").text_at("error") == "survey_over"
     expect ann.put(late_visit, july_count).text_at("error") == "outside_window"
-    expect reported(olga, s)[0] == "skylark 4.0000 120.0000"
+    expect report_figures(olga, s)[0] == "skylark 4.0000 120.0000 30"
   })
 }
 

@@ -2,11 +2,12 @@
 import tasks
 import server/scenarios { TestClient, becomes_true, kill, start }
 import /src/main { with_server }
+import ./replies { column, gap_lines, path_of }
 import ./steps {
-  add_group, add_survey, claim_square, column, enroll, load_group, log_in, offer_to, path_of,
-  report_count, report_missed, report_refusal, set_reach, sign_up, strike, volunteer_for, waiting,
+  add_group, add_survey, claim_square, enroll, load_group, log_in, offer_to, report_count,
+  report_missed, report_refusal, set_reach, sign_up, strike, volunteer_for, waiting,
 }
-import ./years { days_of, first_season, gaps_in, id_of, next_season, olga_on, open_next, season_of }
+import ./years { days_of, first_season, id_of, next_season, olga_on, open_next, season_of }
 
 test "an organizer opens one next season, once the late window has ended" with scenarios {
   with_server(() => {
@@ -133,7 +134,7 @@ test "a replaced square stays replaced, and its reserve stays in the sample" wit
     }
 
     expect report_refusal(olga, t, farms[2]).text_at("error") == "replaced"
-    expect gaps_in(olga.get("{t}/results")) == [
+    expect gap_lines(olga.get("{t}/results")) == [
       "no_counts: ",
       "unclaimed: {farms[0]} {farms[1]} {farms[3]}",
       "access_problem: {farms[2]}",
@@ -146,7 +147,7 @@ test "a replaced square stays replaced, and its reserve stays in the sample" wit
     expect olga.get("{s}/results").body == before
 
     (later, u) = next_season(t, 2028)
-    expect gaps_in(later.get("{u}/results"))[1..3]
+    expect gap_lines(later.get("{u}/results"))[1..3]
       == ["unclaimed: {farms[0]} {farms[3]} {farms[4]}", "access_problem: {farms[1]} {farms[2]}"]
     expect report_count(later, u, farms[each(1, 2)], "early", `{}`, days_of(2028)).status() == 409
   })
@@ -214,7 +215,7 @@ test "a volunteer keeps a square that they counted, and the rest starts afresh" 
     expect olga.get("{t}/squares/{c}").text_at("access_problem.kind") == "refused"
     expect olga.get("{t}/squares/{c}").json_at("volunteer") == "null"
     expect report_count(olga, t, c, "early", `{}`, days_of(2027)).status() == 409
-    expect gaps_in(olga.get("{t}/results")) == [
+    expect gap_lines(olga.get("{t}/results")) == [
       "no_counts: ",
       "unclaimed: {b} {d}",
       "early_missed: {a}",
@@ -230,7 +231,7 @@ test "a volunteer keeps a square that they counted, and the rest starts afresh" 
 
     // Ann made no count in 2027.
     (later, u) = next_season(t, 2028)
-    expect gaps_in(later.get("{u}/results"))[1..3]
+    expect gap_lines(later.get("{u}/results"))[1..3]
       == ["unclaimed: {a} {d} {e}", "access_problem: {b} {c}"]
   })
 }
@@ -279,7 +280,7 @@ test "a kept square is like any other claim, whatever happens in the other seaso
     cat = enroll("cat", t)
     expect becomes_true(
       1m,
-      () => gaps_in(olga.get("{t}/results"))[0].starts_with("unclaimed: {a} "),
+      () => gap_lines(olga.get("{t}/results"))[0].starts_with("unclaimed: {a} "),
     )
     expect offer_to(cat, t).has(a)
   })
@@ -299,7 +300,7 @@ test "a volunteer who leaves as the season opens ends up with no square in it" w
     t = path_of(replies[0])
     expect becomes_true(
       1m,
-      () => gaps_in(olga.get("{t}/results"))[1].starts_with("unclaimed: {a} "),
+      () => gap_lines(olga.get("{t}/results"))[1].starts_with("unclaimed: {a} "),
     )
   })
 }

@@ -1,8 +1,8 @@
 // Scenes in which a species is added to a season that already has counts.
-import json
-import server/scenarios { Reply, TestClient, kill, start }
+import server/scenarios { TestClient, kill, start }
 import /src/main { with_server }
-import ./steps { add_group, add_survey, column, report_count }
+import ./replies { Gap, column, gaps_in, report_figures, trend_figures }
+import ./steps { add_group, add_survey, report_count }
 import ./years { days_of, next_season, olga_on, season_of }
 
 const both = `["skylark","coot"]`
@@ -27,36 +27,13 @@ fn relist(olga: TestClient, survey: Str, year: Int, species: Str) {
   expect olga.put(survey, season_of(year, species)).status() == 200
 }
 
-fn figures(reply: Reply, fields: [Str]) -> List<Text> {
-  List.filled_by(reply.int_at("species.size"), at => {
-    values = fields.map(it => reply.json_at("species.{at}.{it}"))
-    "{reply.text_at("species.{at}.name")} {values.join(" ")}"
-  })
+fn unlisted(olga: TestClient, path: Str) -> List<Gap> {
+  gaps_in(olga.get(path)).filter(gap => gap.kind == "species_unlisted")
 }
 
-fn reported(olga: TestClient, survey: Str) -> List<Text> {
-  figures(olga.get("{survey}/results"), ["per_square", "total", "map_squares_covered"])
-}
-
-fn trended(olga: TestClient, survey: Str) -> List<Text> {
-  fields = ["before", "after", "change_percent", "squares_found", "map_squares_covered"]
-  figures(olga.get("{survey}/trend"), fields)
-}
-
-// The habitat, squares and species of each gap of the kind `species_unlisted`.
-fn unlisted(olga: TestClient, path: Str) -> List<(Text, List<Text>, List<Text>)> {
-  json.parse(olga.get(path).body).at("gaps").items().filter_map(gap => {
-    if gap.at("kind").text() != "species_unlisted" { return none }
-    (
-      gap.at("habitat").text(),
-      gap.at("squares").decode<List<Text>>(),
-      gap.at("species").decode<List<Text>>(),
-    )
-  })
-}
-
-fn lacks_coot(codes: [Text]) -> List<(Text, List<Text>, List<Text>)> {
-  [("farmland", copy codes, ["coot"])]
+// What `unlisted` gives if the counts on just these farms don't cover these species.
+fn farms_lack(codes: [Text], take species: List<Text>) -> List<Gap> {
+  [Gap { habitat: "farmland", kind: "species_unlisted", squares: copy codes, species }]
 }
 
 test "a species that's added partway through a season shows no false fall" with scenarios {
@@ -67,26 +44,27 @@ test "a species that's added partway through a season shows no false fall" with 
     count_early(olga, t, 2027, farms[..8], skylarks_found)
     relist(olga, t, 2027, both)
     expect olga.get("{t}/trend").json_at("species.1.change_percent") == "null"
-    expect reported(olga, t)[1] == "coot null null 0"
-    expect trended(olga, t)[1] == "coot null null null null 0"
+    expect report_figures(olga, t)[1] == "coot null null 0"
+    expect trend_figures(olga, t)[1] == "coot null null null null 0"
     for path in ["{t}/results", "{t}/trend"] {
-      expect unlisted(olga, path) == lacks_coot(farms[..8])
+      expect unlisted(olga, path) == farms_lack(farms[..8], ["coot"])
     }
 
     count_early(olga, t, 2027, farms[8..], both_found)
     for _ in 0..2 {
-      expect reported(olga, t) == ["skylark 4.0000 40.0000 10", "coot 2.0000 20.0000 10"]
-      expect trended(olga, t) == ["skylark 4.0000 4.0000 0.0 10 10", "coot 2.0000 2.0000 0.0 2 10"]
+      expect report_figures(olga, t) == ["skylark 4.0000 40.0000 10", "coot 2.0000 20.0000 10"]
+      expect trend_figures(olga, t)
+        == ["skylark 4.0000 4.0000 0.0 10 10", "coot 2.0000 2.0000 0.0 2 10"]
       kill()
       start([])
     }
 
     // Now that coot is listed, the same count says that there were none.
     count_early(olga, t, 2027, farms[..1], skylarks_found)
-    expect reported(olga, t)[1] == "coot 1.3333 13.3333 10"
-    expect trended(olga, t)[1] == "coot 2.0000 1.3333 -33.3 3 10"
+    expect report_figures(olga, t)[1] == "coot 1.3333 13.3333 10"
+    expect trend_figures(olga, t)[1] == "coot 2.0000 1.3333 -33.3 3 10"
     for path in ["{t}/results", "{t}/trend"] {
-      expect unlisted(olga, path) == lacks_coot(farms[1..8])
+      expect unlisted(olga, path) == farms_lack(farms[1..8], ["coot"])
     }
   })
 }
@@ -100,8 +78,8 @@ test "one that was added partway through the season before shows no false rise" 
     (olga, t) = next_season(s, 2027, both)
     count_early(olga, t, 2027, farms, both_found)
     expect olga.get("{t}/trend").json_at("species.1.change_percent") == "0.0"
-    expect trended(olga, t)[1] == "coot 2.0000 2.0000 0.0 2 10"
-    expect unlisted(olga, "{t}/trend") == lacks_coot(farms[..8])
+    expect trend_figures(olga, t)[1] == "coot 2.0000 2.0000 0.0 2 10"
+    expect unlisted(olga, "{t}/trend") == farms_lack(farms[..8], ["coot"])
     expect unlisted(olga, "{t}/results") == []
   })
 }
@@ -116,13 +94,13 @@ test "a group is left out of a species' figures until one of its counts covers i
     relist(olga, s, 2026, both)
     count_early(olga, s, 2026, lakes[..1], `{"coot":6}`)
     expect column(olga.get("{s}/results"), "species", "per_square") == ["3.0000", "6.0000"]
-    expect reported(olga, s) == ["skylark 3.0000 120.0000 40", "coot 6.0000 60.0000 10"]
+    expect report_figures(olga, s) == ["skylark 3.0000 120.0000 40", "coot 6.0000 60.0000 10"]
     expect olga.get("{s}/results").int_at("map_squares_covered") == 40
-    expect unlisted(olga, "{s}/results") == lacks_coot(farms[..1])
+    expect unlisted(olga, "{s}/results") == farms_lack(farms[..1], ["coot"])
 
     expect report_count(olga, s, farms[0], "late", `{"skylark":2}`, days_of(2026)).status() == 200
-    expect reported(olga, s) == ["skylark 2.2500 90.0000 40", "coot 1.5000 60.0000 40"]
-    expect unlisted(olga, "{s}/results") == lacks_coot(farms[..1])
+    expect report_figures(olga, s) == ["skylark 2.2500 90.0000 40", "coot 1.5000 60.0000 40"]
+    expect unlisted(olga, "{s}/results") == farms_lack(farms[..1], ["coot"])
   })
 }
 
@@ -135,8 +113,8 @@ test "a gap names its species in the list's order, and the trend's only those of
     (olga, t) = next_season(s, 2027, both)
     count_early(olga, t, 2027, farms[..2], both_found)
     relist(olga, t, 2027, `["wren","coot","skylark","rook"]`)
-    expect unlisted(olga, "{t}/results") == [("farmland", copy farms[..2], ["wren", "rook"])]
-    expect unlisted(olga, "{t}/trend") == lacks_coot(farms[..1])
+    expect unlisted(olga, "{t}/results") == farms_lack(farms[..2], ["wren", "rook"])
+    expect unlisted(olga, "{t}/trend") == farms_lack(farms[..1], ["coot"])
     expect column(olga.get("{t}/trend"), "gaps", "message")[1]
       == "Fens, farmland: 1 square has a visit that's left out for 1 species not listed when it was counted."
   })
@@ -155,11 +133,11 @@ test "a zero outlasts its species' being dropped and listed again, and a spellin
     expect olga.put(s, season_of(2026, `["skylark","Coot"]`)).status() == 409
     relist(olga, s, 2026, `["skylrak","skylark","Coot"]`)
     expect olga.get("{s}/results").json_at("species.1.per_square") == "null"
-    expect reported(olga, s)[1] == "skylark null null 0"
+    expect report_figures(olga, s)[1] == "skylark null null 0"
 
     count_early(olga, s, 2026, farms[..1], skylarks_found)
     relist(olga, s, 2026, `["skylark","Coot"]`)
-    expect reported(olga, s) == ["skylark 4.0000 40.0000 10", "Coot 0.0000 0.0000 10"]
+    expect report_figures(olga, s) == ["skylark 4.0000 40.0000 10", "Coot 0.0000 0.0000 10"]
     expect unlisted(olga, "{s}/results") == []
   })
 }

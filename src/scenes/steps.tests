@@ -1,6 +1,7 @@
 // Steps that the tests of the running server share. A scene begins on 2027-03-01.
 import json
 import server/scenarios { Reply, TestClient, anonymous, as_user }
+import ./replies { column, path_of }
 
 pub fn sign_up(name: Str) -> TestClient {
   as_user(name).with_login(anonymous().post("/join", "name={name}&password={name}+password", :form))
@@ -21,9 +22,6 @@ pub data Days { early: Text, late: Text }
 pub fn spring_days(year: Int = 2027) -> Days {
   Days { early: "{year}-02-28", late: "{year}-03-04" }
 }
-
-// The path of the survey that a reply shows.
-pub fn path_of(reply: Reply) -> Text { "/surveys/{reply.text_at("id")}" }
 
 // Returns the new survey's path.
 pub fn add_survey(organizer: TestClient, body: Str = spring) -> Text {
@@ -46,11 +44,6 @@ pub fn load_group(
 
   head = "\"region\":\"Fens\",\"habitat\":{json.quote(habitat)},\"target\":{target}"
   organizer.post("{survey}/groups", "\{{head},\"squares\":[{squares.join(",")}]}")
-}
-
-// Returns one field of each item of a reply's list.
-pub fn column(reply: Reply, list: Str, field: Str) -> List<Text> {
-  List.filled_by(reply.int_at("{list}.size"), i => reply.text_at("{list}.{i}.{field}"))
 }
 
 // Loads a group, and returns its codes in the order that the service gave them.

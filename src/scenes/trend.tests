@@ -1,8 +1,9 @@
 // Scenes in which organizers compare two seasons.
 import server/scenarios { Reply, TestClient }
 import /src/main { with_server }
-import ./steps { add_group, column, report_count, report_missed, report_refusal, sign_up, strike }
-import ./years { days_of, first_season, gaps_in, id_of, next_season }
+import ./replies { column, gap_lines, trend_figures }
+import ./steps { add_group, report_count, report_missed, report_refusal, sign_up, strike }
+import ./years { days_of, first_season, id_of, next_season }
 
 // Enters a square's early and late counts of one species. None is a missed visit.
 fn enter(
@@ -25,19 +26,11 @@ fn enter(
   }
 }
 
-// Each species' name, `before`, `after`, `change_percent` and `squares_found`.
-fn figures(reply: Reply) -> List<Text> {
-  List.filled_by(reply.int_at("species.size"), at => {
-    fields = ["before", "after", "change_percent", "squares_found"]
-    "{reply.text_at("species.{at}.name")} {fields.map(it => reply.json_at("species.{at}.{it}")).join(" ")}"
-  })
-}
-
 fn coverage(reply: Reply) -> (Int, Int) {
   (reply.int_at("map_squares_covered"), reply.int_at("map_squares"))
 }
 
-const all_null: List<Text> = ["skylark null null null null", "coot null null null null"]
+const all_null: List<Text> = ["skylark null null null null 0", "coot null null null null 0"]
 
 test "the trend uses only pairs, with the counts as they stand now" with scenarios {
   with_server(() => {
@@ -53,26 +46,28 @@ test "the trend uses only pairs, with the counts as they stand now" with scenari
 
     whole = olga.get("{t}/trend")
     expect whole.text_at("since") == id_of(s) and coverage(whole) == (40, 40)
-    expect figures(whole) == ["skylark 5.6250 4.1250 -26.7 2", "coot 5.0000 7.5000 50.0 1"]
+    expect trend_figures(olga, t)
+      == ["skylark 5.6250 4.1250 -26.7 2 40", "coot 5.0000 7.5000 50.0 1 40"]
     expect whole.json_at("groups.0")
       == `{"region":"Fens","habitat":"farmland","map_squares":30,"target":3,"squares_paired":2}`
     expect column(whole, "groups", "squares_paired") == ["2", "1"]
-    expect gaps_in(whole) == ["unpaired: {farms[2]}"]
+    expect gap_lines(whole) == ["unpaired: {farms[2]}"]
 
     expect strike(olga, s, farms[0], "late").status() == 200
-    expect figures(olga.get("{t}/trend"))[0] == "skylark 5.2500 3.7500 -28.6 2"
+    expect trend_figures(olga, t)[0] == "skylark 5.2500 3.7500 -28.6 2 40"
 
     for period in ["early", "late"] { _ = strike(olga, t, lakes[0], period) }
     part = olga.get("{t}/trend")
     expect coverage(part) == (30, 40)
-    expect figures(part) == ["skylark 7.0000 5.0000 -28.6 2", "coot 0.0000 0.0000 null 0"]
-    expect gaps_in(part) == ["unpaired: {farms[2]}", "no_pairs: ", "unpaired: {lakes[0]}"]
+    expect trend_figures(olga, t)
+      == ["skylark 7.0000 5.0000 -28.6 2 30", "coot 0.0000 0.0000 null 0 30"]
+    expect gap_lines(part) == ["unpaired: {farms[2]}", "no_pairs: ", "unpaired: {lakes[0]}"]
     expect column(part, "gaps", "message")[1..] == [
       "Fens, lake: no visit is counted in both seasons, so the trend leaves out its 10 map squares.",
       "Fens, lake: 1 square has a count, but no visit that's counted in both seasons.",
     ]
 
-    expect figures(olga.get("{t}/trend?habitat=lake")) == all_null
+    expect trend_figures(olga, t, "?habitat=lake") == all_null
   })
 }
 
@@ -86,8 +81,8 @@ test "a change in what was counted moves the reports, but not the trend" with sc
     enter(olga, t, 2027, farms[2], [40, 40])
     expect [s, t].map(it => olga.get("{it}/results").text_at("species.0.per_square"))
       == ["2.5000", "24.0000"]
-    expect figures(olga.get("{t}/trend"))[0] == "skylark 8.0000 8.0000 0.0 1"
-    expect gaps_in(olga.get("{t}/trend")) == ["unpaired: {farms[1]} {farms[2]}", "no_pairs: "]
+    expect trend_figures(olga, t)[0] == "skylark 8.0000 8.0000 0.0 1 30"
+    expect gap_lines(olga.get("{t}/trend")) == ["unpaired: {farms[1]} {farms[2]}", "no_pairs: "]
   })
 }
 
@@ -97,14 +92,14 @@ test "the species are the later season's, and match ignoring case" with scenario
     (olga, t) = next_season(s, 2027, `["wren","Skylark"]`)
     enter(olga, s, 2026, farms[0], [2], "coot")
     _ = report_count(olga, t, farms[0], "early", `{"wren":2,"Skylark":3}`, days_of(2027))
-    expect figures(olga.get("{t}/trend"))
-      == ["wren null null null null", "Skylark 0.0000 3.0000 null 1"]
+    expect trend_figures(olga, t)
+      == ["wren null null null null 0", "Skylark 0.0000 3.0000 null 1 30"]
 
     // It's found on one square in both seasons, and on another only in the first.
     enter(olga, s, 2026, farms[0], [1])
     enter(olga, s, 2026, farms[1], [5])
     enter(olga, t, 2027, farms[1], [0], "Skylark")
-    expect figures(olga.get("{t}/trend"))[1] == "Skylark 3.0000 1.5000 -50.0 2"
+    expect trend_figures(olga, t)[1] == "Skylark 3.0000 1.5000 -50.0 2 30"
   })
 }
 
@@ -118,13 +113,13 @@ test "a trend may be since any earlier season in the line, and no other survey" 
     enter(olga, t, 2027, farms[0], [none])
     enter(olga, u, 2028, farms[0], [5])
     for query in ["", "?since={id_of(t)}", "?since=&region=&habitat="] {
-      reply = olga.get("{u}/trend{query}")
-      expect reply.text_at("since") == id_of(t) and figures(reply) == all_null
+      expect olga.get("{u}/trend{query}").text_at("since") == id_of(t)
+      expect trend_figures(olga, u, query) == all_null
     }
 
-    direct = olga.get("{u}/trend?since={id_of(s)}&region=FENS")
-    expect direct.text_at("since") == id_of(s)
-    expect figures(direct)[0] == "skylark 10.0000 5.0000 -50.0 1"
+    direct = "?since={id_of(s)}&region=FENS"
+    expect olga.get("{u}/trend{direct}").text_at("since") == id_of(s)
+    expect trend_figures(olga, u, direct)[0] == "skylark 10.0000 5.0000 -50.0 1 30"
 
     for other in [u, t, unrelated, "none"] {
       expect olga.get("{t}/trend?since={id_of(other)}").status() == 404
@@ -158,8 +153,9 @@ test "a replaced square, its reserve and a new group have counts but no pairs" w
     _ = report_refusal(olga, t, farms[1])
 
     reply = olga.get("{t}/trend")
-    expect coverage(reply) == (30, 45) and figures(reply)[0] == "skylark 2.0000 3.0000 50.0 1"
-    expect gaps_in(reply)
+    expect coverage(reply) == (30, 45)
+    expect trend_figures(olga, t)[0] == "skylark 2.0000 3.0000 50.0 1 30"
+    expect gap_lines(reply)
       == ["unpaired: {farms[0]} {farms[3]}", "no_pairs: ", "no_pairs: ", "unpaired: {moors[0]}"]
   })
 }

@@ -1,9 +1,9 @@
 // Steps for the scenes that run over several seasons. Each season's windows are 1 April to 15 May
 // and 16 May to 30 June. A session doesn't last from one to the next, so people log in again.
-import json
 import time
 import server/scenarios { Reply, TestClient, move_clock }
-import ./steps { Days, add_group, add_survey, log_in, path_of }
+import ./replies { path_of }
+import ./steps { Days, add_group, add_survey, log_in }
 
 pub fn season_of(year: Int, species: Str = `["skylark","coot"]`) -> Text {
   (
@@ -28,13 +28,6 @@ pub fn open_next(organizer: TestClient, survey: Str, body: Str) -> Reply {
 }
 
 pub fn id_of(survey: Str) -> Str { survey.trim_prefix("/surveys/") }
-
-// Each gap as its kind and its squares, as in "unclaimed: farm-1 farm-2".
-pub fn gaps_in(reply: Reply) -> List<Text> {
-  json.parse(reply.body).at("gaps").items().map(gap => {
-    "{gap.at("kind").text()}: {gap.at("squares").decode<List<Text>>().join(" ")}"
-  })
-}
 
 // Sets up 2026, with 30 farms and a target of 3, and 10 lakes and a target of 1. It's then 20 June.
 // Returns Olga, the survey, and the farms and the lakes in their orders.
