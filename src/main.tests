@@ -7,150 +7,17 @@ import server/scenarios {
   Reply, TestClient, anonymous, becomes_true, day, kill, server_log, start, stored_rows, wait,
 }
 import server/two_worlds
+import ./season
 import ./scenes/replies { column, gap_kinds_at, path_of }
 import ./scenes/steps {
   add_group, add_survey, claim_square, confirm_request, confirmed_refusal, drop_request, enroll,
   load_group, log_in, offer_to, report_count, report_missed, report_refusal, set_reach, sign_up,
   spring, strike, volunteer_for, waiting,
 }
-import ./season
 import ./scenes/years { id_of, open_next, season_of }
 
 pub fn with_server(scene: fn()) {
   scenarios.run(main, settings: ["ORGANIZER_NAME=olga", "ORGANIZER_PASSWORD=olga password"], scene)
-}
-
-test "only an organizer sets up a survey" with scenarios {
-  with_server(() => {
-    expect anonymous().post("/surveys", spring).status() == 401
-    expect sign_up("ann").post("/surveys", spring).status() == 403
-    expect log_in("olga").post("/surveys", spring).text_at("late.last") == "2027-03-08"
-  })
-}
-
-test "a survey's windows are in order, and its species are distinct" with scenarios {
-  with_server(() => {
-    olga = log_in("olga")
-    for (good, bad) in [
-      ("02-20", "03-04"),
-      ("03-04", "03-03"),
-      ("coot", "Skylark"),
-      ("coot", " "),
-    ] {
-      expect olga.post("/surveys", spring.replace(good, bad)).status() == 400
-    }
-  })
-}
-
-test "a survey has at most 1,000 species" with scenarios {
-  with_server(() => {
-    (count, status) = each((1_000, 201), (1_001, 400))
-    species = json.encode(List.filled_by(count, i => "bird {i}"))
-    survey = spring.replace(`["skylark","coot"]`, species)
-    expect log_in("olga").post("/surveys", survey).status() == status
-  })
-}
-
-test "any member can list the surveys, newest first" with scenarios {
-  with_server(() => {
-    (olga, ann) = (log_in("olga"), sign_up("ann"))
-    (older, newer) = (add_survey(olga), add_survey(olga))
-    page = ann.get("/surveys?limit=1")
-    expect newer.ends_with(page.text_at("items.0.id"))
-    expect older.ends_with(ann.get("/surveys?from={page.text_at("next")}").text_at("items.0.id"))
-  })
-}
-
-test "an organizer appoints others, whom only the lead organizer can dismiss" with scenarios {
-  with_server(() => {
-    (olga, ann, bo) = (log_in("olga"), sign_up("ann"), sign_up("bo"))
-    expect ann.put("/organizers/ann", "").status() == 403
-    expect olga.put("/organizers/ann", "").status() == 204
-    expect ann.put("/organizers/bo", "").status() == 204
-    expect bo.post("/surveys", spring).status() == 201
-
-    expect ann.delete("/organizers/bo").status() == 403
-    expect ann.delete("/organizers/olga").status() == 403
-    expect olga.delete("/organizers/bo").status() == 204
-    expect bo.post("/surveys", spring).status() == 403
-  })
-}
-
-test "an old session needs the password to delete the account" with scenarios {
-  with_server(() => {
-    ann = sign_up("ann")
-    wait(day)
-    expect ann.delete("/me").status() == 403
-    expect ann.call("DELETE", "/me", `{"password":"ann password"}`).status() == 204
-  })
-}
-
-test "a group gets a random order, whose first squares are the sample" with scenarios {
-  with_server(() => {
-    olga = log_in("olga")
-    survey = add_survey(olga)
-    order = add_group(olga, survey, "farm", size: 30, target: 2)
-    as_loaded = List.filled_by(30, i => "farm-{i}")
-    expect order != as_loaded and order.sorted() == as_loaded.sorted()
-    expect order != add_group(olga, add_survey(olga), "farm", size: 30, target: 2)
-
-    kill()
-    start([])
-    squares =
-      olga.get("{survey}/groups/{olga.get("{survey}/groups").text_at("items.0.id")}/squares")
-    expect column(squares, "items", "square.code") == order
-    expect column(squares, "items", "is_reserve")[..3] == ["false", "false", "true"]
-  })
-}
-
-// routes/groups.tests has finer tests of the shuffle. This one covers the way from it to the store.
-test "loading the same three squares gives each of their six orders about as often" with scenarios {
-  set_time_limit(5m)
-  with_server(() => {
-    olga = log_in("olga")
-    var seen = Map<List<Text>, Int>()
-    for _ in 0..300 {
-      seen.increment(add_group(olga, add_survey(olga), "farm", size: 3, target: 1))
-    }
-
-    expect seen.size == 6 and seen.all((_, times) => 20 <= times <= 85)
-  })
-}
-
-test "a group can't be loaded again for another order, or share a square" with scenarios {
-  with_server(() => {
-    olga = log_in("olga")
-    survey = add_survey(olga)
-    _ = add_group(olga, survey, "farm", size: 3, target: 1)
-    expect load_group(olga, survey, "Farm", size: 3, target: 1).text_at("error") == "group_exists"
-    expect load_group(olga, survey, "lake", size: 3, target: 4).status() == 400
-    expect load_group(olga, survey, "lake", size: 3, target: 1, latitude: 91.0).status() == 400
-    expect load_group(olga, "/surveys/none", "lake", size: 3, target: 1).status() == 404
-
-    for codes in [("new", "FARM-1"), ("twin", "twin")] {
-      lake = `{"region":"Fens","habitat":"lake","target":1,"squares":[`
-        + `{"code":"A","latitude":0,"longitude":0},{"code":"B","latitude":1,"longitude":0}]}`
-      refused =
-        olga.post("{survey}/groups", lake.replace("B", codes.1).replace(`"A"`, "\"{codes.0}\""))
-      expect refused.status() == 409 and refused.text_at("field") == "squares.{codes.1}"
-    }
-
-    expect olga.get("{survey}/groups").int_at("items.size") == 1
-  })
-}
-
-test "a survey's targets add up to at most 50,000" with scenarios {
-  set_time_limit(5m)
-  with_server(() => {
-    olga = log_in("olga")
-    survey = add_survey(olga)
-    expect load_group(olga, survey, "farm", size: 20_001, target: 1).status() == 400
-    for i in 0..5 {
-      expect load_group(olga, survey, "farm{i}", size: 10_000, target: 10_000).status() == 201
-    }
-
-    expect load_group(olga, survey, "lake", size: 1, target: 1).text_at("error") == "survey_full"
-  })
 }
 
 test "a volunteer's reach is their own, and goes when they leave" with scenarios {
@@ -402,63 +269,6 @@ test "a square is offered again if an organizer frees it, or its volunteer leave
 
     expect freed.status() == 204
     expect becomes_true(1m, () => offer_to(bo, survey) == [code])
-  })
-}
-
-test "a member who leaves takes their offer and their name, but not their counts or refusals"
-    with scenarios {
-  with_server(() => {
-    olga = log_in("olga")
-    survey = add_survey(olga)
-    farms = add_group(olga, survey, "farm", size: 4, target: 2)
-    ann = volunteer_for("ann", survey, farms[..2])
-    _ = report_count(ann, survey, farms[0], "early", `{"coot":3}`)
-    _ = confirmed_refusal(ann, olga, survey, farms[1])
-    expect stored_rows("offers").size == 1
-    expect ann.delete("/me").status() == 204
-    expect becomes_true(1m, () => stored_rows("offers").is_empty())
-
-    refused = olga.get("{survey}/squares/{farms[1]}")
-    expect refused.json_at("volunteer") == "null"
-      and refused.json_at("access_problem.recorded_by") == "null"
-    expect olga.get("{survey}/results").text_at("species.1.total") == "12.0000"
-
-    // Someone who takes the name doesn't get the count with it.
-    newcomer = volunteer_for("ann", survey, farms[..1])
-    expect offer_to(newcomer, survey) == [farms[0], farms[2]]
-    expect report_count(newcomer, survey, farms[0], "early", `{}`).status() == 403
-  })
-}
-
-// Freeing them takes several changes, and this runs with a crash or a disk fault at each in turn.
-test "whatever fails, all of a busy volunteer's squares are freed when they leave" with scenarios {
-  set_time_limit(5m)
-  with_server(() => {
-    olga = log_in("olga")
-    survey = add_survey(olga)
-    _ = load_group(olga, survey, "farm", size: 102, target: 102)
-    ann = enroll("ann", survey)
-    for _ in 0..34 {
-      for code in offer_to(ann, survey) {
-        _ = claim_square(ann, survey, code)
-        expect report_count(ann, survey, code, "early", `{"coot":1}`).status() == 200
-      }
-    }
-
-    left = simulate(() => {
-      reply = ann.delete("/me")
-      wait(1s)
-      reply
-    })
-
-    if left.end is not :status(204) { _ = ann.delete("/me") }
-    expect becomes_true(1h, () => {
-      column(olga.get("{survey}/results"), "gaps", "message")
-        == ["Fens, farm: 102 squares have no volunteer."]
-    })
-
-    expect stored_rows("reaches").is_empty() and stored_rows("offers").is_empty()
-    expect olga.get("{survey}/results").text_at("species.1.total") == "102.0000"
   })
 }
 

@@ -3,7 +3,22 @@ import json
 import random
 import server/scenarios { anonymous, as_user, start }
 import /src/main { with_server }
-import ./steps { add_survey, log_in, offer_to, set_reach, spring }
+import ./steps { add_survey, log_in, offer_to, set_reach, sign_up, spring }
+
+test "an organizer appoints others, whom only the lead organizer can dismiss" with scenarios {
+  with_server(() => {
+    (olga, ann, bo) = (log_in("olga"), sign_up("ann"), sign_up("bo"))
+    expect ann.put("/organizers/ann", "").status() == 403
+    expect olga.put("/organizers/ann", "").status() == 204
+    expect ann.put("/organizers/bo", "").status() == 204
+    expect bo.post("/surveys", spring).status() == 201
+
+    expect ann.delete("/organizers/bo").status() == 403
+    expect ann.delete("/organizers/olga").status() == 403
+    expect olga.delete("/organizers/bo").status() == 204
+    expect bo.post("/surveys", spring).status() == 403
+  })
+}
 
 // Someone tries to join under this name. If they can, each route has to find them by `in_path`.
 fn can_join_and_be_found(name: Str, in_path: Str) -> Bool {
@@ -32,7 +47,8 @@ test "organizers can find a member whose name is an email address" with scenario
   })
 }
 
-test "they can find a member under any name that can join" (one: Text, other: Text) with scenarios {
+test "organizers can find a member under any name that can join" (one: Text, other: Text)
+    with scenarios {
   with_server(() => {
     name = "{one}{each("", "@", "/", "%", ".")}{other}"
     _ = can_join_and_be_found(name, name.percent_encode())
