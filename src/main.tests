@@ -3,273 +3,19 @@ import json
 import tasks
 import server/access_test { Customer }
 import server/request_search
-import server/scenarios {
-  Reply, TestClient, anonymous, becomes_true, day, kill, server_log, start, stored_rows, wait,
-}
+import server/scenarios { Reply, TestClient, becomes_true, day, kill, start, stored_rows, wait }
 import server/two_worlds
 import ./season
 import ./scenes/replies { column, gap_kinds_at, path_of }
 import ./scenes/steps {
   add_group, add_survey, claim_square, confirm_request, confirmed_refusal, drop_request, enroll,
   load_group, log_in, offer_to, report_count, report_missed, report_refusal, set_reach, sign_up,
-  spring, strike, volunteer_for, waiting,
+  spring, strike, strike_route, visit_route, volunteer_for, waiting,
 }
 import ./scenes/years { id_of, open_next, season_of }
 
 pub fn with_server(scene: fn()) {
   scenarios.run(main, settings: ["ORGANIZER_NAME=olga", "ORGANIZER_PASSWORD=olga password"], scene)
-}
-
-test "a volunteer's reach is their own, and goes when they leave" with scenarios {
-  with_server(() => {
-    (olga, ann) = (log_in("olga"), sign_up("ann"))
-    survey = add_survey(olga)
-    expect set_reach(ann, survey, 0).status() == 400
-    expect set_reach(ann, survey, 25).status() == 200
-    expect ann.get("{survey}/reach").int_at("range_km") == 25
-    expect olga.get("{survey}/reach").status() == 404
-
-    expect stored_rows("reaches").size == 1
-    expect ann.delete("/me").status() == 204
-    expect becomes_true(1m, () => stored_rows("reaches").is_empty())
-  })
-}
-
-test "a reach isn't logged, even when it's refused" with scenarios {
-  with_server(() => {
-    survey = add_survey(log_in("olga"))
-    ann = volunteer_for("ann", survey, [], latitude: 52.987654)
-    expect set_reach(ann, survey, 1, latitude: 52.987654).status() == 409
-    expect set_reach(ann, survey, 0, latitude: 52.987654).status() == 400
-    expect set_reach(ann, survey, 99, latitude: 152.987654).status() == 400
-    expect server_log(0).any(line => line.contains("/reach"))
-    expect not server_log(0).any(line => line.contains("52.98"))
-  })
-}
-
-// Bo works on the farms, and there's a moor 550 km north. Returns the survey, Bo's square, and
-// those who mustn't learn where Ann is.
-fn busy_survey() -> (Text, Text, List<TestClient>) {
-  olga = log_in("olga")
-  survey = add_survey(olga)
-  farms = add_group(olga, survey, "farm", size: 6, target: 4)
-  _ = add_group(olga, survey, "moor", size: 3, target: 2, latitude: 57.0)
-  (survey, farms[0], [volunteer_for("bo", survey, farms[..1]), olga, anonymous()])
-}
-
-// `two_worlds` tries every other route by itself. Its search of these outgrows a test's limits, so
-// the outsiders send their visits and strikes in the scene, where the replies are compared too.
-const visit_route = "PUT /surveys/:survey/squares/:code/visits/:period"
-const strike_route = "POST /surveys/:survey/squares/:code/visits/:period/strike"
-
-fn go_on_working(survey: Str, code: Str, outsiders: [TestClient]) {
-  for outsider in outsiders {
-    _ = report_missed(outsider, survey, code, "late")
-    _ = report_count(outsider, survey, code, "early", `{"coot":2}`)
-    _ = strike(outsider, survey, code, "early")
-    _ = outsider.post("{survey}/offer", "")
-    _ = open_next(outsider, survey, season_of(2028))
-  }
-}
-
-test "nobody else can tell that Ann has given her reach" with scenarios {
-  set_time_limit(5m)
-  two_worlds.run(
-    with_server,
-    worlds => {
-      (survey, code, outsiders) = busy_survey()
-      ann = sign_up("ann")
-      _ = worlds.secretly(owner: ann, outsiders, () => set_reach(ann, survey, 25))
-      go_on_working(survey, code, outsiders)
-    },
-    except: [visit_route, strike_route],
-  )
-}
-
-// Her offer would give it away too. In one world it has the same farms as Bo's.
-test "nobody else can tell where Ann travels from, or what she was offered" with scenarios {
-  set_time_limit(5m)
-  two_worlds.run(
-    with_server,
-    worlds => {
-      (survey, code, outsiders) = busy_survey()
-      ann = sign_up("ann")
-      _ = worlds.secretly_either(
-        owner: ann,
-        outsiders,
-        () => ask_from(ann, survey, 25, latitude: 52.0),
-        () => ask_from(ann, survey, 40, latitude: 57.0),
-      )
-
-      go_on_working(survey, code, outsiders)
-    },
-    except: [visit_route, strike_route],
-  )
-}
-
-fn ask_from(volunteer: TestClient, survey: Str, range_km: Int, latitude: F64) -> Reply {
-  expect set_reach(volunteer, survey, range_km, latitude).status() == 200
-  volunteer.post("{survey}/offer", "")
-}
-
-test "an offer has only sample squares within reach, and is the same every time" with scenarios {
-  with_server(() => {
-    olga = log_in("olga")
-    survey = add_survey(olga)
-    farms = add_group(olga, survey, "farm", size: 20, target: 5)
-    _ = add_group(olga, survey, "moor", size: 20, target: 5, latitude: 57.0)
-    expect sign_up("bo").post("{survey}/offer", "").text_at("error") == "no_reach"
-
-    ann = enroll("ann", survey)
-    expect offer_to(ann, survey) == farms[..3]
-
-    _ = add_group(olga, survey, "lake", size: 20, target: 5)
-    expect set_reach(ann, survey, 1_000).status() == 200
-    kill()
-    start([])
-    wait(day)
-    expect offer_to(ann, survey) == farms[..3]
-  })
-}
-
-test "after asking, a volunteer can only widen their reach, until an organizer steps in"
-    with scenarios {
-  with_server(() => {
-    olga = log_in("olga")
-    survey = add_survey(olga)
-    farms = add_group(olga, survey, "farm", size: 9, target: 2)
-    moors = add_group(olga, survey, "moor", size: 9, target: 1, latitude: 57.0)
-    ann = enroll("ann", survey, latitude: 53.0)
-    expect offer_to(ann, survey) == []
-    expect set_reach(ann, survey, 50).text_at("error") == "reach_is_fixed"
-    expect set_reach(ann, survey, 49, latitude: 53.0).text_at("error") == "reach_is_fixed"
-    expect set_reach(ann, survey, 120, latitude: 53.0).status() == 200
-    expect offer_to(ann, survey) == farms[..2]
-
-    expect ann.delete("{survey}/offers/ann").status() == 403
-    expect olga.delete("{survey}/offers/ann").status() == 204
-    expect set_reach(ann, survey, 10, latitude: 57.0).status() == 200
-    expect offer_to(ann, survey) == moors[..1]
-  })
-}
-
-test "a volunteer who moves while asking ends up with an offer within their reach" with scenarios {
-  with_server(() => {
-    olga = log_in("olga")
-    survey = add_survey(olga)
-    farms = add_group(olga, survey, "farm", size: 2, target: 1)
-    moors = add_group(olga, survey, "moor", size: 2, target: 1, latitude: 57.0)
-    ann = enroll("ann", survey)
-    replies = simulate(only: [], () => tasks.map_index(2, i => {
-      if i == 0 { ann.post("{survey}/offer", "") } else { set_reach(ann, survey, 50, 57.0) }
-    }))
-
-    (status, latitude, offer) = if replies[1].status() == 200 {
-      (200, 57, moors[..1])
-    } else {
-      (409, 52, farms[..1])
-    }
-
-    expect replies[1].status() == status
-      and ann.get("{survey}/reach").int_at("latitude") == latitude
-    expect column(replies[0], "squares", "square.code") == offer and offer_to(ann, survey) == offer
-  })
-}
-
-test "an offer says how far each square is, and its code works in either case" with scenarios {
-  with_server(() => {
-    olga = log_in("olga")
-    survey = add_survey(olga)
-    _ = add_group(olga, survey, "farm", size: 1, target: 1, latitude: 52.2)
-    ann = enroll("ann", survey)
-    expect ann.post("{survey}/offer", "").json_at("squares.0.distance_km") == "22.2"
-    expect claim_square(ann, survey, "FARM-0").text_at("square.code") == "farm-0"
-  })
-}
-
-test "a volunteer claims only from their offer, and releasing wins no new squares" with scenarios {
-  with_server(() => {
-    olga = log_in("olga")
-    survey = add_survey(olga)
-    farms = add_group(olga, survey, "farm", size: 9, target: 5)
-    ann = enroll("ann", survey)
-    expect offer_to(ann, survey) == farms[..3]
-    for code in [farms[3], farms[8], "nowhere"] {
-      expect claim_square(ann, survey, code).status() == 404
-    }
-
-    for _ in 0..2 {
-      expect claim_square(ann, survey, farms[1]).text_at("volunteer") == "ann"
-    }
-
-    expect column(ann.post("{survey}/offer", ""), "squares", "is_claimed")
-      == ["false", "true", "false"]
-    expect column(ann.get("{survey}/claims"), "items", "square.code") == [farms[1]]
-    expect olga.get("{survey}/squares/{farms[1]}").text_at("volunteer") == "ann"
-    expect sign_up("bo").get("{survey}/squares/{farms[1]}").status() == 404
-
-    expect ann.delete("{survey}/squares/{farms[1]}/claim").status() == 204
-    expect offer_to(ann, survey) == farms[..3]
-  })
-}
-
-test "once a lake is picked, the next volunteer is offered farmland" with scenarios {
-  with_server(() => {
-    olga = log_in("olga")
-    survey = add_survey(olga)
-    lakes = add_group(olga, survey, "lake", size: 9, target: 4)
-    farms = add_group(olga, survey, "farm", size: 9, target: 4, latitude: 52.3)
-    (ann, bo) = (enroll("ann", survey), enroll("bo", survey))
-    expect offer_to(ann, survey) == [lakes[0], farms[0], lakes[1]]
-    expect claim_square(ann, survey, lakes[0]).status() == 200
-    expect offer_to(bo, survey) == farms[..3]
-
-    // Only the square that Bo takes leaves Ann's offer.
-    expect claim_square(bo, survey, farms[0]).status() == 200
-    expect offer_to(ann, survey) == [lakes[0], lakes[1], farms[1]]
-  })
-}
-
-test "when three volunteers claim a square at once, one gets it" with scenarios {
-  with_server(() => {
-    olga = log_in("olga")
-    survey = add_survey(olga)
-    code = add_group(olga, survey, "farm", size: 2, target: 1)[0]
-    volunteers = ["ann", "bo", "cy"].map(name => enroll(name, survey))
-    for volunteer in volunteers { expect offer_to(volunteer, survey) == [code] }
-
-    statuses = simulate(
-      only: [],
-      () => tasks.map_index(3, i => claim_square(volunteers[i], survey, code).status()),
-    )
-    expect statuses.sorted() == [200, 409, 409]
-    for i, status in statuses {
-      expect volunteers[i].get("{survey}/claims").int_at("items.size")
-        == if status == 200 { 1 } else { 0 }
-    }
-  })
-}
-
-test "a square is offered again if an organizer frees it, or its volunteer leaves" with scenarios {
-  with_server(() => {
-    olga = log_in("olga")
-    survey = add_survey(olga)
-    code = add_group(olga, survey, "farm", size: 2, target: 1)[0]
-    (ann, bo) = (enroll("ann", survey), enroll("bo", survey))
-    _ = offer_to(ann, survey)
-    _ = claim_square(ann, survey, code)
-    expect offer_to(bo, survey) == []
-    expect bo.delete("{survey}/squares/{code}/claim").status() == 404
-
-    freed = if each(true, false) {
-      olga.delete("{survey}/squares/{code}/claim")
-    } else {
-      ann.delete("/me")
-    }
-
-    expect freed.status() == 204
-    expect becomes_true(1m, () => offer_to(bo, survey) == [code])
-  })
 }
 
 test "a count needs its square's volunteer, a past day in the window, and listed species"
@@ -315,37 +61,6 @@ test "a count can be corrected, but not taken back or changed by the next volunt
     bo = volunteer_for("bo", survey, [code])
     expect report_count(bo, survey, code, "early", `{}`).status() == 403
     expect bo.get("{survey}/squares/{code}").int_at("early.counts.coot") == 2
-  })
-}
-
-test "a count frees a place in the offer, and a missed visit doesn't" with scenarios {
-  with_server(() => {
-    olga = log_in("olga")
-    survey = add_survey(olga)
-    farms = add_group(olga, survey, "farm", size: 9, target: 5)
-    ann = volunteer_for("ann", survey, farms[..1])
-    _ = report_missed(ann, survey, farms[0], "early")
-    expect offer_to(ann, survey) == farms[..3]
-
-    wait(4 * day)
-    _ = report_count(ann, survey, farms[0], "late", `{}`)
-    _ = ann.delete("{survey}/squares/{farms[0]}/claim")
-    expect offer_to(ann, survey) == farms[1..4]
-  })
-}
-
-test "when the survey is over, reports still come in but nothing is offered or claimed"
-    with scenarios {
-  with_server(() => {
-    olga = log_in("olga")
-    survey = add_survey(olga)
-    farms = add_group(olga, survey, "farm", size: 2, target: 2)
-    ann = volunteer_for("ann", survey, farms[..1])
-    wait(9 * day)
-    expect ann.post("{survey}/offer", "").text_at("error") == "survey_over"
-    expect claim_square(ann, survey, farms[1]).text_at("error") == "survey_over"
-    expect report_count(ann, survey, farms[0], "late", `{}`).status() == 200
-    expect ann.delete("{survey}/squares/{farms[0]}/claim").status() == 204
   })
 }
 

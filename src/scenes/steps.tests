@@ -153,3 +153,8 @@ pub fn drop_request(member: TestClient, survey: Str, code: Str) -> Reply {
 pub fn waiting(organizer: TestClient, survey: Str) -> List<Text> {
   column(organizer.get("{survey}/access-requests"), "items", "square.code")
 }
+
+// `two_worlds` tries every other route by itself. Its search of these outgrows a test's limits, so
+// the outsiders send their visits and strikes in the scene, where the replies are compared too.
+pub const visit_route = "PUT /surveys/:survey/squares/:code/visits/:period"
+pub const strike_route = "POST /surveys/:survey/squares/:code/visits/:period/strike"
