@@ -1,6 +1,6 @@
 // Steps that the tests of the running server share. A scene begins on 2027-03-01.
 import json
-import server/scenarios { Reply, TestClient, anonymous, as_user }
+import server/scenarios { Reply, TestClient, anonymous, as_user, day, wait }
 import ./replies { column, path_of }
 
 pub fn sign_up(name: Str) -> TestClient {
@@ -158,3 +158,12 @@ pub fn waiting(organizer: TestClient, survey: Str) -> List<Text> {
 // the outsiders send their visits and strikes in the scene, where the replies are compared too.
 pub const visit_route = "PUT /surveys/:survey/squares/:code/visits/:period"
 pub const strike_route = "POST /surveys/:survey/squares/:code/visits/:period/strike"
+
+// Starts a survey of skylarks whose early window has ended, and whose late one is open. Its one
+// group has ten farms and a target of two. Returns Olga, the survey and the farms in their order.
+pub fn late_in_the_season() -> (TestClient, Text, List<Text>) {
+  wait(4 * day)
+  olga = log_in("olga")
+  survey = add_survey(olga, spring.replace(`,"coot"`, ""))
+  (olga, survey, add_group(olga, survey, "farmland", size: 10, target: 2))
+}
