@@ -3,6 +3,7 @@
 import json { Json }
 import random
 import server/scenarios { TestClient, day, wait }
+import ./main { with_server }
 import ./scenes/replies { column, path_of }
 import ./scenes/steps {
   add_survey, claim_square, confirm_request, drop_request, log_in, offer_to, report_count,
@@ -542,7 +543,7 @@ fn load_plots(olga: TestClient, survey: Str) -> List<Square> {
   squares
 }
 
-pub type Move =
+type Move =
   | ask
   | take_square
   | give_back
@@ -564,7 +565,7 @@ type Pick = Int where 0 <= it <= 17
 
 // So that most steps get somewhere, `who` acts on a square that suits the move, and tries to claim
 // it first, and an organizer's move is made by an organizer. A `wild` step has none of that help.
-pub data Step {
+data Step {
   move: Move,
   who: Who,
   by_organizer: Bool,
@@ -575,11 +576,11 @@ pub data Step {
 }
 
 // Generated lists are mostly short, and end the season early. This one has time to use up reserves.
-pub fn long_season(seed: u64) -> List<Step> {
+fn long_season(seed: u64) -> List<Step> {
   random_steps(seed, 120, [(50, :next_phase), (110, :next_phase)])
 }
 
-pub fn three_seasons(seed: u64) -> List<Step> {
+fn three_seasons(seed: u64) -> List<Step> {
   turns: List<(Int, Move)> = [0, 60, 120].flat_map(start => {
     [(start + 10, Move.next_phase), (start + 56, Move.next_phase), (start + 59, Move.next_season)]
   })
@@ -615,7 +616,7 @@ fn random_steps(seed: u64, size: Int, turns: [(Int, Move)]) -> List<Step> {
 }
 
 // Takes the steps on both the server and the model, and compares their reports after each one.
-pub fn play(steps: [Step]) {
+fn play(steps: [Step]) {
   var olga = log_in("olga")
   var survey = add_survey(olga), clients = names.map(name => sign_up(name))
   volunteers = [(0, 4), (8, 3), (4, 9)].map(((home, range_km)) => Volunteer { home, range_km })
@@ -759,4 +760,22 @@ fn Model.act_on_square(edit self, step: Step, olga: TestClient, client: TestClie
   }
 
   expect waiting(olga, survey) == @requests.map(it => @squares[it].code)
+}
+
+type Season = List<Step> where it.size <= 40
+
+test "offers and results agree with a plain model of the season" (steps: Season) with scenarios {
+  set_time_limit(5m)
+  with_server(() => play(steps))
+}
+
+test "offers and results agree with the model through a long season" (seed: u64) with scenarios {
+  set_time_limit(5m)
+  with_server(() => play(long_season(seed)))
+}
+
+test "offers, results and trends agree with the model through three seasons" (seed: u64)
+    with scenarios {
+  set_time_limit(5m)
+  with_server(() => play(three_seasons(seed)))
 }
