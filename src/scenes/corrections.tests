@@ -2,7 +2,7 @@
 import tasks
 import server/scenarios { TestClient, anonymous, kill, start }
 import /src/main { with_server }
-import ./replies { column, gap_lines, path_of, report_figures }
+import ./replies { column, gap_lines, gaps_in, path_of, report_figures }
 import ./steps {
   add_group, add_survey, log_in, offer_to, report_count, report_missed, report_refusal, strike,
   volunteer_for,
@@ -131,14 +131,18 @@ test "a misspelled bird can be dropped once its counts are entered under the rig
   with_server(() => {
     (s, farms) = set_up()
     (olga, ann) = olga_and_ann_on("2026-04-10")
-    _ = olga.put(s, season_of(2026, `["skylrak"]`))
+    expect olga.put(s, season_of(2026, `["skylrak","coot"]`)).status() == 200
     expect report_count(ann, s, farms[0], "early", `{"skylrak":4}`, days_of(2026)).status() == 200
-    expect olga.put(s, season_of(2026, `["skylrak","skylark"]`)).status() == 200
-    expect report_figures(olga, s) == ["skylrak 4.0000 120.0000 30", "skylark null null 0"]
+    mended = season_of(2026, `["skylark","coot"]`)
+    expect olga.put(s, mended).status() == 409
+    expect olga.put(s, season_of(2026, `["skylrak","skylark","coot"]`)).status() == 200
+    expect report_figures(olga, s)
+      == ["skylrak 4.0000 120.0000 30", "skylark null null 0", "coot 0.0000 0.0000 30"]
 
-    _ = report_count(olga, s, farms[0], "early", `{"skylark":4}`, days_of(2026))
-    expect olga.put(s, season_of(2026, `["skylark"]`)).status() == 200
-    expect report_figures(olga, s) == ["skylark 4.0000 120.0000 30"]
+    expect report_count(olga, s, farms[0], "early", `{"skylark":4}`, days_of(2026)).status() == 200
+    expect olga.put(s, mended).status() == 200
+    expect report_figures(olga, s) == ["skylark 4.0000 120.0000 30", "coot 0.0000 0.0000 30"]
+    expect gaps_in(olga.get("{s}/results")).all(gap => gap.kind != "species_unlisted")
   })
 }
 

@@ -28,7 +28,7 @@ test "an offer has only sample squares within reach, and is the same every time"
   })
 }
 
-test "after asking, a volunteer can only widen their reach, until an organizer steps in"
+test "after asking for an offer, a volunteer can only widen their reach, until an organizer steps in"
     with scenarios {
   with_server(() => {
     olga = log_in("olga")

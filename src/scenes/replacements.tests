@@ -141,7 +141,7 @@ test "a volunteer's refusal waits for an organizer to confirm it" with scenarios
   })
 }
 
-test "a request ends when it's dropped, the late visit is counted or the square is replaced"
+test "an access request ends when it's dropped, the late visit is counted or the square is replaced"
     with scenarios {
   with_server(() => {
     (olga, survey, farms) = late_in_the_season()
@@ -167,7 +167,7 @@ test "a request ends when it's dropped, the late visit is counted or the square 
   })
 }
 
-test "requests are listed in pages, and after the survey they can be dropped but not confirmed"
+test "access requests are listed in pages, and after the survey they can be dropped but not confirmed"
     with scenarios {
   with_server(() => {
     (olga, survey, farms) = late_in_the_season()
@@ -187,7 +187,8 @@ test "requests are listed in pages, and after the survey they can be dropped but
   })
 }
 
-test "a request that's dropped and confirmed at once ends one way or the other" with scenarios {
+test "an access request that's dropped and confirmed at once ends one way or the other"
+    with scenarios {
   with_server(() => {
     (olga, survey, farms) = late_in_the_season()
     (ann, code) = (volunteer_for("ann", survey, farms[..1]), farms[0])

@@ -86,7 +86,7 @@ test "a change in what was counted moves the reports, but not the trend" with sc
   })
 }
 
-test "the species are the later season's, and match ignoring case" with scenarios {
+test "the trend's species are the later season's, and match ignoring case" with scenarios {
   with_server(() => {
     (_, s, farms, _) = first_season()
     (olga, t) = next_season(s, 2027, `["wren","Skylark"]`)

@@ -69,7 +69,8 @@ test "a species that's added partway through a season shows no false fall" with 
   })
 }
 
-test "one that was added partway through the season before shows no false rise" with scenarios {
+test "a species that was added partway through the season before shows no false rise"
+    with scenarios {
   with_server(() => {
     (in_2026, s, farms) = ten_farms(just_skylark)
     count_early(in_2026, s, 2026, farms[..8], skylarks_found)
@@ -120,22 +121,11 @@ test "a gap names its species in the list's order, and the trend's only those of
   })
 }
 
-test "a zero outlasts its species' being dropped and listed again, and a spelling can be mended"
-    with scenarios {
+test "a zero outlasts its species' being dropped and listed again" with scenarios {
   with_server(() => {
-    (olga, s, farms) = ten_farms(`["skylrak","coot"]`)
-    count_early(olga, s, 2026, farms[..1], `{"skylrak":4}`)
-    relist(olga, s, 2026, `["skylrak"]`)
-    relist(olga, s, 2026, `["skylrak","Coot"]`)
-    expect olga.get("{s}/results").text_at("species.1.per_square") == "0.0000"
-    expect unlisted(olga, "{s}/results") == []
-
-    expect olga.put(s, season_of(2026, `["skylark","Coot"]`)).status() == 409
-    relist(olga, s, 2026, `["skylrak","skylark","Coot"]`)
-    expect olga.get("{s}/results").json_at("species.1.per_square") == "null"
-    expect report_figures(olga, s)[1] == "skylark null null 0"
-
+    (olga, s, farms) = ten_farms(both)
     count_early(olga, s, 2026, farms[..1], skylarks_found)
+    relist(olga, s, 2026, just_skylark)
     relist(olga, s, 2026, `["skylark","Coot"]`)
     expect report_figures(olga, s) == ["skylark 4.0000 40.0000 10", "Coot 0.0000 0.0000 10"]
     expect unlisted(olga, "{s}/results") == []
