@@ -471,23 +471,26 @@ test "a count can't be dropped, or turned into a missed visit" {
   expect breaks(count_rule, "olga", state => state.fieldwork.remove(first))
 }
 
-fn enter(edit state: State, id: SquareId, period: Period, observer: Text, coots: Count) {
-  counted = Counted { date: spring().window(period).first, counts: Map.of_pairs([("coot", coots)]) }
-  var work = state.fieldwork_at(id)
-  match period {
-    :early => work.early = Visit { observer, outcome: :counted(counted) }
-    :late => work.late = Visit { observer, outcome: :counted(counted) }
-  }
+fn set_visit(edit state: State, id: SquareId, period: Period, made: Visit?) {
+  work = state.fieldwork_at(id)
+  state.fieldwork.put(id, match period {
+    :early => Fieldwork { ..work, early: made }
+    :late => Fieldwork { ..work, late: made }
+  })
+}
 
-  state.fieldwork.put(id, work)
+fn counted_by(observer: Text, period: Period, coots: Count) -> Visit {
+  counted = Counted { date: spring().window(period).first, counts: Map.of_pairs([("coot", coots)]) }
+  Visit { observer, outcome: :counted(counted) }
+}
+
+fn enter(edit state: State, id: SquareId, period: Period, observer: Text, coots: Count) {
+  set_visit(edit state, id, period, counted_by(observer, period, coots))
 }
 
 fn recount(edit state: State, period: Period, observer: Text, coots: Count) {
-  enter(edit state, first, period, observer, coots)
-  _ = state.fieldwork.update(first, work => match period {
-    :early => work.early = work.early.map(it => Visit { ..it, is_recount: true })
-    :late => work.late = work.late.map(it => Visit { ..it, is_recount: true })
-  })
+  made = Visit { ..counted_by(observer, period, coots), is_recount: true }
+  set_visit(edit state, first, period, made)
 }
 
 fn strike(edit state: State, period: Period, struck_by: Str) {
@@ -510,12 +513,7 @@ test "only an organizer strikes out a count, and only a new count overwrites tha
 
   expect is_allowed("olga", state => recount(edit state, period, "cy", 4), struck)
   other = each(some(missed_by("cy")), none)
-  overwritten = match period {
-    :early => Fieldwork { ..struck.fieldwork_at(first), early: other }
-    :late => Fieldwork { ..struck.fieldwork_at(first), late: other }
-  }
-
-  expect breaks(count_rule, "olga", state => state.fieldwork.put(first, overwritten), struck)
+  expect breaks(count_rule, "olga", state => set_visit(edit state, first, period, other), struck)
 }
 
 test "no volunteer changes a visit that has been struck out" {
@@ -567,26 +565,24 @@ test "a count's numbers are changed only by its observer or an organizer" {
   expect breaks(visit_rule, "olga", state => enter(edit state, first, period, "bo", 0), made)
 }
 
-fn miss(edit state: State, period: Period, made: Visit) {
-  _ = state.fieldwork.update(second, work => match period {
-    :early => work.early = made
-    :late => work.late = made
-  })
-}
-
 test "no volunteer can read why an organizer says that a visit was missed" {
   rule = "no volunteer can read why an organizer says that a visit was missed"
   period = each(Period.all)
   var before = example()
   hold(edit before, second, "bo")
-  if each(false, true) { miss(edit before, period, missed_by("ann")) }
-  expect is_allowed("bo", state => miss(edit state, period, missed_by("bo")), before)
+  if each(false, true) { set_visit(edit before, second, period, missed_by("ann")) }
+  expect is_allowed("bo", state => set_visit(edit state, second, period, missed_by("bo")), before)
   expect is_allowed(
     "olga",
-    state => miss(edit state, period, missed_by("bo", is_organizer: true)),
+    state => set_visit(edit state, second, period, missed_by("bo", is_organizer: true)),
     before,
   )
-  expect breaks(rule, "olga", state => miss(edit state, period, missed_by("bo")), before)
+  expect breaks(
+    rule,
+    "olga",
+    state => set_visit(edit state, second, period, missed_by("bo")),
+    before,
+  )
 }
 
 fn refuse(edit state: State, id: SquareId, recorded_by: Text) {
