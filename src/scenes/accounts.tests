@@ -7,6 +7,15 @@ import ./steps {
   report_count, sign_up, volunteer_for,
 }
 
+test "logging out ends that session, and no other" with scenarios {
+  with_server(() => {
+    _ = sign_up("ann")
+    (phone, laptop) = (log_in("ann"), log_in("ann"))
+    expect phone.post("/logout", "").status() == 204
+    expect phone.get("/surveys").status() == 401 and laptop.get("/surveys").status() == 200
+  })
+}
+
 test "an old session needs the password to delete the account" with scenarios {
   with_server(() => {
     ann = sign_up("ann")

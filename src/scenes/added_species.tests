@@ -1,21 +1,13 @@
 // Scenes in which a species is added to a season that already has counts.
 import server/scenarios { TestClient, kill, start }
 import /src/main { with_server }
-import ./replies { Gap, column, gaps_in, report_figures, trend_figures }
-import ./steps { add_group, add_survey, report_count }
-import ./years { days_of, next_season, olga_on, season_of }
+import ./replies { Gap, column, gap_kinds_at, gaps_in, report_figures, trend_figures }
+import ./steps { add_group, add_survey, report_count, strike }
+import ./years { days_of, just_skylark, next_season, olga_on, season_of, ten_farms }
 
 const both = `["skylark","coot"]`
-const just_skylark = `["skylark"]`
 const both_found = `{"skylark":4,"coot":2}`
 const skylarks_found = `{"skylark":4}`
-
-// Sets up 2026 with ten farms, which are all in the sample. Returns Olga, the survey and the farms.
-fn ten_farms(species: Str) -> (TestClient, Text, List<Text>) {
-  olga = olga_on("2026-06-20")
-  survey = add_survey(olga, season_of(2026, species))
-  (olga, survey, add_group(olga, survey, "farmland", size: 10, target: 10))
-}
 
 fn count_early(olga: TestClient, survey: Str, year: Int, codes: [Text], counts: Str) {
   for code in codes {
@@ -38,7 +30,7 @@ fn farms_lack(codes: [Text], take species: List<Text>) -> List<Gap> {
 
 test "a species that's added partway through a season shows no false fall" with scenarios {
   with_server(() => {
-    (in_2026, s, farms) = ten_farms(both)
+    (in_2026, s, farms) = ten_farms(both, target: 10)
     count_early(in_2026, s, 2026, farms, both_found)
     (olga, t) = next_season(s, 2027, just_skylark)
     count_early(olga, t, 2027, farms[..8], skylarks_found)
@@ -72,7 +64,7 @@ test "a species that's added partway through a season shows no false fall" with 
 test "a species that was added partway through the season before shows no false rise"
     with scenarios {
   with_server(() => {
-    (in_2026, s, farms) = ten_farms(just_skylark)
+    (in_2026, s, farms) = ten_farms(just_skylark, target: 10)
     count_early(in_2026, s, 2026, farms[..8], skylarks_found)
     relist(in_2026, s, 2026, both)
     count_early(in_2026, s, 2026, farms[8..], both_found)
@@ -108,7 +100,7 @@ test "a group is left out of a species' figures until one of its counts covers i
 test "a gap names its species in the list's order, and the trend's only those of both seasons"
     with scenarios {
   with_server(() => {
-    (in_2026, s, farms) = ten_farms(just_skylark)
+    (in_2026, s, farms) = ten_farms(just_skylark, target: 10)
     count_early(in_2026, s, 2026, farms[..1], skylarks_found)
     relist(in_2026, s, 2026, `["skylark","COOT"]`)
     (olga, t) = next_season(s, 2027, both)
@@ -123,11 +115,32 @@ test "a gap names its species in the list's order, and the trend's only those of
 
 test "a zero outlasts its species' being dropped and listed again" with scenarios {
   with_server(() => {
-    (olga, s, farms) = ten_farms(both)
+    (olga, s, farms) = ten_farms(both, target: 10)
     count_early(olga, s, 2026, farms[..1], skylarks_found)
     relist(olga, s, 2026, just_skylark)
     relist(olga, s, 2026, `["skylark","Coot"]`)
     expect report_figures(olga, s) == ["skylark 4.0000 40.0000 10", "Coot 0.0000 0.0000 10"]
     expect unlisted(olga, "{s}/results") == []
+  })
+}
+
+test "striking out a count ends its gap for an added species, and a recount covers that"
+    with scenarios {
+  with_server(() => {
+    (olga, s, farms) = ten_farms(just_skylark, target: 1)
+    (a, results) = (farms[0], "{s}/results")
+    count_early(olga, s, 2026, [a], skylarks_found)
+    relist(olga, s, 2026, both)
+    expect report_figures(olga, s)[1] == "coot null null 0"
+    expect unlisted(olga, results) == farms_lack([a], ["coot"])
+
+    expect strike(olga, s, a, "early").status() == 200
+    expect report_figures(olga, s)[1] == "coot null null 0"
+    expect unlisted(olga, results) == []
+    expect gap_kinds_at(olga.get(results), a) == ["unclaimed", "early_struck"]
+
+    count_early(olga, s, 2026, [a], skylarks_found)
+    expect report_figures(olga, s)[1] == "coot 0.0000 0.0000 10"
+    expect unlisted(olga, results) == [] and gap_kinds_at(olga.get(results), a) == ["unclaimed"]
   })
 }

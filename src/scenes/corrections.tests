@@ -1,4 +1,5 @@
 // Scenes in which a survey is corrected on the running server.
+import json
 import tasks
 import server/scenarios { TestClient, anonymous, kill, start }
 import /src/main { with_server }
@@ -7,7 +8,9 @@ import ./steps {
   add_group, add_survey, log_in, offer_to, report_count, report_missed, report_refusal, strike,
   volunteer_for,
 }
-import ./years { days_of, id_of, next_season, olga_on, open_next, season_of }
+import ./years {
+  days_of, id_of, just_skylark, next_season, olga_on, open_next, season_of, ten_farms,
+}
 
 // Sets up 2026 with 30 farms and a target of 3, and has Ann claim the first. It's then 1 March.
 // Returns the survey, and the farms in their order.
@@ -76,6 +79,27 @@ test "a correction needs an organizer, a known survey, and what a new survey nee
     }
 
     expect olga.get("/surveys").body == before
+  })
+}
+
+test "a correction with several faults is refused for the first that's checked" with scenarios {
+  with_server(() => {
+    (_, s, farms) = ten_farms(just_skylark, target: 1)
+    (olga, t) = next_season(s, 2027, just_skylark)
+    for (survey, year) in [(s, 2026), (t, 2027)] {
+      counted = report_count(olga, survey, farms[0], "early", `{"skylark":4}`, days_of(year))
+      expect counted.status() == 200
+    }
+
+    for (survey, body, status, code) in [
+      (Text("/surveys/none"), season_of(2027, `["coot","Coot"]`), 400, "repeated_species"),
+      (s, season_of(2026, `["coot"]`), 409, "has_next_season"),
+      (t, season_of(2026, `["coot"]`), 400, "seasons_overlap"),
+      (t, season_of(2027, `["coot"]`), 409, "species_counted"),
+    ] {
+      refused = olga.put(survey, body)
+      expect refused.status() == status and refused.text_at("error") == code
+    }
   })
 }
 
@@ -187,6 +211,23 @@ test "when only a name's case changes, its counts follow, and the trend stays fl
     // It's still Ann's count.
     expect report_count(ann, t, farms[0], "early", `{"skylark":5}`, days_of(2027)).status() == 400
     expect report_count(ann, t, farms[0], "early", `{"Skylark":5}`, days_of(2027)).status() == 200
+  })
+}
+
+test "a species' counts follow it when only the way its accent is typed changes" with scenarios {
+  with_server(() => {
+    (composed, decomposed) = ("gr\u{E8}be", "gre\u{300}be")
+    (olga, s, farms) = ten_farms("[\"{composed}\"]", target: 1)
+    counts = json.object().put(composed, 4).finish()
+    expect report_count(olga, s, farms[0], "early", counts, days_of(2026)).status() == 200
+
+    expect olga.put(s, season_of(2026, "[\"{decomposed}\"]")).status() == 200
+    expect olga.get("{s}/squares/{farms[0]}").json_at("early.counts") == "\{\"{decomposed}\":4}"
+    expect report_figures(olga, s) == ["{decomposed} 4.0000 40.0000 10"]
+    expect gaps_in(olga.get("{s}/results")).all(gap => gap.kind != "species_unlisted")
+
+    refused = olga.put(s, season_of(2026, "[\"{composed}\",\"{decomposed}\"]"))
+    expect refused.status() == 400 and refused.text_at("error") == "repeated_species"
   })
 }
 

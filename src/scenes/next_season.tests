@@ -2,12 +2,14 @@
 import tasks
 import server/scenarios { TestClient, becomes_true, kill, start }
 import /src/main { with_server }
-import ./replies { column, gap_lines, path_of }
+import ./replies { column, gap_lines, path_of, trend_figures }
 import ./steps {
   add_group, add_survey, claim_square, enroll, load_group, log_in, offer_to, report_count,
   report_missed, report_refusal, set_reach, sign_up, strike, volunteer_for, waiting,
 }
-import ./years { days_of, first_season, id_of, next_season, olga_on, open_next, season_of }
+import ./years {
+  days_of, first_season, id_of, just_skylark, next_season, olga_on, open_next, season_of, ten_farms,
+}
 
 test "an organizer opens one next season, once the late window has ended" with scenarios {
   with_server(() => {
@@ -252,6 +254,25 @@ test "a square isn't kept for someone else's count, or by a counter who let it g
 
     (_, t) = next_season(s, 2027)
     expect ["ann", "bob", "cat"].map(name => claims_of(log_in(name), t)) == [[], [], [farms[2]]]
+  })
+}
+
+test "a count entered over a strike keeps the square, and closes only that season's visit"
+    with scenarios {
+  with_server(() => {
+    (in_june, s, farms) = ten_farms(just_skylark, target: 1)
+    (a, false_count) = (farms[0], `{"skylark":900}`)
+    _ = volunteer_for("ann", s, [a])
+    expect report_count(log_in("ann"), s, a, "early", false_count, days_of(2026)).status() == 200
+    expect strike(in_june, s, a, "early").status() == 200
+    expect report_count(in_june, s, a, "early", `{"skylark":4}`, days_of(2026)).status() == 200
+
+    (olga, t) = next_season(s, 2027, just_skylark)
+    ann = log_in("ann")
+    expect claims_of(ann, t) == [a]
+    expect report_count(ann, t, a, "early", `{"skylark":3}`, days_of(2027)).status() == 200
+    expect report_count(ann, s, a, "early", false_count, days_of(2026)).status() == 409
+    expect trend_figures(olga, t) == ["skylark 4.0000 3.0000 -25.0 1 10"]
   })
 }
 

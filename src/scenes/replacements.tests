@@ -2,11 +2,13 @@
 import tasks
 import server/scenarios { TestClient, becomes_true, day, kill, start, stored_rows, wait }
 import /src/main { with_server }
-import ./replies { column }
+import ./replies { column, gap_lines, report_figures }
 import ./steps {
   add_group, add_survey, claim_square, confirm_request, confirmed_refusal, drop_request, enroll,
-  late_in_the_season, log_in, offer_to, report_count, report_refusal, volunteer_for, waiting,
+  late_in_the_season, log_in, offer_to, report_count, report_refusal, strike, volunteer_for,
+  waiting,
 }
+import ./years { days_of, just_skylark, ten_farms }
 
 test "refused access brings in the group's next reserve, until they run out" with scenarios {
   with_server(() => {
@@ -233,5 +235,22 @@ test "whatever fails, refusals that are confirmed and recorded at once bring in 
     }
 
     expect offer_to(ann, survey) == farms[2..4]
+  })
+}
+
+test "a square can be replaced once its late count is struck out" with scenarios {
+  with_server(() => {
+    (olga, s, farms) = ten_farms(just_skylark, target: 1)
+    (ann, a, b) = (volunteer_for("ann", s, farms[..1]), farms[0], farms[1])
+    expect report_count(ann, s, a, "early", `{"skylark":4}`, days_of(2026)).status() == 200
+    expect report_count(ann, s, a, "late", `{"skylark":900}`, days_of(2026)).status() == 200
+    expect report_refusal(olga, s, a).status() == 409
+
+    expect strike(olga, s, a, "late").status() == 200
+    recorded = report_refusal(olga, s, a)
+    expect recorded.status() == 201 and recorded.text_at("replacement") == b
+    expect report_figures(olga, s) == ["skylark 4.0000 40.0000 10"]
+    expect gap_lines(olga.get("{s}/results"))
+      == ["unclaimed: {b}", "late_struck: {a}", "access_problem: {a}"]
   })
 }

@@ -44,3 +44,12 @@ test "any member can list the surveys, newest first" with scenarios {
     expect older.ends_with(ann.get("/surveys?from={page.text_at("next")}").text_at("items.0.id"))
   })
 }
+
+test "a page of surveys has a limit of 1 to 1,000" with scenarios {
+  with_server(() => {
+    ann = sign_up("ann")
+    for (limit, status) in [(0, 400), (1, 200), (1_000, 200), (1_001, 400)] {
+      expect ann.get("/surveys?limit={limit}").status() == status
+    }
+  })
+}

@@ -4,6 +4,7 @@ import /src/main { with_server }
 import ./steps {
   add_group, add_survey, log_in, report_count, report_missed, sign_up, volunteer_for,
 }
+import ./years { just_skylark, ten_farms }
 
 test "a count needs its square's volunteer, a past day in the window, and listed species"
     with scenarios {
@@ -48,5 +49,16 @@ test "a count can be corrected, but not taken back or changed by the next volunt
     bo = volunteer_for("bo", survey, [code])
     expect report_count(bo, survey, code, "early", `{}`).status() == 403
     expect bo.get("{survey}/squares/{code}").int_at("early.counts.coot") == 2
+  })
+}
+
+test "the reason for a missed visit has at most 2,000 bytes" with scenarios {
+  with_server(() => {
+    (_, s, farms) = ten_farms(just_skylark, target: 1)
+    (ann, a) = (volunteer_for("ann", s, farms[..1]), farms[0])
+    longest = "\u{E9}".repeat(1_000)
+    expect report_missed(ann, s, a, "early", longest).status() == 200
+    expect report_missed(ann, s, a, "early", "{longest}a").status() == 400
+    expect ann.get("{s}/squares/{a}").text_at("early.reason") == longest
   })
 }

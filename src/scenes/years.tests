@@ -5,6 +5,8 @@ import server/scenarios { Reply, TestClient, move_clock }
 import ./replies { path_of }
 import ./steps { Days, add_group, add_survey, log_in }
 
+pub const just_skylark = `["skylark"]`
+
 pub fn season_of(year: Int, species: Str = `["skylark","coot"]`) -> Text {
   (
     `{"name":"YEAR","species":SPECIES,"early":{"first":"YEAR-04-01","last":"YEAR-05-15"},`
@@ -36,6 +38,14 @@ pub fn first_season() -> (TestClient, Text, List<Text>, List<Text>) {
   survey = add_survey(olga, season_of(2026))
   farms = add_group(olga, survey, "farmland", size: 30, target: 3)
   (olga, survey, farms, add_group(olga, survey, "lake", size: 10, target: 1))
+}
+
+// Sets up 2026 with one group, of ten farms. It's then 20 June. Returns Olga, the survey, and the
+// farms in their order.
+pub fn ten_farms(species: Str, target: Int) -> (TestClient, Text, List<Text>) {
+  olga = olga_on("2026-06-20")
+  survey = add_survey(olga, season_of(2026, species))
+  (olga, survey, add_group(olga, survey, "farmland", size: 10, target))
 }
 
 // Opens this year's season on its 20 June, and returns Olga and the new survey.
