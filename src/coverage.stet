@@ -1,71 +1,20 @@
 // A count covers just the species that were listed when it was last entered, ignoring case.
 // Nobody could report any other, so the count says nothing of it, and isn't a zero.
+part coverage_spec
+
 import unicode
-import ./fieldwork { Fieldwork }
+import ./square_lists { SquareLists, VisitLists }
 import ./state { State }
-import ./survey { ListId, Period, SpeciesList }
+import ./survey { ListId, SpeciesList }
 import ./tally { found }
 import ./visit { Visit }
 
-// The list that stands isn't among the earlier ones, and has each of its season's species.
-spec fn was_unlisted(state: State, list: ListId, species: Str) -> Bool {
-  state.earlier_lists.row(list) is some(names) and is_absent(names, species)
+// Says which species a count covers, by knowing which earlier lists lacked each one. A species that
+// was on every list has no entry.
+pub type Coverage {
+  lists_lacking: Map<Text, Set<ListId>> = Map(),
+  lists_lacking_any: Set<ListId> = Set(),
 }
-
-spec fn is_absent(names: SpeciesList, species: Str) -> Bool {
-  every listed in names { unicode.name_key(listed) != unicode.name_key(species) }
-}
-
-// The list that a count was entered under. In a trend, its pair's list has to have a species too.
-pub data Source { list: ListId, paired_with: ListId? = none }
-
-// The same for a square's visits. One that isn't in the averages has none.
-pub data Sources { early: Source?, late: Source? }
-
-pub fn Sources.of(survey: Str, work: Fieldwork) -> Sources {
-  Sources { early: source_of(survey, work, :early), late: source_of(survey, work, :late) }
-}
-
-fn source_of(survey: Str, work: Fieldwork, period: Period) -> Source? {
-  if not work.is_counted(period) { return none }
-  Source { list: (Text(survey), try work.visit(period)?.list) }
-}
-
-// Keeps just the visits that the other season has too.
-pub fn Sources.paired_with(self, other: Sources) -> Sources {
-  claim is_pair_of(result.early, @early, other.early) and is_pair_of(result.late, @late, other.late)
-
-  Sources { early: pair(@early, other.early), late: pair(@late, other.late) }
-}
-
-fn pair(one: Source?, other: Source?) -> Source? {
-  Source { list: try one?.list, paired_with: try other?.list }
-}
-
-spec fn is_pair_of(paired: Source?, one: Source?, other: Source?) -> Bool {
-  if one is none or other is none { return paired is none }
-  paired?.list == one?.list and paired?.paired_with == other?.list
-}
-
-pub fn Sources.is_empty(self) -> Bool { @early is none and @late is none }
-
-pub spec fn Sources.is_counted_in(self, work: Fieldwork) -> Bool {
-  (@early is none or work.is_counted(:early)) and (@late is none or work.is_counted(:late))
-}
-
-fn is_outside(source: Source?, lists: Set<ListId>) -> Bool {
-  source is some(it)
-    and not lists.has(it.list)
-    and not (it.paired_with is some(id) and lists.has(id))
-}
-
-fn Sources.has_any_of(self, lists: Set<ListId>) -> Bool {
-  (@early is not none and not is_outside(@early, lists))
-    or (@late is not none and not is_outside(@late, lists))
-}
-
-// `lacking` has the lists that lacked each species, if any did, and `short_lists` has all of those.
-pub type Coverage { lacking: Map<Text, Set<ListId>> = Map(), short_lists: Set<ListId> = Set() }
 
 pub fn Coverage.new() -> Coverage { Coverage {} }
 
@@ -124,50 +73,40 @@ fn Coverage.add_list(edit self, id: ListId, names: SpeciesList, species: Set<Tex
     }
 
     if listed.has(unicode.name_key(name)) { continue }
-    @lacking.get_or_insert(name, Set()).add(id)
-    @short_lists.add(id)
+    @lists_lacking.get_or_insert(name, Set()).add(id)
+    @lists_lacking_any.add(id)
   }
 }
 
-// Whether it has just those of these seasons' lists that lacked the species.
-pub spec fn Coverage.is_right(self, state: State, seasons: [Text], species: Str) -> Bool {
-  every list: ListId {
-    @lacks(list, species) == (seasons.has(list.0) and was_unlisted(state, list, species))
-  }
-}
-
-pub spec fn Coverage.lacks(self, list: ListId, species: Str) -> Bool {
-  @lacking.get(species) is some(lists) and lists.has(list)
-}
-
-// What a visit in this survey tells of a species, if anything.
-pub spec fn Coverage.observed(self, survey: Text, visit: Visit?, species: Str) -> Int? {
-  made = try visit
-  if @lacks((survey, made.list), species) { none } else { found(visit, species) }
-}
-
-pub fn Coverage.covers(self, source: Source?, species: Str) -> Bool {
+pub fn Coverage.covers(self, visit: VisitLists?, species: Str) -> Bool {
   claim result
-    == (source is some(it)
+    == (visit is some(it)
       and not @lacks(it.list, species)
       and not (it.paired_with is some(other) and @lacks(other, species)))
 
-  is_outside(source, @lacking.get(species) else return source is not none)
+  covers_species(visit, @lists_lacking.get(species) else return visit is not none)
+}
+
+// Whether a visit's count covers a species that just these lists lacked.
+fn covers_species(visit: VisitLists?, lacking: Set<ListId>) -> Bool {
+  visit is some(it) and not it.has_any_of(lacking)
 }
 
 // How many of these squares have a visit that covers the species.
-pub fn Coverage.squares_with(self, squares: [Sources], species: Str) -> Int {
+pub fn Coverage.squares_with(self, squares: [SquareLists], species: Str) -> Int {
   proved require every it in squares { not it.is_empty() }
   claim result == squares.count(it => @covers(it.early, species) or @covers(it.late, species))
 
-  lists = @lacking.get(species) else return squares.size
-  squares.count(it => is_outside(it.early, lists) or is_outside(it.late, lists))
+  lacking = @lists_lacking.get(species) else return squares.size
+  squares.count(it => covers_species(it.early, lacking) or covers_species(it.late, lacking))
+}
+
+// Whether a visit on one of these squares is left out for this species.
+pub fn Coverage.leaves_out(self, squares: [SquareLists], species: Str) -> Bool {
+  @lists_lacking.get(species) is some(lacking) and squares.any(it => it.has_any_of(lacking))
 }
 
 // Whether one of the square's visits is left out for some species.
-pub fn Coverage.is_partial(self, square: Sources) -> Bool { square.has_any_of(@short_lists) }
-
-// Whether a visit on one of these squares is left out for this species.
-pub fn Coverage.leaves_out(self, squares: [Sources], species: Str) -> Bool {
-  @lacking.get(species) is some(lists) and squares.any(it => it.has_any_of(lists))
+pub fn Coverage.leaves_out_any(self, square: SquareLists) -> Bool {
+  square.has_any_of(@lists_lacking_any)
 }

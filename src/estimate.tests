@@ -1,7 +1,8 @@
 import time
-import ./coverage { Coverage, Sources }
+import ./coverage { Coverage }
 import ./fieldwork { Actor, Fieldwork }
 import ./group { max_group_size }
+import ./square_lists { SquareLists }
 import ./tally { Tally }
 import ./visit { Count, Counted, Reason, Report, Visit }
 
@@ -27,7 +28,7 @@ fn tally_of(squares: [(Seen, Seen)]) -> Tally {
   var tally = Tally()
   for (early, late) in squares {
     work = Fieldwork { early: visit(early), late: visit(late) }
-    tally.add(work, Sources.of("s", work), Coverage())
+    tally.add(work, SquareLists.of("s", work), Coverage())
   }
 
   tally

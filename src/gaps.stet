@@ -1,4 +1,4 @@
-// Says where a group's coverage falls short, and why.
+// Says what a group's figures leave out, and why.
 import json { Json }
 import ./fieldwork { Fieldwork }
 import ./group { Group }

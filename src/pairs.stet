@@ -1,8 +1,9 @@
 // Adds up one group's pairs. A pair is a square's early visit, or its late one, that was counted in
 // both seasons, and it's used for the species that both of its counts cover. Nothing else is used,
 // so a change in what was counted can't pass for one in birds.
-import ./coverage { Coverage, Source, Sources }
+import ./coverage { Coverage }
 import ./fieldwork { Fieldwork }
+import ./square_lists { SquareLists, VisitLists }
 import ./tally { Tally, found, twice_average }
 import ./visit { Visit }
 
@@ -20,7 +21,7 @@ pub fn Pairs.add(
   edit self,
   earlier: Fieldwork,
   later: Fieldwork,
-  paired: Sources,
+  paired: SquareLists,
   coverage: Coverage,
   later_names: Map<Text, Text>,
 ) {
@@ -43,7 +44,7 @@ pub fn Pairs.add(
 fn found_in(
   earlier: Visit?,
   later: Visit?,
-  pair: Source?,
+  pair: VisitLists?,
   coverage: Coverage,
   later_names: Map<Text, Text>,
 ) -> List<Text> {

@@ -5,11 +5,12 @@ import error
 import json { Json }
 import unicode
 import server/http
-import ./coverage { Coverage, Sources }
+import ./coverage { Coverage }
 import ./estimate { Birds, Estimate }
 import ./fieldwork { Fieldwork }
 import ./gaps { Gap, Shortfall }
 import ./group { Group }
+import ./square_lists { SquareLists }
 import ./state { State }
 import ./survey { Survey }
 import ./tally { Tally, twice_average }
@@ -212,9 +213,9 @@ fn review_sample(
     }
 
     work = state.fieldwork_at(id)
-    sources = Sources.of(id.0, work)
-    tally.add(work, sources, coverage)
-    if coverage.is_partial(sources) { partial.push(square.code) }
+    lists = SquareLists.of(id.0, work)
+    tally.add(work, lists, coverage)
+    if coverage.leaves_out_any(lists) { partial.push(square.code) }
     for kind in gaps.shortfalls(work, survey, now) { short.push((kind, square.code)) }
   }
 

@@ -261,7 +261,7 @@ data Gap is Json {
   species: List<Text>? = none,
 }
 
-data Coverage is Json {
+data GroupRow is Json {
   region: Text,
   habitat: Text,
   map_squares: Int,
@@ -273,7 +273,7 @@ data Report is Json {
   map_squares: Int = 0,
   map_squares_covered: Int = 0,
   species: List<Figure> = [],
-  groups: List<Coverage> = [],
+  groups: List<GroupRow> = [],
   gaps: List<Gap> = [],
 }
 
@@ -311,7 +311,7 @@ fn Model.report(self, scope: [Int]) -> Report {
     squares = @squares.filter(it => it.plot == plot)
     counted = squares.filter(it => not it.counts.is_empty())
     expected.map_squares += size
-    expected.groups.push(Coverage {
+    expected.groups.push(GroupRow {
       region,
       habitat,
       map_squares: size,

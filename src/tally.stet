@@ -1,12 +1,13 @@
 // Adds up one group's counts. A square's count of a species is the average of the visits there that
 // cover it, so a square weighs the same whether it had one visit or two. Counting in half birds
 // keeps that average exact.
-import ./coverage { Coverage, Source, Sources }
+import ./coverage { Coverage }
 import ./fieldwork { Fieldwork }
+import ./square_lists { SquareLists, VisitLists }
 import ./visit { Visit }
 
 // `squares` has those with at least one visit.
-pub type Tally { squares: List<Sources> = [], by_species: Map<Text, Int> = Map() }
+pub type Tally { squares: List<SquareLists> = [], by_species: Map<Text, Int> = Map() }
   claim every it in @squares { not it.is_empty() }
 
 pub fn Tally.new() -> Tally { Tally {} }
@@ -43,42 +44,45 @@ pub spec fn twice_average(early: Int?, late: Int?) -> Int {
   }
 }
 
-// Whether this is `was` with one more square, whose visits are those of `work` in `sources`. For
-// each species, a square where none was found is in the average, and one where nobody looked isn't.
+// Whether this is `was` with one more square, whose visits are those of `work` that have `lists`.
+// For each species, a square where none was found is in the average, and one where nobody looked
+// isn't.
 pub spec fn Tally.has_gained(
   self,
   was: Tally,
   work: Fieldwork,
-  sources: Sources,
+  lists: SquareLists,
   coverage: Coverage,
 ) -> Bool {
-  @squares_counted() == was.squares_counted() + (if sources.is_empty() { 0 } else { 1 })
+  @squares_counted() == was.squares_counted() + (if lists.is_empty() { 0 } else { 1 })
     and every species: Text {
-      early = if coverage.covers(sources.early, species) {
-        found(work.early, species)
-      } else {
-        none
-      }
+      early = if coverage.covers(lists.early, species) { found(work.early, species) } else { none }
 
-      late = if coverage.covers(sources.late, species) { found(work.late, species) } else { none }
+      late = if coverage.covers(lists.late, species) { found(work.late, species) } else { none }
       added = if early is none and late is none { 0 } else { 1 }
       @half_birds(species) == was.half_birds(species) + twice_average(early, late)
         and @squares_with(species, coverage) == was.squares_with(species, coverage) + added
     }
 }
 
-pub fn Tally.add(edit self, work: Fieldwork, sources: Sources, coverage: Coverage) {
-  proved require sources.is_counted_in(work)
-  claim @has_gained(old self, work, sources, coverage)
+pub fn Tally.add(edit self, work: Fieldwork, lists: SquareLists, coverage: Coverage) {
+  proved require lists.is_counted_in(work)
+  claim @has_gained(old self, work, lists, coverage)
 
-  if sources.is_empty() { return }
-  @squares.push(sources)
-  @add_visit(work.early, sources.early, sources.late, coverage)
-  @add_visit(work.late, sources.late, sources.early, coverage)
+  if lists.is_empty() { return }
+  @squares.push(lists)
+  @add_visit(work.early, lists.early, lists.late, coverage)
+  @add_visit(work.late, lists.late, lists.early, coverage)
 }
 
-// `other` is the square's other visit.
-fn Tally.add_visit(edit self, visit: Visit?, own: Source?, other: Source?, coverage: Coverage) {
+// `own` has this visit's lists, and `other` those of the square's other visit.
+fn Tally.add_visit(
+  edit self,
+  visit: Visit?,
+  own: VisitLists?,
+  other: VisitLists?,
+  coverage: Coverage,
+) {
   claim @squares == old @squares
   claim every species: Text {
     @half_birds(species)
@@ -93,7 +97,7 @@ fn Tally.add_visit(edit self, visit: Visit?, own: Source?, other: Source?, cover
   }
 }
 
-fn weight(own: Source?, other: Source?, species: Str, coverage: Coverage) -> Int {
+fn weight(own: VisitLists?, other: VisitLists?, species: Str, coverage: Coverage) -> Int {
   if not coverage.covers(own, species) { return 0 }
   if coverage.covers(other, species) { 1 } else { 2 }
 }

@@ -6,13 +6,14 @@ import error
 import json { Json }
 import unicode
 import ./change { Change, Percent }
-import ./coverage { Coverage, Sources }
+import ./coverage { Coverage }
 import ./estimate { Birds }
 import ./fieldwork { Fieldwork }
 import ./gaps { Gap }
 import ./group { Group, SquareId }
 import ./pairs { Pairs }
 import ./report { GroupKey, Scope }
+import ./square_lists { SquareLists }
 import ./state { State }
 import ./survey { ListId, Survey }
 
@@ -191,13 +192,11 @@ fn pair_sample(
     invariant is_pairing_of(paired, coverage, state, since, group, done)
 
     (earlier, later) = (state.fieldwork_at((since, id.1, id.2)), state.fieldwork_at(id))
-    sources = Sources.of(id.0, later).paired_with(Sources.of(since, earlier))
-    paired.add(earlier, later, sources, coverage, later_names)
-    if sources.is_empty() and (has_count(earlier) or has_count(later)) {
-      unpaired.push(square.code)
-    }
+    lists = SquareLists.of(id.0, later).paired_with(SquareLists.of(since, earlier))
+    paired.add(earlier, later, lists, coverage, later_names)
+    if lists.is_empty() and (has_count(earlier) or has_count(later)) { unpaired.push(square.code) }
 
-    if coverage.is_partial(sources) { partial.push(square.code) }
+    if coverage.leaves_out_any(lists) { partial.push(square.code) }
   }
 
   (paired, unpaired, partial)

@@ -26,7 +26,8 @@ fn enter(
   }
 }
 
-fn coverage(reply: Reply) -> (Int, Int) {
+// The map squares of the groups that have a pair, and of all groups.
+fn map_squares_in(reply: Reply) -> (Int, Int) {
   (reply.int_at("map_squares_covered"), reply.int_at("map_squares"))
 }
 
@@ -45,7 +46,7 @@ test "the trend uses only pairs, with the counts as they stand now" with scenari
     enter(olga, t, 2027, lakes[0], [25, 35], "coot")
 
     whole = olga.get("{t}/trend")
-    expect whole.text_at("since") == id_of(s) and coverage(whole) == (40, 40)
+    expect whole.text_at("since") == id_of(s) and map_squares_in(whole) == (40, 40)
     expect trend_figures(olga, t)
       == ["skylark 5.6250 4.1250 -26.7 2 40", "coot 5.0000 7.5000 50.0 1 40"]
     expect whole.json_at("groups.0")
@@ -58,7 +59,7 @@ test "the trend uses only pairs, with the counts as they stand now" with scenari
 
     for period in ["early", "late"] { _ = strike(olga, t, lakes[0], period) }
     part = olga.get("{t}/trend")
-    expect coverage(part) == (30, 40)
+    expect map_squares_in(part) == (30, 40)
     expect trend_figures(olga, t)
       == ["skylark 7.0000 5.0000 -28.6 2 30", "coot 0.0000 0.0000 null 0 30"]
     expect gap_lines(part) == ["unpaired: {farms[2]}", "no_pairs: ", "unpaired: {lakes[0]}"]
@@ -153,7 +154,7 @@ test "a replaced square, its reserve and a new group have counts but no pairs" w
     _ = report_refusal(olga, t, farms[1])
 
     reply = olga.get("{t}/trend")
-    expect coverage(reply) == (30, 45)
+    expect map_squares_in(reply) == (30, 45)
     expect trend_figures(olga, t)[0] == "skylark 2.0000 3.0000 50.0 1 30"
     expect gap_lines(reply)
       == ["unpaired: {farms[0]} {farms[3]}", "no_pairs: ", "no_pairs: ", "unpaired: {moors[0]}"]
