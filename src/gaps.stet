@@ -85,9 +85,18 @@ pub data Gap is Json {
   species: List<Text>? = none,
 }
 
+// A group's squares where a visit is left out for a species that it doesn't cover, by their codes,
+// and those species.
+pub data Unlisted { squares: List<Text>, species: List<Text> }
+
 // `counted` is how many of the group's squares have a count, and `short` has each shortfall of a
 // drawn square, with that square's code.
-pub fn in_group(group: Group, counted: Int, short: [(Shortfall, Text)]) -> List<Gap> {
+pub fn in_group(
+  group: Group,
+  counted: Int,
+  short: [(Shortfall, Text)],
+  take unlisted: Unlisted,
+) -> List<Gap> {
   claim every it in result { it.region == group.region and it.habitat == group.habitat }
   claim (counted == 0) == result.any(it => it.kind == "no_counts")
   claim every (kind, code) in short {
@@ -120,12 +129,13 @@ pub fn in_group(group: Group, counted: Int, short: [(Shortfall, Text)]) -> List<
     gaps.push(Gap { ..gap(group, kind.name, words), squares: codes })
   }
 
+  if not unlisted.squares.is_empty() { gaps.push(unlisted_gap(group, unlisted)) }
   gaps
 }
 
 // `paired` is how many of the group's squares have a pair, and `unpaired` has the codes of those
 // that have a count but no pair.
-pub fn in_trend(group: Group, paired: Int, unpaired: [Text]) -> List<Gap> {
+pub fn in_trend(group: Group, paired: Int, unpaired: [Text], take unlisted: Unlisted) -> List<Gap> {
   var gaps = List<Gap>()
   if paired == 0 {
     left_out = group.size.with_noun("map square", "map squares")
@@ -139,12 +149,12 @@ pub fn in_trend(group: Group, paired: Int, unpaired: [Text]) -> List<Gap> {
     gaps.push(Gap { ..gap(group, "unpaired", words), squares: copy unpaired })
   }
 
+  if not unlisted.squares.is_empty() { gaps.push(unlisted_gap(group, unlisted)) }
   gaps
 }
 
-// The gap, if any, for a group's squares where a visit is left out for some of these species.
-pub fn unlisted(group: Group, take squares: List<Text>, take species: List<Text>) -> Gap? {
-  if squares.is_empty() { return none }
+fn unlisted_gap(group: Group, take unlisted: Unlisted) -> Gap {
+  Unlisted { squares, species } = take unlisted
   counted = squares.size.with_noun("square has", "squares have")
   names = species.size.with_noun("species", "species")
   words = "{counted} a visit that's left out for {names} not listed when it was counted"

@@ -8,7 +8,7 @@ import server/http
 import ./coverage { Coverage }
 import ./estimate { Birds, Estimate }
 import ./fieldwork { Fieldwork }
-import ./gaps { Gap, Shortfall }
+import ./gaps { Gap, Shortfall, Unlisted }
 import ./group { Group }
 import ./square_lists { SquareLists }
 import ./state { State }
@@ -121,12 +121,9 @@ fn gather(
     invariant names_every_gap(all_gaps, state, groups[..done])
     invariant names_every_strike(all_gaps, state, groups[..done])
 
-    (tally, short, partial) = review_sample(state, key, survey, coverage, now)
+    Review { tally, short, unlisted } = review_sample(state, key, survey, coverage, now)
     add_to_each(edit estimates, survey, group, tally, coverage)
-    all_gaps.append(gaps.in_group(group, tally.squares_counted(), short))
-    left_out =
-      survey.species.filter(name => tally.leaves_out(name, coverage)).map(name => Text(name))
-    if gaps.unlisted(group, partial, left_out) is some(gap) { all_gaps.push(gap) }
+    all_gaps.append(gaps.in_group(group, tally.squares_counted(), short, unlisted))
     listed.push(GroupResult {
       region: group.region,
       habitat: group.habitat,
@@ -170,32 +167,33 @@ fn add_to_each(
   }
 }
 
-// Returns a group's tally, its squares' shortfalls, and the codes of those where a visit is left
-// out for some species. This takes in the replaced squares too, so that a count made before a
-// refusal still stands.
+// What a group's drawn squares come to. `short` has each shortfall, with its square's code.
+data Review { tally: Tally, short: List<(Shortfall, Text)>, unlisted: Unlisted }
+
+// This takes in the replaced squares too, so that a count made before a refusal still stands.
 fn review_sample(
   state: State,
   group: GroupKey,
   survey: Survey,
   coverage: Coverage,
   now: Moment,
-) -> (Tally, List<(Shortfall, Text)>, List<Text>) {
-  claim is_tally_of(result.0, coverage, state, group, state.sample_size(group))
+) -> Review {
+  claim is_tally_of(result.tally, coverage, state, group, state.sample_size(group))
   claim every rank in 0..state.sample_size(group) {
     if lacks_count(work_at(state, group, rank)) {
-      result.1.any(it => code_at(state, group, rank) == it.1)
+      result.short.any(it => code_at(state, group, rank) == it.1)
     }
   }
 
   claim every rank in 0..state.sample_size(group) {
     every kind: Shortfall {
       if is_strike(kind, work_at(state, group, rank)) {
-        result.1.any(it => it.0 == kind and code_at(state, group, rank) == it.1)
+        result.short.any(it => it.0 == kind and code_at(state, group, rank) == it.1)
       }
     }
   }
 
-  var tally = Tally(), short = List<(Shortfall, Text)>(), partial = List<Text>()
+  var tally = Tally(), short = List<(Shortfall, Text)>(), partly_covered = List<Text>()
   for done, (id, square) in state.drawn_squares(group) {
     invariant is_tally_of(tally, coverage, state, group, done)
     invariant every rank in 0..done {
@@ -215,11 +213,12 @@ fn review_sample(
     work = state.fieldwork_at(id)
     lists = SquareLists.of(id.0, work)
     tally.add(work, lists, coverage)
-    if coverage.leaves_out_any(lists) { partial.push(square.code) }
+    if coverage.leaves_out_any(lists) { partly_covered.push(square.code) }
     for kind in gaps.shortfalls(work, survey, now) { short.push((kind, square.code)) }
   }
 
-  (tally, short, partial)
+  left_out = survey.species.filter(name => tally.leaves_out(name, coverage)).map(name => Text(name))
+  Review { tally, short, unlisted: Unlisted { squares: partly_covered, species: left_out } }
 }
 
 fn species_result(name: Str, estimate: Estimate) -> SpeciesResult {

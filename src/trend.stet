@@ -9,7 +9,7 @@ import ./change { Change, Percent }
 import ./coverage { Coverage }
 import ./estimate { Birds }
 import ./fieldwork { Fieldwork }
-import ./gaps { Gap }
+import ./gaps { Gap, Unlisted }
 import ./group { Group, SquareId }
 import ./pairs { Pairs }
 import ./report { GroupKey, Scope }
@@ -151,11 +151,10 @@ fn gather(
       }
     }
 
-    (paired, unpaired, partial) = pair_sample(state, since, key, coverage, later_names)
+    Pairing { paired, unpaired, unlisted } =
+      pair_sample(state, since, key, species, coverage, later_names)
     add_to_each(edit totals, species, group, paired, coverage)
-    all_gaps.append(gaps.in_trend(group, paired.after.squares_counted(), unpaired))
-    left_out = species.filter(it => paired.after.leaves_out(it.name, coverage)).map(it => it.name)
-    if gaps.unlisted(group, partial, left_out) is some(gap) { all_gaps.push(gap) }
+    all_gaps.append(gaps.in_trend(group, paired.after.squares_counted(), unpaired, unlisted))
     listed.push(GroupTrend {
       region: group.region,
       habitat: group.habitat,
@@ -175,19 +174,22 @@ fn gather(
   }
 }
 
-// Returns a group's pairs, the codes of its squares that have a count but no pair, and those where
-// a pair is left out for some species. A square has the same group and rank in every season of its
-// line, and once it's drawn it stays drawn.
+// What a group's drawn squares come to. `unpaired` has the codes of those with a count but no pair.
+data Pairing { paired: Pairs, unpaired: List<Text>, unlisted: Unlisted }
+
+// A square has the same group and rank in every season of its line, and once it's drawn it stays
+// drawn.
 fn pair_sample(
   state: State,
   since: Str,
   group: GroupKey,
+  species: [Species],
   coverage: Coverage,
   later_names: Map<Text, Text>,
-) -> (Pairs, List<Text>, List<Text>) {
-  claim is_pairing_of(result.0, coverage, state, since, group, state.sample_size(group))
+) -> Pairing {
+  claim is_pairing_of(result.paired, coverage, state, since, group, state.sample_size(group))
 
-  var paired = Pairs(), unpaired = List<Text>(), partial = List<Text>()
+  var paired = Pairs(), unpaired = List<Text>(), partly_covered = List<Text>()
   for done, (id, square) in state.drawn_squares(group) {
     invariant is_pairing_of(paired, coverage, state, since, group, done)
 
@@ -196,10 +198,11 @@ fn pair_sample(
     paired.add(earlier, later, lists, coverage, later_names)
     if lists.is_empty() and (has_count(earlier) or has_count(later)) { unpaired.push(square.code) }
 
-    if coverage.leaves_out_any(lists) { partial.push(square.code) }
+    if coverage.leaves_out_any(lists) { partly_covered.push(square.code) }
   }
 
-  (paired, unpaired, partial)
+  left_out = species.filter(it => paired.after.leaves_out(it.name, coverage)).map(it => it.name)
+  Pairing { paired, unpaired, unlisted: Unlisted { squares: partly_covered, species: left_out } }
 }
 
 fn has_count(work: Fieldwork) -> Bool { work.is_counted(:early) or work.is_counted(:late) }
