@@ -20,6 +20,17 @@ pub data AccessProblem {
   is_carried: Bool = false,
 }
 
+// Refuses a visit that can't have been made before the square was replaced.
+fn AccessProblem.check_allows(self, report: Report) {
+  if @is_carried {
+    fail error.conflict("the square was replaced in an earlier season", code: "replaced")
+  }
+
+  if report is :counted(counted) and not survey.has_begun(counted.date, @recorded_at) {
+    fail error.conflict("the square was replaced before that day", code: "replaced")
+  }
+}
+
 // A volunteer's word that there's an access problem, which waits for an organizer's. `id` puts
 // requests in the order that they were made, even within a millisecond.
 pub data AccessRequest {
@@ -189,8 +200,8 @@ pub fn Fieldwork.free(edit self) {
   @request = none
 }
 
-// Records a visit, or corrects the report of one. What an organizer enters for a claimed square is
-// its volunteer's visit. `list` is the number of the survey's list of species.
+// Records a visit, or corrects the report of one. `list` is the number of the survey's list of
+// species.
 pub fn Fieldwork.report(edit self, actor: Actor, period: Period, report: Report, list: Int) {
   claim if succeeds {
     @visit(period) is some(saved)
@@ -216,43 +227,19 @@ pub fn Fieldwork.report(edit self, actor: Actor, period: Period, report: Report,
   }
 
   @permit(actor)
-  if @problem?.is_carried == true {
-    fail error.conflict("the square was replaced in an earlier season", code: "replaced")
-  }
+  if @problem is some(problem) { problem.check_allows(report) }
+  if @visit(period) is some(earlier) { earlier.check_may_overwrite(actor, report) }
 
-  if @problem is some(problem)
-      and report is :counted(counted)
-      and not survey.has_begun(counted.date, problem.recorded_at) {
-    fail error.conflict("the square was replaced before that day", code: "replaced")
-  }
-
-  var observer = @holder else actor.id
-  if @visit(period) is some(earlier) and earlier.outcome is :counted(_) {
-    if earlier.observer != actor.id and not actor.is_organizer {
-      fail error.forbidden("only an organizer can correct someone else's count", code: "not_yours")
-    }
-
-    if report is :missed(_) {
-      fail error.conflict("a count can be corrected, but not taken back", code: "already_counted")
-    }
-
-    observer = earlier.observer
-  }
-
-  is_recount = @was_ever_struck(period)
-  if is_recount and not actor.is_organizer {
-    fail error.conflict(
-      "a count of that visit was struck out, so send the new count to an organizer",
-      code: "struck",
-    )
-  }
-
-  if report is :missed(_) and @is_struck(period) {
-    fail error.conflict("only a new count can overwrite one that's struck out", code: "struck")
-  }
-
+  (observer, is_recount) = (@observer_for(actor, period), @was_ever_struck(period))
   @set_visit(period, Visit { observer, outcome: report.outcome(actor), list, is_recount })
   if @is_counted(:late) { @request = none }
+}
+
+// Whose visit it is once this member has reported it. A count stays its observer's, and otherwise
+// what an organizer enters for a claimed square is its volunteer's visit.
+fn Fieldwork.observer_for(self, actor: Actor, period: Period) -> Text {
+  if @visit(period) is some(earlier) and earlier.outcome is :counted(_) { return earlier.observer }
+  @holder else actor.id
 }
 
 // Takes a count out of the averages. It's still its observer's visit.

@@ -61,6 +61,28 @@ pub data Visit { observer: Text, outcome: Outcome, list: Int = 0, is_recount: Bo
 // the false count back.
 pub fn Visit.was_ever_struck(self) -> Bool { @outcome is :struck(_) or @is_recount }
 
+// Refuses a new report of this visit, if this member may not put it in place of what's there.
+pub fn Visit.check_may_overwrite(self, actor: Actor, report: Report) {
+  if @outcome is :counted(_) and @observer != actor.id and not actor.is_organizer {
+    fail error.forbidden("only an organizer can correct someone else's count", code: "not_yours")
+  }
+
+  if @outcome is :counted(_) and report is :missed(_) {
+    fail error.conflict("a count can be corrected, but not taken back", code: "already_counted")
+  }
+
+  if @was_ever_struck() and not actor.is_organizer {
+    fail error.conflict(
+      "a count of that visit was struck out, so send the new count to an organizer",
+      code: "struck",
+    )
+  }
+
+  if @outcome is :struck(_) and report is :missed(_) {
+    fail error.conflict("only a new count can overwrite one that's struck out", code: "struck")
+  }
+}
+
 pub fn Visit.reason_for(self, reader: Actor) -> Note? {
   claim (result is not none) == match @outcome {
     :counted(_) => false
