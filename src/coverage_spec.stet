@@ -15,7 +15,7 @@ pub spec fn Coverage.lacks(self, list: ListId, species: Str) -> Bool {
 // What a visit in this survey tells of a species, if anything.
 pub spec fn Coverage.observed(self, survey: Text, visit: Visit?, species: Str) -> Int? {
   made = try visit
-  if @lacks((survey, made.list), species) { none } else { found(visit, species) }
+  if @lacks((survey, made.list_number), species) { none } else { found(visit, species) }
 }
 
 // The list that stands isn't among the earlier ones, and has each of its season's species.

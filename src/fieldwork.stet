@@ -200,13 +200,13 @@ pub fn Fieldwork.free(edit self) {
   @request = none
 }
 
-// Records a visit, or corrects the report of one. `list` is the number of the survey's list of
-// species.
-pub fn Fieldwork.report(edit self, actor: Actor, period: Period, report: Report, list: Int) {
+// Records a visit, or corrects the report of one. `list_number` says which list of species the
+// survey has now.
+pub fn Fieldwork.report(edit self, actor: Actor, period: Period, report: Report, list_number: Int) {
   claim if succeeds {
     @visit(period) is some(saved)
       and identical(saved.outcome, report.outcome(actor))
-      and saved.list == list
+      and saved.list_number == list_number
   }
 
   // The square's volunteer can always report a visit that has no count, whatever it found. Only
@@ -231,7 +231,7 @@ pub fn Fieldwork.report(edit self, actor: Actor, period: Period, report: Report,
   if @visit(period) is some(earlier) { earlier.check_may_overwrite(actor, report) }
 
   (observer, is_recount) = (@observer_for(actor, period), @was_ever_struck(period))
-  @set_visit(period, Visit { observer, outcome: report.outcome(actor), list, is_recount })
+  @set_visit(period, Visit { observer, outcome: report.outcome(actor), list_number, is_recount })
   if @is_counted(:late) { @request = none }
 }
 

@@ -16,7 +16,7 @@ pub fn SquareLists.of(survey: Str, work: Fieldwork) -> SquareLists {
 
 fn lists_of(survey: Str, work: Fieldwork, period: Period) -> VisitLists? {
   if not work.is_counted(period) { return none }
-  VisitLists { list: (Text(survey), try work.visit(period)?.list) }
+  VisitLists { list: (Text(survey), try work.visit(period)?.list_number) }
 }
 
 // Keeps just the visits that the other season has too.

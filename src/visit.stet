@@ -52,10 +52,13 @@ pub fn Report.outcome(self, author: Actor) -> Outcome {
   }
 }
 
-// `observer` is the id of the member whose visit it was, and `list` is the number of the survey's
-// list of species when it was last entered. It `is_recount` if it has taken the place of a count
-// that was struck out.
-pub data Visit { observer: Text, outcome: Outcome, list: Int = 0, is_recount: Bool = false }
+// `observer` is the id of the member whose visit it was, and `list_number` says which list of
+// species the survey had when it was last entered. It `is_recount` if it has taken the place of a
+// count that was struck out.
+pub data Visit { observer: Text, outcome: Outcome, list_number: Int = 0, is_recount: Bool = false }
+
+// Data that's already saved has the field under this name.
+pub Visit is store.Row { list_number as "list" }
 
 // Only an organizer enters such a visit. If its volunteer could correct a recount, they could put
 // the false count back.
@@ -123,7 +126,7 @@ pub spec fn is_respelling(was: Visit?, now: Visit?, spellings: Map<Text, Text>) 
   some(:counted(earlier)) = was?.outcome else return identical(was, now)
   some(:counted(later)) = now?.outcome else return false
   now?.observer == was?.observer
-    and now?.list == was?.list
+    and now?.list_number == was?.list_number
     and now?.is_recount == was?.is_recount
     and later.date == earlier.date
     and every name: Text {

@@ -27,8 +27,8 @@ fn visit_rules(before: State, after: State, edit tx: Tx) {
   proved require kept_strikes_stand
 
   counts_name_their_list = fieldwork.all_changes(before.fieldwork, ((id, _, _), was, now) => {
-    list = before.list_number(id)
-    entered_under = if list == after.list_number(id) { some(list) } else { none }
+    number = before.list_number(id)
+    entered_under = if number == after.list_number(id) { some(number) } else { none }
     names_its_list(was?.early, now?.early, entered_under)
       and names_its_list(was?.late, now?.late, entered_under)
   })
@@ -86,7 +86,7 @@ fn keeps_strike(was: Visit?, now: Visit?, is_organizer: Bool) -> Bool {
 // a count but doesn't enter one.
 fn names_its_list(was: Visit?, now: Visit?, entered_under: Int?) -> Bool {
   if now?.outcome is not some(:counted(_)) or was == now { return true }
-  now?.list == (entered_under else was?.list)
+  now?.list_number == (entered_under else was?.list_number)
 }
 
 // Whether this member may turn one report of a visit into the other. A count keeps its observer, or

@@ -1,8 +1,9 @@
 // These break each rule in visits.stet on purpose, with the helpers in src/state.tests.
 import /src/visit { Count, Reason, Report }
 
-fn move_to_list(edit state: State, list: Int) {
-  _ = state.fieldwork.update(first, work => work.early = work.early.map(it => Visit { ..it, list }))
+fn move_to_list(edit state: State, list_number: Int) {
+  moved = state.fieldwork_at(first).early.map(it => Visit { ..it, list_number })
+  set_visit(edit state, first, :early, moved)
 }
 
 test "a count goes by the list of species that it was last entered under" {
