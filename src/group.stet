@@ -20,6 +20,9 @@ pub type Longitude = F64 where -180.0 <= it <= 180.0
 // A map square, and where its center is.
 pub data Square is Json { code: Code, latitude: Latitude, longitude: Longitude }
 
+// Identifies a group by its survey's id and its own.
+pub type GroupKey = (Text, Text)
+
 // Identifies a square by its survey's id, its group's id and its rank in the group's order, from 0.
 pub type SquareId = (Text, Text, Int)
 

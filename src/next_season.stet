@@ -35,11 +35,11 @@ pub fn State.open_next_season(edit self, earlier: Str, id: Str, survey: Survey, 
 }
 
 fn carry_groups(
-  edit groups: Table<(Text, Text), Group, InMemory, GroupIndexes>,
+  edit groups: Table<GroupKey, Group, InMemory, GroupIndexes>,
   earlier: Str,
   next: Str,
 ) {
-  claim every key: (Text, Text) {
+  claim every key: GroupKey {
     if key.0 == next and (old groups).row((earlier, key.1)) is some(group) {
       (old groups).row(key) is none and groups.row(key) == group.carried_from(earlier)
     } else {
@@ -54,7 +54,7 @@ fn carry_groups(
         and groups.row((next, rows[at].0.1)) == rows[at].1.carried_from(earlier)
     }
 
-    invariant every key: (Text, Text) {
+    invariant every key: GroupKey {
       groups.row(key) == (old groups).row(key)
         or (key.0 == next
           and (old groups).row(key) is none

@@ -119,7 +119,7 @@ fn State.candidates(self, survey: Str) -> List<Candidate> {
   candidates
 }
 
-fn State.candidates_in(self, key: (Text, Text), group: Group) -> List<Candidate> {
+fn State.candidates_in(self, key: GroupKey, group: Group) -> List<Candidate> {
   proved require @groups.row(key) == some(group)
   claim every candidate in result {
     (candidate.id.0, candidate.id.1) == key and @is_candidate(candidate)

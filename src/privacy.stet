@@ -41,7 +41,7 @@ type Reply =
   | survey(Survey)
   | season(Text?)
   | seasons(List<Text>)
-  | key((Text, Text))
+  | key(GroupKey)
   | id(SquareId)
   | number(Int)
   | squares(List<(SquareId, Square)>)
@@ -102,9 +102,9 @@ fn State.moved(self, to: Elsewhere) -> State {
   moved
 }
 
-spec fn State.is_alike_but_for(self, other: State, key: (Text, Text)) -> Bool {
+spec fn State.is_alike_but_for(self, other: State, key: VolunteerKey) -> Bool {
   identical(self, State { ..other, reaches: @reaches, offers: @offers })
-    and every at: (Text, Text) {
+    and every at: VolunteerKey {
       if at != key {
         identical(@reaches.row(at), other.reaches.row(at))
           and identical(@offers.row(at), other.offers.row(at))

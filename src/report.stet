@@ -9,7 +9,7 @@ import ./coverage { Coverage }
 import ./estimate { Birds, Estimate }
 import ./fieldwork { Fieldwork }
 import ./gaps { Gap, Shortfall, Unlisted }
-import ./group { Group }
+import ./group { Group, GroupKey }
 import ./square_lists { SquareLists }
 import ./state { State }
 import ./survey { Survey }
@@ -56,8 +56,6 @@ pub data GroupResult is Json {
   target: Int,
   squares_counted: Int,
 }
-
-pub type GroupKey = (Text, Text)
 
 pub fn results(state: State, survey_id: Str, scope: Scope, now: Moment) -> Results {
   claim if succeeds {

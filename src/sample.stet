@@ -12,7 +12,7 @@ pub fn State.find_drawn(self, survey: Str, code: Str) -> SquareId {
 
 // How many of a group's squares have been drawn into the sample. This isn't stored, so nothing but
 // a recorded access problem can bring in a reserve.
-pub fn State.drawn(self, key: (Text, Text)) -> Int {
+pub fn State.drawn(self, key: GroupKey) -> Int {
   claim result == @sample_size(key)
 
   group = @groups.get(key) else return 0
@@ -20,13 +20,13 @@ pub fn State.drawn(self, key: (Text, Text)) -> Int {
 }
 
 // The group's target, and one more for each access problem, as far as its reserves go.
-pub spec fn State.sample_size(self, key: (Text, Text)) -> Int {
+pub spec fn State.sample_size(self, key: GroupKey) -> Int {
   group = @groups.row(key) else return 0
   min(group.target + @fieldwork.rows_with(it => it.problem_in, key).size(), group.size)
 }
 
 // The squares that have been drawn, in the group's order.
-pub fn State.drawn_squares(self, key: (Text, Text)) -> List<(SquareId, Square)> {
+pub fn State.drawn_squares(self, key: GroupKey) -> List<(SquareId, Square)> {
   claim result.size == @sample_size(key)
   claim every rank, (id, square) in result {
     id == (key.0, key.1, rank) and identical(@square_at(id), some(square))
@@ -55,7 +55,7 @@ pub fn State.replace(edit self, id: SquareId, problem: AccessProblem) -> Square?
     @drawn(key) == min(next + 1, group.size) and identical(result, @square_at((id.0, id.1, next)))
   }
 
-  claim every other: (Text, Text) {
+  claim every other: GroupKey {
     if fails or other != key { @drawn(other) == (old self).drawn(other) }
   }
 

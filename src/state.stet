@@ -12,7 +12,7 @@ import server/saved_state { Tx }
 import server/store { InMemory, Index, Table }
 import ./access { organizer_role }
 import ./fieldwork { AccessProblem, AccessRequest, Actor, Fieldwork }
-import ./group { Group, Square, SquareId }
+import ./group { Group, GroupKey, Square, SquareId }
 import ./offer { Candidate, offer_size }
 import ./reach { Reach }
 import ./survey { ListId, Period, SpeciesList, Survey, has_ended }
@@ -27,21 +27,23 @@ pub type State {
   // The id of the season before, under the id of each survey that has one.
   follows: Table<Text, Text, InMemory, FollowsIndexes> = Table(),
 
-  // The map. A group's key is its survey's id and its own. Later seasons share its squares, so
-  // those are found through `order_key`.
-  pub groups: Table<(Text, Text), Group, InMemory, GroupIndexes> = Table(),
+  // The map. Later seasons share a group's squares, so those are found through `order_key`.
+  pub groups: Table<GroupKey, Group, InMemory, GroupIndexes> = Table(),
   pub squares: Table<SquareId, Square, InMemory, SquareIndexes> = Table(),
 
   // A sample square has a row once something has happened on it.
   pub fieldwork: FieldworkTable = Table(),
 
-  // These are keyed by a member's id and a survey's. Both tell where a volunteer lives, so routes
-  // only get at them through offering.stet's functions, which privacy.stet has a proof about.
-  reaches: Table<(Text, Text), Private<Reach>> = Table(),
-  offers: Table<(Text, Text), List<SquareId>> = Table(),
+  // Both of these tell where a volunteer lives, so routes only get at them through offering.stet's
+  // functions, which privacy.stet has a proof about.
+  reaches: Table<VolunteerKey, Private<Reach>> = Table(),
+  offers: Table<VolunteerKey, List<SquareId>> = Table(),
 }
 
 pub State is store.Tables
+
+// Identifies a volunteer in one survey, by their id and the survey's.
+type VolunteerKey = (Text, Text)
 
 pub data FollowsIndexes { earlier: Index<Text> }
 
@@ -49,14 +51,16 @@ pub FollowsIndexes is store.Indexes<Text, Text> {
   fn add_keys(edit self, _id: Text, earlier: Text) { @earlier.add_unique(earlier) }
 }
 
+// `names` is by survey, region and habitat.
 pub data GroupIndexes { names: Index<(Text, Text, Text)> }
 
-pub GroupIndexes is store.Indexes<(Text, Text), Group> {
-  fn add_keys(edit self, id: (Text, Text), group: Group) {
+pub GroupIndexes is store.Indexes<GroupKey, Group> {
+  fn add_keys(edit self, id: GroupKey, group: Group) {
     @names.add_unique((id.0, unicode.name_key(group.region), unicode.name_key(group.habitat)))
   }
 }
 
+// `code` is by survey and the square's code, in lower case.
 pub data SquareIndexes { code: Index<(Text, Text)> }
 
 pub SquareIndexes is store.Indexes<SquareId, Square> {
@@ -69,14 +73,14 @@ pub type FieldworkTable = Table<SquareId, Fieldwork, InMemory, FieldworkIndexes>
 
 pub data FieldworkIndexes {
   holder: Index<Text>,
-  problem_in: Index<(Text, Text)>,  // by survey and group
-  request: Index<(Text, Text)>,     // by survey and the request's id
+  problem_in: Index<GroupKey>,
+  request: Index<(Text, Text)>,  // by survey and the request's id
 }
 
 pub FieldworkIndexes is store.Indexes<SquareId, Fieldwork> {
   fn add_keys(edit self, id: SquareId, work: Fieldwork) {
     // The size of the sample comes from this index, so nothing else may put a square in it.
-    claim every key: (Text, Text) {
+    claim every key: GroupKey {
       @problem_in.has(key)
         == ((old @problem_in).has(key) or (work.problem is not none and key == (id.0, id.1)))
     }
@@ -94,7 +98,7 @@ pub fn State.survey(self, id: Str) -> Survey { error.found(@surveys.get(id)) }
 pub fn State.fieldwork_at(self, id: SquareId) -> Fieldwork { @fieldwork.get(id) else Fieldwork {} }
 
 // The key that a group's squares are stored under, which is its key in the season that loaded it.
-pub fn State.order_key(self, key: (Text, Text)) -> (Text, Text) {
+pub fn State.order_key(self, key: GroupKey) -> GroupKey {
   claim result == (@groups.row(key)?.loaded_in else key.0, key.1)
 
   (@groups.read(key, group => group.loaded_in else key.0) else key.0, key.1)

@@ -10,9 +10,9 @@ import ./coverage { Coverage }
 import ./estimate { Birds }
 import ./fieldwork { Fieldwork }
 import ./gaps { Gap, Unlisted }
-import ./group { Group, SquareId }
+import ./group { Group, GroupKey, SquareId }
 import ./pairs { Pairs }
-import ./report { GroupKey, Scope }
+import ./report { Scope }
 import ./square_lists { SquareLists }
 import ./state { State }
 import ./survey { ListId, Survey }

@@ -60,7 +60,7 @@ fn offer_rules(before: State, after: State, edit tx: Tx) {
   // Ranking the whole sample again at each write would be slow, so this is proved but never run.
   // If it's broken, `stet prove` reports every rule for that route.
   if not tx.skips_proof {
-    proved require every key: (Text, Text) {
+    proved require every key: VolunteerKey {
       if offers.row(key) is some(offer) and before.offers.row(key) != offer {
         after.own_reach(tx, key.1) is some(reach)
           and offer == before.next_offer(key.0, key.1, reach)
