@@ -6,8 +6,7 @@ import unicode
 import ./square_lists { SquareLists, VisitLists }
 import ./state { State }
 import ./survey { ListId, SpeciesList }
-import ./tally { found }
-import ./visit { Visit }
+import ./visit { Visit, found }
 
 // Says which species a count covers, by knowing which earlier lists lacked each one. A species that
 // was on every list has no entry.

@@ -2,8 +2,7 @@
 import error
 import json { Json }
 import ./survey { Period }
-import ./tally { found }
-import ./visit { Note, Report, Struck, Visit }
+import ./visit { Note, Report, Struck, Visit, found }
 
 // Having few birds isn't among these, and mustn't be added.
 pub type ProblemKind = refused | unsafe | unreachable
@@ -95,24 +94,8 @@ fn Fieldwork.was_ever_struck(self, period: Period) -> Bool {
 pub fn Fieldwork.species_found(self) -> List<Text> {
   claim every species: Text { result.has(species) == @has_birds(species) }
 
-  var names = List<Text>()
-  for done, period in Period.all {
-    invariant every name: Text {
-      names.has(name) == any it in Period.all[..done] { (found(@visit(it), name) else 0) > 0 }
-    }
-
-    some(:counted(counted)) = @visit(period)?.outcome else continue
-    spec earlier = names
-    for species, count in counted.counts {
-      invariant every name: Text {
-        names.has(name)
-          == (earlier.has(name) or (not _rest.has(name) and (counted.counts.get(name) else 0) > 0))
-      }
-
-      if count > 0 { names.push(species) }
-    }
-  }
-
+  var names = visit.species_found(@early)
+  names.append(visit.species_found(@late))
   names
 }
 

@@ -4,7 +4,7 @@
 import ./coverage { Coverage }
 import ./fieldwork { Fieldwork }
 import ./square_lists { SquareLists, VisitLists }
-import ./tally { Tally, found, twice_average }
+import ./tally { Tally }
 import ./visit { Visit }
 
 // Each tally goes by its own season's spelling of a species, and `found_on` by the later one's.
@@ -48,14 +48,8 @@ fn found_in(
   coverage: Coverage,
   later_names: Map<Text, Text>,
 ) -> List<Text> {
-  var names = with_birds(later)
-  names.append(with_birds(earlier).filter_map(name => later_names.get(name)))
+  var names = visit.species_found(later)
+  names.append(visit.species_found(earlier).filter_map(name => later_names.get(name)))
   names.retain(name => coverage.covers(pair, name))
   names
-}
-
-fn with_birds(visit: Visit?) -> List<Text> {
-  some(made) = visit else return []
-  :counted(counted) = made.outcome else return []
-  counted.counts.filter_map((species, count) => if count > 0 { Text(species) } else { none })
 }

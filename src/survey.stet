@@ -77,7 +77,7 @@ pub fn Survey.new_spellings_in(self, other: Survey) -> Map<Text, Text> {
     }
   }
 
-  by_key = Map.of(other.species, name => (unicode.name_key(name), Text(name)))
+  by_key = other.spellings_by_key()
   var spellings = Map<Text, Text>()
   missing = @names_missing_from(other)
   for name in missing {
@@ -97,6 +97,11 @@ pub fn Survey.new_spellings_in(self, other: Survey) -> Map<Text, Text> {
 }
 
 pub fn Survey.species_names(self) -> Set<Text> { Set.of(@species.map(name => Text(name))) }
+
+// How the survey spells each of its species, under the `name_key` that all its spellings share.
+pub fn Survey.spellings_by_key(self) -> Map<Text, Text> {
+  Map.of(@species, name => (unicode.name_key(name), Text(name)))
+}
 
 pub spec fn Survey.lists(self, name: Str) -> Bool {
   any listed in @species { listed == name }

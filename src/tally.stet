@@ -4,7 +4,7 @@
 import ./coverage { Coverage }
 import ./fieldwork { Fieldwork }
 import ./square_lists { SquareLists, VisitLists }
-import ./visit { Visit }
+import ./visit { Visit, found }
 
 // `squares` has those with at least one visit.
 pub type Tally { squares: List<SquareLists> = [], by_species: Map<Text, Int> = Map() }
@@ -26,14 +26,6 @@ pub fn Tally.leaves_out(self, species: Str, coverage: Coverage) -> Bool {
 
 // The sum of the squares' counts of this species, in half birds.
 pub fn Tally.half_birds(self, species: Str) -> Int { @by_species.get(species) else 0 }
-
-// What a visit found, which is none if it wasn't made or was struck out.
-pub spec fn found(visit: Visit?, species: Str) -> Int? {
-  match visit?.outcome {
-    some(:counted(counted)) => some(counted.counts.get(species) else 0)
-    some(:missed(_)) | some(:struck(_)) | none => none
-  }
-}
 
 // Twice the average of the visits that aren't left out.
 pub spec fn twice_average(early: Int?, late: Int?) -> Int {

@@ -87,7 +87,7 @@ fn match_species(earlier: Survey, later: Survey) -> List<Species> {
     }
   }
 
-  by_key = Map.of(earlier.species, name => (unicode.name_key(name), Text(name)))
+  by_key = earlier.spellings_by_key()
   later.species.map(name => Species { name, earlier_name: by_key.get(unicode.name_key(name)) })
 }
 

@@ -60,6 +60,32 @@ pub data Visit { observer: Text, outcome: Outcome, list_number: Int = 0, is_reco
 // Data that's already saved has the field under this name.
 pub Visit is store.Row { list_number as "list" }
 
+// What a visit found, which is none if it wasn't made or was struck out.
+pub spec fn found(visit: Visit?, species: Str) -> Int? {
+  match visit?.outcome {
+    some(:counted(counted)) => some(counted.counts.get(species) else 0)
+    some(:missed(_)) | some(:struck(_)) | none => none
+  }
+}
+
+// The species of which a visit found at least one bird.
+pub fn species_found(visit: Visit?) -> List<Text> {
+  claim every species: Text { result.has(species) == ((found(visit, species) else 0) > 0) }
+
+  some(made) = visit else return []
+  :counted(counted) = made.outcome else return []
+  var names = List<Text>()
+  for species, count in counted.counts {
+    invariant every name: Text {
+      names.has(name) == (not _rest.has(name) and (counted.counts.get(name) else 0) > 0)
+    }
+
+    if count > 0 { names.push(species) }
+  }
+
+  names
+}
+
 // Only an organizer enters such a visit. If its volunteer could correct a recount, they could put
 // the false count back.
 pub fn Visit.was_ever_struck(self) -> Bool { @outcome is :struck(_) or @is_recount }
