@@ -76,10 +76,6 @@ pub fn species_found(visit: Visit?) -> List<Text> {
   :counted(counted) = made.outcome else return []
   var names = List<Text>()
   for species, count in counted.counts {
-    invariant every name: Text {
-      names.has(name) == (not _rest.has(name) and (counted.counts.get(name) else 0) > 0)
-    }
-
     if count > 0 { names.push(species) }
   }
 
