@@ -94,8 +94,9 @@ fn Fieldwork.was_ever_struck(self, period: Period) -> Bool {
 pub fn Fieldwork.species_found(self) -> List<Text> {
   claim every species: Text { result.has(species) == @has_birds(species) }
 
-  var names = visit.species_found(@early)
-  names.append(visit.species_found(@late))
+  var names = List<Text>()
+  visit.add_species_found(edit names, @early)
+  visit.add_species_found(edit names, @late)
   names
 }
 

@@ -48,8 +48,10 @@ fn found_in(
   coverage: Coverage,
   later_names: Map<Text, Text>,
 ) -> List<Text> {
-  var names = visit.species_found(later)
-  names.append(visit.species_found(earlier).filter_map(name => later_names.get(name)))
+  var names = List<Text>()
+  visit.add_species_found(edit names, earlier)
+  names = names.filter_map(name => later_names.get(name))
+  visit.add_species_found(edit names, later)
   names.retain(name => coverage.covers(pair, name))
   names
 }

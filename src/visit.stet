@@ -68,18 +68,17 @@ pub spec fn found(visit: Visit?, species: Str) -> Int? {
   }
 }
 
-// The species of which a visit found at least one bird.
-pub fn species_found(visit: Visit?) -> List<Text> {
-  claim every species: Text { result.has(species) == ((found(visit, species) else 0) > 0) }
+// Adds each species of which a visit found at least one bird.
+pub fn add_species_found(edit names: List<Text>, visit: Visit?) {
+  claim every species: Text {
+    names.has(species) == ((old names).has(species) or (found(visit, species) else 0) > 0)
+  }
 
-  some(made) = visit else return []
-  :counted(counted) = made.outcome else return []
-  var names = List<Text>()
+  some(made) = visit else return
+  :counted(counted) = made.outcome else return
   for species, count in counted.counts {
     if count > 0 { names.push(species) }
   }
-
-  names
 }
 
 // Only an organizer enters such a visit. If its volunteer could correct a recount, they could put
