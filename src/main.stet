@@ -1,9 +1,9 @@
 // A bird survey service, which offers volunteers squares from a random sample. NOTES.md lists the
 // rules that must always hold, and README.md says what checks each of them.
 //
-// routes/ has the HTTP handlers, state.stet and its parts the stored data and its rules,
-// report.stet and trend.stet the results, and access.stet says who may do what. The other modules
-// make the survey's decisions, on plain values.
+// routes/ has the HTTP handlers, state.stet and its parts the stored data, rules/ what every change
+// to that has to pass, report.stet and trend.stet the results, and access.stet says who may do
+// what. The other modules make the survey's decisions, on plain values.
 
 import cores
 import settings

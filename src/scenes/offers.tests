@@ -28,7 +28,7 @@ test "an offer has only sample squares within reach, and is the same every time"
   })
 }
 
-test "after asking for an offer, a volunteer can only widen their reach, until an organizer steps in"
+test "an offer lets its volunteer only widen their reach, until an organizer withdraws it"
     with scenarios {
   with_server(() => {
     olga = log_in("olga")

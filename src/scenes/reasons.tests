@@ -122,7 +122,7 @@ test "no other volunteer can tell what the reason on Ann's visit is" with scenar
   )
 }
 
-test "no volunteer can tell an organizer's reason for a missed visit, whenever they claim the square"
+test "no volunteer can tell an organizer's reason for a missed visit, whenever it's entered"
     with scenarios {
   set_time_limit(5m)
   is_bobs_already = each(false, true)

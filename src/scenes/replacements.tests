@@ -169,7 +169,7 @@ test "an access request ends when it's dropped, the late visit is counted or the
   })
 }
 
-test "access requests are listed in pages, and after the survey they can be dropped but not confirmed"
+test "access requests are listed in pages, and after the survey can be dropped but not confirmed"
     with scenarios {
   with_server(() => {
     (olga, survey, farms) = late_in_the_season()

@@ -155,7 +155,7 @@ pub fn waiting(organizer: TestClient, survey: Str) -> List<Text> {
 }
 
 // `two_worlds` tries every other route by itself. Its search of these outgrows a test's limits, so
-// the outsiders send their visits and strikes in the scene, where the replies are compared too.
+// the scenes that use it send their own visits and strikes, whose replies are compared too.
 pub const visit_route = "PUT /surveys/:survey/squares/:code/visits/:period"
 pub const strike_route = "POST /surveys/:survey/squares/:code/visits/:period/strike"
 
